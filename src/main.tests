@@ -1,0 +1,71 @@
+// These tests run the real main on a simulated network, disk and clock.
+import server/scenarios { checkpoint, power_loss, send_sigterm, start, wait, write_bytes }
+
+with scenarios
+
+const staff_token = "0123456789abcdef0123456789abcdef"
+
+// Starts the server, and signs in on a connection named "staff".
+fn with_server(scenario: fn()) {
+  settings: List<Text> = ["--listen", "127.0.0.1:8090", "STAFF_TOKENS=eve:{staff_token}"]
+  scenarios.run(main, settings: settings.map(setting => setting[..]), () => {
+    expect send("staff", "STAFF {staff_token}") == "OK"
+    scenario()
+  })
+}
+
+// Sends a request on the named connection, which stays open. Returns the reply, which is empty if
+// there wasn't one.
+fn send(connection: Str, request: Str) -> Text {
+  write_bytes(connection, "{request}\n", 10s).bytes().utf8_lossy().trim_end()
+}
+
+// Sends lines, and returns the reply, after which the server must have closed the connection.
+fn send_last(connection: Str, requests: Str) -> Text {
+  reply = write_bytes(connection, "{requests}\n", 10s)
+  expect reply.is_closed()
+  reply.bytes().utf8_lossy().trim_end()
+}
+
+test "staff add sentences, which survive a power failure" {
+  with_server(() => {
+    expect send("staff", "ADD fr s1 Le chat dort.") == "OK"
+    expect send("staff", "ADD fr S2 Le chien dort.") == "ERR bad"
+    expect send("staff", "ADD fr s2") == "ERR bad"
+
+    power_loss()
+    start([])
+    expect send("again", "STAFF {staff_token}") == "OK"
+    expect send("again", "ADD fr s1 Le chien dort.") == "ERR exists"
+    expect send("again", "ADD fr s1 Le chat dort.") == "OK"
+    expect send("again", "ADD en s1 The cat sleeps.") == "OK"
+  })
+}
+
+test "nothing runs after a wrong token, a line that isn't a command, or one that's too long" {
+  with_server(() => {
+    expect send_last("a", "ADD fr s1 Un.\nADD fr s1 Un.") == "ERR denied"
+    expect send_last("b", "STAFF wrong\nADD fr s1 Un.") == "ERR denied"
+    expect send_last("c", "STAFF {staff_token}\nHELLO\nADD fr s1 Un.") == "OK\nERR unknown"
+    expect send_last("d", "{"x".repeat(3_000)}\nADD fr s1 Un.") == "ERR long"
+    expect send("staff", "ADD fr s1 Deux.") == "OK"
+  })
+}
+
+test "a client that doesn't sign in is dropped long before one that has" {
+  with_server(() => {
+    expect not write_bytes("silent", "", 1s).is_closed()
+    wait(1m)
+    expect write_bytes("silent", "", 1s).is_closed()
+    expect send("staff", "ADD fr s1 Un.") == "OK"
+  })
+}
+
+test "a shutdown doesn't wait for an idle client" {
+  with_server(() => {
+    since = checkpoint()
+    send_sigterm()
+    expect since.exit_codes() == [0]
+    expect checkpoint().at - since.at < 1_000
+  })
+}

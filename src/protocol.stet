@@ -1,0 +1,38 @@
+// Parses a line into a request. README.md lists the commands.
+import ./names { Course, Name, SentenceId }
+import ./rejection { Rejection }
+import ./sentences { Sentence }
+
+// A connection's first line.
+pub type Greeting = staff(token: Text)
+
+pub type StaffRequest = add(course: Course, id: SentenceId, sentence: Sentence)
+
+pub fn parse_greeting(line: [u8]) -> Greeting {
+  match as_text(line).words().list() {
+    ["STAFF", token] => :staff(token)
+    else => fail Rejection.denied
+  }
+}
+
+pub fn parse_staff_request(line: [u8]) -> StaffRequest {
+  (command, arguments) = first_word(as_text(line))
+  match command {
+    "ADD" => {
+      (course, rest) = first_word(arguments)
+      (id, text) = first_word(rest)
+      :add(parse_name(course), parse_name(id), Sentence.parse(text))
+    }
+    else => fail Rejection.unknown
+  }
+}
+
+fn as_text(line: [u8]) -> Str { line.utf8() else fail Rejection.unknown }
+
+// Returns the first word, and all that follows it.
+fn first_word(text: Str) -> (Str, Str) {
+  (word, rest) = text.trim().cut(' ')
+  (word, (rest else "").trim())
+}
+
+fn parse_name(word: Str) -> Name { Name.of(word) else fail Rejection.bad }

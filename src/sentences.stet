@@ -1,0 +1,79 @@
+// Splits text into words, in the same way for a practice sentence and for a learner's attempt.
+import unicode
+import server/store
+import ./rejection { Rejection }
+
+pub const max_words = 50
+const max_bytes = 1_000
+
+// Two words are the same if their keys are. `start` and `end` are its bytes in the text.
+pub data Word { key: Text, start: Size, end: Size }
+
+// `vocabulary` has each word's key once.
+pub type Sentence {
+  pub readonly text: Text,
+  pub readonly words: List<Word>,
+  pub readonly vocabulary: List<Text>,
+}
+
+pub Sentence is store.Row
+pub Sentence is Equal
+
+pub fn Sentence.parse(text: Str) -> Sentence fails Rejection {
+  if text.size > max_bytes { fail Rejection.long }
+  if text.char_list().any(breaks_line) { fail Rejection.bad }
+  words = split(text)
+  if words.is_empty() { fail Rejection.bad }
+  if words.size > max_words { fail Rejection.long }
+
+  var vocabulary = List<Text>()
+  for word in words { vocabulary.push_unique(word.key) }
+  Sentence { text, words, vocabulary }
+}
+
+// A sentence is sent within one line of a reply.
+fn breaks_line(c: Char) -> Bool {
+  unicode.category(c) is :control | :line_separator | :paragraph_separator
+}
+
+// A word is a run of letters and digits, along with any marks and inner apostrophes.
+pub fn split(text: Str) -> List<Word> {
+  var words = List<Word>(), start: Size? = none, end: Size = 0
+  for (at, c) in unicode.char_indices(text) {
+    if begins_word(c) or (start is not none and is_mark(c)) {
+      if start is none { start = at }
+      end = at + c.utf8_size()
+    } else if start is some(first) and not (is_apostrophe(c) and at == end) {
+      if unicode.is_default_ignorable(c) { continue }
+      words.push(word_at(text, first, end))
+      start = none
+    }
+  }
+
+  if start is some(first) { words.push(word_at(text, first, end)) }
+  words
+}
+
+fn begins_word(c: Char) -> Bool {
+  (unicode.is_letter(c) or unicode.is_digit(c))
+    and not is_apostrophe(c)
+    and not unicode.is_default_ignorable(c)
+}
+
+fn is_mark(c: Char) -> Bool { unicode.category(c) is :nonspacing_mark | :spacing_mark }
+
+fn is_apostrophe(c: Char) -> Bool { c is '\'' | '\u{2019}' | '\u{2bc}' }
+
+// A key leaves out what can't be heard or depends on the keyboard: case, invisible characters, the
+// shape of an apostrophe, and whether an accent is a character of its own.
+fn word_at(text: Str, start: Size, end: Size) -> Word {
+  var plain = ""
+  for c in unicode.nfc(text[start..end]).chars {
+    if unicode.is_default_ignorable(c) { continue }
+
+    // `lower` would turn the Turkish İ into an i with a second dot.
+    plain.push_char(if is_apostrophe(c) { '\'' } else if c == '\u{130}' { 'i' } else { c })
+  }
+
+  Word { key: unicode.nfc(unicode.lower(plain)), start, end }
+}

@@ -1,0 +1,19 @@
+// What staff can do.
+import ./names { Course, SentenceId }
+import ./rejection { Rejection }
+import ./sentences { Sentence }
+import ./state { State }
+
+// Picking a sentence looks at the whole course, so this bounds that work.
+const max_sentences_per_course = 50_000
+
+// Adding the same sentence again does nothing, so an upload that was cut off can be repeated.
+pub fn add_sentence(edit state: State, course: Course, id: SentenceId, sentence: Sentence) {
+  if state.sentences.get((course, id)) is some(existing) {
+    if existing.text != sentence.text { fail Rejection.exists }
+    return
+  }
+
+  if state.sentences.count_under(course) >= max_sentences_per_course { fail Rejection.full }
+  state.sentences.insert((course, id), sentence)
+}

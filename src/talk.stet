@@ -1,0 +1,89 @@
+// Handles one connection. A change gets its reply only once it's safely on disk.
+import error
+import net
+import server/auth_throttle
+import server/config
+import server/listener
+import server/rules
+import ./protocol
+import ./rejection { Rejection }
+import ./staff
+import ./state { database, State }
+
+const max_line_size = 2_048
+const greeting_timeout = 10s
+
+pub const options: listener.Options = listener.Options {
+  idle_timeout: 15m,
+  request_read_timeout: 30s,
+  shutdown_timeout: 4s,
+  files_per_connection: 0,
+}
+
+type Client = staff
+
+pub fn handle_connection(edit connection: listener.Connection, staff_tokens: config.Tokens) {
+  connection.idle_timeout = greeting_timeout
+  connection.mark_idle()
+  greeting = connection.read_line(max_line_size)
+  client = sign_in(connection.socket, greeting, staff_tokens) catch reason {
+    return connection.send("ERR {reason.name}\n")
+  }
+
+  connection.idle_timeout = options.idle_timeout
+  connection.send("OK\n")
+  loop {
+    connection.mark_idle()  // A shutdown doesn't wait for a connection that is between requests.
+    line = connection.read_line(max_line_size)
+    reply = respond(client, line) catch e {
+      match e {
+        Rejection(reason) => {
+          if reason.ends_connection() { return connection.send("ERR {reason.name}\n") }
+          "ERR {reason.name}"
+        }
+        error.Error(failure) => {
+          Log.line("can't save a change: {failure}")
+          return connection.send("ERR down\n")
+        }
+      }
+    }
+
+    connection.send("{reply}\n")
+  }
+}
+
+pub fn send_goodbye(socket: net.Conn, reason: listener.EndReason) {
+  match reason {
+    :full | :draining => _ = Net.write(socket, "ERR busy\n")
+    :too_long => _ = Net.write(socket, "ERR long\n")
+    :idle | :stopped(_) | :closed | :aborted => {}
+  }
+}
+
+fn sign_in(socket: net.Conn, line: [u8], staff_tokens: config.Tokens) -> Client {
+  match protocol.parse_greeting(line) {
+    :staff(token) => match auth_throttle.verify_token_text(socket, token, staff_tokens) {
+      :valid(_) => :staff
+      :invalid => fail Rejection.denied
+      :try_later => fail Rejection.busy
+    }
+  }
+}
+
+fn respond(client: Client, line: [u8]) -> Text {
+  match client {
+    :staff => respond_to_staff(protocol.parse_staff_request(line))
+  }
+}
+
+fn respond_to_staff(request: protocol.StaffRequest) -> Text {
+  match request {
+    :add(course, id, sentence) => {
+      database.change(
+        rules.no_caller(),
+        (state, _) => staff.add_sentence(edit state, course, id, sentence),
+      )
+      "OK"
+    }
+  }
+}
