@@ -1,0 +1,136 @@
+// Lines an attempt up with a sentence. Both are lists of keys (see sentences.Word).
+import ./likeness { Likeness }
+
+pub type Mark = right | accent | misspelled | missed
+
+// What became of one word of the sentence. `typed_at` is the attempt's word that stands for it.
+pub data Verdict { mark: Mark, typed_at: Size? }
+
+const missed = Verdict { mark: :missed, typed_at: none }
+
+// Returns a verdict for each word of `expected`.
+pub fn align(expected: [Text], typed: [Text]) -> List<Verdict> {
+  claim result.size == expected.size
+
+  // A word is only right if it was typed exactly.
+  claim every i, verdict in result {
+    if verdict.mark is :right { verdict.typed_at is some(j) and typed.get(j) == expected[i] }
+  }
+
+  // The correct words that end an attempt are right, whatever went wrong before them.
+  claim every n in 1..=min(expected.size, typed.size) {
+    if ends_alike(expected, typed, n) { result[expected.size - n].mark is :right }
+  }
+
+  // If one word is left out, one word is missed and all the others are right. Of two equal words in
+  // a row, the missed one is the first.
+  claim every omitted in 0..expected.size {
+    if is_without(typed, expected, omitted) {
+      any gap in 0..=omitted {
+        expected[gap] == expected[omitted] and every i, verdict in result {
+          verdict.mark == if i == gap { :missed } else { :right }
+        }
+      }
+    }
+  }
+
+  tail = count_common_end(expected, typed)
+  (expected_end, typed_end) = (expected.size - tail, typed.size - tail)
+  head = count_common_start(expected[..expected_end], typed[..typed_end])
+  middle = align_in_order(expected[head..expected_end], typed[head..typed_end])
+  List.filled_by(expected.size, i => {
+    if i < head { return Verdict { mark: :right, typed_at: i } }
+    if i >= expected_end {
+      return Verdict { mark: :right, typed_at: typed_end + i - expected_end }
+    }
+
+    Verdict { mark: middle[i - head].mark, typed_at: middle[i - head].typed_at.map(j => head + j) }
+  })
+}
+
+spec fn ends_alike(a: [Text], b: [Text], n: Int) -> Bool {
+  n <= min(a.size, b.size) and every back in 1..=n { a[a.size - back] == b[b.size - back] }
+}
+
+spec fn is_without(typed: [Text], expected: [Text], omitted: Int) -> Bool {
+  typed.size == expected.size - 1 and every j, word in typed {
+    word == expected[if j < omitted { j } else { j + 1 }]
+  }
+}
+
+// Returns the typed words that stand for no word of the sentence.
+pub fn extra_words(verdicts: [Verdict], typed: [Text]) -> List<Text> {
+  var extras = List<Text>()
+  for j, word in typed {
+    if not verdicts.any(verdict => verdict.typed_at == j) { extras.push(word) }
+  }
+
+  extras
+}
+
+fn count_common_start(a: [Text], b: [Text]) -> Size {
+  var count: Size = 0
+  while count < min(a.size, b.size) and a[count] == b[count] { count += 1 }
+  count
+}
+
+fn count_common_end(a: [Text], b: [Text]) -> Size {
+  var count: Size = 0
+  while count < min(a.size, b.size) and a[a.size - 1 - count] == b[b.size - 1 - count] {
+    count += 1
+  }
+
+  count
+}
+
+// Pairs words without changing their order. It finds as many right words as it can, and among the
+// ways to do that, the most near misses.
+fn align_in_order(expected: [Text], typed: [Text]) -> List<Verdict> {
+  pairs = expected.map(word => typed.map(attempt => likeness.compare(word, attempt)))
+  best = best_scores(pairs, typed.size)
+  var verdicts = List<Verdict>(), next: Size = 0
+  for i in 0..expected.size {
+    // In a tie this word is the missed one, so that the words after it keep their marks.
+    if best[i][next] == best[i + 1][next] {
+      verdicts.push(missed)
+      continue
+    }
+
+    while best[i][next] != score(pairs[i][next], expected.size) + best[i + 1][next + 1] {
+      next += 1
+    }
+
+    verdicts.push(Verdict { mark: mark_for(pairs[i][next]), typed_at: next })
+    next += 1
+  }
+
+  verdicts
+}
+
+// Entry [i][j] is the best score for the sentence from word i on and the attempt from word j on.
+fn best_scores(pairs: [List<Likeness>], typed_count: Size) -> List<List<Int>> {
+  var best = List.filled(pairs.size + 1, List.filled(typed_count + 1, 0))
+  for i in reverse 0..pairs.size {
+    for j in reverse 0..typed_count {
+      paired = score(pairs[i][j], pairs.size) + best[i + 1][j + 1]
+      best[i][j] = max(paired, max(best[i + 1][j], best[i][j + 1]))
+    }
+  }
+
+  best
+}
+
+// One right word outweighs a near miss in every other word.
+table score(pair: Likeness, word_count: Size) -> Int {
+  :same       | _ => 3 * word_count + 1
+  :accent     | _ => 3
+  :misspelled | _ => 2
+  :unrelated  | _ => -1
+}
+
+table mark_for(pair: Likeness) -> Mark {
+  :same       => :right
+  :accent     => :accent
+  :misspelled => :misspelled
+  :unrelated  => :missed
+}

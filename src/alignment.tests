@@ -1,0 +1,92 @@
+fn words(text: Str) -> List<Text> { text.words().map(word => Text(word)) }
+
+// Shows the sentence with each mistake after its word, and then each extra word after a plus.
+fn marked(sentence: Str, attempt: Str) -> Text {
+  (expected, typed) = (words(sentence), words(attempt))
+  verdicts = align(expected, typed)
+  var shown = List<Text>()
+  for i, word in expected {
+    mark = verdicts[i].mark
+    shown.push(if mark is :right { word } else { "{word}:{mark.name}" })
+  }
+
+  (shown + extra_words(verdicts, typed).map(word => "+{word}")).join(" ")
+}
+
+test "an omitted word leaves the others right" {
+  expect marked("le chat noir dort", "le chat noir dort") == "le chat noir dort"
+  expect marked("le chat noir dort", "chat noir dort") == "le:missed chat noir dort"
+  expect marked("le chat noir dort", "le chat noir") == "le chat noir dort:missed"
+  expect marked("le chat et le chien", "chat et le chien") == "le:missed chat et le chien"
+  expect marked("nous nous levons", "nous levons") == "nous:missed nous levons"
+  expect marked("le chat", "") == "le:missed chat:missed"
+}
+
+test "each kind of mistake is told from the others" {
+  expect marked("il a pensé à son vieux chat", "il pensé a son vieu chat hier")
+    == "il a:missed pensé à:accent son vieux:misspelled chat +hier"
+  expect marked("le chat dort", "le poisson dort") == "le chat:missed dort +poisson"
+}
+
+test "a near miss beside an omission goes to the word that it's most like" {
+  expect marked("ces thés été", "ete") == "ces:missed thés:missed été:accent"
+  expect marked("mère mare", "mere") == "mère:accent mare:missed"
+}
+
+test "near misses never take the place of a right word" {
+  expect marked("un été très sûr oui", "oui ete tres sur non").contains("sûr:missed oui +")
+}
+
+// These words are like each other in every way that `likeness` knows.
+const lookalikes: List<Text> = ["le", "la", "là", "chat"]
+
+// Returns every list of up to `max_size` lookalikes.
+fn all_lists(max_size: Int) -> List<List<Text>> {
+  var lists: List<List<Text>> = [[]]
+  if max_size == 0 { return lists }
+  for rest in all_lists(max_size - 1) {
+    for word in lookalikes { lists.push(rest + [word]) }
+  }
+
+  lists
+}
+
+// Returns the most words that both lists have in the same order, by trying every way.
+fn most_in_order(a: [Text], b: [Text]) -> Int {
+  if a.is_empty() or b.is_empty() { return 0 }
+  if a[0] == b[0] { return 1 + most_in_order(a[1..], b[1..]) }
+  max(most_in_order(a[1..], b), most_in_order(a, b[1..]))
+}
+
+test "as many words are right as can be, and no typed word stands for two" {
+  lists = all_lists(4)
+  for expected in lists {
+    for typed in lists {
+      verdicts = align(expected, typed)
+      expect verdicts.count(verdict => verdict.mark is :right) == most_in_order(expected, typed)
+
+      used = verdicts.filter_map(verdict => verdict.typed_at)
+      expect Set.of(used).size == used.size
+      expect verdicts.all(verdict => (verdict.mark is :missed) == (verdict.typed_at is none))
+    }
+  }
+}
+
+test "an omitted word and one other mistake leave every other word right" {
+  expected = words("la le de là chat chats")
+  for omitted in 0..expected.size {
+    for wrong in 0..expected.size {
+      for replacement in expected + ["lé", "chien"] {
+        var typed = copy expected
+        typed[wrong] = replacement
+        _ = typed.remove(omitted)
+
+        // A replacement that is a word of the sentence may be taken for that word instead.
+        marks = align(expected, typed).map(verdict => verdict.mark)
+        expect marks.count(mark => mark is not :right) <= 2
+        if expected.has(replacement) { continue }
+        for i, mark in marks { expect mark is :right or i == omitted or i == wrong }
+      }
+    }
+  }
+}
