@@ -1,7 +1,7 @@
 // Lines an attempt up with a sentence. Both are lists of keys (see sentences.Word).
 import ./likeness { Likeness }
 
-pub type Mark = right | accent | misspelled | missed
+pub type Mark = right | accent | misspelled | swapped | missed
 
 // What became of one word of the sentence. `typed_at` is the attempt's word that stands for it.
 pub data Verdict { mark: Mark, typed_at: Size? }
@@ -37,7 +37,7 @@ pub fn align(expected: [Text], typed: [Text]) -> List<Verdict> {
   tail = count_common_end(expected, typed)
   (expected_end, typed_end) = (expected.size - tail, typed.size - tail)
   head = count_common_start(expected[..expected_end], typed[..typed_end])
-  middle = align_in_order(expected[head..expected_end], typed[head..typed_end])
+  middle = align_middle(expected[head..expected_end], typed[head..typed_end])
   List.filled_by(expected.size, i => {
     if i < head { return Verdict { mark: :right, typed_at: i } }
     if i >= expected_end {
@@ -81,6 +81,46 @@ fn count_common_end(a: [Text], b: [Text]) -> Size {
   }
 
   count
+}
+
+fn align_middle(expected: [Text], typed: [Text]) -> List<Verdict> {
+  var verdicts = align_in_order(expected, typed)
+  mark_moved_words(edit verdicts, expected, typed)
+  mark_swapped_neighbors(edit verdicts)
+  verdicts
+}
+
+// Finds the words that were typed exactly, but in the wrong place. That's a likelier story than a
+// misspelling, so "de … le" for "le … de" is a swap. It isn't likelier than a wrong accent.
+fn mark_moved_words(edit verdicts: List<Verdict>, expected: [Text], typed: [Text]) {
+  for i, word in expected {
+    if verdicts[i].mark is not :missed | :misspelled { continue }
+    for j, attempt in typed {
+      if attempt != word { continue }
+      if verdicts.find_where(verdict => verdict.typed_at == j) is some(holder) {
+        if verdicts[holder].mark is not :misspelled { continue }
+        verdicts[holder] = missed
+      }
+
+      verdicts[i] = Verdict { mark: :swapped, typed_at: j }
+      break
+    }
+  }
+}
+
+// When two neighbors trade places, one of them is still in order, but both are to blame.
+fn mark_swapped_neighbors(edit verdicts: List<Verdict>) {
+  for i in 1..verdicts.size {
+    (first, second) = (verdicts[i - 1], verdicts[i])
+    if (first.mark, second.mark) is not (:swapped, :right) | (:right, :swapped) { continue }
+    if first.typed_at != second.typed_at.map(j => j + 1) { continue }
+
+    // "b a" for "a b c" may also be an omitted a and a misheard c, which mustn't cost b its mark.
+    // The same goes for "c b".
+    if verdicts.get(i - 2)?.mark == :missed or verdicts.get(i + 1)?.mark == :missed { continue }
+    verdicts[i - 1].mark = :swapped
+    verdicts[i].mark = :swapped
+  }
 }
 
 // Pairs words without changing their order. It finds as many right words as it can, and among the

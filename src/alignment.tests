@@ -37,6 +37,18 @@ test "near misses never take the place of a right word" {
   expect marked("un été très sûr oui", "oui ete tres sur non").contains("sûr:missed oui +")
 }
 
+test "words in the wrong order are swapped, and not missed or misspelled" {
+  expect marked("le chat noir dort", "le noir chat dort") == "le chat:swapped noir:swapped dort"
+  expect marked("hier il a plu", "il a plu hier") == "hier:swapped il a plu"
+  expect marked("le gros chat de", "de gros chat le") == "le:swapped gros chat de:swapped"
+  expect marked("le chat noir dort", "noir chat dort") == "le:missed chat:swapped noir dort"
+}
+
+test "an omitted word that turns up as a later mistake doesn't make a swap of a right word" {
+  expect marked("il a pensé à toi", "il pensé a toi") == "il a:missed pensé à:accent toi"
+  expect marked("le chat du roi", "chat le roi") == "le:swapped chat du:missed roi"
+}
+
 // These words are like each other in every way that `likeness` knows.
 const lookalikes: List<Text> = ["le", "la", "là", "chat"]
 
@@ -58,12 +70,28 @@ fn most_in_order(a: [Text], b: [Text]) -> Int {
   max(most_in_order(a[1..], b), most_in_order(a, b[1..]))
 }
 
-test "as many words are right as can be, and no typed word stands for two" {
+fn count_traded_neighbors(verdicts: [Verdict]) -> Int {
+  var count = 0
+  for i in 1..verdicts.size {
+    (first, second) = (verdicts[i - 1], verdicts[i])
+    are_swapped = first.mark is :swapped and second.mark is :swapped
+    if are_swapped and first.typed_at == second.typed_at.map(j => j + 1) { count += 1 }
+  }
+
+  count
+}
+
+test "as many words are in order as can be, and no typed word stands for two" {
   lists = all_lists(4)
   for expected in lists {
     for typed in lists {
+      most = most_in_order(expected, typed)
+      expect align_in_order(expected, typed).count(verdict => verdict.mark is :right) == most
+
+      // Only a swap of two neighbors may cost a word that was in order its mark.
       verdicts = align(expected, typed)
-      expect verdicts.count(verdict => verdict.mark is :right) == most_in_order(expected, typed)
+      right = verdicts.count(verdict => verdict.mark is :right)
+      expect right <= most <= right + count_traded_neighbors(verdicts)
 
       used = verdicts.filter_map(verdict => verdict.typed_at)
       expect Set.of(used).size == used.size
