@@ -1,0 +1,69 @@
+// One learner's schedule for one word. Other modules can't write a card's fields.
+import server/store
+
+const max_level = 8
+
+// For this long after a learner has seen a word, typing it is copying and not remembering.
+pub const copy_window = 1h
+
+// Reviews fall due a little early, so that someone who studies at about the same time each day
+// finds them waiting, in any time zone.
+const head_start = 4h
+
+// Each level doubles the interval, from one day to 256.
+pub type Level = Int where 0 <= it <= max_level
+
+pub type Card { pub readonly level: Level, pub readonly due: Moment }
+
+pub Card is store.Row
+pub Card is Equal
+
+// A slip is a word that was caught, but with the wrong spelling, accent or place.
+pub type Recall = remembered | slipped | forgotten
+
+pub fn Card.is_due(self, now: Moment) -> Bool { @due <= now }
+
+// Whether the word can be spelled out now without giving away a review.
+pub fn Card.may_be_shown(self, now: Moment) -> Bool { @due >= now + copy_window }
+
+// Returns a word's card after a first attempt at a sentence. `card` is none for a new word.
+pub fn review(card: Card?, recall: Recall, now: Moment) -> Card {
+  // A word goes up a level exactly when it's remembered, and was due or new.
+  spec level = card?.level else 0
+  spec counts = recall is :remembered and (card?.due else now) <= now
+  claim if counts { result.level == min(level + 1, 8) } else { result.level <= level }
+
+  // A mistake brings the word back within a day.
+  claim if recall is not :remembered { result.due <= now + 24h }
+  claim if recall is :forgotten { result.level == 0 }
+
+  // The reply to an attempt may show any of its words.
+  claim result.due >= now + 1h
+
+  before = card else Card { level: 0, due: now }
+  match recall {
+    :remembered if before.is_due(now) => {
+      next: Level = min(before.level + 1, max_level)
+      Card { level: next, due: now + interval(next) }
+    }
+    :remembered => before.after_showing(now)
+    :slipped => Card { level: max(before.level - 1, 0), due: now + interval(0) }
+    :forgotten => Card { level: 0, due: now + interval(0) }
+  }
+}
+
+// Puts off the word's review until the learner can no longer copy it from the screen.
+pub fn Card.after_showing(self, now: Moment) -> Card {
+  claim result.level == @level and result.due >= @due and result.due >= now + 1h
+
+  if @may_be_shown(now) { self } else { Card { level: @level, due: now + copy_window } }
+}
+
+fn interval(level: Level) -> Duration { 24h * (1 << level) - head_start }
+
+// Whatever is typed within an hour of seeing a word, its level doesn't go up.
+pub proof fn copying_earns_nothing(card: Card, shown_at: Moment, recall: Recall, typed_at: Moment) {
+  require typed_at < shown_at + 1h
+
+  claim review(card.after_showing(shown_at), recall, typed_at).level <= card.level
+}
