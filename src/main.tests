@@ -27,6 +27,15 @@ fn send_last(connection: Str, requests: Str) -> Text {
   reply.bytes().utf8_lossy().trim_end()
 }
 
+// Returns the learner's token.
+fn enroll(name: Str) -> Text {
+  send("staff", "ENROLL {name}").strip_prefix("OK ") else panic("the learner wasn't enrolled")
+}
+
+fn log_in(connection: Str, name: Str, token: Str) {
+  expect send(connection, "LOGIN {name} {token} fr") == "OK"
+}
+
 test "staff add sentences, which survive a power failure" {
   with_server(() => {
     expect send("staff", "ADD fr s1 Le chat dort.") == "OK"
@@ -49,6 +58,32 @@ test "nothing runs after a wrong token, a line that isn't a command, or one that
     expect send_last("c", "STAFF {staff_token}\nHELLO\nADD fr s1 Un.") == "OK\nERR unknown"
     expect send_last("d", "{"x".repeat(3_000)}\nADD fr s1 Un.") == "ERR long"
     expect send("staff", "ADD fr s1 Deux.") == "OK"
+  })
+}
+
+test "a learner signs in with their own token, to a course that exists, and isn't staff" {
+  with_server(() => {
+    expect send("staff", "ADD fr s1 Un.") == "OK"
+    (ann, bo) = (enroll("ann"), enroll("bo"))
+    expect send_last("a", "LOGIN ann {bo} fr") == "ERR denied"
+    expect send_last("b", "LOGIN cy {bo} fr") == "ERR denied"
+    expect send_last("c", "LOGIN ann {ann} de") == "ERR missing"
+    expect send_last("d", "STAFF {ann}") == "ERR denied"
+    expect send_last("e", "LOGIN ann {ann} fr\nENROLL bo") == "OK\nERR unknown"
+
+    log_in("ann", "ann", ann)
+    for allowance in ["0", "50"] { expect send("ann", "ALLOW {allowance}") == "OK" }
+    for allowance in ["", "-1", "51"] { expect send("ann", "ALLOW {allowance}") == "ERR bad" }
+  })
+}
+
+test "a new token shuts out a connection that used the old one" {
+  with_server(() => {
+    expect send("staff", "ADD fr s1 Un.") == "OK"
+    log_in("stolen", "ann", enroll("ann"))
+    log_in("ann", "ann", enroll("ann"))
+    expect send_last("stolen", "ALLOW 9") == "ERR denied"
+    expect send("ann", "ALLOW 9") == "OK"
   })
 }
 

@@ -2,15 +2,19 @@
 import ./names { Course, Name, SentenceId }
 import ./rejection { Rejection }
 import ./sentences { Sentence }
+import ./state { Allowance }
 
 // A connection's first line.
-pub type Greeting = staff(token: Text)
+pub type Greeting = staff(token: Text) | learner(name: Name, token: Text, course: Course)
 
-pub type StaffRequest = add(course: Course, id: SentenceId, sentence: Sentence)
+pub type StaffRequest = add(course: Course, id: SentenceId, sentence: Sentence) | enroll(Name)
+
+pub type LearnerRequest = allow(Allowance)
 
 pub fn parse_greeting(line: [u8]) -> Greeting {
   match as_text(line).words().list() {
     ["STAFF", token] => :staff(token)
+    ["LOGIN", name, token, course] => :learner(parse_name(name), token, parse_name(course))
     else => fail Rejection.denied
   }
 }
@@ -23,6 +27,15 @@ pub fn parse_staff_request(line: [u8]) -> StaffRequest {
       (id, text) = first_word(rest)
       :add(parse_name(course), parse_name(id), Sentence.parse(text))
     }
+    "ENROLL" => :enroll(parse_name(arguments))
+    else => fail Rejection.unknown
+  }
+}
+
+pub fn parse_learner_request(line: [u8]) -> LearnerRequest {
+  (command, arguments) = first_word(as_text(line))
+  match command {
+    "ALLOW" => :allow(parse_allowance(arguments))
     else => fail Rejection.unknown
   }
 }
@@ -36,3 +49,8 @@ fn first_word(text: Str) -> (Str, Str) {
 }
 
 fn parse_name(word: Str) -> Name { Name.of(word) else fail Rejection.bad }
+
+fn parse_allowance(word: Str) -> Allowance {
+  number = word.parse_digits(10) else fail Rejection.bad
+  Allowance.of(number) else fail Rejection.bad
+}

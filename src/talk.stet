@@ -1,14 +1,17 @@
 // Handles one connection. A change gets its reply only once it's safely on disk.
+import codec
 import error
 import net
 import server/auth_throttle
 import server/config
 import server/listener
 import server/rules
+import ./access { Pass }
 import ./protocol
 import ./rejection { Rejection }
 import ./staff
-import ./state { database, State }
+import ./state { database }
+import ./study
 
 const max_line_size = 2_048
 const greeting_timeout = 10s
@@ -20,7 +23,7 @@ pub const options: listener.Options = listener.Options {
   files_per_connection: 0,
 }
 
-type Client = staff
+type Client = staff | learner(Pass)
 
 pub fn handle_connection(edit connection: listener.Connection, staff_tokens: config.Tokens) {
   connection.idle_timeout = greeting_timeout
@@ -67,12 +70,20 @@ fn sign_in(socket: net.Conn, line: [u8], staff_tokens: config.Tokens) -> Client 
       :invalid => fail Rejection.denied
       :try_later => fail Rejection.busy
     }
+    :learner(name, token, course) => {
+      // A learner's token is always 16 random bytes, so guesses at it need no throttle.
+      (pass, state) = (Pass(name, course, token), database.state())
+      _ = pass.student(state)
+      if not state.has_course(course) { fail Rejection.missing }
+      :learner(pass)
+    }
   }
 }
 
 fn respond(client: Client, line: [u8]) -> Text {
   match client {
     :staff => respond_to_staff(protocol.parse_staff_request(line))
+    :learner(pass) => respond_to_learner(pass, protocol.parse_learner_request(line))
   }
 }
 
@@ -82,6 +93,23 @@ fn respond_to_staff(request: protocol.StaffRequest) -> Text {
       database.change(
         rules.no_caller(),
         (state, _) => staff.add_sentence(edit state, course, id, sentence),
+      )
+      "OK"
+    }
+    :enroll(name) => {
+      token = codec.hex(Random.bytes(16))
+      database.change(rules.no_caller(), (state, _) => access.enroll(edit state, name, token))
+      "OK {token}"
+    }
+  }
+}
+
+fn respond_to_learner(pass: Pass, request: protocol.LearnerRequest) -> Text {
+  match request {
+    :allow(allowance) => {
+      database.change(
+        rules.no_caller(),
+        (state, _) => study.set_allowance(edit state, pass.student(state), allowance),
       )
       "OK"
     }

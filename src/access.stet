@@ -1,0 +1,26 @@
+// Who may study as which learner.
+import sha256
+import ./names { Course, Name }
+import ./rejection { Rejection }
+import ./state { Learner, State }
+
+// What a connection signed in with. It may be wrong, or have been replaced since.
+pub type Pass { name: Name, course: Course, token_hash: [u8; 32] }
+
+pub fn Pass.new(name: Name, course: Course, token: Str) -> Pass {
+  Pass { name, course, token_hash: sha256.sha256(token) }
+}
+
+// A learner in one course. Every learner's command takes one, so each checks the token afresh.
+pub check Student { pub name: Name, pub course: Course }
+
+pub fn Pass.student(self, state: State) -> Student fails Rejection {
+  learner = state.learners.get(@name) else fail Rejection.denied
+  if not sha256.constant_time_eq(learner.token_hash, @token_hash) { fail Rejection.denied }
+  Student { name: @name, course: @course }
+}
+
+// A learner who is already enrolled keeps their progress, and their old token stops working.
+pub fn enroll(edit state: State, name: Name, token: Str) {
+  state.learners.put(name, Learner { token_hash: sha256.sha256(token) })
+}
