@@ -1,8 +1,11 @@
 // The stored data, and the rules that every change to it has to follow.
 import server/saved_state
 import server/store
+import ./cards { Card }
 import ./names { Course, Name, SentenceId }
 import ./sentences { Sentence }
+
+const default_allowance = 3
 
 // How many new words one sentence may bring.
 pub type Allowance = Int where 0 <= it <= sentences.max_words
@@ -10,10 +13,16 @@ pub type Allowance = Int where 0 <= it <= sentences.max_words
 pub data Learner { token_hash: [u8; 32] }
 pub data Preferences { allowance: Allowance }
 
+// When a learner last answered or skipped a sentence.
+pub data Hearing { at: Moment }
+
 pub data State {
   sentences: store.Table<(Course, SentenceId), Sentence> = store.Table(),
   learners: store.Table<Name, Learner> = store.Table(),
   preferences: store.Table<(Name, Course), Preferences> = store.Table(),
+  // A word is new to a learner until it has a card.
+  cards: store.Table<(Name, Course, Text), Card> = store.Table(),
+  hearings: store.Table<(Name, Course, SentenceId), Hearing> = store.Table(),
 }
 
 pub State is store.Tables
@@ -25,3 +34,7 @@ pub State is saved_state.Stored {
 }
 
 pub fn State.has_course(self, course: Course) -> Bool { @sentences.count_under(course) > 0 }
+
+pub fn State.allowance(self, name: Name, course: Course) -> Allowance {
+  @preferences.get((name, course))?.allowance else default_allowance
+}

@@ -1,0 +1,78 @@
+// Picks a learner's next sentence. This only proposes one, from a snapshot of the state, since it
+// reads the whole course and other learners' changes shouldn't wait for that.
+import ./access { Student }
+import ./names { SentenceId }
+import ./state { State }
+
+// `allowance_needed` is the lowest allowance that would let a sentence through, if any would.
+pub type Pick = sentence(SentenceId) | nothing(due: Size, allowance_needed: Size?)
+
+// A sentence that was answered or skipped isn't picked again for this long.
+const repeat_delay = 1h
+
+// The highest rank wins. A due word is worth two points and a new one costs one, but any review
+// comes before a sentence that has none. Ties go to the sentence that was heard longest ago, so
+// that learners meet a word in several, and then to the shortest.
+type Rank = (Bool, Int, Duration, Int)
+
+fn rank(due: Size, new: Size, since_heard: Duration, length: Size) -> Rank {
+  (due > 0, 2 * due - new, since_heard, -length)
+}
+
+pub fn pick(state: State, student: Student, now: Moment) -> Pick {
+  allowance = state.allowance(student.name, student.course)
+  is_due = known_words(state, student, now)
+  var best: (Rank, SentenceId)? = none, allowance_needed: Size? = none
+  for row in state.sentences.all().under(student.course) {
+    (id, sentence) = (row.key().1, row.value())
+    (due, new) = count_due_and_new(sentence.vocabulary, is_due)
+    if due == 0 and new == 0 { continue }
+    since_heard = time_since_heard(state, student, id, now)
+    if is_too_soon(since_heard) { continue }
+    if new > allowance {
+      allowance_needed = min(new, allowance_needed else new)
+      continue
+    }
+
+    candidate = rank(due, new, since_heard, sentence.words.size)
+    if best is some((highest, _)) and highest >= candidate { continue }
+    best = (candidate, id)
+  }
+
+  (_, id) = best else return :nothing(is_due.count((_, due) => due), allowance_needed)
+  :sentence(id)
+}
+
+pub fn was_just_heard(state: State, student: Student, id: SentenceId, now: Moment) -> Bool {
+  is_too_soon(time_since_heard(state, student, id, now))
+}
+
+fn is_too_soon(since_heard: Duration) -> Bool { since_heard < repeat_delay }
+
+fn time_since_heard(state: State, student: Student, id: SentenceId, now: Moment) -> Duration {
+  hearing = state.hearings.get((student.name, student.course, id)) else return forever
+  now - hearing.at
+}
+
+// Returns each word that the learner has met, and whether it's due.
+fn known_words(state: State, student: Student, now: Moment) -> Map<Text, Bool> {
+  var is_due = Map<Text, Bool>()
+  for row in state.cards.all().under((student.name, student.course)) {
+    is_due[row.key().2] = row.value().is_due(now)
+  }
+
+  is_due
+}
+
+fn count_due_and_new(vocabulary: [Text], is_due: Map<Text, Bool>) -> (Size, Size) {
+  var due: Size = 0, new: Size = 0
+  for word in vocabulary {
+    match is_due.get(word) {
+      some(true) => due += 1
+      some(false) => {}
+      none => new += 1
+    }
+  }
+
+  (due, new)
+}
