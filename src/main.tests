@@ -1,4 +1,5 @@
 // These tests run the real main on a simulated network, disk and clock.
+import tasks
 import server/scenarios { checkpoint, power_loss, send_sigterm, start, wait, write_bytes }
 
 with scenarios
@@ -84,6 +85,29 @@ test "a new token shuts out a connection that used the old one" {
     log_in("ann", "ann", enroll("ann"))
     expect send_last("stolen", "ALLOW 9") == "ERR denied"
     expect send("ann", "ALLOW 9") == "OK"
+  })
+}
+
+test "a learner is told what allowance the easiest sentence needs" {
+  with_server(() => {
+    expect send("staff", "ADD fr s1 Le chat noir dort.") == "OK"
+    log_in("ann", "ann", enroll("ann"))
+    expect send("ann", "NEXT") == "NONE due=0 needs=4"
+    expect send("ann", "ALLOW 4\nNEXT") == "OK\nLISTEN s1 words=4 due=0 new=4"
+    expect send("ann", "SKIP s1\nNEXT") == "OK\nNONE due=0"
+  })
+}
+
+test "an allowance that's lowered while a sentence is picked still holds" {
+  with_server(() => {
+    expect send("staff", "ADD fr s1 Le chat dort.") == "OK"
+    token = enroll("ann")
+    for device in ["phone", "tablet"] { log_in(device, "ann", token) }
+    _ = simulate(
+      only: [],
+      () => tasks.all(() => send("phone", "NEXT"), () => send("tablet", "ALLOW 2")),
+    )
+    expect send("phone", "NEXT") == "NONE due=0 needs=3"
   })
 }
 

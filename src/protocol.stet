@@ -9,7 +9,7 @@ pub type Greeting = staff(token: Text) | learner(name: Name, token: Text, course
 
 pub type StaffRequest = add(course: Course, id: SentenceId, sentence: Sentence) | enroll(Name)
 
-pub type LearnerRequest = allow(Allowance)
+pub type LearnerRequest = allow(Allowance) | next | skip(SentenceId)
 
 pub fn parse_greeting(line: [u8]) -> Greeting {
   match as_text(line).words().list() {
@@ -36,6 +36,8 @@ pub fn parse_learner_request(line: [u8]) -> LearnerRequest {
   (command, arguments) = first_word(as_text(line))
   match command {
     "ALLOW" => :allow(parse_allowance(arguments))
+    "NEXT" => if arguments.is_empty() { :next } else { fail Rejection.bad }
+    "SKIP" => :skip(parse_name(arguments))
     else => fail Rejection.unknown
   }
 }

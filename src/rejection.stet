@@ -6,6 +6,7 @@ pub type Rejection =
   | bad      // An argument is missing, malformed or out of range.
   | long     // A sentence or an attempt has too many words or bytes.
   | missing  // There's no such course.
+  | stale    // That sentence isn't open, or isn't at the stage for this command.
   | exists   // The course has another sentence with that id.
   | full     // The course has no room for another sentence.
 

@@ -2,6 +2,7 @@
 import server/saved_state
 import server/store
 import ./cards { Card }
+import ./exercises { Exercise }
 import ./names { Course, Name, SentenceId }
 import ./sentences { Sentence }
 
@@ -22,6 +23,8 @@ pub data State {
   preferences: store.Table<(Name, Course), Preferences> = store.Table(),
   // A word is new to a learner until it has a card.
   cards: store.Table<(Name, Course, Text), Card> = store.Table(),
+  // The open exercise is stored, so that reconnecting doesn't start it afresh.
+  exercises: store.Table<(Name, Course), Exercise> = store.Table(),
   hearings: store.Table<(Name, Course, SentenceId), Hearing> = store.Table(),
 }
 

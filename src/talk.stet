@@ -1,20 +1,25 @@
 // Handles one connection. A change gets its reply only once it's safely on disk.
 import codec
+import cores
 import error
 import net
 import server/auth_throttle
 import server/config
 import server/listener
 import server/rules
-import ./access { Pass }
+import ./access { Pass, Student }
+import ./names { SentenceId }
+import ./picking
 import ./protocol
 import ./rejection { Rejection }
+import ./replies { Prompt }
 import ./staff
-import ./state { database }
+import ./state { database, State }
 import ./study
 
 const max_line_size = 2_048
 const greeting_timeout = 10s
+const max_proposals = 3
 
 pub const options: listener.Options = listener.Options {
   idle_timeout: 15m,
@@ -106,12 +111,50 @@ fn respond_to_staff(request: protocol.StaffRequest) -> Text {
 
 fn respond_to_learner(pass: Pass, request: protocol.LearnerRequest) -> Text {
   match request {
-    :allow(allowance) => {
-      database.change(
-        rules.no_caller(),
-        (state, _) => study.set_allowance(edit state, pass.student(state), allowance),
-      )
+    :allow(allowance) => change_as(pass, (state, student, _) => {
+      study.set_allowance(edit state, student, allowance)
       "OK"
-    }
+    })
+    :next => next_prompt(pass).line()
+    :skip(id) => change_as(pass, (state, student, now) => {
+      study.skip(edit state, student, id, now)
+      "OK"
+    })
   }
+}
+
+// A proposal only goes out of date if staff or the learner's other device act while it's made.
+fn next_prompt(pass: Pass) -> Prompt {
+  for _ in 0..max_proposals {
+    proposed: SentenceId? = match propose(pass) {
+      some(:sentence(id)) => id
+      some(:nothing(due, allowance_needed)) => return :nothing(due, allowance_needed)
+      none => none
+    }
+
+    begun = change_as(pass, (state, student, now) => study.next(edit state, student, proposed, now))
+    if begun is some(prompt) { return prompt }
+  }
+
+  fail Rejection.busy
+}
+
+// Returns none if an exercise is already open.
+fn propose(pass: Pass) -> picking.Pick? {
+  (state, now) = (database.state(), Clock.now())
+  student = pass.student(state)
+  if state.exercises.has((student.name, student.course)) { return none }
+  pick = cores.compute(() => picking.pick(state, student, now)) else fail Rejection.busy
+  pick
+}
+
+// Runs a learner's command as one change, and waits until its edits are on disk.
+fn change_as<T: Copy + Owned>(
+  pass: Pass,
+  command: pure fn(edit State, Student, Moment) -> T fails Rejection uses nothing,
+) -> T {
+  database.change(
+    rules.no_caller(),
+    (state, tx) => command(edit state, pass.student(state), tx.now),
+  )
 }
