@@ -111,6 +111,20 @@ test "an allowance that's lowered while a sentence is picked still holds" {
   })
 }
 
+test "an answer that two devices send at once is graded once" {
+  with_server(() => {
+    expect send("staff", "ADD fr s1 Oui.") == "OK"
+    (token, devices) = (enroll("ann"), ["phone", "tablet"])
+    for device in devices { log_in(device, "ann", token) }
+    simulate(only: [], () => {
+      prompts = tasks.map(devices, device => send(device, "NEXT"))
+      expect prompts.all(prompt => prompt == "LISTEN s1 words=1 due=0 new=1")
+      replies = tasks.map(devices, device => send(device, "ANSWER s1 oui"))
+      expect replies.sorted() == ["ERR stale", "WORD 1 right oui\nDONE s1 Oui."]
+    })
+  })
+}
+
 test "a client that doesn't sign in is dropped long before one that has" {
   with_server(() => {
     expect not write_bytes("silent", "", 1s).is_closed()

@@ -9,7 +9,11 @@ pub type Greeting = staff(token: Text) | learner(name: Name, token: Text, course
 
 pub type StaffRequest = add(course: Course, id: SentenceId, sentence: Sentence) | enroll(Name)
 
-pub type LearnerRequest = allow(Allowance) | next | skip(SentenceId)
+pub type LearnerRequest =
+  | allow(Allowance)
+  | next
+  | answer(id: SentenceId, typed: List<Text>)
+  | skip(SentenceId)
 
 pub fn parse_greeting(line: [u8]) -> Greeting {
   match as_text(line).words().list() {
@@ -37,6 +41,10 @@ pub fn parse_learner_request(line: [u8]) -> LearnerRequest {
   match command {
     "ALLOW" => :allow(parse_allowance(arguments))
     "NEXT" => if arguments.is_empty() { :next } else { fail Rejection.bad }
+    "ANSWER" => {
+      (id, text) = first_word(arguments)
+      :answer(parse_name(id), sentences.parse_attempt(text))
+    }
     "SKIP" => :skip(parse_name(arguments))
     else => fail Rejection.unknown
   }

@@ -1,15 +1,34 @@
 // What the server tells a learner, and how it's spelled. README.md describes each line.
+import ./alignment { Verdict }
 import ./names { SentenceId }
 
 // The last line of a reply, which says what the learner should do now.
 pub type Prompt =
   | listen(id: SentenceId, words: Size, due: Size, new: Size)
+  | done(id: SentenceId, text: Text)
   | nothing(due: Size, allowance_needed: Size?)
 
 pub fn Prompt.line(self) -> Text {
   match self {
     :listen(id, words, due, new) => "LISTEN {id} words={words} due={due} new={new}"
+    :done(id, text) => "DONE {id} {text}"
     :nothing(due, none) => "NONE due={due}"
     :nothing(due, some(allowance)) => "NONE due={due} needs={allowance}"
   }
+}
+
+// How an attempt lined up with the sentence. It has none of the sentence's own words, so the
+// learner can still correct a mistake unaided.
+pub data Feedback { verdicts: List<Verdict>, typed: List<Text>, prompt: Prompt }
+
+pub fn Feedback.lines(self) -> Text {
+  var lines = ""
+  for i, verdict in @verdicts {
+    lines.add("WORD {i + 1} {verdict.mark.name}")
+    if verdict.typed_at is some(j) { lines.add(" {@typed[j]}") }
+    lines.add("\n")
+  }
+
+  for word in alignment.extra_words(@verdicts, @typed) { lines.add("EXTRA {word}\n") }
+  lines + @prompt.line()
 }

@@ -5,6 +5,7 @@ import ./rejection { Rejection }
 
 pub const max_words = 50
 const max_bytes = 1_000
+const max_attempt_words = 2 * max_words
 
 // Two words are the same if their keys are. `start` and `end` are its bytes in the text.
 pub data Word { key: Text, start: Size, end: Size }
@@ -29,6 +30,15 @@ pub fn Sentence.parse(text: Str) -> Sentence fails Rejection {
   var vocabulary = List<Text>()
   for word in words { vocabulary.push_unique(word.key) }
   Sentence { text, words, vocabulary }
+}
+
+pub fn Sentence.keys(self) -> List<Text> { @words.map(word => word.key) }
+
+// Returns the keys of the words that a learner typed, of which there may be none.
+pub fn parse_attempt(text: Str) -> List<Text> fails Rejection {
+  words = split(text)
+  if words.size > max_attempt_words { fail Rejection.long }
+  words.map(word => word.key)
 }
 
 // A sentence is sent within one line of a reply.

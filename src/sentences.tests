@@ -31,6 +31,12 @@ test "a sentence has 1 to 50 words, on one line of up to 1,000 bytes" {
   expect Sentence.parse(each("", "?!", "a\rb", "a\u{2028}b")) fails :bad
 }
 
+test "an attempt has up to 100 words" {
+  expect parse_attempt("?").is_empty()
+  expect parse_attempt("a ".repeat(100)).size == 100
+  expect parse_attempt("a ".repeat(101)) fails :long
+}
+
 test "any text splits into words that are in order, and whose keys have no space" (text: Text) {
   var previous_end = 0
   for word in split(text) {

@@ -1,10 +1,12 @@
 // What a learner can do. Nothing here waits, and a command that's rejected is rolled back.
 import ./access { Student }
+import ./alignment { Verdict }
+import ./cards { Recall }
 import ./exercises { Exercise }
 import ./names { SentenceId }
 import ./picking
 import ./rejection { Rejection }
-import ./replies { Prompt }
+import ./replies { Feedback, Prompt }
 import ./sentences { Sentence }
 import ./state { Allowance, Hearing, Preferences, State }
 
@@ -32,9 +34,52 @@ pub fn next(edit state: State, student: Student, proposed: SentenceId?, now: Mom
   prompt(state, student, exercise, now)
 }
 
+// Grades the first attempt at a sentence, and reschedules each of its words.
+pub fn answer(
+  edit state: State,
+  student: Student,
+  id: SentenceId,
+  typed: [Text],
+  now: Moment,
+) -> Feedback {
+  sentence = open_exercise(state, student, id).sentence
+  expected = sentence.keys()
+  verdicts = alignment.align(expected, typed)
+  for word in sentence.vocabulary {
+    key = (student.name, student.course, word)
+    state.cards.put(key, cards.review(state.cards.get(key), recall(word, expected, verdicts), now))
+  }
+
+  close_exercise(edit state, student, id, now)
+  Feedback { verdicts, typed, prompt: :done(id, sentence.text) }
+}
+
+// A word that comes twice in a sentence is judged by its worse showing.
+fn recall(word: Str, expected: [Text], verdicts: [Verdict]) -> Recall {
+  require verdicts.size == expected.size
+  claim (result is :remembered)
+    == every i, key in expected { key != word or verdicts[i].mark is :right }
+
+  var worst = Recall.remembered
+  for i, key in expected {
+    if key != word { continue }
+    match verdicts[i].mark {
+      :right => {}
+      :accent | :misspelled | :swapped => worst = :slipped
+      :missed => return :forgotten
+    }
+  }
+
+  worst
+}
+
 // Puts the sentence aside without showing it, so no word's schedule changes.
 pub fn skip(edit state: State, student: Student, id: SentenceId, now: Moment) {
   _ = open_exercise(state, student, id)
+  close_exercise(edit state, student, id, now)
+}
+
+fn close_exercise(edit state: State, student: Student, id: SentenceId, now: Moment) {
   state.exercises.remove((student.name, student.course))
   state.hearings.put((student.name, student.course, id), Hearing { at: now })
 }

@@ -10,6 +10,57 @@ fn ask(edit state: State, now: Moment = start) -> Text {
   next(edit state, ann(state), proposed, now)?.line() else "NONE"
 }
 
+fn open_id(state: State) -> SentenceId {
+  state.exercises.get(("ann", "fr"))?.id else panic("no sentence is open")
+}
+
+// Answers the open sentence, and returns the reply.
+fn attempt(edit state: State, text: Str, now: Moment = start) -> Text {
+  answer(edit state, ann(state), open_id(state), sentences.parse_attempt(text), now).lines()
+}
+
+// Shows each word's level, and how many hours after `start` it's due.
+fn schedule(state: State) -> Text {
+  rows = state.cards.all().to_list()
+  rows.map(((key, card)) => "{key.2}:{card.level}:{(card.due - start) / 1h}").join(" ")
+}
+
+test "a perfect answer ends the exercise, and its words come back when they're due" {
+  var state = state_with(["Le chat, le chat !"])
+  _ = ask(edit state)
+  expect attempt(edit state, "le chat LE CHAT")
+    == "WORD 1 right le\nWORD 2 right chat\nWORD 3 right le\nWORD 4 right chat\nDONE s0 Le chat, le chat !"
+  expect schedule(state) == "chat:1:44 le:1:44"
+  expect answer(edit state, ann(state), "s0", [], start) fails :stale
+  expect ask(edit state, start + 43h) == "NONE"
+  expect ask(edit state, start + 44h) == "LISTEN s0 words=4 due=2 new=0"
+}
+
+test "each word is scheduled by its own marks" {
+  var state = state_with(["Le vieux chat a été très sage, le soir."])
+  set_allowance(edit state, ann(state), 8)
+  _ = ask(edit state)
+  _ = attempt(edit state, "le vieux chat a été très sage le soir")
+  _ = ask(edit state, start + 100h)
+  _ = attempt(edit state, "le vieux chat a été très sage le soir", start + 100h)
+  _ = ask(edit state, start + 200h)
+  reply = attempt(edit state, "le vieu chat a ete sage très soir oui", start + 200h)
+  expect reply.lines()[..10] == [
+    "WORD 1 right le",
+    "WORD 2 misspelled vieu",
+    "WORD 3 right chat",
+    "WORD 4 right a",
+    "WORD 5 accent ete",
+    "WORD 6 swapped très",
+    "WORD 7 right sage",
+    "WORD 8 missed",
+    "WORD 9 right soir",
+    "EXTRA oui",
+  ]
+  expect schedule(state)
+    == "a:3:388 chat:3:388 le:0:220 sage:3:388 soir:3:388 très:1:220 vieux:1:220 été:1:220"
+}
+
 test "a sentence stays open until it's skipped, and then rests for an hour" {
   var state = state_with(["Un deux.", "Un, un, deux, trois."])
   for _ in 0..2 { expect ask(edit state) == "LISTEN s0 words=2 due=0 new=2" }

@@ -116,6 +116,10 @@ fn respond_to_learner(pass: Pass, request: protocol.LearnerRequest) -> Text {
       "OK"
     })
     :next => next_prompt(pass).line()
+    :answer(id, typed) => change_as(
+      pass,
+      (state, student, now) => study.answer(edit state, student, id, typed, now),
+    ).lines()
     :skip(id) => change_as(pass, (state, student, now) => {
       study.skip(edit state, student, id, now)
       "OK"
