@@ -125,6 +125,23 @@ test "an answer that two devices send at once is graded once" {
   })
 }
 
+test "reconnecting after an answer was shown gives no second first attempt" {
+  with_server(() => {
+    expect send("staff", "ADD fr s1 Il pleut.") == "OK"
+    token = enroll("ann")
+    log_in("before", "ann", token)
+    _ = send("before", "NEXT\nANSWER s1 il")
+    expect send("before", "SHOW s1") == "COPY s1 at=2 words=1 Il [pleut]."
+
+    power_loss()
+    start([])
+    log_in("after", "ann", token)
+    expect send("after", "NEXT") == "COPY s1 at=2 words=1 Il [pleut]."
+    expect send("after", "ANSWER s1 il pleut") == "ERR stale"
+    expect send("after", "FIX s1 pleut") == "WORD 2 right pleut\nDONE s1 Il pleut."
+  })
+}
+
 test "a client that doesn't sign in is dropped long before one that has" {
   with_server(() => {
     expect not write_bytes("silent", "", 1s).is_closed()

@@ -7,7 +7,7 @@ import ./state { State }
 // `allowance_needed` is the lowest allowance that would let a sentence through, if any would.
 pub type Pick = sentence(SentenceId) | nothing(due: Size, allowance_needed: Size?)
 
-// A sentence that was answered or skipped isn't picked again for this long.
+// A sentence that was finished or skipped isn't picked again for this long.
 const repeat_delay = 1h
 
 // The highest rank wins. A due word is worth two points and a new one costs one, but any review

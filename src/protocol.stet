@@ -13,6 +13,8 @@ pub type LearnerRequest =
   | allow(Allowance)
   | next
   | answer(id: SentenceId, typed: List<Text>)
+  | fix(id: SentenceId, typed: List<Text>)
+  | show(SentenceId)
   | skip(SentenceId)
 
 pub fn parse_greeting(line: [u8]) -> Greeting {
@@ -45,6 +47,11 @@ pub fn parse_learner_request(line: [u8]) -> LearnerRequest {
       (id, text) = first_word(arguments)
       :answer(parse_name(id), sentences.parse_attempt(text))
     }
+    "FIX" => {
+      (id, text) = first_word(arguments)
+      :fix(parse_name(id), sentences.parse_attempt(text))
+    }
+    "SHOW" => :show(parse_name(arguments))
     "SKIP" => :skip(parse_name(arguments))
     else => fail Rejection.unknown
   }

@@ -1,30 +1,37 @@
 // What the server tells a learner, and how it's spelled. README.md describes each line.
 import ./alignment { Verdict }
+import ./corrections { Part }
 import ./names { SentenceId }
 
 // The last line of a reply, which says what the learner should do now.
 pub type Prompt =
   | listen(id: SentenceId, words: Size, due: Size, new: Size)
+  | gap(id: SentenceId, part: Part, tries_left: Int, outline: Text)
+  | shown(id: SentenceId, part: Part, outline: Text)
   | done(id: SentenceId, text: Text)
   | nothing(due: Size, allowance_needed: Size?)
 
 pub fn Prompt.line(self) -> Text {
   match self {
     :listen(id, words, due, new) => "LISTEN {id} words={words} due={due} new={new}"
+    :gap(id, part, tries, outline) => "GAP {id} {place(part)} tries={tries} {outline}"
+    :shown(id, part, outline) => "COPY {id} {place(part)} {outline}"
     :done(id, text) => "DONE {id} {text}"
     :nothing(due, none) => "NONE due={due}"
     :nothing(due, some(allowance)) => "NONE due={due} needs={allowance}"
   }
 }
 
-// How an attempt lined up with the sentence. It has none of the sentence's own words, so the
-// learner can still correct a mistake unaided.
-pub data Feedback { verdicts: List<Verdict>, typed: List<Text>, prompt: Prompt }
+fn place(part: Part) -> Text { "at={part.first + 1} words={part.end - part.first}" }
+
+// How an attempt lined up with the sentence, from word `first` on. It only quotes what was typed,
+// so the learner can still correct a mistake unaided.
+pub data Feedback { first: Size, verdicts: List<Verdict>, typed: List<Text>, prompt: Prompt }
 
 pub fn Feedback.lines(self) -> Text {
   var lines = ""
   for i, verdict in @verdicts {
-    lines.add("WORD {i + 1} {verdict.mark.name}")
+    lines.add("WORD {@first + i + 1} {verdict.mark.name}")
     if verdict.typed_at is some(j) { lines.add(" {@typed[j]}") }
     lines.add("\n")
   }

@@ -2,7 +2,7 @@
 import server/saved_state
 import server/store
 import ./cards { Card }
-import ./exercises { Exercise }
+import ./corrections { Correction }
 import ./names { Course, Name, SentenceId }
 import ./sentences { Sentence }
 
@@ -14,7 +14,11 @@ pub type Allowance = Int where 0 <= it <= sentences.max_words
 pub data Learner { token_hash: [u8; 32] }
 pub data Preferences { allowance: Allowance }
 
-// When a learner last answered or skipped a sentence.
+// The sentence that a learner is working on. It's a copy, so that a change to the course can't
+// disturb it. `correction` is none until the first attempt.
+pub data Exercise { id: SentenceId, sentence: Sentence, correction: Correction? = none }
+
+// When a learner last finished or skipped a sentence.
 pub data Hearing { at: Moment }
 
 pub data State {

@@ -116,10 +116,14 @@ fn respond_to_learner(pass: Pass, request: protocol.LearnerRequest) -> Text {
       "OK"
     })
     :next => next_prompt(pass).line()
-    :answer(id, typed) => change_as(
-      pass,
-      (state, student, now) => study.answer(edit state, student, id, typed, now),
-    ).lines()
+    :answer(id, typed) => change_as(pass, (state, student, now) => {
+      study.answer(edit state, student, id, typed, now).lines()
+    })
+    :fix(id, typed) => change_as(pass, (state, student, now) => {
+      study.fix(edit state, student, id, typed, now).lines()
+    })
+    :show(id) =>
+      change_as(pass, (state, student, now) => { study.show(edit state, student, id, now).line() })
     :skip(id) => change_as(pass, (state, student, now) => {
       study.skip(edit state, student, id, now)
       "OK"
