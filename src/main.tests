@@ -1,6 +1,8 @@
 // These tests run the real main on a simulated network, disk and clock.
 import tasks
-import server/scenarios { checkpoint, power_loss, send_sigterm, start, wait, write_bytes }
+import server/scenarios {
+  checkpoint, move_clock, power_loss, send_sigterm, start, wait, write_bytes,
+}
 
 with scenarios
 
@@ -139,6 +141,38 @@ test "reconnecting after an answer was shown gives no second first attempt" {
     expect send("after", "NEXT") == "COPY s1 at=2 words=1 Il [pleut]."
     expect send("after", "ANSWER s1 il pleut") == "ERR stale"
     expect send("after", "FIX s1 pleut") == "WORD 2 right pleut\nDONE s1 Il pleut."
+  })
+}
+
+test "each learner has their own schedule, whose words fall due as time passes" {
+  with_server(() => {
+    expect send("staff", "ADD fr s1 Il pleut.") == "OK"
+    for name in ["ann", "bo"] { log_in(name, name, enroll(name)) }
+    _ = send("ann", "NEXT\nANSWER s1 il pleu\nSKIP s1")
+    expect send("bo", "STATUS\nWORDS") == "OK words=0 due=0 allowance=3\nOK"
+    expect send("ann", "WORDS il").starts_with("CARD pleut level=0 due=")
+
+    move_clock(24h)
+    expect send("ann", "STATUS").starts_with("OK words=2 due=1 allowance=3 next=")
+    expect send("ann", "NEXT") == "LISTEN s1 words=2 due=1 new=0"
+    expect send("ann", "WORDS il") == "OK"
+  })
+}
+
+// This runs many times, with a crash, a power loss or a bad disk at each step in turn.
+test "whatever fails, an answer is saved whole or not at all, and a confirmed one is kept" {
+  with_server(() => {
+    expect send("staff", "ADD fr s1 Il pleut.") == "OK"
+    token = enroll("ann")
+    log_in("before", "ann", token)
+    _ = send("before", "NEXT")
+    reply = simulate(() => send("before", "ANSWER s1 il"))
+
+    log_in("after", "ann", token)
+    (status, prompt) = (send("after", "STATUS"), send("after", "NEXT"))
+    was_saved = status.starts_with("OK words=2 ") and prompt.starts_with("GAP s1 at=2 ")
+    was_dropped = status.starts_with("OK words=0 ") and prompt.starts_with("LISTEN s1 ")
+    expect was_saved or (was_dropped and not reply.contains("WORD"))
   })
 }
 

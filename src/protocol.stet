@@ -16,6 +16,8 @@ pub type LearnerRequest =
   | fix(id: SentenceId, typed: List<Text>)
   | show(SentenceId)
   | skip(SentenceId)
+  | status
+  | words(after: Text)
 
 pub fn parse_greeting(line: [u8]) -> Greeting {
   match as_text(line).words().list() {
@@ -53,6 +55,8 @@ pub fn parse_learner_request(line: [u8]) -> LearnerRequest {
     }
     "SHOW" => :show(parse_name(arguments))
     "SKIP" => :skip(parse_name(arguments))
+    "STATUS" => if arguments.is_empty() { :status } else { fail Rejection.bad }
+    "WORDS" => :words(arguments)
     else => fail Rejection.unknown
   }
 }

@@ -10,6 +10,7 @@ import server/rules
 import ./access { Pass, Student }
 import ./names { SentenceId }
 import ./picking
+import ./progress
 import ./protocol
 import ./rejection { Rejection }
 import ./replies { Prompt }
@@ -128,6 +129,9 @@ fn respond_to_learner(pass: Pass, request: protocol.LearnerRequest) -> Text {
       study.skip(edit state, student, id, now)
       "OK"
     })
+    :status => read_as(pass, progress.status)
+    :words(after) =>
+      read_as(pass, (state, student, now) => progress.words(state, student, after, now))
   }
 }
 
@@ -149,11 +153,20 @@ fn next_prompt(pass: Pass) -> Prompt {
 
 // Returns none if an exercise is already open.
 fn propose(pass: Pass) -> picking.Pick? {
+  read_as(pass, (state, student, now) => {
+    if state.exercises.has((student.name, student.course)) { return none }
+    some(picking.pick(state, student, now))
+  })
+}
+
+// Reads a snapshot of what's on disk, while other connections carry on.
+fn read_as<T: Copy + Owned>(
+  pass: Pass,
+  query: pure fn(State, Student, Moment) -> T uses nothing,
+) -> T {
   (state, now) = (database.state(), Clock.now())
   student = pass.student(state)
-  if state.exercises.has((student.name, student.course)) { return none }
-  pick = cores.compute(() => picking.pick(state, student, now)) else fail Rejection.busy
-  pick
+  cores.compute(() => query(state, student, now)) else fail Rejection.busy
 }
 
 // Runs a learner's command as one change, and waits until its edits are on disk.
