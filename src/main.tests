@@ -176,6 +176,17 @@ test "whatever fails, an answer is saved whole or not at all, and a confirmed on
   })
 }
 
+test "a learner finishes a sentence as it was, even if staff replace it" {
+  with_server(() => {
+    expect send("staff", "ADD fr s1 Oui.") == "OK"
+    log_in("ann", "ann", enroll("ann"))
+    _ = send("ann", "NEXT")
+    expect send("staff", "REMOVE fr s1\nREMOVE fr s1") == "OK\nERR missing"
+    expect send("staff", "ADD fr s1 Non merci.") == "OK"
+    expect send("ann", "ANSWER s1 oui") == "WORD 1 right oui\nDONE s1 Oui."
+  })
+}
+
 test "a client that doesn't sign in is dropped long before one that has" {
   with_server(() => {
     expect not write_bytes("silent", "", 1s).is_closed()

@@ -7,7 +7,10 @@ import ./state { Allowance }
 // A connection's first line.
 pub type Greeting = staff(token: Text) | learner(name: Name, token: Text, course: Course)
 
-pub type StaffRequest = add(course: Course, id: SentenceId, sentence: Sentence) | enroll(Name)
+pub type StaffRequest =
+  | add(course: Course, id: SentenceId, sentence: Sentence)
+  | remove(course: Course, id: SentenceId)
+  | enroll(Name)
 
 pub type LearnerRequest =
   | allow(Allowance)
@@ -34,6 +37,10 @@ pub fn parse_staff_request(line: [u8]) -> StaffRequest {
       (course, rest) = first_word(arguments)
       (id, text) = first_word(rest)
       :add(parse_name(course), parse_name(id), Sentence.parse(text))
+    }
+    "REMOVE" => {
+      (course, id) = first_word(arguments)
+      :remove(parse_name(course), parse_name(id))
     }
     "ENROLL" => :enroll(parse_name(arguments))
     else => fail Rejection.unknown

@@ -5,7 +5,7 @@ pub type Rejection =
   | busy     // The server can't do this just now.
   | bad      // An argument is missing, malformed or out of range.
   | long     // A sentence or an attempt has too many words or bytes.
-  | missing  // There's no such course.
+  | missing  // There's no such course or sentence.
   | stale    // That sentence isn't open, or isn't at the stage for this command.
   | exists   // The course has another sentence with that id.
   | full     // The course has no room for another sentence.

@@ -17,3 +17,9 @@ pub fn add_sentence(edit state: State, course: Course, id: SentenceId, sentence:
   if state.sentences.count_under(course) >= max_sentences_per_course { fail Rejection.full }
   state.sentences.insert((course, id), sentence)
 }
+
+// Learners keep the words that it taught them, and anyone who has it open can finish it.
+pub fn remove_sentence(edit state: State, course: Course, id: SentenceId) {
+  if not state.sentences.has((course, id)) { fail Rejection.missing }
+  state.sentences.remove((course, id))
+}

@@ -102,6 +102,13 @@ fn respond_to_staff(request: protocol.StaffRequest) -> Text {
       )
       "OK"
     }
+    :remove(course, id) => {
+      database.change(
+        rules.no_caller(),
+        (state, _) => staff.remove_sentence(edit state, course, id),
+      )
+      "OK"
+    }
     :enroll(name) => {
       token = codec.hex(Random.bytes(16))
       database.change(rules.no_caller(), (state, _) => access.enroll(edit state, name, token))
