@@ -37,7 +37,32 @@ pub State is store.Tables
 pub const database = saved_state.Database<State>.new()
 
 pub State is saved_state.Stored {
-  fn rules(_before: State, _after: State, edit _tx: saved_state.Tx) {}
+  // This runs after every change, and nothing is saved if a rule is broken.
+  fn rules(before: State, after: State, edit tx: saved_state.Tx) {
+    levels_are_earned = after.cards.all_changes(before.cards, (key, old_card, new_card) => {
+      (new_card?.level else 0) <= (old_card?.level else 0)
+        or (is_first_attempt_at(key, before, after) and (old_card?.due else tx.now) <= tx.now)
+    })
+
+    tx.guard_rule("a level only rises at a first attempt, when the word is due", levels_are_earned)
+
+    within_allowance = after.cards.all_changes(before.cards, ((name, course, _), _, _) => {
+      added = after.cards.count_under((name, course)) - before.cards.count_under((name, course))
+      added <= before.allowance(name, course)
+    })
+
+    tx.guard_rule("no change brings more new words than the learner allows", within_allowance)
+  }
+}
+
+// Whether a change is the first attempt at a sentence that has this card's word.
+fn is_first_attempt_at(card: (Name, Course, Text), before: State, after: State) -> Bool {
+  (name, course, word) = card
+  was_listening = before.exercises.get((name, course)) is some(exercise)
+    and exercise.correction is none
+    and exercise.sentence.vocabulary.has(word)
+  is_listening = after.exercises.get((name, course)) is some(current) and current.correction is none
+  was_listening and not is_listening
 }
 
 pub fn State.has_course(self, course: Course) -> Bool { @sentences.count_under(course) > 0 }

@@ -1,0 +1,44 @@
+// These tests break each rule in `State.rules` on purpose, which the commands never do.
+import ./fixtures { start }
+
+// Ann is listening to a sentence of four words. She knows "un", which is due after `due_in`.
+fn listening(due_in: Duration = 0s) -> State {
+  var state = State {}
+  exercise = Exercise { id: "s0", sentence: Sentence.parse("un deux trois quatre") }
+  state.exercises.put(("ann", "fr"), exercise)
+  state.cards.put(("ann", "fr", "un"), cards.review(none, :forgotten, start + due_in - 20h))
+  state
+}
+
+// Returns whether the rules let one change bring these words to level 1, and close the exercise.
+fn may_promote(before: State, words: [Str], closes: Bool = true) -> Bool {
+  var after = copy before, tx = saved_state.fake_tx("", start)
+  for word in words {
+    after.cards.put(("ann", "fr", word), cards.review(none, :remembered, start))
+  }
+
+  if closes { after.exercises.remove(("ann", "fr")) }
+  saved_state.run_rules(before, after, edit tx)
+  tx.broken_rule is none
+}
+
+test "a level only rises for a due word of the sentence, as its first attempt is graded" {
+  expect may_promote(listening(), ["un", "deux"])
+  expect not may_promote(listening(due_in: 1ms), ["un"])
+  expect not may_promote(listening(), ["cinq"])
+  expect not may_promote(listening(), ["un"], closes: false)
+
+  var correcting = listening()
+  expect correcting.exercises.update(("ann", "fr"), exercise => {
+    exercise.correction = Correction([])
+  })
+
+  expect not may_promote(correcting, ["un"])
+}
+
+test "a change can't add more words than the allowance" {
+  var state = listening()
+  state.preferences.put(("ann", "fr"), Preferences { allowance: 2 })
+  expect may_promote(state, ["un", "deux", "trois"])
+  expect not may_promote(state, ["deux", "trois", "quatre"])
+}
