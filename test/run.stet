@@ -1,0 +1,131 @@
+// Runs the built server at its largest sizes: a full course of the longest sentences, the costliest
+// answers, and many learners at once. The runner sets PROGRAM and PORT.
+import exec
+import net
+import settings
+import tasks
+import server/listener
+
+const token = "0123456789abcdef0123456789abcdef"
+const course_size = 50_000
+const uploaders = 50
+
+fn main() {
+  port = settings.port("PORT") else panic("PORT isn't set")
+  first = start_server(port)
+  timed("filling a course", () => fill_course(port))
+  timed("the costliest answers", () => answer_largest(port))
+  timed("20 learners at once", () => { _ = tasks.map_index(20, i => study(port, "learner-{i}")) })
+  _ = exec.stop(first, :kill, 10s)
+
+  second = start_server(port)
+  with_learner(port, "learner-0", "big", learner => {
+    check(ask(edit learner, "STATUS"), "OK words=50 due=0 allowance=50 ")
+  })
+
+  if exec.stop(second, :term, 10s) is not :exited(0) { panic("the server didn't stop cleanly") }
+}
+
+fn start_server(port: net.Port) -> exec.Child {
+  program = Env.get("PROGRAM") else panic("PROGRAM isn't set")
+  arguments: List<Text> = [
+    "STAFF_TOKENS=eve:{token}",
+    copy Str(program),
+    "--listen",
+    "127.0.0.1:{port}",
+  ]
+  command = exec.any_program("env", arguments)
+  :started(server) = exec.start(command, exec.Start { output: :pipe, error: :inherit })
+    else panic("the server didn't start")
+  if Exec.stream(server, :output)?.next() is none { panic("the server didn't start") }
+  server
+}
+
+fn timed<E>(name: Str, work: fn() fails E) {
+  began = Clock.monotonic()
+  work()
+  Console.print("{name}: {Clock.monotonic() - began}")
+}
+
+// Sends a request, and returns the last line of its reply.
+fn ask(edit connection: listener.Connection, request: Str) -> Text {
+  connection.send("{request}\n")
+  loop {
+    line = connection.read_line(10_000).utf8_lossy()
+    if not line.starts_with("WORD ") and not line.starts_with("EXTRA ") { return line }
+  }
+}
+
+fn check(reply: Str, prefix: Str) {
+  if not reply.starts_with(prefix) { panic("expected {prefix}, but got {reply}") }
+}
+
+fn with_client<E>(port: net.Port, greeting: Str, talk: fn(edit listener.Connection) fails E) {
+  socket = net.connect("127.0.0.1", port)
+  var connection = listener.wrap_outgoing(socket.id(), 120s)
+  check(ask(edit connection, greeting), "OK")
+  talk(edit connection)
+}
+
+fn with_learner<E>(
+  port: net.Port,
+  name: Str,
+  course: Str,
+  talk: fn(edit listener.Connection) fails E,
+) {
+  with_client(port, "STAFF {token}", staff => {
+    own_token = ask(edit staff, "ENROLL {name}").trim_prefix("OK ")
+    with_client(port, "LOGIN {name} {own_token} {course}", learner => talk(edit learner))
+  })
+}
+
+// Fifty different words of 19 bytes, from a vocabulary of 50,000.
+fn longest_sentence(number: Int) -> Text {
+  List.filled_by(50, i => "w{((number + 997 * i) % 50_000).zero_pad(18)}").join(" ") + "."
+}
+
+fn fill_course(port: net.Port) {
+  _ = tasks.map_index(uploaders, first => with_client(port, "STAFF {token}", staff => {
+    for number in first..course_size by uploaders {
+      check(ask(edit staff, "ADD big s{number} {longest_sentence(number)}"), "OK")
+    }
+  }))
+
+  with_client(
+    port,
+    "STAFF {token}",
+    staff => check(ask(edit staff, "ADD big extra Un."), "ERR full"),
+  )
+}
+
+// Every pair of words is of about the same length, so each is compared letter by letter.
+fn answer_largest(port: net.Port) {
+  long_word = "a".repeat(1_000)
+  with_client(
+    port,
+    "STAFF {token}",
+    staff => check(ask(edit staff, "ADD long s {long_word}"), "OK"),
+  )
+  with_learner(port, "ann", "long", learner => {
+    check(ask(edit learner, "NEXT"), "LISTEN s words=1 ")
+    check(ask(edit learner, "ANSWER s {"b".repeat(1_000)} {"c".repeat(1_000)}"), "GAP s at=1 ")
+  })
+
+  with_learner(port, "ann", "big", learner => {
+    check(ask(edit learner, "NEXT"), "NONE due=0 needs=50")
+    check(ask(edit learner, "ALLOW 50"), "OK")
+    check(ask(edit learner, "NEXT"), "LISTEN s0 words=50 due=0 new=50")
+    attempt = "{"x".repeat(19)} ".repeat(100)
+    check(ask(edit learner, "ANSWER s0 {attempt}"), "GAP s0 at=1 words=50 ")
+    check(ask(edit learner, "SHOW s0"), "COPY s0 at=1 words=50 ")
+    check(ask(edit learner, "FIX s0 {longest_sentence(0)}"), "DONE s0 ")
+  })
+}
+
+fn study(port: net.Port, name: Str) {
+  with_learner(port, name, "big", learner => {
+    check(ask(edit learner, "ALLOW 50"), "OK")
+    check(ask(edit learner, "NEXT"), "LISTEN s0 ")
+    check(ask(edit learner, "ANSWER s0 {longest_sentence(0)}"), "DONE s0 ")
+  })
+}
