@@ -13,9 +13,7 @@ pub fn align(expected: [Text], typed: [Text]) -> List<Verdict> {
   claim result.size == expected.size
 
   // A word is only right if it was typed exactly.
-  claim every i, verdict in result {
-    if verdict.mark is :right { verdict.typed_at is some(j) and typed.get(j) == expected[i] }
-  }
+  claim rights_were_typed(result, expected, typed)
 
   // The correct words that end an attempt are right, whatever went wrong before them.
   claim every n in 1..=min(expected.size, typed.size) {
@@ -48,6 +46,14 @@ pub fn align(expected: [Text], typed: [Text]) -> List<Verdict> {
   })
 }
 
+spec fn rights_were_typed(verdicts: [Verdict], expected: [Text], typed: [Text]) -> Bool {
+  verdicts.size <= expected.size and every i, verdict in verdicts {
+    if verdict.mark is :right {
+      verdict.typed_at is some(j) and j < typed.size and typed[j] == expected[i]
+    }
+  }
+}
+
 spec fn ends_alike(a: [Text], b: [Text], n: Int) -> Bool {
   n <= min(a.size, b.size) and every back in 1..=n { a[a.size - back] == b[b.size - back] }
 }
@@ -69,12 +75,18 @@ pub fn extra_words(verdicts: [Verdict], typed: [Text]) -> List<Text> {
 }
 
 fn count_common_start(a: [Text], b: [Text]) -> Size {
+  claim result <= min(a.size, b.size) and every i in 0..result { a[i] == b[i] }
+  claim result == min(a.size, b.size) or a[result] != b[result]
+
   var count: Size = 0
   while count < min(a.size, b.size) and a[count] == b[count] { count += 1 }
   count
 }
 
 fn count_common_end(a: [Text], b: [Text]) -> Size {
+  claim ends_alike(a, b, result)
+  claim result == min(a.size, b.size) or a[a.size - 1 - result] != b[b.size - 1 - result]
+
   var count: Size = 0
   while count < min(a.size, b.size) and a[a.size - 1 - count] == b[b.size - 1 - count] {
     count += 1
@@ -84,15 +96,28 @@ fn count_common_end(a: [Text], b: [Text]) -> Size {
 }
 
 fn align_middle(expected: [Text], typed: [Text]) -> List<Verdict> {
+  claim result.size == expected.size and rights_were_typed(result, expected, typed)
+  claim if typed.is_empty() {
+    every verdict in result { verdict.mark is :missed }
+  }
+
   var verdicts = align_in_order(expected, typed)
   mark_moved_words(edit verdicts, expected, typed)
   mark_swapped_neighbors(edit verdicts)
   verdicts
 }
 
+spec fn adds_no_rights(before: [Verdict], after: [Verdict]) -> Bool {
+  after.size == before.size
+    and every i, verdict in after { verdict.mark is not :right or verdict == before[i] }
+}
+
 // Finds the words that were typed exactly, but in the wrong place. That's a likelier story than a
 // misspelling, so "de … le" for "le … de" is a swap. It isn't likelier than a wrong accent.
 fn mark_moved_words(edit verdicts: List<Verdict>, expected: [Text], typed: [Text]) {
+  claim adds_no_rights(old verdicts, verdicts)
+  claim if typed.is_empty() { verdicts == old verdicts }
+
   for i, word in expected {
     if verdicts[i].mark is not :missed | :misspelled { continue }
     for j, attempt in typed {
@@ -110,6 +135,11 @@ fn mark_moved_words(edit verdicts: List<Verdict>, expected: [Text], typed: [Text
 
 // When two neighbors trade places, one of them is still in order, but both are to blame.
 fn mark_swapped_neighbors(edit verdicts: List<Verdict>) {
+  claim adds_no_rights(old verdicts, verdicts)
+  claim every i, verdict in old verdicts {
+    if verdict.mark is :missed { verdicts[i].mark is :missed }
+  }
+
   for i in 1..verdicts.size {
     (first, second) = (verdicts[i - 1], verdicts[i])
     if (first.mark, second.mark) is not (:swapped, :right) | (:right, :swapped) { continue }
@@ -126,6 +156,11 @@ fn mark_swapped_neighbors(edit verdicts: List<Verdict>) {
 // Pairs words without changing their order. It finds as many right words as it can, and among the
 // ways to do that, the most near misses.
 fn align_in_order(expected: [Text], typed: [Text]) -> List<Verdict> {
+  claim result.size == expected.size and rights_were_typed(result, expected, typed)
+  claim if typed.is_empty() {
+    every verdict in result { verdict.mark is :missed }
+  }
+
   pairs = expected.map(word => typed.map(attempt => likeness.compare(word, attempt)))
   best = best_scores(pairs, typed.size)
   var verdicts = List<Verdict>(), next: Size = 0
