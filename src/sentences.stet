@@ -15,7 +15,11 @@ pub type Sentence {
   pub readonly text: Text,
   pub readonly words: List<Word>,
   pub readonly vocabulary: List<Text>,
-}
+} where words.size <= max_words and vocabulary.size <= words.size
+  claim every word in @words { @vocabulary.has(word.key) }
+  claim every key in @vocabulary {
+    any word in @words { word.key == key }
+  }
 
 pub Sentence is store.Row
 pub Sentence is Equal

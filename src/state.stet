@@ -11,6 +11,9 @@ const default_allowance = 3
 // How many new words one sentence may bring.
 pub type Allowance = Int where 0 <= it <= sentences.max_words
 
+// A learner, a course and a word's key.
+pub type CardKey = (Name, Course, Text)
+
 pub data Learner { token_hash: [u8; 32] }
 pub data Preferences { allowance: Allowance }
 
@@ -26,7 +29,7 @@ pub data State {
   learners: store.Table<Name, Learner> = store.Table(),
   preferences: store.Table<(Name, Course), Preferences> = store.Table(),
   // A word is new to a learner until it has a card.
-  cards: store.Table<(Name, Course, Text), Card> = store.Table(),
+  cards: store.Table<CardKey, Card> = store.Table(),
   // The open exercise is stored, so that reconnecting doesn't start it afresh.
   exercises: store.Table<(Name, Course), Exercise> = store.Table(),
   hearings: store.Table<(Name, Course, SentenceId), Hearing> = store.Table(),
@@ -56,7 +59,7 @@ pub State is saved_state.Stored {
 }
 
 // Whether a change is the first attempt at a sentence that has this card's word.
-fn is_first_attempt_at(card: (Name, Course, Text), before: State, after: State) -> Bool {
+fn is_first_attempt_at(card: CardKey, before: State, after: State) -> Bool {
   (name, course, word) = card
   was_listening = before.exercises.get((name, course)) is some(exercise)
     and exercise.correction is none

@@ -8,10 +8,59 @@ import ./picking
 import ./rejection { Rejection }
 import ./replies { Feedback, Prompt }
 import ./sentences { Sentence }
-import ./state { Allowance, Exercise, Hearing, Preferences, State }
+import ./state { Allowance, CardKey, Exercise, Hearing, Preferences, State }
+
+// The sentence that the learner is listening to, if any, is within their allowance.
+spec fn open_sentence_fits(state: State, student: Student) -> Bool {
+  (name, course) = (student.name, student.course)
+  exercise = state.exercises.row((name, course)) else return true
+  exercise.correction is not none
+    or exercise.sentence.vocabulary.count(word => state.cards.row((name, course, word)) is none)
+      <= (state.preferences.row((name, course))?.allowance else 3)
+}
+
+spec fn level(state: State, key: CardKey) -> Int { state.cards.row(key)?.level else 0 }
+
+spec fn no_level_rises(before: State, after: State) -> Bool {
+  every key: CardKey { level(after, key) <= level(before, key) }
+}
+
+spec fn is_due_or_new(state: State, key: CardKey, now: Moment) -> Bool {
+  (state.cards.row(key)?.due else now) <= now
+}
+
+// A level only rises for a word of this learner's that was typed exactly, and was due or new.
+spec fn rise_is_earned(
+  before: State,
+  after: State,
+  key: CardKey,
+  student: Student,
+  typed: [Text],
+  now: Moment,
+) -> Bool {
+  (name, course, word) = key
+  level(after, key) <= level(before, key)
+    or (name == student.name
+      and course == student.course
+      and typed.has(word)
+      and is_due_or_new(before, key, now))
+}
+
+spec fn none_is_due_within_an_hour(
+  state: State,
+  student: Student,
+  words: [Text],
+  now: Moment,
+) -> Bool {
+  every word in words {
+    state.cards.row((student.name, student.course, word)) is some(card) and card.due >= now + 1h
+  }
+}
 
 // A sentence that's waiting for its answer is withdrawn if it no longer fits.
 pub fn set_allowance(edit state: State, student: Student, allowance: Allowance) {
+  claim open_sentence_fits(state, student)
+
   key = (student.name, student.course)
   state.preferences.put(key, Preferences { allowance })
   if state.exercises.get(key) is some(exercise) and not fits(state, student, exercise.sentence) {
@@ -22,6 +71,9 @@ pub fn set_allowance(edit state: State, student: Student, allowance: Allowance) 
 // Repeats the open exercise's prompt, or else begins the proposed sentence. Returns none if the
 // proposal is out of date.
 pub fn next(edit state: State, student: Student, proposed: SentenceId?, now: Moment) -> Prompt? {
+  claim if open_sentence_fits(old state, student) { open_sentence_fits(state, student) }
+  claim no_level_rises(old state, state)
+
   if state.exercises.get((student.name, student.course)) is some(exercise) {
     return carry_on(edit state, student, exercise, now)
   }
@@ -41,17 +93,40 @@ pub fn answer(
   typed: [Text],
   now: Moment,
 ) -> Feedback {
+  claim every key: CardKey { rise_is_earned(old state, state, key, student, typed, now) }
+
   exercise = open_exercise(state, student, id)
   if exercise.correction is not none { fail Rejection.stale }
-  expected = exercise.sentence.keys()
-  verdicts = alignment.align(expected, typed)
-  for word in exercise.sentence.vocabulary {
-    key = (student.name, student.course, word)
-    state.cards.put(key, cards.review(state.cards.get(key), recall(word, expected, verdicts), now))
-  }
-
+  verdicts = grade(edit state, student, exercise.sentence, typed, now)
   answered = Exercise { ..exercise, correction: Correction(verdicts) }
   Feedback { first: 0, verdicts, typed, prompt: carry_on(edit state, student, answered, now) }
+}
+
+fn grade(
+  edit state: State,
+  student: Student,
+  sentence: Sentence,
+  typed: [Text],
+  now: Moment,
+) -> List<Verdict> {
+  claim every key: CardKey { rise_is_earned(old state, state, key, student, typed, now) }
+
+  expected = sentence.keys()
+  verdicts = alignment.align(expected, typed)
+  for word in sentence.vocabulary {
+    invariant every key: CardKey { rise_is_earned(old state, state, key, student, typed, now) }
+    invariant every key: CardKey {
+      if is_due_or_new(state, key, now) { is_due_or_new(old state, key, now) }
+    }
+
+    key = (student.name, student.course, word)
+    word_recall = recall(word, expected, verdicts)
+    prove expected.has(word)
+    prove if word_recall is :remembered { typed.has(word) }
+    state.cards.put(key, cards.review(state.cards.get(key), word_recall, now))
+  }
+
+  verdicts
 }
 
 // A word that comes twice in a sentence is judged by its worse showing.
@@ -81,6 +156,8 @@ pub fn fix(
   typed: [Text],
   now: Moment,
 ) -> Feedback {
+  claim no_level_rises(old state, state)
+
   (sentence, before, part) = open_correction(state, student, id)
   verdicts = alignment.align(sentence.keys()[part.first..part.end], typed)
   var correction = before
@@ -94,6 +171,8 @@ pub fn fix(
 }
 
 pub fn show(edit state: State, student: Student, id: SentenceId, now: Moment) -> Prompt {
+  claim no_level_rises(old state, state)
+
   (sentence, before, part) = open_correction(state, student, id)
   var correction = before
   give_away(edit state, student, sentence, edit correction, part, now)
@@ -109,6 +188,8 @@ fn give_away(
   part: Part,
   now: Moment,
 ) {
+  claim no_level_rises(old state, state)
+
   correction.show(part)
   for word in sentence.words[part.first..part.end] {
     key = (student.name, student.course, word.key)
@@ -158,6 +239,11 @@ fn count_due(state: State, student: Student, sentence: Sentence, now: Moment) ->
 // Saves the exercise, or closes it if nothing is left to correct, and says what comes next. Every
 // prompt that spells out words of a sentence comes from here.
 fn carry_on(edit state: State, student: Student, exercise: Exercise, now: Moment) -> Prompt {
+  claim no_level_rises(old state, state)
+  claim if result is not :listen(_, _, _, _) {
+    none_is_due_within_an_hour(state, student, exercise.sentence.vocabulary, now)
+  }
+
   (id, sentence) = (exercise.id, exercise.sentence)
   state.exercises.put((student.name, student.course), exercise)
   correction = exercise.correction else {
@@ -177,6 +263,9 @@ fn carry_on(edit state: State, student: Student, exercise: Exercise, now: Moment
 }
 
 fn put_off_reviews(edit state: State, student: Student, shown: [Text], now: Moment) {
+  claim no_level_rises(old state, state)
+  claim none_is_due_within_an_hour(state, student, shown, now)
+
   for word in shown {
     key = (student.name, student.course, word)
     card = state.cards.get(key) else panic("the first attempt gave each word a card")
