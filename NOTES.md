@@ -16,3 +16,19 @@ SPEC.md is a brief. These were decided here, and the owner may want them otherwi
 5. Each word has its own review date, which a mistake in another word doesn't touch.
 6. Progress that the server has confirmed is never lost, and one answer never counts twice.
 7. Nobody else can see or change my progress.
+
+## Other rules
+- Case and punctuation don't count. An apostrophe inside a word does ("l'eau" is one word), and a hyphen separates two.
+- Words are found by spaces and punctuation, so a sentence in Chinese, Japanese or Thai needs spaces between its words, and so does the attempt.
+- Case follows no one language, so a Turkish capital I is taken for i and not ı.
+- A plain spelling of œ, ß or ł is a wrong accent.
+- A misspelling has up to one typo from two letters on, two from five and three from eight. Anything further off is a missed word and an extra one.
+- Two neighbors that trade places are both swapped, unless a missed word is beside them. Then, as with a word that moved further, only one is.
+- Extra words are reported, but cost nothing and need no correction.
+- A word that comes twice in a sentence counts once as due or new, and is scheduled by its worse mark.
+- A word stops being new when a sentence that has it is answered. Skipping a sentence changes no level.
+- A sentence that was finished or skipped isn't picked again for an hour. Between equal scores, the one heard longest ago wins, and then the shortest.
+- A learner has one open sentence in each course, which all their devices share. It's withdrawn if it's unanswered and a lower allowance no longer fits it.
+- A learner can finish a sentence that staff have removed, and keeps its words.
+- Adding the same sentence under the same id again does nothing. A course exists while it has a sentence.
+- Staff are trusted: they can get a new token for any learner.

@@ -1,3 +1,115 @@
 # Dictation review server
 
-A TCP server for dictation practice. SPEC.md is the brief, and NOTES.md has the rules.
+A TCP server for dictation practice. A learner's app plays a sentence, and the learner types what they caught. The server lines the attempt up with the sentence, has the learner correct the parts that went wrong, and gives each word its own review date. It picks sentences that have many due words and few new ones.
+
+## Running it
+
+    stet build
+    export STAFF_TOKENS=eve:$(openssl rand -hex 16)
+    tmp/main --listen 127.0.0.1:7000 --data data
+
+`STAFF_TOKENS` is a list of `name:token` pairs, separated by commas. The protocol is plain text, so put a TLS proxy in front of it on any network that you don't trust.
+
+Staff add sentences and enroll learners. Here `>` marks what a client sends, and `TOKEN` stands for a token:
+
+    > STAFF TOKEN
+    OK
+    > ADD fr s1 Le vieux chat noir a déjà mangé.
+    OK
+    > ENROLL ann
+    OK TOKEN
+
+Ann then studies, on a connection of her own:
+
+    > LOGIN ann TOKEN fr
+    OK
+    > NEXT
+    NONE due=0 needs=7
+    > ALLOW 7
+    OK
+    > NEXT
+    LISTEN s1 words=7 due=0 new=7
+    > ANSWER s1 le vieu noir chat a deja
+    WORD 1 right le
+    WORD 2 misspelled vieu
+    WORD 3 swapped chat
+    WORD 4 swapped noir
+    WORD 5 right a
+    WORD 6 accent deja
+    WORD 7 missed
+    GAP s1 at=2 words=3 tries=3 Le [___ ___ ___] a ___ ___.
+    > FIX s1 vieux chat noir
+    WORD 2 right vieux
+    WORD 3 right chat
+    WORD 4 right noir
+    GAP s1 at=6 words=2 tries=3 Le vieux chat noir a [___ ___].
+    > SHOW s1
+    COPY s1 at=6 words=2 Le vieux chat noir a [déjà mangé].
+    > FIX s1 déjà mangé
+    WORD 6 right déjà
+    WORD 7 right mangé
+    DONE s1 Le vieux chat noir a déjà mangé.
+    > NEXT
+    NONE due=0
+
+## The protocol
+A request is one line of UTF-8, of up to 2,048 bytes. A reply is any number of `WORD`, `EXTRA` or `CARD` lines, and then one line of another kind. A connection begins with `STAFF token` or `LOGIN name token course`. Names, courses and ids are 1 to 64 of `a-z 0-9 - _ .`
+
+| Staff send | To |
+|-|-|
+| `ADD course id text` | add a sentence, of up to 50 words and 1,000 bytes. A course holds 50,000. The app finds the recording by its id |
+| `REMOVE course id` | remove one |
+| `ENROLL name` | get a learner's token. Doing it again replaces the token and keeps their progress |
+
+| A learner sends | To |
+|-|-|
+| `ALLOW n` | allow 0 to 50 new words in a sentence of this course. It starts at 3 |
+| `NEXT` | get a sentence, or the prompt of the one that's still open |
+| `ANSWER id text` | make the first attempt, of 0 to 100 words |
+| `FIX id text` | retype the part in brackets |
+| `SHOW id` | see that part. Three tries in a row with no word right show it too |
+| `SKIP id` | put the sentence aside at any stage |
+| `STATUS` | get `OK words=… due=… allowance=…`, with `next=` and the soonest review if there is one |
+| `WORDS [after]` | list up to 100 lines of `CARD word level=… due=…`, and then `OK`, or `MORE` to ask again after the last word. Words that are due within an hour are left out |
+
+| The server says | Meaning |
+|-|-|
+| `LISTEN id words= due= new=` | Play this sentence. Once `due` is 0, there's no review left to offer |
+| `NONE due= [needs=]` | No sentence suits. An allowance of `needs` would let one through |
+| `WORD position mark [typed]` | The mark is `right`, `accent`, `misspelled`, `swapped` or `missed` |
+| `EXTRA typed` | This stands for no word of the sentence |
+| `GAP id at= words= tries= outline` | Retype the hidden part |
+| `COPY id at= words= outline` | Retype the part that's shown |
+| `DONE id text` | The sentence is finished |
+| `ERR reason` | Nothing changed. src/rejection.stet explains each reason |
+
+The server closes the connection after `ERR unknown`, `ERR denied`, a failed sign-in, a line that's too long, or 15 minutes of silence. It also does after `ERR down`, which means that a change may or may not have been saved. Sign in again, and `NEXT` says where things stand.
+
+## The schedule
+Each word has a level from 0 to 8, which stands for an interval of 1, 2, 4 and so on up to 256 days, less four hours.
+
+| In the first attempt, the word was | Its level | Its next review |
+|-|-|-|
+| right, and due or new | goes up by one | after that level's interval |
+| right, but not due | stays | stays, but is at least an hour away |
+| misspelled, wrongly accented or swapped | goes down by one | in 20 hours |
+| missed, or had to be shown later | goes to 0 | in 20 hours |
+
+Sentences with a due word come first. Among them, each due word scores two and each new word costs one.
+
+## What's proved
+These are about lists of words. Splitting text into words, and reading and writing the protocol's lines, are only tested.
+- If an attempt is the sentence with one word left out, that word is missed and every other is right. The correct words that end an attempt are right, whatever went wrong before them.
+- A word is marked right only if the attempt has exactly that word.
+- An answer raises a word's level only if the learner typed that word and it was due or new. `FIX`, `SHOW` and `NEXT` never raise a level.
+- The function that makes `GAP`, `COPY` and `DONE` leaves none of the sentence's words due within an hour, so typing them in that time earns nothing. That `WORDS` gives nothing away is only tested.
+- `ALLOW` leaves no unanswered sentence open that has more new words than it allows, and `NEXT` never opens one.
+
+Two rules are also checked on every change, which isn't saved if it breaks one: a level only rises at a first attempt, when the word is due, and no change adds more words than the learner allows.
+
+The rest is only tested. That includes an omitted word among other mistakes, telling the kinds of mistake apart, the intervals, picking the best sentence, sign-in, two devices at once, and that confirmed progress survives a crash.
+
+## The code
+main.stet starts the server, talk.stet handles a connection, and protocol.stet and replies.stet read and write its lines. The commands are in study.stet, progress.stet, staff.stet and access.stet, and the stored tables in state.stet. They build on sentences.stet, likeness.stet, alignment.stet, corrections.stet, cards.stet and picking.stet.
+
+`NEXT` reads the whole course. A full course of the longest sentences takes it about 80 ms, and 400 MB of memory to hold.
