@@ -68,17 +68,32 @@ pub fn set_allowance(edit state: State, student: Student, allowance: Allowance) 
   }
 }
 
+// What NEXT should do, going by a snapshot of the state.
+pub type Proposal =
+  | reply(Prompt)  // Nothing has to change.
+  | resume         // The open exercise goes on.
+  | begin(SentenceId)
+
+pub fn propose(state: State, student: Student, now: Moment) -> Proposal {
+  if state.exercises.has((student.name, student.course)) { return :resume }
+  match picking.pick(state, student, now) {
+    :sentence(id) => :begin(id)
+    :nothing(due, allowance_needed) => :reply(:nothing(due, allowance_needed))
+  }
+}
+
 // Repeats the open exercise's prompt, or else begins the proposed sentence. Returns none if the
 // proposal is out of date.
-pub fn next(edit state: State, student: Student, proposed: SentenceId?, now: Moment) -> Prompt? {
+pub fn next(edit state: State, student: Student, proposal: Proposal, now: Moment) -> Prompt? {
   claim if open_sentence_fits(old state, student) { open_sentence_fits(state, student) }
   claim no_level_rises(old state, state)
 
+  if proposal is :reply(prompt) { return prompt }
   if state.exercises.get((student.name, student.course)) is some(exercise) {
     return carry_on(edit state, student, exercise, now)
   }
 
-  id = try proposed
+  :begin(id) = proposal else return none
   sentence = try state.sentences.get((student.course, id))
   if not fits(state, student, sentence) { return none }
   if picking.was_just_heard(state, student, id, now) { return none }

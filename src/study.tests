@@ -2,12 +2,8 @@ import ./fixtures { ann, start, state_with }
 
 // Returns the reply to NEXT.
 fn ask(edit state: State, now: Moment = start) -> Text {
-  proposed: SentenceId? = match picking.pick(state, ann(state), now) {
-    :sentence(id) => id
-    :nothing(_, _) => none
-  }
-
-  next(edit state, ann(state), proposed, now)?.line() else "NONE"
+  proposal = propose(state, ann(state), now)
+  next(edit state, ann(state), proposal, now)?.line() else panic("the proposal was refused")
 }
 
 fn open_id(state: State) -> SentenceId {
@@ -37,7 +33,7 @@ test "a perfect answer ends the exercise, and its words come back when they're d
     == "WORD 1 right le\nWORD 2 right chat\nWORD 3 right le\nWORD 4 right chat\nDONE s0 Le chat, le chat !"
   expect schedule(state) == "chat:1:44 le:1:44"
   expect answer(edit state, ann(state), "s0", [], start) fails :stale
-  expect ask(edit state, start + 43h) == "NONE"
+  expect ask(edit state, start + 43h) == "NONE due=0"
   expect ask(edit state, start + 44h) == "LISTEN s0 words=4 due=2 new=0"
 }
 
@@ -76,7 +72,7 @@ test "a sentence stays open until it's skipped, and then rests for an hour" {
   expect ask(edit state) == "LISTEN s1 words=4 due=0 new=3"
 
   skip(edit state, ann(state), "s1", start)
-  expect ask(edit state) == "NONE"
+  expect ask(edit state) == "NONE due=0"
   expect ask(edit state, start + 1h) == "LISTEN s0 words=2 due=0 new=2"
   expect state.cards.size() == 0
 }
@@ -87,7 +83,7 @@ test "lowering the allowance withdraws a sentence only if it no longer fits" {
   set_allowance(edit state, ann(state), 2)
   expect state.exercises.size() == 1
   set_allowance(edit state, ann(state), 1)
-  expect ask(edit state) == "NONE"
+  expect ask(edit state) == "NONE due=0 needs=2"
 }
 
 test "a proposal that's out of date is refused" {
@@ -95,7 +91,7 @@ test "a proposal that's out of date is refused" {
   _ = ask(edit state)
   skip(edit state, ann(state), "s1", start)
   for id in ["s0", "s1", "gone"] {
-    expect next(edit state, ann(state), fixtures.name(id), start) is none
+    expect next(edit state, ann(state), :begin(fixtures.name(id)), start) is none
   }
 }
 

@@ -8,8 +8,6 @@ import server/config
 import server/listener
 import server/rules
 import ./access { Pass, Student }
-import ./names { SentenceId }
-import ./picking
 import ./progress
 import ./protocol
 import ./rejection { Rejection }
@@ -145,25 +143,13 @@ fn respond_to_learner(pass: Pass, request: protocol.LearnerRequest) -> Text {
 // A proposal only goes out of date if staff or the learner's other device act while it's made.
 fn next_prompt(pass: Pass) -> Prompt {
   for _ in 0..max_proposals {
-    proposed: SentenceId? = match propose(pass) {
-      some(:sentence(id)) => id
-      some(:nothing(due, allowance_needed)) => return :nothing(due, allowance_needed)
-      none => none
-    }
-
-    begun = change_as(pass, (state, student, now) => study.next(edit state, student, proposed, now))
+    proposal = read_as(pass, study.propose)
+    if proposal is :reply(prompt) { return prompt }  // This needn't wait for other changes.
+    begun = change_as(pass, (state, student, now) => study.next(edit state, student, proposal, now))
     if begun is some(prompt) { return prompt }
   }
 
   fail Rejection.busy
-}
-
-// Returns none if an exercise is already open.
-fn propose(pass: Pass) -> picking.Pick? {
-  read_as(pass, (state, student, now) => {
-    if state.exercises.has((student.name, student.course)) { return none }
-    some(picking.pick(state, student, now))
-  })
 }
 
 // Reads a snapshot of what's on disk, while other connections carry on.

@@ -43,13 +43,9 @@ fn Observer.reply_to(edit self, action: Action, typed: [Text]) -> Text {
   (student, id) = (ann(@state), fixtures.name("s{@sentence}"))
   match action {
     :next => {
-      proposed: SentenceId? = if picking.pick(@state, student, @now) is :sentence(picked) {
-        picked
-      } else {
-        none
-      }
-
-      study.next(edit @state, student, proposed, @now)?.line() else "NONE"
+      proposal = study.propose(@state, student, @now)
+      study.next(edit @state, student, proposal, @now)?.line()
+        else panic("the proposal was refused")
     }
     :answer => study.answer(edit @state, student, id, typed, @now).lines()
     :fix => study.fix(edit @state, student, id, typed, @now).lines()
