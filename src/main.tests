@@ -159,6 +159,105 @@ test "each learner has their own schedule, whose words fall due as time passes" 
   })
 }
 
+// Ann finishes s1 and leaves s2 unanswered, as an app does when it's told that nothing is due.
+fn with_sentence_left_open(scenario: fn(Str)) {
+  with_server(() => {
+    expect send("staff", "ADD fr s1 Il pleut.\nADD fr s2 Bonjour Marie.") == "OK\nOK"
+    token = enroll("ann")
+    log_in("ann", "ann", token)
+    expect send("ann", "NEXT\nANSWER s1 il pleut").ends_with("\nDONE s1 Il pleut.")
+    expect send("ann", "NEXT") == "LISTEN s2 words=2 due=0 new=2"
+    scenario(token)
+  })
+}
+
+test "an unanswered sentence with no due word gives way to a review, and doesn't rest" {
+  with_sentence_left_open(_ => {
+    move_clock(48h)
+    expect send("ann", "STATUS").starts_with("OK words=2 due=2 ")
+    expect send("ann", "NEXT") == "LISTEN s1 words=2 due=2 new=0"
+    for request in ["ANSWER s2 bonjour marie", "FIX s2 bonjour", "SHOW s2", "SKIP s2"] {
+      expect send("ann", request) == "ERR stale"
+    }
+
+    expect send("ann", "ANSWER s1 il pleut").ends_with("\nDONE s1 Il pleut.")
+    expect send("ann", "NEXT") == "LISTEN s2 words=2 due=0 new=2"
+  })
+}
+
+test "an unanswered sentence is repeated until a word falls due" {
+  with_sentence_left_open(_ => {
+    move_clock(43h)
+    expect send("ann", "NEXT") == "LISTEN s2 words=2 due=0 new=2"
+    move_clock(1h)
+    expect send("ann", "NEXT") == "LISTEN s1 words=2 due=2 new=0"
+  })
+}
+
+test "time alone withdraws no sentence" {
+  with_sentence_left_open(_ => {
+    move_clock(48h)
+    expect send("ann", "ANSWER s2 bonjour marie").ends_with("\nDONE s2 Bonjour Marie.")
+  })
+}
+
+test "an answered sentence stays open though a review is waiting" {
+  with_sentence_left_open(_ => {
+    _ = send("ann", "ANSWER s2 bonjour")
+    move_clock(48h)
+    expect send("ann", "NEXT") == "GAP s2 at=2 words=1 tries=3 Bonjour [___]."
+  })
+}
+
+test "an unanswered sentence with a due word stays open though another would score higher" {
+  with_server(() => {
+    expect send("staff", "ADD fr s1 Il pleut.\nADD fr s2 Il neige.") == "OK\nOK"
+    log_in("ann", "ann", enroll("ann"))
+    _ = send("ann", "NEXT\nANSWER s1 il pleut")
+    expect send("ann", "NEXT") == "LISTEN s2 words=2 due=0 new=1"
+    move_clock(48h)
+    expect send("ann", "NEXT") == "LISTEN s2 words=2 due=1 new=1"
+  })
+}
+
+test "an unanswered sentence gives way only to a review that's within the allowance" {
+  with_sentence_left_open(_ => {
+    expect send("staff", "ADD fr s3 Il pleut sur toute la ville.") == "OK"
+    expect send("staff", "ADD fr s4 Oui.\nREMOVE fr s1") == "OK\nOK"
+    move_clock(48h)
+    expect send("ann", "NEXT") == "LISTEN s2 words=2 due=0 new=2"
+    expect send("ann", "ALLOW 4\nNEXT") == "OK\nLISTEN s3 words=6 due=2 new=4"
+  })
+}
+
+test "an unanswered sentence gives way to a review that staff have put under its id" {
+  with_sentence_left_open(_ => {
+    expect send("staff", "REMOVE fr s1\nREMOVE fr s2") == "OK\nOK"
+    move_clock(48h)
+    expect send("ann", "NEXT") == "LISTEN s2 words=2 due=0 new=2"
+    expect send("staff", "ADD fr s2 Il neige.") == "OK"
+    expect send("ann", "NEXT") == "LISTEN s2 words=2 due=1 new=1"
+  })
+}
+
+test "a sentence that one device answers as another asks for a review is graded or withdrawn" {
+  with_sentence_left_open(token => {
+    log_in("tablet", "ann", token)
+    move_clock(48h)
+    (prompt, feedback) = simulate(
+      only: [],
+      () => tasks.all(() => send("ann", "NEXT"), () => send("tablet", "ANSWER s2 bonjour")),
+    )
+    if feedback == "ERR stale" {
+      expect prompt == "LISTEN s1 words=2 due=2 new=0"
+    } else {
+      expect prompt == "GAP s2 at=2 words=1 tries=3 Bonjour [___]."
+    }
+
+    expect send("tablet", "NEXT") == prompt
+  })
+}
+
 // This runs many times, with a crash, a power loss or a bad disk at each step in turn.
 test "whatever fails, an answer is saved whole or not at all, and a confirmed one is kept" {
   with_server(() => {

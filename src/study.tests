@@ -95,6 +95,21 @@ test "a proposal that's out of date is refused" {
   }
 }
 
+test "a review isn't begun once another device has reviewed its words" {
+  var state = state_with(["Un.", "Un deux trois.", "Oui."])
+  for word in ["un", "deux", "oui"] {
+    state.cards.put(("ann", "fr", word), cards.review(none, :remembered, start - 100h))
+  }
+
+  set_allowance(edit state, ann(state), 0)
+  proposal = propose(state, ann(state), start)  // This is for s0.
+  set_allowance(edit state, ann(state), 1)
+  expect ask(edit state) == "LISTEN s1 words=3 due=2 new=1"
+  _ = attempt(edit state, "un deux trois")
+  expect next(edit state, ann(state), proposal, start) is none
+  expect ask(edit state) == "LISTEN s2 words=1 due=1 new=0"
+}
+
 // Returns a state in which "le", "chat" and "dort" are at level 2 and due, and s0 is open.
 fn reviewing(texts: [Str]) -> State {
   var state = state_with(texts)
