@@ -16,6 +16,8 @@ SPEC.md is a brief. These were decided here, and the owner may want them otherwi
 5. Each word has its own review date, which a mistake in another word doesn't touch.
 6. Progress that the server has confirmed is never lost, and one answer never counts twice.
 7. Nobody else can see or change my progress.
+8. `NEXT` never gives me `LISTEN` with `due=0`, or `NONE`, while there's a sentence that it could pick to review a due word of mine.
+9. A sentence that I've answered stays open until I finish or skip it.
 
 ## Other rules
 - Case and punctuation don't count. An apostrophe inside a word does ("l'eau" is one word), and a hyphen separates two.
@@ -28,7 +30,9 @@ SPEC.md is a brief. These were decided here, and the owner may want them otherwi
 - A word that comes twice in a sentence counts once as due or new, and is scheduled by its worse mark.
 - A word stops being new when a sentence that has it is answered. Skipping a sentence changes no level.
 - A sentence that was finished or skipped isn't picked again for an hour. Between equal scores, the one heard longest ago wins, and then the shortest.
-- A learner has one open sentence in each course, which all their devices share. It's withdrawn if it's unanswered and a lower allowance no longer fits it.
+- A learner has one open sentence in each course, which all their devices share. It's withdrawn if it's unanswered and a lower allowance no longer fits it, or if `NEXT` replaces it with a review.
+- A withdrawn sentence wasn't skipped: it doesn't rest, doesn't count as heard and changes no word's schedule. A command that names it gets `ERR stale` until it's picked again. Time alone withdraws nothing.
+- `NEXT` looks for a review when it starts. One that only becomes possible while it runs, by the clock, by staff or by another device, may wait for the following `NEXT`.
 - A learner can finish a sentence that staff have removed, and keeps its words.
 - Adding the same sentence under the same id again does nothing. A course exists while it has a sentence.
 - Staff are trusted: they can get a new token for any learner.

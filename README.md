@@ -64,7 +64,7 @@ A request is one line of UTF-8, of up to 2,048 bytes. A reply is any number of `
 | A learner sends | To |
 |-|-|
 | `ALLOW n` | allow 0 to 50 new words in a sentence of this course. It starts at 3 |
-| `NEXT` | get a sentence, or the prompt of the one that's still open |
+| `NEXT` | get a sentence, or the prompt of the one that's still open. If that one is unanswered and has no due word, and a sentence with a due word can be picked, it's withdrawn for that sentence |
 | `ANSWER id text` | make the first attempt, of 0 to 100 words |
 | `FIX id text` | retype the part in brackets |
 | `SHOW id` | see that part. Three tries in a row with no word right show it too |

@@ -4,8 +4,12 @@ import ./access { Student }
 import ./names { SentenceId }
 import ./state { State }
 
+// A review is a sentence with a due word, and an introduction is picked only if there's no review.
 // `allowance_needed` is the lowest allowance that would let a sentence through, if any would.
-pub type Pick = sentence(SentenceId) | nothing(due: Size, allowance_needed: Size?)
+pub type Pick =
+  | review(SentenceId)
+  | introduction(SentenceId)
+  | nothing(due: Size, allowance_needed: Size?)
 
 // A sentence that was finished or skipped isn't picked again for this long.
 const repeat_delay = 1h
@@ -39,8 +43,15 @@ pub fn pick(state: State, student: Student, now: Moment) -> Pick {
     best = (candidate, id)
   }
 
-  (_, id) = best else return :nothing(is_due.count((_, due) => due), allowance_needed)
-  :sentence(id)
+  (highest, id) = best else return :nothing(is_due.count((_, due) => due), allowance_needed)
+  if highest.0 { :review(id) } else { :introduction(id) }
+}
+
+// Returns what `pick` does, if that's a review. It doesn't read the course when no word is due.
+pub fn pick_review(state: State, student: Student, now: Moment) -> SentenceId? {
+  own_cards = state.cards.all().under((student.name, student.course)).values()
+  if not own_cards.any(card => card.is_due(now)) { return none }
+  if pick(state, student, now) is :review(id) { id } else { none }
 }
 
 pub fn was_just_heard(state: State, student: Student, id: SentenceId, now: Moment) -> Bool {

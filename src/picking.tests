@@ -20,7 +20,7 @@ fn course(texts: [Str], allowance: Allowance = 3) -> State {
 
 fn picked(state: State) -> Text {
   match pick(state, ann(state), start) {
-    :sentence(id) => id
+    :review(id) | :introduction(id) => id
     :nothing(due, needed) => "{due} due, needs {needed else -1}"
   }
 }

@@ -70,34 +70,48 @@ pub fn set_allowance(edit state: State, student: Student, allowance: Allowance) 
 
 // What NEXT should do, going by a snapshot of the state.
 pub type Proposal =
-  | reply(Prompt)  // Nothing has to change.
-  | resume         // The open exercise goes on.
-  | begin(SentenceId)
+  | reply(Prompt)  // There's no review to offer, and nothing has to change.
+  | resume         // The open exercise comes before any review.
+  | review(SentenceId)
+  | introduce(SentenceId)  // There's no review to offer, and no exercise is open.
 
 pub fn propose(state: State, student: Student, now: Moment) -> Proposal {
-  if state.exercises.has((student.name, student.course)) { return :resume }
+  if state.exercises.get((student.name, student.course)) is some(exercise) {
+    if holds_its_place(state, student, exercise, now) { return :resume }
+    if picking.pick_review(state, student, now) is some(id) { return :review(id) }
+    return :reply(listen_prompt(state, student, exercise, now))
+  }
+
   match picking.pick(state, student, now) {
-    :sentence(id) => :begin(id)
+    :review(id) => :review(id)
+    :introduction(id) => :introduce(id)
     :nothing(due, allowance_needed) => :reply(:nothing(due, allowance_needed))
   }
 }
 
-// Repeats the open exercise's prompt, or else begins the proposed sentence. Returns none if the
-// proposal is out of date.
+// Repeats the open exercise's prompt, or begins the proposed sentence, which withdraws any that's
+// open. Returns none if the proposal is out of date.
 pub fn next(edit state: State, student: Student, proposal: Proposal, now: Moment) -> Prompt? {
   claim if open_sentence_fits(old state, student) { open_sentence_fits(state, student) }
   claim no_level_rises(old state, state)
 
   if proposal is :reply(prompt) { return prompt }
-  if state.exercises.get((student.name, student.course)) is some(exercise) {
+  if state.exercises.get((student.name, student.course)) is some(exercise)
+      and (proposal is :introduce(_) or holds_its_place(state, student, exercise, now)) {
     return carry_on(edit state, student, exercise, now)
   }
 
-  :begin(id) = proposal else return none
+  :review(id) | :introduce(id) = proposal else return none
   sentence = try state.sentences.get((student.course, id))
   if not fits(state, student, sentence) { return none }
   if picking.was_just_heard(state, student, id, now) { return none }
+  if proposal is :review(_) and count_due(state, student, sentence, now) == 0 { return none }
   carry_on(edit state, student, Exercise { id, sentence }, now)
+}
+
+// An open exercise gives way to a review, unless it's been answered or is a review itself.
+fn holds_its_place(state: State, student: Student, exercise: Exercise, now: Moment) -> Bool {
+  exercise.correction is not none or count_due(state, student, exercise.sentence, now) > 0
 }
 
 // Grades the first attempt at a sentence, and reschedules each of its words.
@@ -249,6 +263,12 @@ fn count_due(state: State, student: Student, sentence: Sentence, now: Moment) ->
   })
 }
 
+fn listen_prompt(state: State, student: Student, exercise: Exercise, now: Moment) -> Prompt {
+  sentence = exercise.sentence
+  due = count_due(state, student, sentence, now)
+  :listen(exercise.id, sentence.words.size, due, count_new(state, student, sentence))
+}
+
 // Saves the exercise, or closes it if nothing is left to correct, and says what comes next. Every
 // prompt that spells out words of a sentence comes from here.
 fn carry_on(edit state: State, student: Student, exercise: Exercise, now: Moment) -> Prompt {
@@ -259,11 +279,7 @@ fn carry_on(edit state: State, student: Student, exercise: Exercise, now: Moment
 
   (id, sentence) = (exercise.id, exercise.sentence)
   state.exercises.put((student.name, student.course), exercise)
-  correction = exercise.correction else {
-    due = count_due(state, student, sentence, now)
-    return :listen(id, sentence.words.size, due, count_new(state, student, sentence))
-  }
-
+  correction = exercise.correction else return listen_prompt(state, student, exercise, now)
   put_off_reviews(edit state, student, sentence.vocabulary, now)
   part = correction.part() else {
     close_exercise(edit state, student, id, now)
