@@ -2,6 +2,7 @@
 // reads the whole course and other learners' changes shouldn't wait for that.
 import ./access { Student }
 import ./names { SentenceId }
+import ./sentences { Sentence }
 import ./state { State }
 
 // A review is a sentence with a due word, and an introduction is picked only if there's no review.
@@ -23,11 +24,45 @@ fn rank(due: Size, new: Size, since_heard: Duration, length: Size) -> Rank {
   (due > 0, 2 * due - new, since_heard, -length)
 }
 
+pub spec fn has_due_word(state: State, student: Student, sentence: Sentence, now: Moment) -> Bool {
+  any word in sentence.vocabulary {
+    state.cards.row((student.name, student.course, word)) is some(card) and card.due <= now
+  }
+}
+
+// The course has this sentence, which has a due word, is within the allowance and isn't resting.
+pub spec fn is_review(state: State, student: Student, id: SentenceId, now: Moment) -> Bool {
+  (name, course) = (student.name, student.course)
+  sentence = state.sentences.row((course, id)) else return false
+  has_due_word(state, student, sentence, now)
+    and sentence.vocabulary.count(word => state.cards.row((name, course, word)) is none)
+      <= (state.preferences.row((name, course))?.allowance else 3)
+    and not (state.hearings.row((name, course, id)) is some(hearing) and now - hearing.at < 1h)
+}
+
+pub spec fn has_review(state: State, student: Student, now: Moment) -> Bool {
+  any id: SentenceId { is_review(state, student, id, now) }
+}
+
 pub fn pick(state: State, student: Student, now: Moment) -> Pick {
+  claim if result is :review(id) {
+    is_review(state, student, id, now)
+  } else {
+    not has_review(state, student, now)
+  }
+
   allowance = state.allowance(student.name, student.course)
   is_due = known_words(state, student, now)
   var best: (Rank, SentenceId)? = none, allowance_needed: Size? = none
   for row in state.sentences.all().under(student.course) {
+    invariant if best is some((highest, id)) and highest.0 {
+      is_review(state, student, id, now)
+    } else {
+      every id: SentenceId {
+        if is_review(state, student, id, now) { _rest.rows_left().has((student.course, id)) }
+      }
+    }
+
     (id, sentence) = (row.key().1, row.value())
     (due, new) = count_due_and_new(sentence.vocabulary, is_due)
     if due == 0 and new == 0 { continue }
@@ -49,6 +84,12 @@ pub fn pick(state: State, student: Student, now: Moment) -> Pick {
 
 // Returns what `pick` does, if that's a review. It doesn't read the course when no word is due.
 pub fn pick_review(state: State, student: Student, now: Moment) -> SentenceId? {
+  claim if result is some(id) {
+    is_review(state, student, id, now)
+  } else {
+    not has_review(state, student, now)
+  }
+
   own_cards = state.cards.all().under((student.name, student.course)).values()
   if not own_cards.any(card => card.is_due(now)) { return none }
   if pick(state, student, now) is :review(id) { id } else { none }
@@ -67,8 +108,23 @@ fn time_since_heard(state: State, student: Student, id: SentenceId, now: Moment)
 
 // Returns each word that the learner has met, and whether it's due.
 fn known_words(state: State, student: Student, now: Moment) -> Map<Text, Bool> {
+  claim every word: Text {
+    match state.cards.row((student.name, student.course, word)) {
+      some(card) => result.get(word) == some(card.due <= now)
+      none => not result.has(word)
+    }
+  }
+
   var is_due = Map<Text, Bool>()
   for row in state.cards.all().under((student.name, student.course)) {
+    invariant every word: Text {
+      key = (student.name, student.course, word)
+      match state.cards.row(key) {
+        some(card) => _rest.rows_left().has(key) or is_due.get(word) == some(card.due <= now)
+        none => not is_due.has(word)
+      }
+    }
+
     is_due[row.key().2] = row.value().is_due(now)
   }
 
@@ -76,6 +132,9 @@ fn known_words(state: State, student: Student, now: Moment) -> Map<Text, Bool> {
 }
 
 fn count_due_and_new(vocabulary: [Text], is_due: Map<Text, Bool>) -> (Size, Size) {
+  claim (result.0 > 0) == any word in vocabulary { is_due.get(word) == some(true) }
+  claim result.1 == vocabulary.count(word => not is_due.has(word))
+
   var due: Size = 0, new: Size = 0
   for word in vocabulary {
     match is_due.get(word) {

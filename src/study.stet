@@ -57,6 +57,9 @@ spec fn none_is_due_within_an_hour(
   }
 }
 
+// This is what makes an app end the session.
+spec fn offers_no_review(prompt: Prompt) -> Bool { prompt is :listen(_, _, 0, _) | :nothing(_, _) }
+
 // A sentence that's waiting for its answer is withdrawn if it no longer fits.
 pub fn set_allowance(edit state: State, student: Student, allowance: Allowance) {
   claim open_sentence_fits(state, student)
@@ -76,6 +79,9 @@ pub type Proposal =
   | introduce(SentenceId)  // There's no review to offer, and no exercise is open.
 
 pub fn propose(state: State, student: Student, now: Moment) -> Proposal {
+  claim if result is :reply(_) | :introduce(_) { not picking.has_review(state, student, now) }
+  claim if result is :review(id) { picking.is_review(state, student, id, now) }
+
   if state.exercises.get((student.name, student.course)) is some(exercise) {
     if holds_its_place(state, student, exercise, now) { return :resume }
     if picking.pick_review(state, student, now) is some(id) { return :review(id) }
@@ -94,6 +100,32 @@ pub fn propose(state: State, student: Student, now: Moment) -> Proposal {
 pub fn next(edit state: State, student: Student, proposal: Proposal, now: Moment) -> Prompt? {
   claim if open_sentence_fits(old state, student) { open_sentence_fits(state, student) }
   claim no_level_rises(old state, state)
+
+  // Only a proposal that found no review can end in a reply that offers none.
+  claim if proposal is :resume | :review(_) and result is some(prompt) {
+    not offers_no_review(prompt)
+  }
+
+  // A review that can still be picked gets an answer.
+  claim if proposal is :review(id) and picking.is_review(old state, student, id, now) {
+    result is not none
+  }
+
+  // An answered sentence stays open while it has a part to correct.
+  spec key = (student.name, student.course)
+  spec before = (old state).exercises.row(key)
+  claim if before?.correction is some(correction) and correction.part() is not none {
+    identical(state.exercises.row(key), before)
+  }
+
+  // An unanswered one only gives way to a review, if it has no due word, and that leaves no trace.
+  claim if before is some(open) and open.correction is none {
+    identical(state, State { ..old state, exercises: state.exercises })
+      and (identical(state.exercises.row(key), before)
+        or (not picking.has_due_word(old state, student, open.sentence, now)
+          and result is some(:listen(_, _, due, _))
+          and due > 0))
+  }
 
   if proposal is :reply(prompt) { return prompt }
   if state.exercises.get((student.name, student.course)) is some(exercise)
