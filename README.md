@@ -114,4 +114,4 @@ The rest is only tested. That includes an omitted word among other mistakes, tel
 ## The code
 main.stet starts the server, talk.stet handles a connection, and protocol.stet and replies.stet read and write its lines. The commands are in study.stet, progress.stet, staff.stet and access.stet, and the stored tables in state.stet. They build on sentences.stet, likeness.stet, alignment.stet, corrections.stet, cards.stet and picking.stet.
 
-`NEXT` reads the whole course. A full course of the longest sentences takes it about 80 ms, and 400 MB of memory to hold.
+`NEXT` reads the whole course to pick a sentence, or to look for a review that could replace the open one when some word is due. A full course of the longest sentences takes it 80 to 200 ms, depending on the machine, and 400 MB of memory to hold.
