@@ -104,7 +104,7 @@ These are about lists of words. Splitting text into words, and reading and writi
 - An answer raises a word's level only if the learner typed that word and it was due or new. `FIX`, `SHOW` and `NEXT` never raise a level.
 - The function that makes `GAP`, `COPY` and `DONE` leaves none of the sentence's words due within an hour, so typing them in that time earns nothing. That `WORDS` gives nothing away is only tested.
 - `ALLOW` leaves no unanswered sentence open that has more new words than it allows, and `NEXT` never opens one.
-- `NEXT` gives `LISTEN` with `due=0`, or `NONE`, only if no sentence with a due word could be picked when it looked. That it then answers, and doesn't say `ERR busy`, is only tested.
+- `NEXT` gives `LISTEN` with `due=0`, or `NONE`, only if no sentence with a due word could be picked when it looked. That's proved of the function that looks and the one that acts. The loop that joins them, and gives `ERR busy` if things keep changing in between, is only tested.
 - `NEXT` never replaces a sentence that's being corrected or has a due word. It replaces any other only with a review, which changes no word's schedule and makes no sentence rest.
 
 Two rules are also checked on every change, which isn't saved if it breaks one: a level only rises at a first attempt, when the word is due, and no change adds more words than the learner allows.
