@@ -35,8 +35,8 @@ fn enroll(name: Str) -> Text {
   send("staff", "ENROLL {name}").strip_prefix("OK ") else panic("the learner wasn't enrolled")
 }
 
-fn log_in(connection: Str, name: Str, token: Str) {
-  expect send(connection, "LOGIN {name} {token} fr") == "OK"
+fn log_in(connection: Str, name: Str, token: Str, course: Str = "fr") {
+  expect send(connection, "LOGIN {name} {token} {course}") == "OK"
 }
 
 test "staff add sentences, which survive a power failure" {
@@ -141,6 +141,48 @@ test "reconnecting after an answer was shown gives no second first attempt" {
     expect send("after", "NEXT") == "COPY s1 at=2 words=1 Il [pleut]."
     expect send("after", "ANSWER s1 il pleut") == "ERR stale"
     expect send("after", "FIX s1 pleut") == "WORD 2 right pleut\nDONE s1 Il pleut."
+  })
+}
+
+// Courses a and b both have `text` as s1. Ann studies each on a connection with the course's name.
+fn with_two_courses(text: Str, scenario: fn(Str)) {
+  with_server(() => {
+    token = enroll("ann")
+    for course in ["a", "b"] {
+      expect send("staff", "ADD {course} s1 {text}") == "OK"
+      log_in(course, "ann", token, course)
+    }
+
+    scenario(token)
+  })
+}
+
+// Sends WORDS, and returns each word with its level.
+fn levels(connection: Str) -> Text {
+  cards = send(connection, "WORDS").lines().filter_map(line => {
+    ["CARD", word, level, _] = line.words().list() else return none
+    "{word}:{level.trim_prefix("level=")}"
+  })
+
+  cards.join(" ")
+}
+
+test "a word isn't listed while a gap hides it" {
+  with_two_courses("Le chat dort.", _ => {
+    expect send("a", "NEXT\nANSWER s1 le chta dort").ends_with(" Le [___] dort.")
+    expect levels("a") == "dort:1 le:1"
+    _ = send("a", each("FIX s1 chat", "SHOW s1", "SKIP s1"))
+    expect levels("a") == "chat:0 dort:1 le:1"
+  })
+}
+
+test "a word isn't listed while a gap in another course hides it" {
+  with_two_courses("Le chat dort.", _ => {
+    _ = send("b", "NEXT\nANSWER s1 le chat dort")
+    _ = send("a", "NEXT\nANSWER s1 la chat dor")
+    expect levels("b") == "chat:1"
+    expect send("a", "FIX s1 le").ends_with(" Le chat [___].")
+    expect levels("b") == "chat:1 le:1"
   })
 }
 

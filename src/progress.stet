@@ -13,16 +13,17 @@ pub fn status(state: State, student: Student, now: Moment) -> Text {
   "{counts} next={soonest.due}"
 }
 
-// Lists words in the order of their bytes. One that's due, or nearly due, is left out, or the
-// learner could copy it from here.
+// Lists words in the order of their bytes. One that's due, nearly due, or hidden by a gap in any
+// course is left out, or the learner could copy it from here.
 pub fn words(state: State, student: Student, after: Str, now: Moment) -> Text {
   var lines = "", count = 0
+  open = state.exercises.all().under(student.name).values()
   own_cards = state.cards.all().under((student.name, student.course))
   for row in own_cards.after((student.name, student.course, after)) {
     if count == words_per_page { return "{lines}MORE" }
-    card = row.value()
-    if not card.may_be_shown(now) { continue }
-    lines.add("CARD {row.key().2} level={card.level} due={card.due}\n")
+    (word, card) = (row.key().2, row.value())
+    if not card.may_be_shown(now) or open.any(exercise => exercise.hides(word)) { continue }
+    lines.add("CARD {word} level={card.level} due={card.due}\n")
     count += 1
   }
 

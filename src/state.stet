@@ -21,6 +21,16 @@ pub data Preferences { allowance: Allowance }
 // disturb it. `correction` is none until the first attempt.
 pub data Exercise { id: SentenceId, sentence: Sentence, correction: Correction? = none }
 
+// Whether the learner still has to correct this word unaided.
+pub fn Exercise.hides(self, word: Str) -> Bool {
+  correction = @correction else return false
+  for i, own in @sentence.words {
+    if own.key == word and correction.slots[i] is :hidden { return true }
+  }
+
+  false
+}
+
 // When a learner last finished or skipped a sentence.
 pub data Hearing { at: Moment }
 
