@@ -91,7 +91,7 @@ Each word has a level from 0 to 8, which stands for an interval of 1, 2, 4 and s
 | In the first attempt, the word was | Its level | Its next review |
 |-|-|-|
 | right, and due or new | goes up by one | after that level's interval |
-| right, but not due | stays | stays, but is at least an hour away |
+| right, but not due, or shown in any course in the last hour | stays | stays, but is at least an hour away |
 | misspelled, wrongly accented or swapped | goes down by one | in 20 hours |
 | missed, or had to be shown later | goes to 0 | in 20 hours |
 

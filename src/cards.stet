@@ -18,8 +18,9 @@ pub type Card { pub readonly level: Level, pub readonly due: Moment }
 pub Card is store.Row
 pub Card is Equal
 
-// A slip is a word that was caught, but with the wrong spelling, accent or place.
-pub type Recall = remembered | slipped | forgotten
+// A copied word was right, but had just been shown. A slip is a word that was caught, but with the
+// wrong spelling, accent or place.
+pub type Recall = remembered | copied | slipped | forgotten
 
 pub fn Card.is_due(self, now: Moment) -> Bool { @due <= now }
 
@@ -34,7 +35,7 @@ pub fn review(card: Card?, recall: Recall, now: Moment) -> Card {
   claim if counts { result.level == min(level + 1, 8) } else { result.level <= level }
 
   // A mistake brings the word back within a day.
-  claim if recall is not :remembered { result.due <= now + 24h }
+  claim if recall is :slipped | :forgotten { result.due <= now + 24h }
   claim if recall is :forgotten { result.level == 0 }
 
   // The reply to an attempt may show any of its words.
@@ -46,7 +47,7 @@ pub fn review(card: Card?, recall: Recall, now: Moment) -> Card {
       next: Level = min(before.level + 1, max_level)
       Card { level: next, due: now + interval(next) }
     }
-    :remembered => before.after_showing(now)
+    :remembered | :copied => before.after_showing(now)
     :slipped => Card { level: max(before.level - 1, 0), due: now + interval(0) }
     :forgotten => Card { level: 0, due: now + interval(0) }
   }

@@ -22,6 +22,11 @@ test "a word that's right before it's due stays as it was" {
   expect review(card, :remembered, start) == card
 }
 
+test "a word that's copied keeps its level, and comes back once it can't be" {
+  expect review(Card { level: 3, due: start }, :copied, start) == Card { level: 3, due: start + 1h }
+  expect review(none, :copied, start) == Card { level: 0, due: start + 1h }
+}
+
 test "a word that's shown isn't due for an hour" {
   shown = Card { level: 3, due: start + each(-24h, 0s, 59m) }.after_showing(start)
   expect shown == Card { level: 3, due: start + 1h }

@@ -186,6 +186,54 @@ test "a word isn't listed while a gap in another course hides it" {
   })
 }
 
+test "a word that was shown in one course earns nothing in another, even after a restart" {
+  with_two_courses("Il pleut.", token => {
+    expect send("a", "NEXT\nANSWER s1 il\nSHOW s1").ends_with(" Il [pleut].")
+    power_loss()
+    start([])
+    log_in("after", "ann", token, "b")
+    move_clock(each(0s, 58m))
+    expect send("after", "NEXT\nANSWER s1 il pleut").ends_with("\nDONE s1 Il pleut.")
+    expect send("after", "STATUS").starts_with("OK words=2 due=0 ")
+
+    // A word at level 1 wouldn't be due for 44 hours.
+    move_clock(1h)
+    expect send("after", "NEXT") == "LISTEN s1 words=2 due=2 new=0"
+    _ = send("after", "ANSWER s1 il pleut")
+    expect levels("after") == "il:1 pleut:1"
+  })
+}
+
+test "a word that's due in one course doesn't go up just after it was shown in another" {
+  with_two_courses("Il pleut.", _ => {
+    _ = send("b", "NEXT\nANSWER s1 il pleut")
+    move_clock(48h)
+    _ = send("a", "NEXT\nANSWER s1 il pleut")
+    expect send("b", "NEXT\nANSWER s1 il pleut").starts_with("LISTEN s1 words=2 due=2 ")
+    move_clock(1h)
+    _ = send("b", "NEXT\nANSWER s1 il pleut")
+    expect levels("b") == "il:2 pleut:2"
+  })
+}
+
+test "a word that stayed hidden in one course counts in another" {
+  with_two_courses("Il pleut.", _ => {
+    _ = send("a", "NEXT\nANSWER s1 il\nSKIP s1")
+    _ = send("b", "NEXT\nANSWER s1 il pleut")
+    expect levels("b").ends_with("pleut:1")
+  })
+}
+
+test "of two answers that are sent to two courses at once, only the first counts" {
+  with_two_courses("Oui.", _ => {
+    courses = ["a", "b"]
+    for course in courses { _ = send(course, "NEXT") }
+    _ = simulate(only: [], () => tasks.map(courses, course => send(course, "ANSWER s1 oui")))
+    move_clock(1h)
+    expect courses.count(course => send(course, "STATUS").starts_with("OK words=1 due=0 ")) == 1
+  })
+}
+
 test "each learner has their own schedule, whose words fall due as time passes" {
   with_server(() => {
     expect send("staff", "ADD fr s1 Il pleut.") == "OK"

@@ -31,6 +31,20 @@ pub fn Exercise.hides(self, word: Str) -> Bool {
   false
 }
 
+// Returns the words that the exercise's prompt spells out.
+pub fn Exercise.visible_words(self) -> List<Text> {
+  correction = @correction else return []
+  var visible = List<Text>()
+  for i, word in @sentence.words {
+    if correction.slots[i] is not :hidden { visible.push(word.key) }
+  }
+
+  visible
+}
+
+// When a reply last spelled a word out to a learner.
+pub data Sighting { at: Moment }
+
 // When a learner last finished or skipped a sentence.
 pub data Hearing { at: Moment }
 
@@ -43,6 +57,8 @@ pub data State {
   // The open exercise is stored, so that reconnecting doesn't start it afresh.
   exercises: store.Table<(Name, Course), Exercise> = store.Table(),
   hearings: store.Table<(Name, Course, SentenceId), Hearing> = store.Table(),
+  // A word that's seen in one course can be copied in any, so this isn't kept by course.
+  sightings: store.Table<(Name, Text), Sighting> = store.Table(),
 }
 
 pub State is store.Tables
@@ -54,10 +70,15 @@ pub State is saved_state.Stored {
   fn rules(before: State, after: State, edit tx: saved_state.Tx) {
     levels_are_earned = after.cards.all_changes(before.cards, (key, old_card, new_card) => {
       (new_card?.level else 0) <= (old_card?.level else 0)
-        or (is_first_attempt_at(key, before, after) and (old_card?.due else tx.now) <= tx.now)
+        or (is_first_attempt_at(key, before, after)
+          and (old_card?.due else tx.now) <= tx.now
+          and not (before.sightings.get((key.0, key.2)) is some(seen) and tx.now - seen.at < 1h))
     })
 
-    tx.guard_rule("a level only rises at a first attempt, when the word is due", levels_are_earned)
+    tx.guard_rule(
+      "a level only rises at a first attempt, for a due word that wasn't just shown",
+      levels_are_earned,
+    )
 
     within_allowance = after.cards.all_changes(before.cards, ((name, course, _), _, _) => {
       added = after.cards.count_under((name, course)) - before.cards.count_under((name, course))
@@ -82,4 +103,13 @@ pub fn State.has_course(self, course: Course) -> Bool { @sentences.count_under(c
 
 pub fn State.allowance(self, name: Name, course: Course) -> Allowance {
   @preferences.get((name, course))?.allowance else default_allowance
+}
+
+pub fn State.was_just_shown(self, name: Name, word: Str, now: Moment) -> Bool {
+  @sightings.get((name, word)) is some(sighting) and now - sighting.at < cards.copy_window
+}
+
+// Notes that a reply spells these words out.
+pub fn State.record_sightings(edit self, name: Name, words: [Text], now: Moment) {
+  for word in words { @sightings.put((name, word), Sighting { at: now }) }
 }

@@ -36,6 +36,15 @@ test "a level only rises for a due word of the sentence, as its first attempt is
   expect not may_promote(correcting, ["un"])
 }
 
+test "a level doesn't rise within an hour after its word was shown" {
+  var state = listening()
+  state.record_sightings("ann", ["un", "deux"], start - 1h + 1ms)
+  state.record_sightings("ann", ["trois"], start - 1h)
+  state.record_sightings("bo", ["quatre"], start)
+  expect not may_promote(state, [each("un", "deux")])
+  expect may_promote(state, ["trois", "quatre"])
+}
+
 test "a change can't add more words than the allowance" {
   var state = listening()
   state.preferences.put(("ann", "fr"), Preferences { allowance: 2 })

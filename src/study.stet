@@ -181,7 +181,8 @@ fn grade(
     }
 
     key = (student.name, student.course, word)
-    word_recall = recall(word, expected, verdicts)
+    was_shown = state.was_just_shown(student.name, word, now)
+    word_recall = recall(word, expected, verdicts, was_shown)
     state.cards.put(key, cards.review(state.cards.get(key), word_recall, now))
   }
 
@@ -189,12 +190,12 @@ fn grade(
 }
 
 // A word that comes twice in a sentence is judged by its worse showing.
-fn recall(word: Str, expected: [Text], verdicts: [Verdict]) -> Recall {
+fn recall(word: Str, expected: [Text], verdicts: [Verdict], was_just_shown: Bool) -> Recall {
   require verdicts.size == expected.size
-  claim (result is :remembered)
+  claim (result is :remembered | :copied)
     == every i, key in expected { key != word or verdicts[i].mark is :right }
 
-  var worst = Recall.remembered
+  var worst: Recall = if was_just_shown { :copied } else { :remembered }
   for i, key in expected {
     if key != word { continue }
     match verdicts[i].mark {
@@ -313,6 +314,7 @@ fn carry_on(edit state: State, student: Student, exercise: Exercise, now: Moment
   state.exercises.put((student.name, student.course), exercise)
   correction = exercise.correction else return listen_prompt(state, student, exercise, now)
   put_off_reviews(edit state, student, sentence.vocabulary, now)
+  state.record_sightings(student.name, exercise.visible_words(), now)
   part = correction.part() else {
     close_exercise(edit state, student, id, now)
     return :done(id, sentence.text)
