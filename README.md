@@ -70,7 +70,7 @@ A request is one line of UTF-8, of up to 2,048 bytes. A reply is any number of `
 | `SHOW id` | see that part. Three tries in a row with no word right show it too |
 | `SKIP id` | put the sentence aside at any stage |
 | `STATUS` | get `OK words=… due=… allowance=…`, with `next=` and the soonest review if there is one |
-| `WORDS [after]` | list up to 100 lines of `CARD word level=… due=…`, and then `OK`, or `MORE` to ask again after the last word. Words that are due within an hour, or that a `GAP` in any course still hides, are left out |
+| `WORDS [after]` | list up to 100 lines of `CARD word level=… due=…`, and then `OK`, or `MORE` to ask again after the last word. Words that are due within an hour, or that a `GAP` in any course still hides, are left out. Those that are listed count as shown |
 
 | The server says | Meaning |
 |-|-|

@@ -216,6 +216,18 @@ test "a word that's due in one course doesn't go up just after it was shown in a
   })
 }
 
+test "a word that WORDS lists in one course earns nothing in another" {
+  with_two_courses("Il pleut.", _ => {
+    _ = send("a", "NEXT\nANSWER s1 il pleut")
+    move_clock(2h)
+    expect send("a", "WORDS il").starts_with("CARD pleut ")
+    _ = send("b", "NEXT\nANSWER s1 il pleut")
+    expect levels("b") == "il:1"
+    move_clock(1h)
+    expect send("b", "STATUS").starts_with("OK words=2 due=1 ")
+  })
+}
+
 test "a word that stayed hidden in one course counts in another" {
   with_two_courses("Il pleut.", _ => {
     _ = send("a", "NEXT\nANSWER s1 il\nSKIP s1")

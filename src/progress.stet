@@ -1,5 +1,7 @@
-// The commands that only read a learner's schedule. Each returns its reply.
+// The commands that report a learner's schedule.
 import ./access { Student }
+import ./cards { Card }
+import ./replies { Listing }
 import ./state { State }
 
 const words_per_page = 100
@@ -13,19 +15,26 @@ pub fn status(state: State, student: Student, now: Moment) -> Text {
   "{counts} next={soonest.due}"
 }
 
+// This is a change, since a word that's listed in one course could be copied into another.
+pub fn words(edit state: State, student: Student, after: Str, now: Moment) -> Listing {
+  listing = page_after(state, student, after, now)
+  state.record_sightings(student.name, listing.cards.map(((word, _)) => word), now)
+  listing
+}
+
 // Lists words in the order of their bytes. One that's due, nearly due, or hidden by a gap in any
 // course is left out, or the learner could copy it from here.
-pub fn words(state: State, student: Student, after: Str, now: Moment) -> Text {
-  var lines = "", count = 0
+fn page_after(state: State, student: Student, after: Str, now: Moment) -> Listing {
+  var cards = List<(Text, Card)>()
   open = state.exercises.all().under(student.name).values()
   own_cards = state.cards.all().under((student.name, student.course))
   for row in own_cards.after((student.name, student.course, after)) {
-    if count == words_per_page { return "{lines}MORE" }
-    (word, card) = (row.key().2, row.value())
-    if not card.may_be_shown(now) or open.any(exercise => exercise.hides(word)) { continue }
-    lines.add("CARD {word} level={card.level} due={card.due}\n")
-    count += 1
+    if cards.size == words_per_page { return Listing { cards, has_more: true } }
+    card = row.value()
+    if not card.may_be_shown(now) { continue }
+    word = row.key().2
+    if not open.any(exercise => exercise.hides(word)) { cards.push((word, card)) }
   }
 
-  "{lines}OK"
+  Listing { cards, has_more: false }
 }

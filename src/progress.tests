@@ -5,6 +5,10 @@ fn add_card(edit state: State, word: Str, recall: cards.Recall) {
   state.cards.put(("ann", "fr", word), cards.review(none, recall, start))
 }
 
+fn listed(edit state: State, after: Str, now: Moment) -> Text {
+  words(edit state, ann(state), after, now).lines()
+}
+
 test "the status counts words, and gives the soonest review" {
   var state = state_with([])
   expect status(state, ann(state), start) == "OK words=0 due=0 allowance=3"
@@ -19,9 +23,9 @@ test "a word isn't listed from an hour before its review" {
   add_card(edit state, "chat", :remembered)
   add_card(edit state, "dort", :forgotten)
   chat = "CARD chat level=1 due=2027-01-16T20:00:00.000Z"
-  expect words(state, ann(state), "", start + 19h)
+  expect listed(edit state, "", start + 19h)
     == "{chat}\nCARD dort level=0 due=2027-01-15T20:00:00.000Z\nOK"
-  expect words(state, ann(state), "", start + each(19h + 1ms, 30h)) == "{chat}\nOK"
+  expect listed(edit state, "", start + each(19h + 1ms, 30h)) == "{chat}\nOK"
 }
 
 test "words are listed 100 at a time, and only the learner's own" {
@@ -29,8 +33,8 @@ test "words are listed 100 at a time, and only the learner's own" {
   for n in 100..=200 { add_card(edit state, "w{n}", :forgotten) }
   state.cards.put(("bo", "fr", "x"), cards.review(none, :forgotten, start))
 
-  first_page = words(state, ann(state), "", start)
+  first_page = listed(edit state, "", start)
   expect first_page.lines().size == 101 and first_page.ends_with("\nMORE")
-  expect words(state, ann(state), "w199", start)
-    == "CARD w200 level=0 due=2027-01-15T20:00:00.000Z\nOK"
+  expect state.was_just_shown("ann", "w199", start) and state.sightings.size() == 100
+  expect listed(edit state, "w199", start) == "CARD w200 level=0 due=2027-01-15T20:00:00.000Z\nOK"
 }

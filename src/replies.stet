@@ -1,5 +1,6 @@
 // What the server tells a learner, and how it's spelled. README.md describes each line.
 import ./alignment { Verdict }
+import ./cards { Card }
 import ./corrections { Part }
 import ./names { SentenceId }
 
@@ -38,4 +39,13 @@ pub fn Feedback.lines(self) -> Text {
 
   for word in alignment.extra_words(@verdicts, @typed) { lines.add("EXTRA {word}\n") }
   lines + @prompt.line()
+}
+
+// A page of the learner's words.
+pub data Listing { cards: List<(Text, Card)>, has_more: Bool }
+
+pub fn Listing.lines(self) -> Text {
+  var lines = ""
+  for (word, card) in @cards { lines.add("CARD {word} level={card.level} due={card.due}\n") }
+  lines + if @has_more { "MORE" } else { "OK" }
 }

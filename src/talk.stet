@@ -135,8 +135,9 @@ fn respond_to_learner(pass: Pass, request: protocol.LearnerRequest) -> Text {
       "OK"
     })
     :status => read_as(pass, progress.status)
-    :words(after) =>
-      read_as(pass, (state, student, now) => progress.words(state, student, after, now))
+    :words(after) => change_as(pass, (state, student, now) => {
+      progress.words(edit state, student, after, now).lines()
+    })
   }
 }
 

@@ -92,7 +92,7 @@ fn Observer.reply_to(edit self, action: Action, typed: [Text]) -> Text {
       if @count_unmet(@sentence) > allowance { @stage = :closed }
       "OK"
     }
-    :list_words => progress.words(@state, student, "", @now)
+    :list_words => progress.words(edit @state, student, "", @now).lines()
     :add_or_remove => {
       number = Sim.below(texts.size)
       own_id = fixtures.name("s{number}")
