@@ -113,6 +113,18 @@ test "an allowance that's lowered while a sentence is picked still holds" {
   })
 }
 
+test "NEXT picks again if staff remove the sentence that it was about to begin" {
+  with_server(() => {
+    expect send("staff", "ADD fr s1 Oui.\nADD fr s2 Non merci.") == "OK\nOK"
+    log_in("ann", "ann", enroll("ann"))
+    (_, prompt) = simulate(
+      only: [],
+      () => tasks.all(() => send("staff", "REMOVE fr s1"), () => send("ann", "NEXT")),
+    )
+    expect prompt == "LISTEN s1 words=1 due=0 new=1" or prompt == "LISTEN s2 words=2 due=0 new=2"
+  })
+}
+
 test "an answer that two devices send at once is graded once" {
   with_server(() => {
     expect send("staff", "ADD fr s1 Oui.") == "OK"

@@ -1,4 +1,5 @@
 // Parses a line into a request. README.md lists the commands.
+import ./commands { Command }
 import ./names { Course, Name, SentenceId }
 import ./rejection { Rejection }
 import ./sentences { Sentence }
@@ -12,15 +13,8 @@ pub type StaffRequest =
   | remove(course: Course, id: SentenceId)
   | enroll(Name)
 
-pub type LearnerRequest =
-  | allow(Allowance)
-  | next
-  | answer(id: SentenceId, typed: List<Text>)
-  | fix(id: SentenceId, typed: List<Text>)
-  | show(SentenceId)
-  | skip(SentenceId)
-  | status
-  | words(after: Text)
+// NEXT only becomes a command once a sentence has been proposed.
+pub type LearnerRequest = next | status | command(Command)
 
 pub fn parse_greeting(line: [u8]) -> Greeting {
   match as_text(line).words().list() {
@@ -50,8 +44,15 @@ pub fn parse_staff_request(line: [u8]) -> StaffRequest {
 pub fn parse_learner_request(line: [u8]) -> LearnerRequest {
   (command, arguments) = first_word(as_text(line))
   match command {
-    "ALLOW" => :allow(parse_allowance(arguments))
     "NEXT" => if arguments.is_empty() { :next } else { fail Rejection.bad }
+    "STATUS" => if arguments.is_empty() { :status } else { fail Rejection.bad }
+    else => :command(parse_command(command, arguments))
+  }
+}
+
+fn parse_command(command: Str, arguments: Str) -> Command {
+  match command {
+    "ALLOW" => :allow(parse_allowance(arguments))
     "ANSWER" => {
       (id, text) = first_word(arguments)
       :answer(parse_name(id), sentences.parse_attempt(text))
@@ -62,7 +63,6 @@ pub fn parse_learner_request(line: [u8]) -> LearnerRequest {
     }
     "SHOW" => :show(parse_name(arguments))
     "SKIP" => :skip(parse_name(arguments))
-    "STATUS" => if arguments.is_empty() { :status } else { fail Rejection.bad }
     "WORDS" => :words(arguments)
     else => fail Rejection.unknown
   }

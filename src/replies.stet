@@ -4,6 +4,17 @@ import ./cards { Card }
 import ./corrections { Part }
 import ./names { SentenceId }
 
+pub type Reply = ok | prompt(Prompt) | feedback(Feedback) | listing(Listing)
+
+pub fn Reply.lines(self) -> Text {
+  match self {
+    :ok => "OK"
+    :prompt(prompt) => prompt.line()
+    :feedback(feedback) => feedback.lines()
+    :listing(listing) => listing.lines()
+  }
+}
+
 // The last line of a reply, which says what the learner should do now.
 pub type Prompt =
   | listen(id: SentenceId, words: Size, due: Size, new: Size)

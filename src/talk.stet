@@ -8,10 +8,10 @@ import server/config
 import server/listener
 import server/rules
 import ./access { Pass, Student }
+import ./commands { Command }
 import ./progress
 import ./protocol
 import ./rejection { Rejection }
-import ./replies { Prompt }
 import ./staff
 import ./state { database, State }
 import ./study
@@ -117,37 +117,19 @@ fn respond_to_staff(request: protocol.StaffRequest) -> Text {
 
 fn respond_to_learner(pass: Pass, request: protocol.LearnerRequest) -> Text {
   match request {
-    :allow(allowance) => change_as(pass, (state, student, _) => {
-      study.set_allowance(edit state, student, allowance)
-      "OK"
-    })
-    :next => next_prompt(pass).line()
-    :answer(id, typed) => change_as(pass, (state, student, now) => {
-      study.answer(edit state, student, id, typed, now).lines()
-    })
-    :fix(id, typed) => change_as(pass, (state, student, now) => {
-      study.fix(edit state, student, id, typed, now).lines()
-    })
-    :show(id) =>
-      change_as(pass, (state, student, now) => { study.show(edit state, student, id, now).line() })
-    :skip(id) => change_as(pass, (state, student, now) => {
-      study.skip(edit state, student, id, now)
-      "OK"
-    })
+    :next => next_prompt(pass)
     :status => read_as(pass, progress.status)
-    :words(after) => change_as(pass, (state, student, now) => {
-      progress.words(edit state, student, after, now).lines()
-    })
+    :command(command) => change_as(pass, command)
   }
 }
 
 // A proposal only goes out of date if staff or the learner's other device act while it's made.
-fn next_prompt(pass: Pass) -> Prompt {
+fn next_prompt(pass: Pass) -> Text {
   for _ in 0..max_proposals {
     proposal = read_as(pass, study.propose)
-    if proposal is :reply(prompt) { return prompt }  // This needn't wait for other changes.
-    begun = change_as(pass, (state, student, now) => study.next(edit state, student, proposal, now))
-    if begun is some(prompt) { return prompt }
+    if proposal is :reply(prompt) { return prompt.line() }  // This needn't wait for other changes.
+    reply = change_as(pass, :next(proposal)) catch Rejection(:busy) { continue }
+    return reply
   }
 
   fail Rejection.busy
@@ -164,12 +146,9 @@ fn read_as<T: Copy + Owned>(
 }
 
 // Runs a learner's command as one change, and waits until its edits are on disk.
-fn change_as<T: Copy + Owned>(
-  pass: Pass,
-  command: pure fn(edit State, Student, Moment) -> T fails Rejection uses nothing,
-) -> T {
+fn change_as(pass: Pass, command: Command) -> Text {
   database.change(
     rules.no_caller(),
-    (state, tx) => command(edit state, pass.student(state), tx.now),
+    (state, tx) => commands.run(edit state, pass.student(state), command, tx.now).lines(),
   )
 }
