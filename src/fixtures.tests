@@ -11,13 +11,18 @@ pub const start = Moment.from_seconds(1_799_971_200)  // 2027-01-15T00:00:00Z
 pub fn state_with(texts: [Str]) -> State {
   var state = State {}
   access.enroll(edit state, "ann", "token")
-  for i, text in texts {
-    staff.add_sentence(edit state, "fr", name("s{i}"), Sentence.parse(text))
-  }
-
+  add_course(edit state, "fr", texts)
   state
 }
 
-pub fn ann(state: State) -> Student { Pass("ann", "fr", "token").student(state) }
+pub fn add_course(edit state: State, course: Name, texts: [Str]) {
+  for i, text in texts {
+    staff.add_sentence(edit state, course, name("s{i}"), Sentence.parse(text))
+  }
+}
+
+pub fn ann(state: State, course: Name = "fr") -> Student {
+  Pass("ann", course, "token").student(state)
+}
 
 pub fn name(text: Str) -> Name { Name.of(text) else panic("that isn't a name") }

@@ -1,8 +1,9 @@
-// Random dialogues, judged from the learner's side: by what was typed, what the replies spelled
-// out, and how the levels then moved.
+// Random dialogues in two courses, judged from the learner's side: by what was typed, what the
+// replies spelled out, and how the levels then moved.
 import sim
 import server/saved_state
 import ./fixtures { ann, start, state_with }
+import ./names { Course }
 import ./sentences
 
 const texts: List<Text> = [
@@ -27,21 +28,30 @@ type Action =
   | list_words
   | add_or_remove
   | wait
+  | switch_course
 
 type Stage = closed | listening | correcting
 
 // A NEXT that's under way, and whether a review could be picked when it began.
 type Pending { proposal: study.Proposal, could_review: Bool }
 
-type Observer {
-  state: State,
-  now: Moment = start,
+// What the learner knows of one course.
+type Track {
+  course: Course,
   allowance: Int = 3,
   sentence: Size = 0,                    // The last one that the server named.
   stage: Stage = :closed,                // How far the learner is with that sentence.
+  hidden: List<Text> = [],               // The words that its last outline left blank.
   closed_at: Map<Size, Moment> = Map(),  // When each was last finished or skipped.
   pending: Pending? = none,
-  met: Set<Text> = Set(),                 // The words of every sentence that was answered.
+  met: Set<Text> = Set(),  // The words of every sentence that was answered.
+}
+
+type Observer {
+  state: State,
+  now: Moment = start,
+  here: Track = Track { course: "fr" },
+  elsewhere: Track = Track { course: "fr-ca" },
   last_shown: Map<Text, Moment> = Map(),  // When the server last spelled each word out.
 }
 
@@ -59,47 +69,58 @@ fn sloppy(text: Str) -> List<Text> {
   typed
 }
 
+fn Observer.run(edit self, command: Command) -> Text {
+  commands.run(edit @state, ann(@state, @here.course), command, @now).lines()
+}
+
 fn Observer.reply_to(edit self, action: Action, typed: [Text]) -> Text {
-  (student, id) = (ann(@state), fixtures.name("s{@sentence}"))
+  (student, id) = (ann(@state, @here.course), fixtures.name("s{@here.sentence}"))
   match action {
-    :next => {
-      proposal = study.propose(@state, student, @now)
-      study.next(edit @state, student, proposal, @now)?.line()
-        else panic("the proposal was refused")
-    }
+    :next => @run(:next(study.propose(@state, student, @now)))
     :propose => {
       // A reply that changes nothing is sent at once, which makes it a plain NEXT.
       proposal = study.propose(@state, student, @now)
-      if proposal is not :reply(_) { @pending = Pending { proposal, could_review: @can_review() } }
+      if proposal is not :reply(_) {
+        @here.pending = Pending { proposal, could_review: @can_review() }
+      }
+
       ""
     }
     :late_next => {
-      pending = @pending.take() else return ""
-      study.next(edit @state, student, pending.proposal, @now)?.line() else ""
+      pending = @here.pending.take() else return ""
+      @run(:next(pending.proposal)) catch :busy { "" }
     }
-    :answer => study.answer(edit @state, student, id, typed, @now).lines()
-    :fix => study.fix(edit @state, student, id, typed, @now).lines()
-    :show => study.show(edit @state, student, id, @now).line()
+    :answer => @run(:answer(id, typed))
+    :fix => @run(:fix(id, typed))
+    :show => @run(:show(id))
     :skip => {
-      study.skip(edit @state, student, id, @now)
+      reply = @run(:skip(id))
       @close()
-      "OK"
+      reply
     }
     :allow => {
       allowance = Sim.below(5)
-      @allowance = allowance
-      study.set_allowance(edit @state, student, allowance)
-      if @count_unmet(@sentence) > allowance { @stage = :closed }
-      "OK"
+      @here.allowance = allowance
+      if @count_unmet(@here.sentence) > allowance { @here.stage = :closed }
+      @run(:allow(allowance))
     }
-    :list_words => progress.words(edit @state, student, "", @now).lines()
+    :list_words => @run(:words(""))
+    :switch_course => {
+      swap(edit @here, edit @elsewhere)
+      ""
+    }
     :add_or_remove => {
       number = Sim.below(texts.size)
       own_id = fixtures.name("s{number}")
       if @is_in_course(number) {
-        staff.remove_sentence(edit @state, "fr", own_id)
+        staff.remove_sentence(edit @state, @here.course, own_id)
       } else {
-        staff.add_sentence(edit @state, "fr", own_id, sentences.Sentence.parse(texts[number]))
+        staff.add_sentence(
+          edit @state,
+          @here.course,
+          own_id,
+          sentences.Sentence.parse(texts[number]),
+        )
       }
 
       "OK"
@@ -112,30 +133,31 @@ fn Observer.reply_to(edit self, action: Action, typed: [Text]) -> Text {
 }
 
 fn Observer.close(edit self) {
-  @stage = :closed
-  @closed_at[@sentence] = @now
+  @here.hidden = []
+  @here.stage = :closed
+  @here.closed_at[@here.sentence] = @now
 }
 
 fn Observer.is_in_course(self, sentence: Size) -> Bool {
-  @state.sentences.has(("fr", fixtures.name("s{sentence}")))
+  @state.sentences.has((@here.course, fixtures.name("s{sentence}")))
 }
 
 fn Observer.count_unmet(self, sentence: Size) -> Size {
-  Set.of(texts[sentence].words().map(word => Text(word))).difference(@met).size
+  Set.of(texts[sentence].words().map(word => Text(word))).difference(@here.met).size
 }
 
 fn Observer.has_due_word(self, sentence: Size) -> Bool {
   texts[sentence].words().any(word => {
-    @state.cards.get(("ann", "fr", word)) is some(card) and card.due <= @now
+    @state.cards.get(("ann", @here.course, word)) is some(card) and card.due <= @now
   })
 }
 
 // Whether some sentence could be picked to review a due word.
 fn Observer.can_review(self) -> Bool {
   for sentence in 0..texts.size {
-    is_resting = @closed_at.get(sentence) is some(closed) and @now - closed < 1h
+    is_resting = @here.closed_at.get(sentence) is some(closed) and @now - closed < 1h
     if is_resting or not @is_in_course(sentence) { continue }
-    if @has_due_word(sentence) and @count_unmet(sentence) <= @allowance { return true }
+    if @has_due_word(sentence) and @count_unmet(sentence) <= @here.allowance { return true }
   }
 
   false
@@ -144,14 +166,15 @@ fn Observer.can_review(self) -> Bool {
 // Judges a reply to NEXT by how things stood just before it.
 fn Observer.check_next(self, reply: Str, after: State, could_review: Bool) {
   expect after.hearings.all().to_list() == @state.hearings.all().to_list()
-  if @stage is :correcting {
-    expect reply.starts_with("GAP s{@sentence} ") or reply.starts_with("COPY s{@sentence} ")
+  if @here.stage is :correcting {
+    expect reply.starts_with("GAP s{@here.sentence} ")
+      or reply.starts_with("COPY s{@here.sentence} ")
     return
   }
 
   expect after.cards.all().to_list() == @state.cards.all().to_list()
-  if @stage is :listening and (@has_due_word(@sentence) or not @can_review()) {
-    expect reply.starts_with("LISTEN s{@sentence} ")
+  if @here.stage is :listening and (@has_due_word(@here.sentence) or not @can_review()) {
+    expect reply.starts_with("LISTEN s{@here.sentence} ")
   }
 
   offers_review = reply.starts_with("LISTEN ") and not reply.contains(" due=0 ")
@@ -159,26 +182,50 @@ fn Observer.check_next(self, reply: Str, after: State, could_review: Bool) {
 }
 
 fn Observer.check_cards(self, before: State, action: Action, typed: [Text]) {
-  heard = texts[@sentence].words().list()
+  heard = texts[@here.sentence].words().list()
   for (key, card) in @state.cards.all().to_list() {
     (word, old_card) = (key.2, before.cards.get(key))
-    if not heard.has(word) { expect old_card == card }
-    if card.level <= (old_card?.level else 0) { continue }
+    if key.1 != @here.course or not heard.has(word) {
+      expect old_card == card
+      continue
+    }
 
-    expect action is :answer and typed.count(it => it == word) == heard.count(it => it == word)
-    if @last_shown.get(word) is some(shown) { expect @now - shown >= 1h }
+    level = old_card?.level else 0
+    was_right = action is :answer and typed.count(it => it == word) == heard.count(it => it == word)
+    was_shown = @last_shown.get(word) is some(shown) and @now - shown < 1h
+    if not was_right {
+      expect card.level <= level
+    } else if was_shown or (old_card?.due else @now) > @now {
+      expect card.level == level
+    } else {
+      expect card.level == min(level + 1, 8)
+    }
+  }
+}
+
+fn Observer.read_outline(edit self, line: Str) {
+  heard = texts[@here.sentence].words().list()
+  outline = line.words().list().last_items(heard.size).map(word => word.contains("___"))
+  @here.stage = :correcting
+  @here.hidden = []
+  for i, is_blank in outline {
+    if is_blank { @here.hidden.push(heard[i]) }
   }
 }
 
 fn Observer.read_line(edit self, line: Str) {
-  if line.starts_with("GAP ") or line.starts_with("COPY ") { @stage = :correcting }
+  if line.starts_with("GAP ") or line.starts_with("COPY ") { @read_outline(line) }
+  if line.words().list() is ["CARD", word, ..] {
+    expect not @here.hidden.has(word) and not @elsewhere.hidden.has(word)
+  }
+
   if line.starts_with("DONE ") { @close() }
   match line.words().list() {
     ["LISTEN", id, _, _, new] => {
-      @sentence = id[1..].to_int() else panic("that isn't a sentence's id")
-      @stage = :listening
-      unmet = @count_unmet(@sentence)
-      expect unmet <= @allowance and new == "new={unmet}"
+      @here.sentence = id[1..].to_int() else panic("that isn't a sentence's id")
+      @here.stage = :listening
+      unmet = @count_unmet(@here.sentence)
+      expect unmet <= @here.allowance and new == "new={unmet}"
     }
     ["WORD" | "EXTRA", ..] => {}  // These quote the learner.
     else => for word in sentences.split(line) { @last_shown[word.key] = @now }
@@ -186,7 +233,7 @@ fn Observer.read_line(edit self, line: Str) {
 }
 
 fn Observer.act(edit self, action: Action) {
-  (before, typed) = (copy self, sloppy(texts[@sentence]))
+  (before, typed) = (copy self, sloppy(texts[@here.sentence]))
   reply = @reply_to(action, typed) catch reason {
     expect reason is :stale
     return
@@ -197,11 +244,11 @@ fn Observer.act(edit self, action: Action) {
   expect tx.broken_rule is none
 
   if action is :answer {
-    for word in texts[@sentence].words() { @met.add(word) }
+    for word in texts[@here.sentence].words() { @here.met.add(word) }
   }
 
   if action is :next { before.check_next(reply, @state, before.can_review()) }
-  if action is :late_next and before.pending is some(pending) and not reply.is_empty() {
+  if action is :late_next and before.here.pending is some(pending) and not reply.is_empty() {
     before.check_next(reply, @state, pending.could_review)
   }
 
@@ -212,10 +259,12 @@ fn Observer.act(edit self, action: Action) {
 test "no dialogue earns a level by copying, brings too many new words or hides a review" {
   simulate(() => {
     var observer = Observer { state: state_with(texts.map(text => text[..])) }
-    for _ in 0..150 {
+    fixtures.add_course(edit observer.state, "fr-ca", texts.map(text => text[..]))
+    for _ in 0..200 {
       action = sim.one_of(Action.all)
       observer.act(action)
-      if action is :next and Sim.below(3) > 0 { observer.act(:answer) }
+      if action is :switch_course { observer.act(:next) }
+      if action is :next | :switch_course and Sim.below(3) > 0 { observer.act(:answer) }
     }
   })
 }
