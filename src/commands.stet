@@ -1,7 +1,7 @@
 // Every change that a learner can make. The server saves them all through `run`, so a claim there
 // also covers a command that's added later.
 import ./access { Student }
-import ./names { SentenceId }
+import ./names { Course, Name, SentenceId }
 import ./progress
 import ./rejection { Rejection }
 import ./replies { Reply }
@@ -19,6 +19,22 @@ pub type Command =
 
 // A proposal that's out of date is rejected as busy.
 pub fn run(edit state: State, student: Student, command: Command, now: Moment) -> Reply {
+  // A sentence that's been answered stays open until it's skipped or every word has been typed.
+  spec own = (student.name, student.course)
+  claim if succeeds
+      and (old state).exercises.row(own) is some(exercise)
+      and (exercise.correction is not none or command is :answer(_, _)) {
+    study.is_being_corrected(state, student, exercise) or match command {
+      :skip(id) => id == exercise.id
+      :answer(_, typed) | :fix(_, typed) => study.finishes(exercise, typed)
+      else => study.finishes(exercise, [])
+    }
+  }
+
+  claim every key: (Name, Course) {
+    key == own or identical(state.exercises.row(key), (old state).exercises.row(key))
+  }
+
   match command {
     :allow(allowance) => {
       study.set_allowance(edit state, student, allowance)

@@ -26,6 +26,8 @@ pub fn Correction.new(verdicts: [Verdict]) -> Correction {
 
 // Returns the part to retype now, or none if every word is settled.
 pub fn Correction.part(self) -> Part? {
+  claim (result is none) == every slot in @slots { slot is :settled }
+
   first = try @slots.find_where(slot => slot is not :settled)
   length = @slots[first..].find_where(slot => slot is :settled) else @slots.size - first
   Part { first, end: first + length }
@@ -34,6 +36,11 @@ pub fn Correction.part(self) -> Part? {
 // Settles the words of `part` that were retyped correctly.
 pub fn Correction.record_try(edit self, part: Part, verdicts: [Verdict]) {
   require verdicts.size == part.end - part.first
+  claim @slots.size == (old @slots).size
+  claim every i, slot in @slots {
+    is_right = part.first <= i < part.end and verdicts[i - part.first].mark is :right
+    slot == if is_right { :settled } else { (old @slots)[i] }
+  }
 
   for i, verdict in verdicts {
     if verdict.mark is :right { @slots[part.first + i] = :settled }

@@ -57,6 +57,22 @@ spec fn none_is_due_within_an_hour(
   }
 }
 
+pub spec fn is_being_corrected(state: State, student: Student, exercise: Exercise) -> Bool {
+  state.exercises.row((student.name, student.course)) is some(open)
+    and open.id == exercise.id
+    and identical(open.sentence, exercise.sentence)
+    and open.correction is not none
+}
+
+// Whether `typed` has every word of the exercise that's still to be got right.
+pub spec fn finishes(exercise: Exercise, typed: [Text]) -> Bool {
+  words = exercise.sentence.words
+  correction = exercise.correction else return every word in words { typed.has(word.key) }
+  every i, slot in correction.slots {
+    slot is :settled or (i < words.size and typed.has(words[i].key))
+  }
+}
+
 // This is what makes an app end the session.
 spec fn offers_no_review(prompt: Prompt) -> Bool { prompt is :listen(_, _, 0, _) | :nothing(_, _) }
 
@@ -66,7 +82,9 @@ pub fn set_allowance(edit state: State, student: Student, allowance: Allowance) 
 
   key = (student.name, student.course)
   state.preferences.put(key, Preferences { allowance })
-  if state.exercises.get(key) is some(exercise) and not fits(state, student, exercise.sentence) {
+  if state.exercises.get(key) is some(exercise)
+      and exercise.correction is none
+      and not fits(state, student, exercise.sentence) {
     state.exercises.remove(key)
   }
 }
@@ -306,6 +324,15 @@ fn listen_prompt(state: State, student: Student, exercise: Exercise, now: Moment
 // prompt that spells out words of a sentence comes from here.
 fn carry_on(edit state: State, student: Student, exercise: Exercise, now: Moment) -> Prompt {
   claim no_level_rises(old state, state)
+
+  spec own = (student.name, student.course)
+  claim state.exercises.differs_only_at((old state).exercises, own)
+  claim if exercise.correction is not none and finishes(exercise, []) {
+    state.exercises.row(own) is none
+  } else {
+    identical(state.exercises.row(own), some(exercise))
+  }
+
   claim if result is not :listen(_, _, _, _) {
     none_is_due_within_an_hour(state, student, exercise.sentence.vocabulary, now)
   }
