@@ -5,7 +5,7 @@ import ./names { Course, Name, SentenceId }
 import ./progress
 import ./rejection { Rejection }
 import ./replies { Reply }
-import ./state { Allowance, State }
+import ./state { Allowance, CardKey, State }
 import ./study { Proposal }
 
 pub type Command =
@@ -17,8 +17,58 @@ pub type Command =
   | skip(SentenceId)
   | words(after: Text)
 
+// Whether a command's reply spells this word out, other than by quoting the learner.
+pub spec fn spells_out(
+  before: State,
+  after: State,
+  student: Student,
+  reply: Reply,
+  word: Text,
+) -> Bool {
+  own = (student.name, student.course)
+  prompt = match reply {
+    :ok => return false
+    :listing(listing) => return any card in listing.cards { card.0 == word }
+    :prompt(prompt) => prompt
+    :feedback(feedback) => feedback.prompt
+  }
+
+  match prompt {
+    :listen(_, _, _, _) | :nothing(_, _) => false
+    :gap(_, _, _, _) | :shown(_, _, _) =>
+      after.exercises.row(own) is some(open) and open.shows(word)
+    :done(_, _) =>
+      before.exercises.row(own) is some(closed) and closed.sentence.vocabulary.has(word)
+  }
+}
+
 // A proposal that's out of date is rejected as busy.
 pub fn run(edit state: State, student: Student, command: Command, now: Moment) -> Reply {
+  // Only ANSWER raises a level, and only one that's earned.
+  claim if command is :answer(_, typed) {
+    every key: CardKey {
+      study.rise_is_earned(old state, state, key, student, typed, now)
+    }
+  } else {
+    study.no_level_rises(old state, state)
+  }
+
+  // A word that's spelled out is noted as shown, and isn't due here for an hour.
+  claim every word: Text {
+    if succeeds and spells_out(old state, state, student, result, word) {
+      study.was_shown_since(state, student.name, word, now)
+        and state.cards.row((student.name, student.course, word)) is some(card)
+        and card.due >= now + 1h
+    }
+  }
+
+  // No later command undoes either.
+  claim study.no_review_comes_near(old state, state, now)
+  claim every key: (Name, Text) {
+    state.sightings.row(key) == (old state).sightings.row(key)
+      or state.sightings.row(key)?.at == now
+  }
+
   // A sentence that's been answered stays open until it's skipped or every word has been typed.
   spec own = (student.name, student.course)
   claim if succeeds

@@ -8,6 +8,7 @@ import tasks
 import server/config
 import server/listener
 import server/saved_state
+import ./copying
 import ./state { database }
 import ./talk
 

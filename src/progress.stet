@@ -1,6 +1,7 @@
 // The commands that report a learner's schedule.
 import ./access { Student }
 import ./cards { Card }
+import ./names { Course }
 import ./replies { Listing }
 import ./state { State }
 
@@ -17,6 +18,13 @@ pub fn status(state: State, student: Student, now: Moment) -> Text {
 
 // This is a change, since a word that's listed in one course could be copied into another.
 pub fn words(edit state: State, student: Student, after: Str, now: Moment) -> Listing {
+  // No word is listed that the learner still has to correct unaided, in any course.
+  claim every course: Course {
+    if (old state).exercises.row((student.name, course)) is some(exercise) {
+      every (word, _) in result.cards { not exercise.has_hidden(word) }
+    }
+  }
+
   listing = page_after(state, student, after, now)
   state.record_sightings(student.name, listing.cards.map(((word, _)) => word), now)
   listing
@@ -25,6 +33,10 @@ pub fn words(edit state: State, student: Student, after: Str, now: Moment) -> Li
 // Lists words in the order of their bytes. One that's due, nearly due, or hidden by a gap in any
 // course is left out, or the learner could copy it from here.
 fn page_after(state: State, student: Student, after: Str, now: Moment) -> Listing {
+  claim every (word, card) in result.cards {
+    state.cards.row((student.name, student.course, word)) == some(card) and card.due >= now + 1h
+  }
+
   var cards = List<(Text, Card)>()
   open = state.exercises.all().under(student.name).values()
   own_cards = state.cards.all().under((student.name, student.course))

@@ -22,7 +22,14 @@ pub data Preferences { allowance: Allowance }
 pub data Exercise { id: SentenceId, sentence: Sentence, correction: Correction? = none }
 
 // Whether the learner still has to correct this word unaided.
-pub fn Exercise.hides(self, word: Str) -> Bool {
+pub spec fn Exercise.has_hidden(self, word: Text) -> Bool {
+  correction = @correction else return false
+  any i, own in @sentence.words { own.key == word and correction.slots.get(i) == some(:hidden) }
+}
+
+pub fn Exercise.hides(self, word: Text) -> Bool {
+  claim result == @has_hidden(word)
+
   correction = @correction else return false
   for i, own in @sentence.words {
     if own.key == word and correction.slots[i] is :hidden { return true }
@@ -31,8 +38,15 @@ pub fn Exercise.hides(self, word: Str) -> Bool {
   false
 }
 
-// Returns the words that the exercise's prompt spells out.
+// Whether the exercise's prompt spells this word out.
+pub spec fn Exercise.shows(self, word: Text) -> Bool {
+  correction = @correction else return false
+  any i, own in @sentence.words { own.key == word and correction.slots.get(i) != some(:hidden) }
+}
+
 pub fn Exercise.visible_words(self) -> List<Text> {
+  claim every word: Text { result.has(word) == @shows(word) }
+
   correction = @correction else return []
   var visible = List<Text>()
   for i, word in @sentence.words {
@@ -111,5 +125,11 @@ pub fn State.was_just_shown(self, name: Name, word: Str, now: Moment) -> Bool {
 
 // Notes that a reply spells these words out.
 pub fn State.record_sightings(edit self, name: Name, words: [Text], now: Moment) {
+  claim every key: (Name, Text) {
+    is_seen = key.0 == name and words.has(key.1)
+    @sightings.row(key)
+      == if is_seen { some(Sighting { at: now }) } else { (old self).sightings.row(key) }
+  }
+
   for word in words { @sightings.put((name, word), Sighting { at: now }) }
 }

@@ -3,7 +3,7 @@ import ./access { Student }
 import ./alignment { Verdict }
 import ./cards { Recall }
 import ./corrections { Correction, Part }
-import ./names { SentenceId }
+import ./names { Name, SentenceId }
 import ./picking
 import ./rejection { Rejection }
 import ./replies { Feedback, Prompt }
@@ -19,18 +19,29 @@ spec fn open_sentence_fits(state: State, student: Student) -> Bool {
       <= (state.preferences.row((name, course))?.allowance else 3)
 }
 
-spec fn level(state: State, key: CardKey) -> Int { state.cards.row(key)?.level else 0 }
-
-spec fn no_level_rises(before: State, after: State) -> Bool {
-  every key: CardKey { level(after, key) <= level(before, key) }
-}
+pub spec fn level(state: State, key: CardKey) -> Int { state.cards.row(key)?.level else 0 }
 
 spec fn is_due_or_new(state: State, key: CardKey, now: Moment) -> Bool {
   (state.cards.row(key)?.due else now) <= now
 }
 
-// A level only rises for a word of this learner's that was typed exactly, and was due or new.
-spec fn rise_is_earned(
+pub spec fn was_shown_since(state: State, name: Name, word: Text, since: Moment) -> Bool {
+  state.sightings.row((name, word)) is some(sighting) and sighting.at >= since
+}
+
+// Typing the word correctly would count as remembering it.
+pub spec fn can_earn(state: State, key: CardKey, now: Moment) -> Bool {
+  is_due_or_new(state, key, now)
+    and not (state.sightings.row((key.0, key.2)) is some(sighting) and now - sighting.at < 1h)
+}
+
+pub spec fn no_level_rises(before: State, after: State) -> Bool {
+  every key: CardKey { level(after, key) <= level(before, key) }
+}
+
+// A level only rises for a word of this learner's that was typed exactly, was due or new, and
+// hadn't just been shown.
+pub spec fn rise_is_earned(
   before: State,
   after: State,
   key: CardKey,
@@ -43,7 +54,15 @@ spec fn rise_is_earned(
     or (name == student.name
       and course == student.course
       and typed.has(word)
-      and is_due_or_new(before, key, now))
+      and can_earn(before, key, now))
+}
+
+// No card is removed, and a review that's moved ends up at least an hour away.
+pub spec fn no_review_comes_near(before: State, after: State, now: Moment) -> Bool {
+  every key: CardKey {
+    after.cards.row(key) == before.cards.row(key)
+      or (after.cards.row(key) is some(card) and card.due >= now + 1h)
+  }
 }
 
 spec fn none_is_due_within_an_hour(
@@ -89,10 +108,13 @@ pub fn set_allowance(edit state: State, student: Student, allowance: Allowance) 
   }
 }
 
+// A prompt that spells out no word, so nothing has to be noted before it's sent.
+pub type WordlessPrompt = Prompt where it is :listen(_, _, _, _) | :nothing(_, _)
+
 // What NEXT should do, going by a snapshot of the state.
 pub type Proposal =
-  | reply(Prompt)  // There's no review to offer, and nothing has to change.
-  | resume         // The open exercise comes before any review.
+  | reply(WordlessPrompt)  // There's no review to offer, and nothing has to change.
+  | resume                 // The open exercise comes before any review.
   | review(SentenceId)
   | introduce(SentenceId)  // There's no review to offer, and no exercise is open.
 
@@ -173,6 +195,9 @@ pub fn answer(
   now: Moment,
 ) -> Feedback {
   claim every key: CardKey { rise_is_earned(old state, state, key, student, typed, now) }
+  claim if succeeds and (old state).exercises.row((student.name, student.course)) is some(open) {
+    is_being_corrected(state, student, open) or finishes(open, typed)
+  }
 
   exercise = open_exercise(state, student, id)
   if exercise.correction is not none { fail Rejection.stale }
@@ -189,6 +214,7 @@ fn grade(
   now: Moment,
 ) -> List<Verdict> {
   claim every key: CardKey { rise_is_earned(old state, state, key, student, typed, now) }
+  claim no_review_comes_near(old state, state, now)
 
   expected = sentence.keys()
   verdicts = alignment.align(expected, typed)
@@ -210,6 +236,7 @@ fn grade(
 // A word that comes twice in a sentence is judged by its worse showing.
 fn recall(word: Str, expected: [Text], verdicts: [Verdict], was_just_shown: Bool) -> Recall {
   require verdicts.size == expected.size
+  claim result != if was_just_shown { :remembered } else { :copied }
   claim (result is :remembered | :copied)
     == every i, key in expected { key != word or verdicts[i].mark is :right }
 
@@ -235,6 +262,9 @@ pub fn fix(
   now: Moment,
 ) -> Feedback {
   claim no_level_rises(old state, state)
+  claim if succeeds and (old state).exercises.row((student.name, student.course)) is some(open) {
+    is_being_corrected(state, student, open) or finishes(open, typed)
+  }
 
   (sentence, before, part) = open_correction(state, student, id)
   verdicts = alignment.align(sentence.keys()[part.first..part.end], typed)
@@ -266,7 +296,7 @@ fn give_away(
   part: Part,
   now: Moment,
 ) {
-  claim no_level_rises(old state, state)
+  claim no_level_rises(old state, state) and no_review_comes_near(old state, state, now)
 
   correction.show(part)
   for word in sentence.words[part.first..part.end] {
@@ -353,7 +383,7 @@ fn carry_on(edit state: State, student: Student, exercise: Exercise, now: Moment
 }
 
 fn put_off_reviews(edit state: State, student: Student, shown: [Text], now: Moment) {
-  claim no_level_rises(old state, state)
+  claim no_level_rises(old state, state) and no_review_comes_near(old state, state, now)
   claim none_is_due_within_an_hour(state, student, shown, now)
 
   for word in shown {
