@@ -27,8 +27,22 @@ pub fn Card.is_due(self, now: Moment) -> Bool { @due <= now }
 // Whether the word can be spelled out now without giving away a review.
 pub fn Card.may_be_shown(self, now: Moment) -> Bool { @due >= now + copy_window }
 
+// README.md's table, for the level and the date that a word has after a first attempt.
+pub spec fn follows_schedule(before: Card?, recall: Recall, now: Moment, after: Card) -> Bool {
+  (level, due) = (before?.level else 0, before?.due else now)
+  match recall {
+    :remembered if due <= now =>
+      after.level == min(level + 1, 8) and after.due == now + (24h * (1 << after.level) - 4h)
+    :remembered | :copied => after.level == level and after.due == max(due, now + 1h)
+    :slipped => after.level == max(level - 1, 0) and after.due == now + 20h
+    :forgotten => after.level == 0 and after.due == now + 20h
+  }
+}
+
 // Returns a word's card after a first attempt at a sentence. `card` is none for a new word.
 pub fn review(card: Card?, recall: Recall, now: Moment) -> Card {
+  claim follows_schedule(card, recall, now, result)
+
   // A word goes up a level exactly when it's remembered, and was due or new.
   spec level = card?.level else 0
   spec counts = recall is :remembered and (card?.due else now) <= now

@@ -69,8 +69,17 @@ pub fn run(edit state: State, student: Student, command: Command, now: Moment) -
       or state.sightings.row(key)?.at == now
   }
 
-  // A sentence that's been answered stays open until it's skipped or every word has been typed.
+  // No card changes but those of the open sentence's words.
   spec own = (student.name, student.course)
+  claim every key: CardKey {
+    state.cards.row(key) == (old state).cards.row(key)
+      or ((old state).exercises.row(own) is some(open)
+        and study.is_among(key, student, open.sentence.vocabulary))
+  }
+
+  claim if command is :allow(_) | :skip(_) | :words(_) { identical(state.cards, (old state).cards) }
+
+  // A sentence that's been answered stays open until it's skipped or every word has been typed.
   claim if succeeds
       and (old state).exercises.row(own) is some(exercise)
       and (exercise.correction is not none or command is :answer(_, _)) {

@@ -28,6 +28,11 @@ pub fn Correction.new(verdicts: [Verdict]) -> Correction {
 pub fn Correction.part(self) -> Part? {
   claim (result is none) == every slot in @slots { slot is :settled }
 
+  // A part has no word that's already right.
+  claim if result is some(part) {
+    part.end <= @slots.size and every i in part.first..part.end { @slots[i] is not :settled }
+  }
+
   first = try @slots.find_where(slot => slot is not :settled)
   length = @slots[first..].find_where(slot => slot is :settled) else @slots.size - first
   Part { first, end: first + length }

@@ -29,10 +29,59 @@ pub spec fn was_shown_since(state: State, name: Name, word: Text, since: Moment)
   state.sightings.row((name, word)) is some(sighting) and sighting.at >= since
 }
 
+spec fn was_just_shown(state: State, key: CardKey, now: Moment) -> Bool {
+  state.sightings.row((key.0, key.2)) is some(sighting) and now - sighting.at < 1h
+}
+
 // Typing the word correctly would count as remembering it.
 pub spec fn can_earn(state: State, key: CardKey, now: Moment) -> Bool {
-  is_due_or_new(state, key, now)
-    and not (state.sightings.row((key.0, key.2)) is some(sighting) and now - sighting.at < 1h)
+  is_due_or_new(state, key, now) and not was_just_shown(state, key, now)
+}
+
+pub spec fn is_among(key: CardKey, student: Student, words: [Text]) -> Bool {
+  key.0 == student.name and key.1 == student.course and words.has(key.2)
+}
+
+spec fn worst_recall(word: Text, expected: [Text], verdicts: [Verdict], was_shown: Bool) -> Recall {
+  if any i, verdict in verdicts { expected.get(i) == word and verdict.mark is :missed } {
+    return :forgotten
+  }
+
+  if any i, verdict in verdicts { expected.get(i) == word and verdict.mark is not :right } {
+    return :slipped
+  }
+
+  if was_shown { :copied } else { :remembered }
+}
+
+// Each word of the sentence is scheduled by its own card and its own marks, and no other card
+// changes.
+pub spec fn is_graded(
+  before: State,
+  after: State,
+  student: Student,
+  sentence: Sentence,
+  verdicts: [Verdict],
+  now: Moment,
+) -> Bool {
+  expected = sentence.words.map(word => word.key)
+  every key: CardKey {
+    if is_among(key, student, sentence.vocabulary) {
+      recall = worst_recall(key.2, expected, verdicts, was_just_shown(before, key, now))
+      after.cards.row(key) is some(card)
+        and cards.follows_schedule(before.cards.row(key), recall, now, card)
+    } else {
+      after.cards.row(key) == before.cards.row(key)
+    }
+  }
+}
+
+// The card keeps its level, and its review is moved to an hour from now if it was any sooner.
+pub spec fn is_put_off(before: State, after: State, key: CardKey, now: Moment) -> Bool {
+  before.cards.row(key) is some(was)
+    and after.cards.row(key) is some(card)
+    and card.level == was.level
+    and card.due == max(was.due, now + 1h)
 }
 
 pub spec fn no_level_rises(before: State, after: State) -> Bool {
@@ -92,6 +141,22 @@ pub spec fn finishes(exercise: Exercise, typed: [Text]) -> Bool {
   }
 }
 
+spec fn keys_in(sentence: Sentence, part: Part) -> [Text] {
+  end = min(part.end, sentence.words.size)
+  sentence.words[min(part.first, end)..end].map(word => word.key)
+}
+
+// While a sentence is corrected, a word outside the current part is put off at most.
+spec fn spares_other_words(before: State, after: State, student: Student, now: Moment) -> Bool {
+  every key: CardKey {
+    after.cards.row(key) == before.cards.row(key)
+      or is_put_off(before, after, key, now)
+      or (before.exercises.row((student.name, student.course)) is some(open)
+        and open.correction?.part() is some(part)
+        and is_among(key, student, keys_in(open.sentence, part)))
+  }
+}
+
 // This is what makes an app end the session.
 spec fn offers_no_review(prompt: Prompt) -> Bool { prompt is :listen(_, _, 0, _) | :nothing(_, _) }
 
@@ -140,6 +205,9 @@ pub fn propose(state: State, student: Student, now: Moment) -> Proposal {
 pub fn next(edit state: State, student: Student, proposal: Proposal, now: Moment) -> Prompt? {
   claim if open_sentence_fits(old state, student) { open_sentence_fits(state, student) }
   claim no_level_rises(old state, state)
+  claim every key: CardKey {
+    state.cards.row(key) == (old state).cards.row(key) or is_put_off(old state, state, key, now)
+  }
 
   // Only a proposal that found no review can end in a reply that offers none.
   claim if proposal is :resume | :review(_) and result is some(prompt) {
@@ -199,6 +267,12 @@ pub fn answer(
     is_being_corrected(state, student, open) or finishes(open, typed)
   }
 
+  // The schedule that's saved follows from the marks that the learner is sent.
+  claim if succeeds {
+    (old state).exercises.row((student.name, student.course)) is some(open)
+      and is_graded(old state, state, student, open.sentence, result.verdicts, now)
+  }
+
   exercise = open_exercise(state, student, id)
   if exercise.correction is not none { fail Rejection.stale }
   verdicts = grade(edit state, student, exercise.sentence, typed, now)
@@ -215,32 +289,31 @@ fn grade(
 ) -> List<Verdict> {
   claim every key: CardKey { rise_is_earned(old state, state, key, student, typed, now) }
   claim no_review_comes_near(old state, state, now)
+  claim is_graded(old state, state, student, sentence, result, now)
 
   expected = sentence.keys()
   verdicts = alignment.align(expected, typed)
-  for word in sentence.vocabulary {
-    // Grading one word never makes a word due.
-    invariant every key: CardKey {
-      if is_due_or_new(state, key, now) { is_due_or_new(old state, key, now) }
-    }
-
-    key = (student.name, student.course, word)
+  graded = sentence.vocabulary.map(word => {
     was_shown = state.was_just_shown(student.name, word, now)
-    word_recall = recall(word, expected, verdicts, was_shown)
-    state.cards.put(key, cards.review(state.cards.get(key), word_recall, now))
+    card = state.cards.get((student.name, student.course, word))
+    cards.review(card, recall(word, expected, verdicts, was_shown), now)
+  })
+
+  for i, word in sentence.vocabulary {
+    state.cards.put((student.name, student.course, word), graded[i])
   }
 
   verdicts
 }
 
 // A word that comes twice in a sentence is judged by its worse showing.
-fn recall(word: Str, expected: [Text], verdicts: [Verdict], was_just_shown: Bool) -> Recall {
+fn recall(word: Text, expected: [Text], verdicts: [Verdict], was_shown: Bool) -> Recall {
   require verdicts.size == expected.size
-  claim result != if was_just_shown { :remembered } else { :copied }
+  claim result == worst_recall(word, expected, verdicts, was_shown)
   claim (result is :remembered | :copied)
     == every i, key in expected { key != word or verdicts[i].mark is :right }
 
-  var worst: Recall = if was_just_shown { :copied } else { :remembered }
+  var worst: Recall = if was_shown { :copied } else { :remembered }
   for i, key in expected {
     if key != word { continue }
     match verdicts[i].mark {
@@ -261,7 +334,7 @@ pub fn fix(
   typed: [Text],
   now: Moment,
 ) -> Feedback {
-  claim no_level_rises(old state, state)
+  claim no_level_rises(old state, state) and spares_other_words(old state, state, student, now)
   claim if succeeds and (old state).exercises.row((student.name, student.course)) is some(open) {
     is_being_corrected(state, student, open) or finishes(open, typed)
   }
@@ -279,7 +352,7 @@ pub fn fix(
 }
 
 pub fn show(edit state: State, student: Student, id: SentenceId, now: Moment) -> Prompt {
-  claim no_level_rises(old state, state)
+  claim no_level_rises(old state, state) and spares_other_words(old state, state, student, now)
 
   (sentence, before, part) = open_correction(state, student, id)
   var correction = before
@@ -297,6 +370,13 @@ fn give_away(
   now: Moment,
 ) {
   claim no_level_rises(old state, state) and no_review_comes_near(old state, state, now)
+  claim every key: CardKey {
+    if is_among(key, student, keys_in(sentence, part)) {
+      state.cards.row(key) is some(card) and card.level == 0 and card.due == now + 20h
+    } else {
+      state.cards.row(key) == (old state).cards.row(key)
+    }
+  }
 
   correction.show(part)
   for word in sentence.words[part.first..part.end] {
@@ -385,6 +465,13 @@ fn carry_on(edit state: State, student: Student, exercise: Exercise, now: Moment
 fn put_off_reviews(edit state: State, student: Student, shown: [Text], now: Moment) {
   claim no_level_rises(old state, state) and no_review_comes_near(old state, state, now)
   claim none_is_due_within_an_hour(state, student, shown, now)
+  claim every key: CardKey {
+    if is_among(key, student, shown) {
+      is_put_off(old state, state, key, now)
+    } else {
+      state.cards.row(key) == (old state).cards.row(key)
+    }
+  }
 
   for word in shown {
     key = (student.name, student.course, word)
