@@ -69,6 +69,9 @@ pub fn run(edit state: State, student: Student, command: Command, now: Moment) -
       or state.sightings.row(key)?.at == now
   }
 
+  // No command leaves an unanswered sentence open that has too many new words.
+  claim if study.open_sentence_fits(old state, student) { study.open_sentence_fits(state, student) }
+
   // No card changes but those of the open sentence's words.
   spec own = (student.name, student.course)
   claim every key: CardKey {

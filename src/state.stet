@@ -89,10 +89,40 @@ pub State is saved_state.Stored {
           and not (before.sightings.get((key.0, key.2)) is some(seen) and tx.now - seen.at < 1h))
     })
 
-    tx.guard_rule(
+    kept_levels_are_earned = tx.keeps_rule(
       "a level only rises at a first attempt, for a due word that wasn't just shown",
       levels_are_earned,
     )
+    proved require kept_levels_are_earned
+
+    cards_stay = after.cards.all_changes(before.cards, (_, _, new_card) => {
+      new_card is some(card) and card.due >= tx.now + 1h
+    })
+
+    kept_cards_stay = tx.keeps_rule("no card is removed, or moved to within an hour", cards_stay)
+    proved require kept_cards_stay
+
+    sightings_stay =
+      after.sightings.all_changes(before.sightings, (_, _, seen) => seen?.at == tx.now)
+    kept_sightings_stay = tx.keeps_rule("no sighting is removed or backdated", sightings_stay)
+    proved require kept_sightings_stay
+
+    answers_stay = after.exercises.all_changes(
+      before.exercises,
+      (key, old_exercise, new_exercise) => {
+        answered = old_exercise else return true
+        if answered.correction is none { return true }
+
+        // Finishing or skipping a sentence leaves a hearing, and withdrawing it doesn't.
+        open =
+          new_exercise else return after.hearings.get((key.0, key.1, answered.id))?.at == tx.now
+        open.id == answered.id and open.correction is not none
+      },
+    )
+
+    kept_answers_stay =
+      tx.keeps_rule("an answered sentence isn't withdrawn or reopened", answers_stay)
+    proved require kept_answers_stay
 
     within_allowance = after.cards.all_changes(before.cards, ((name, course, _), _, _) => {
       added = after.cards.count_under((name, course)) - before.cards.count_under((name, course))

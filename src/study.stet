@@ -11,7 +11,7 @@ import ./sentences { Sentence }
 import ./state { Allowance, CardKey, Exercise, Hearing, Preferences, State }
 
 // The sentence that the learner is listening to, if any, is within their allowance.
-spec fn open_sentence_fits(state: State, student: Student) -> Bool {
+pub spec fn open_sentence_fits(state: State, student: Student) -> Bool {
   (name, course) = (student.name, student.course)
   exercise = state.exercises.row((name, course)) else return true
   exercise.correction is not none
