@@ -1,9 +1,11 @@
 // Picks a learner's next sentence. This only proposes one, from a snapshot of the state, since it
 // reads the whole course and other learners' changes shouldn't wait for that.
+import server/store
 import ./access { Student }
-import ./names { SentenceId }
+import ./cards { Card }
+import ./names { Course, SentenceId }
 import ./sentences { Sentence }
-import ./state { State }
+import ./state { Allowance, CardKey, Hearing, HearingKey, State }
 
 // A review is a sentence with a due word, and an introduction is picked only if there's no review.
 // `allowance_needed` is the lowest allowance that would let a sentence through, if any would.
@@ -44,6 +46,25 @@ pub spec fn has_review(state: State, student: Student, now: Moment) -> Bool {
   any id: SentenceId { is_review(state, student, id, now) }
 }
 
+// All that a pick may know of the learner. `is_due` has each word that they've met.
+type Profile { allowance: Allowance, is_due: Map<Text, Bool>, heard_at: Map<SentenceId, Moment> }
+
+type Sentences = store.Table<(Course, SentenceId), Sentence>
+
+// This is `is_review`, going by a profile.
+spec fn Profile.can_review(
+  self,
+  sentences: Sentences,
+  course: Course,
+  id: SentenceId,
+  now: Moment,
+) -> Bool {
+  sentence = sentences.row((course, id)) else return false
+  (any word in sentence.vocabulary { @is_due.get(word) == some(true) })
+    and sentence.vocabulary.count(word => not @is_due.has(word)) <= @allowance
+    and not (@heard_at.get(id) is some(at) and now - at < 1h)
+}
+
 pub fn pick(state: State, student: Student, now: Moment) -> Pick {
   claim if result is :review(id) {
     is_review(state, student, id, now)
@@ -51,24 +72,51 @@ pub fn pick(state: State, student: Student, now: Moment) -> Pick {
     not has_review(state, student, now)
   }
 
-  allowance = state.allowance(student.name, student.course)
-  is_due = known_words(state, student, now)
+  (name, course) = (student.name, student.course)
+  profile = Profile {
+    allowance: state.allowance(name, course),
+    is_due: known_words(state.cards_of(name, course), now),
+    heard_at: heard_sentences(state.hearings_of(name, course)),
+  }
+
+  prove every word: Text {
+    profile.is_due.get(word) == state.cards.row((name, course, word)).map(card => card.due <= now)
+  }
+
+  prove every id: SentenceId {
+    profile.heard_at.get(id) == state.hearings.row((name, course, id))?.at
+  }
+
+  prove every id: SentenceId {
+    profile.can_review(state.sentences, course, id, now) == is_review(state, student, id, now)
+  }
+
+  profile.pick(state.sentences, course, now)
+}
+
+fn Profile.pick(self, sentences: Sentences, course: Course, now: Moment) -> Pick {
+  claim if result is :review(id) {
+    @can_review(sentences, course, id, now)
+  } else {
+    every id: SentenceId { not @can_review(sentences, course, id, now) }
+  }
+
   var best: (Rank, SentenceId)? = none, allowance_needed: Size? = none
-  for row in state.sentences.all().under(student.course) {
+  for row in sentences.all().under(course) {
     invariant if best is some((highest, id)) and highest.0 {
-      is_review(state, student, id, now)
+      @can_review(sentences, course, id, now)
     } else {
       every id: SentenceId {
-        if is_review(state, student, id, now) { _rest.rows_left().has((student.course, id)) }
+        if @can_review(sentences, course, id, now) { _rest.rows_left().has((course, id)) }
       }
     }
 
     (id, sentence) = (row.key().1, row.value())
-    (due, new) = count_due_and_new(sentence.vocabulary, is_due)
+    (due, new) = count_due_and_new(sentence.vocabulary, @is_due)
     if due == 0 and new == 0 { continue }
-    since_heard = time_since_heard(state, student, id, now)
+    since_heard = time_since(@heard_at.get(id), now)
     if is_too_soon(since_heard) { continue }
-    if new > allowance {
+    if new > @allowance {
       allowance_needed = min(new, allowance_needed else new)
       continue
     }
@@ -78,7 +126,7 @@ pub fn pick(state: State, student: Student, now: Moment) -> Pick {
     best = (candidate, id)
   }
 
-  (highest, id) = best else return :nothing(is_due.count((_, due) => due), allowance_needed)
+  (highest, id) = best else return :nothing(@is_due.count((_, due) => due), allowance_needed)
   if highest.0 { :review(id) } else { :introduction(id) }
 }
 
@@ -86,6 +134,8 @@ pub fn pick(state: State, student: Student, now: Moment) -> Pick {
 pub fn pick_review(state: State, student: Student, now: Moment) -> SentenceId? {
   claim if result is some(id) {
     is_review(state, student, id, now)
+      and pick(state, student, now) returns _
+      and pick(state, student, now) == :review(id)
   } else {
     not has_review(state, student, now)
   }
@@ -96,39 +146,21 @@ pub fn pick_review(state: State, student: Student, now: Moment) -> SentenceId? {
 }
 
 pub fn was_just_heard(state: State, student: Student, id: SentenceId, now: Moment) -> Bool {
-  is_too_soon(time_since_heard(state, student, id, now))
+  is_too_soon(time_since(state.hearings.get((student.name, student.course, id))?.at, now))
 }
 
 fn is_too_soon(since_heard: Duration) -> Bool { since_heard < repeat_delay }
 
-fn time_since_heard(state: State, student: Student, id: SentenceId, now: Moment) -> Duration {
-  hearing = state.hearings.get((student.name, student.course, id)) else return forever
-  now - hearing.at
+fn time_since(heard_at: Moment?, now: Moment) -> Duration {
+  if heard_at is some(at) { now - at } else { forever }
 }
 
-// Returns each word that the learner has met, and whether it's due.
-fn known_words(state: State, student: Student, now: Moment) -> Map<Text, Bool> {
-  claim every word: Text {
-    match state.cards.row((student.name, student.course, word)) {
-      some(card) => result.get(word) == some(card.due <= now)
-      none => not result.has(word)
-    }
-  }
+fn known_words(cards: [(CardKey, Card)], now: Moment) -> Map<Text, Bool> {
+  Map.of(cards, ((key, card)) => (key.2, card.is_due(now)))
+}
 
-  var is_due = Map<Text, Bool>()
-  for row in state.cards.all().under((student.name, student.course)) {
-    invariant every word: Text {
-      key = (student.name, student.course, word)
-      match state.cards.row(key) {
-        some(card) => _rest.rows_left().has(key) or is_due.get(word) == some(card.due <= now)
-        none => not is_due.has(word)
-      }
-    }
-
-    is_due[row.key().2] = row.value().is_due(now)
-  }
-
-  is_due
+fn heard_sentences(hearings: [(HearingKey, Hearing)]) -> Map<SentenceId, Moment> {
+  Map.of(hearings, ((key, hearing)) => (key.2, hearing.at))
 }
 
 fn count_due_and_new(vocabulary: [Text], is_due: Map<Text, Bool>) -> (Size, Size) {

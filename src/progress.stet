@@ -8,7 +8,7 @@ import ./state { State }
 const words_per_page = 100
 
 pub fn status(state: State, student: Student, now: Moment) -> Text {
-  cards = state.cards.all().under((student.name, student.course)).values()
+  cards = state.cards_of(student.name, student.course).map(((_, card)) => card)
   due = cards.count(card => card.is_due(now))
   allowance = state.allowance(student.name, student.course)
   counts = "OK words={cards.size} due={due} allowance={allowance}"

@@ -14,6 +14,8 @@ pub type Allowance = Int where 0 <= it <= sentences.max_words
 // A learner, a course and a word's key.
 pub type CardKey = (Name, Course, Text)
 
+pub type HearingKey = (Name, Course, SentenceId)
+
 pub data Learner { token_hash: [u8; 32] }
 pub data Preferences { allowance: Allowance }
 
@@ -70,7 +72,7 @@ pub data State {
   cards: store.Table<CardKey, Card> = store.Table(),
   // The open exercise is stored, so that reconnecting doesn't start it afresh.
   exercises: store.Table<(Name, Course), Exercise> = store.Table(),
-  hearings: store.Table<(Name, Course, SentenceId), Hearing> = store.Table(),
+  hearings: store.Table<HearingKey, Hearing> = store.Table(),
   // A word that's seen in one course can be copied in any, so this isn't kept by course.
   sightings: store.Table<(Name, Text), Sighting> = store.Table(),
 }
@@ -147,6 +149,36 @@ pub fn State.has_course(self, course: Course) -> Bool { @sentences.count_under(c
 
 pub fn State.allowance(self, name: Name, course: Course) -> Allowance {
   @preferences.get((name, course))?.allowance else default_allowance
+}
+
+pub fn State.cards_of(self, name: Name, course: Course) -> List<(CardKey, Card)> {
+  claim every i in 1..result.size { result[i - 1].0 < result[i].0 }
+  claim every (key, card) in result {
+    key.0 == name and key.1 == course and @cards.row(key) == some(card)
+  }
+
+  claim every key: CardKey {
+    if key.0 == name and key.1 == course and @cards.row(key) is some(card) {
+      result.has((key, card))
+    }
+  }
+
+  @cards.all().under((name, course)).to_list()
+}
+
+pub fn State.hearings_of(self, name: Name, course: Course) -> List<(HearingKey, Hearing)> {
+  claim every i in 1..result.size { result[i - 1].0 < result[i].0 }
+  claim every (key, hearing) in result {
+    key.0 == name and key.1 == course and @hearings.row(key) == some(hearing)
+  }
+
+  claim every key: HearingKey {
+    if key.0 == name and key.1 == course and @hearings.row(key) is some(hearing) {
+      result.has((key, hearing))
+    }
+  }
+
+  @hearings.all().under((name, course)).to_list()
 }
 
 pub fn State.was_just_shown(self, name: Name, word: Str, now: Moment) -> Bool {
