@@ -15,6 +15,10 @@ pub fn Pass.new(name: Name, course: Course, token: Str) -> Pass {
 pub check Student { pub name: Name, pub course: Course }
 
 pub fn Pass.student(self, state: State) -> Student fails Rejection {
+  // A pass works only as its own learner, and exactly while it has the hash of their token.
+  claim succeeds == (state.learners.row(@name)?.token_hash == some(@token_hash))
+  claim if succeeds { result.name == @name and result.course == @course }
+
   learner = state.learners.get(@name) else fail Rejection.denied
   if not sha256.constant_time_eq(learner.token_hash, @token_hash) { fail Rejection.denied }
   Student { name: @name, course: @course }

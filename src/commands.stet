@@ -5,7 +5,7 @@ import ./names { Course, Name, SentenceId }
 import ./progress
 import ./rejection { Rejection }
 import ./replies { Reply }
-import ./state { Allowance, CardKey, State }
+import ./state { agree_for, Allowance, CardKey, State }
 import ./study { Proposal }
 
 pub type Command =
@@ -44,6 +44,9 @@ pub spec fn spells_out(
 
 // A proposal that's out of date is rejected as busy.
 pub fn run(edit state: State, student: Student, command: Command, now: Moment) -> Reply {
+  // No row of anyone else's changes.
+  claim every other: Name { other == student.name or agree_for(old state, state, other) }
+
   // Only ANSWER raises a level, and only one that's earned.
   claim if command is :answer(_, typed) {
     every key: CardKey {

@@ -273,6 +273,33 @@ test "each learner has their own schedule, whose words fall due as time passes" 
   })
 }
 
+test "a learner gets the same replies whatever another does at the same time" {
+  with_server(() => {
+    expect send("staff", "ADD fr s1 Il pleut.\nADD fr s2 Il neige fort.") == "OK\nOK"
+    for name in ["ann", "anna"] { log_in(name, name, enroll(name)) }
+    meddling = each(
+      "STATUS",
+      "ALLOW 0",
+      "NEXT\nSKIP s1",
+      "NEXT\nANSWER s1\nFIX s1 la",
+      "NEXT\nANSWER s1 il\nSHOW s1\nFIX s1 pleut\nWORDS\nNEXT",
+    )
+    (_, reply) = simulate(
+      only: [],
+      () => tasks.all(() => send("anna", meddling), () => send("ann", "NEXT\nANSWER s1 pleut")),
+    )
+    expect reply.lines() == [
+      "LISTEN s1 words=2 due=0 new=2",
+      "WORD 1 missed",
+      "WORD 2 right pleut",
+      "GAP s1 at=1 words=1 tries=3 [___] pleut.",
+    ]
+    expect levels("ann") == "pleut:1"
+    expect send("ann", "STATUS").starts_with("OK words=2 due=0 allowance=3 ")
+    expect send("ann", "SKIP s2\nSKIP s1\nNEXT") == "ERR stale\nOK\nLISTEN s2 words=3 due=0 new=2"
+  })
+}
+
 // Ann finishes s1 and leaves s2 unanswered, as an app does when it's told that nothing is due.
 fn with_sentence_left_open(scenario: fn(Str)) {
   with_server(() => {

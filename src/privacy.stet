@@ -1,31 +1,55 @@
-// Proves that no learner can see another's progress. Nothing calls this code.
+// Proves that no learner can see or change another's progress. Nothing calls this code.
 import ./access { Student }
-import ./names { Course, Name }
+import ./commands { Command }
+import ./names { Course, Name, SentenceId }
 import ./picking
-import ./progress
-import ./state { CardKey, HearingKey, State }
+import ./progress { Cursor }
+import ./rejection { Rejection }
+import ./replies { Listing, Reply }
+import ./sentences { Sentence }
+import ./state { agree_for, Allowance, CardKey, State }
 import ./study
 
-// The two states have the same courses, and the same rows for this learner. All of the other
-// learners' rows may differ.
-spec fn agree_for(a: State, b: State, name: Name) -> Bool {
-  identical(a.sentences, b.sentences)
-    and identical(a.learners.row(name), b.learners.row(name))
-    and (every key: (Name, Course) {
-      if key.0 == name {
-        identical(a.preferences.row(key), b.preferences.row(key))
-          and identical(a.exercises.row(key), b.exercises.row(key))
-      }
-    })
-    and (every key: CardKey {
-      if key.0 == name { a.cards.row(key) == b.cards.row(key) }
-    })
-    and (every key: HearingKey {
-      if key.0 == name { a.hearings.row(key) == b.hearings.row(key) }
-    })
-    and every key: (Name, Text) {
-      if key.0 == name { a.sightings.row(key) == b.sightings.row(key) }
-    }
+type Outcome = replied(Reply) | rejected(Rejection)
+
+fn outcome_of(edit state: State, student: Student, command: Command, now: Moment) -> Outcome {
+  :replied(commands.run(edit state, student, command, now) catch reason {
+    return :rejected(reason)
+  })
+}
+
+// A command gets the same reply or rejection in two states that agree. They still agree afterwards,
+// so that holds for a whole dialogue.
+pub fn command_is_private(
+  edit a: State,
+  edit b: State,
+  student: Student,
+  command: Command,
+  now: Moment,
+) -> ProofOnly<Bool> fails nothing {
+  proved require agree_for(a, b, student.name)
+  claim result
+
+  prove every sentence: Sentence {
+    study.count_new(a, student, sentence) == study.count_new(b, student, sentence)
+      and study.count_due(a, student, sentence, now) == study.count_due(b, student, sentence, now)
+  }
+
+  first = outcome_of(edit a, student, command, now)
+  second = outcome_of(edit b, student, command, now)
+  proof if (command, first, second)
+      is (:words(after), :replied(:listing(x)), :replied(:listing(y))) {
+    same_page(old a, old b, student, (student.name, student.course, after), now, x, y)
+  }
+
+  prove if command is :allow(_) { identical(first, second) and agree_for(a, b, student.name) }
+  prove if command is :next(_) { identical(first, second) and agree_for(a, b, student.name) }
+  prove if command is :answer(_, _) { identical(first, second) and agree_for(a, b, student.name) }
+  prove if command is :fix(_, _) { identical(first, second) and agree_for(a, b, student.name) }
+  prove if command is :show(_) { identical(first, second) and agree_for(a, b, student.name) }
+  prove if command is :skip(_) { identical(first, second) and agree_for(a, b, student.name) }
+  prove if command is :words(_) { identical(first, second) and agree_for(a, b, student.name) }
+  proof_only(identical(first, second) and agree_for(a, b, student.name))
 }
 
 pub proof fn status_is_private(a: State, b: State, student: Student, now: Moment) {
@@ -87,5 +111,70 @@ proof fn same_hearings(a: State, b: State, name: Name, course: Course) {
 
   if a.hearings_of(name, course) returns x and b.hearings_of(name, course) returns y {
     same_members_sorted(x, y, (p, q) => p.0 < q.0)
+  }
+}
+
+proof fn same_page(
+  a: State,
+  b: State,
+  student: Student,
+  start: Cursor,
+  now: Moment,
+  x: Listing,
+  y: Listing,
+) {
+  require agree_for(a, b, student.name)
+  require progress.is_page(a, student, start, now, x), progress.is_page(b, student, start, now, y)
+  claim identical(x, y)
+
+  prove every word: Text {
+    progress.is_ahead(a, student, start, word) == progress.is_ahead(b, student, start, word)
+      and progress.may_list(a, student, word, now) == progress.may_list(b, student, word, now)
+  }
+
+  prove progress.is_page(a, student, start, now, y)
+
+  same_start(a, student, start, now, x, y, min(x.cards.size, y.cards.size))
+  no_longer(a, student, start, now, x, y)
+  no_longer(a, student, start, now, y, x)
+  prove identical(x.cards, y.cards)
+}
+
+proof fn no_longer(
+  state: State,
+  student: Student,
+  start: Cursor,
+  now: Moment,
+  x: Listing,
+  y: Listing,
+) {
+  require progress.is_page(state, student, start, now, x),
+    progress.is_page(state, student, start, now, y)
+  claim x.cards.size <= y.cards.size
+
+  if x.cards.size > y.cards.size {
+    same_start(state, student, start, now, x, y, y.cards.size)
+    prove any entry in y.cards { entry.0 == x.cards[y.cards.size].0 }
+  }
+}
+
+proof fn same_start(
+  state: State,
+  student: Student,
+  start: Cursor,
+  now: Moment,
+  x: Listing,
+  y: Listing,
+  n: Int,
+) {
+  require progress.is_page(state, student, start, now, x),
+    progress.is_page(state, student, start, now, y)
+  require 0 <= n <= min(x.cards.size, y.cards.size)
+  claim every i in 0..n { x.cards[i] == y.cards[i] }
+
+  if n > 0 {
+    same_start(state, student, start, now, x, y, n - 1)
+    prove x.cards[n - 1].0 <= y.cards[n - 1].0
+    prove y.cards[n - 1].0 <= x.cards[n - 1].0
   }
 }

@@ -1,11 +1,14 @@
 // The commands that report a learner's schedule.
+import server/store
 import ./access { Student }
 import ./cards { Card }
 import ./names { Course }
 import ./replies { Listing }
-import ./state { State }
+import ./state { CardKey, State }
 
 const words_per_page = 100
+
+pub type Cursor = store.Prefix<CardKey>
 
 pub fn status(state: State, student: Student, now: Moment) -> Text {
   cards = state.cards_of(student.name, student.course).map(((_, card)) => card)
@@ -25,27 +28,104 @@ pub fn words(edit state: State, student: Student, after: Str, now: Moment) -> Li
     }
   }
 
-  listing = page_after(state, student, after, now)
+  listing = page_after(state, student, (student.name, student.course, after), now)
   state.record_sightings(student.name, listing.cards.map(((word, _)) => word), now)
   listing
 }
 
-// Lists words in the order of their bytes. One that's due, nearly due, or hidden by a gap in any
-// course is left out, or the learner could copy it from here.
-fn page_after(state: State, student: Student, after: Str, now: Moment) -> Listing {
-  claim every (word, card) in result.cards {
-    state.cards.row((student.name, student.course, word)) == some(card) and card.due >= now + 1h
+// The learner has this word, which comes after `start`.
+pub spec fn is_ahead(state: State, student: Student, start: Cursor, word: Text) -> Bool {
+  key = (student.name, student.course, word)
+  state.cards.row(key) is not none and not start.follows(key) and not start.covers(key)
+}
+
+// A word that's due, nearly due, or hidden by a gap in any course is left out, or the learner could
+// copy it from the list.
+pub spec fn may_list(state: State, student: Student, word: Text, now: Moment) -> Bool {
+  state.cards.row((student.name, student.course, word)) is some(card)
+    and card.due >= now + 1h
+    and every course: Course {
+      not (state.exercises.row((student.name, course)) is some(open) and open.has_hidden(word))
+    }
+}
+
+// These cards may all be listed, and are in the order of their words' bytes.
+pub spec fn lists_in_order(
+  state: State,
+  student: Student,
+  start: Cursor,
+  now: Moment,
+  cards: [(Text, Card)],
+) -> Bool {
+  (every i in 1..cards.size { cards[i - 1].0 < cards[i].0 }) and every (word, card) in cards {
+    is_ahead(state, student, start, word)
+      and may_list(state, student, word, now)
+      and state.cards.row((student.name, student.course, word)) == some(card)
   }
+}
+
+// The page has the first 100 words that may be listed.
+pub spec fn is_page(
+  state: State,
+  student: Student,
+  start: Cursor,
+  now: Moment,
+  page: Listing,
+) -> Bool {
+  cards = page.cards
+  cards.size <= 100
+    and lists_in_order(state, student, start, now, cards)
+    and (every word: Text {
+      if is_ahead(state, student, start, word) and may_list(state, student, word, now) {
+        (any entry in cards { entry.0 == word }) or (cards.size == 100 and cards[99].0 < word)
+      }
+    })
+    and page.has_more
+      == (cards.size == 100
+        and any word: Text { is_ahead(state, student, start, word) and cards[99].0 < word })
+}
+
+pub fn page_after(state: State, student: Student, start: Cursor, now: Moment) -> Listing {
+  claim is_page(state, student, start, now, result)
 
   var cards = List<(Text, Card)>()
   open = state.exercises.all().under(student.name).values()
-  own_cards = state.cards.all().under((student.name, student.course))
-  for row in own_cards.after((student.name, student.course, after)) {
-    if cards.size == words_per_page { return Listing { cards, has_more: true } }
+  for row in state.cards.all().under((student.name, student.course)).after(start) {
+    invariant cards.size <= 100 and lists_in_order(state, student, start, now, cards)
+    invariant every key: CardKey {
+      if _rest.rows_left().has(key) {
+        key.0 == student.name
+          and key.1 == student.course
+          and is_ahead(state, student, start, key.2)
+          and every entry in cards { entry.0 < key.2 }
+      }
+    }
+
+    invariant every word: Text {
+      if is_ahead(state, student, start, word)
+          and not _rest.rows_left().has((student.name, student.course, word)) {
+        (if may_list(state, student, word, now) {
+          any entry in cards { entry.0 == word }
+        })
+          and (if cards.size == 100 { word <= cards[99].0 })
+          and every key: CardKey {
+            if _rest.rows_left().has(key) { word < key.2 }
+          }
+      }
+    }
+
+    if cards.size == words_per_page {
+      prove is_ahead(state, student, start, row.key().2) and cards[99].0 < row.key().2
+      return Listing { cards, has_more: true }
+    }
+
     card = row.value()
     if not card.may_be_shown(now) { continue }
     word = row.key().2
-    if not open.any(exercise => exercise.hides(word)) { cards.push((word, card)) }
+    is_hidden = open.any(exercise => exercise.hides(word))
+    prove if is_hidden { not may_list(state, student, word, now) }
+    prove if not is_hidden { may_list(state, student, word, now) }
+    if not is_hidden { cards.push((word, card)) }
   }
 
   Listing { cards, has_more: false }

@@ -145,6 +145,28 @@ fn is_first_attempt_at(card: CardKey, before: State, after: State) -> Bool {
   was_listening and not is_listening
 }
 
+// The two states have the same courses, and the same rows for this learner. All of the other
+// learners' rows may differ.
+pub spec fn agree_for(a: State, b: State, name: Name) -> Bool {
+  identical(a.sentences, b.sentences)
+    and identical(a.learners.row(name), b.learners.row(name))
+    and (every key: (Name, Course) {
+      if key.0 == name {
+        identical(a.preferences.row(key), b.preferences.row(key))
+          and identical(a.exercises.row(key), b.exercises.row(key))
+      }
+    })
+    and (every key: CardKey {
+      if key.0 == name { a.cards.row(key) == b.cards.row(key) }
+    })
+    and (every key: HearingKey {
+      if key.0 == name { a.hearings.row(key) == b.hearings.row(key) }
+    })
+    and every key: (Name, Text) {
+      if key.0 == name { a.sightings.row(key) == b.sightings.row(key) }
+    }
+}
+
 pub fn State.has_course(self, course: Course) -> Bool { @sentences.count_under(course) > 0 }
 
 pub fn State.allowance(self, name: Name, course: Course) -> Allowance {

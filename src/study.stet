@@ -8,7 +8,7 @@ import ./picking
 import ./rejection { Rejection }
 import ./replies { Feedback, Prompt }
 import ./sentences { Sentence }
-import ./state { Allowance, CardKey, Exercise, Hearing, Preferences, State }
+import ./state { Allowance, CardKey, Exercise, Hearing, HearingKey, Preferences, State }
 
 // The sentence that the learner is listening to, if any, is within their allowance.
 pub spec fn open_sentence_fits(state: State, student: Student) -> Bool {
@@ -276,6 +276,10 @@ pub fn answer(
   exercise = open_exercise(state, student, id)
   if exercise.correction is not none { fail Rejection.stale }
   verdicts = grade(edit state, student, exercise.sentence, typed, now)
+  prove every i, word in exercise.sentence.words {
+    verdicts[i].mark is not :right or typed.has(word.key)
+  }
+
   answered = Exercise { ..exercise, correction: Correction(verdicts) }
   Feedback { first: 0, verdicts, typed, prompt: carry_on(edit state, student, answered, now) }
 }
@@ -290,6 +294,7 @@ fn grade(
   claim every key: CardKey { rise_is_earned(old state, state, key, student, typed, now) }
   claim no_review_comes_near(old state, state, now)
   claim is_graded(old state, state, student, sentence, result, now)
+  claim identical(result, alignment.align(sentence.keys(), typed))
 
   expected = sentence.keys()
   verdicts = alignment.align(expected, typed)
@@ -344,7 +349,8 @@ pub fn fix(
   var correction = before
   correction.record_try(part, verdicts)
   if correction.tries_left() == 0 {
-    give_away(edit state, student, sentence, edit correction, part, now)
+    correction.show(part)
+    forget(edit state, student, sentence, part, now)
   }
 
   prompt = carry_on(edit state, student, Exercise { id, sentence, correction }, now)
@@ -356,19 +362,13 @@ pub fn show(edit state: State, student: Student, id: SentenceId, now: Moment) ->
 
   (sentence, before, part) = open_correction(state, student, id)
   var correction = before
-  give_away(edit state, student, sentence, edit correction, part, now)
+  correction.show(part)
+  forget(edit state, student, sentence, part, now)
   carry_on(edit state, student, Exercise { id, sentence, correction }, now)
 }
 
 // A word that has to be shown is forgotten, even if the first attempt only slipped.
-fn give_away(
-  edit state: State,
-  student: Student,
-  sentence: Sentence,
-  edit correction: Correction,
-  part: Part,
-  now: Moment,
-) {
+fn forget(edit state: State, student: Student, sentence: Sentence, part: Part, now: Moment) {
   claim no_level_rises(old state, state) and no_review_comes_near(old state, state, now)
   claim every key: CardKey {
     if is_among(key, student, keys_in(sentence, part)) {
@@ -378,7 +378,6 @@ fn give_away(
     }
   }
 
-  correction.show(part)
   for word in sentence.words[part.first..part.end] {
     key = (student.name, student.course, word.key)
     state.cards.put(key, cards.review(state.cards.get(key), :forgotten, now))
@@ -414,11 +413,11 @@ fn fits(state: State, student: Student, sentence: Sentence) -> Bool {
   count_new(state, student, sentence) <= state.allowance(student.name, student.course)
 }
 
-fn count_new(state: State, student: Student, sentence: Sentence) -> Size {
+pub fn count_new(state: State, student: Student, sentence: Sentence) -> Size {
   sentence.vocabulary.count(word => not state.cards.has((student.name, student.course, word)))
 }
 
-fn count_due(state: State, student: Student, sentence: Sentence, now: Moment) -> Size {
+pub fn count_due(state: State, student: Student, sentence: Sentence, now: Moment) -> Size {
   sentence.vocabulary.count(word => {
     state.cards.get((student.name, student.course, word)) is some(card) and card.is_due(now)
   })
@@ -447,16 +446,46 @@ fn carry_on(edit state: State, student: Student, exercise: Exercise, now: Moment
     none_is_due_within_an_hour(state, student, exercise.sentence.vocabulary, now)
   }
 
-  (id, sentence) = (exercise.id, exercise.sentence)
-  state.exercises.put((student.name, student.course), exercise)
-  correction = exercise.correction else return listen_prompt(state, student, exercise, now)
-  put_off_reviews(edit state, student, sentence.vocabulary, now)
-  state.record_sightings(student.name, exercise.visible_words(), now)
-  part = correction.part() else {
-    close_exercise(edit state, student, id, now)
-    return :done(id, sentence.text)
+  claim if exercise.correction is some(correction) {
+    identical(result, correction_prompt(exercise.id, exercise.sentence, correction))
+  } else {
+    identical(result, listen_prompt(old state, student, exercise, now))
   }
 
+  claim every key: CardKey {
+    if exercise.correction is not none and is_among(key, student, exercise.sentence.vocabulary) {
+      is_put_off(old state, state, key, now)
+    } else {
+      state.cards.row(key) == (old state).cards.row(key)
+    }
+  }
+
+  claim every key: (Name, Text) {
+    if key.0 == student.name and exercise.shows(key.1) {
+      state.sightings.row(key)?.at == now
+    } else {
+      state.sightings.row(key) == (old state).sightings.row(key)
+    }
+  }
+
+  claim every key: HearingKey {
+    if result is :done(_, _) and key == (student.name, student.course, exercise.id) {
+      state.hearings.row(key)?.at == now
+    } else {
+      state.hearings.row(key) == (old state).hearings.row(key)
+    }
+  }
+
+  state.exercises.put((student.name, student.course), exercise)
+  correction = exercise.correction else return listen_prompt(state, student, exercise, now)
+  put_off_reviews(edit state, student, exercise.sentence.vocabulary, now)
+  state.record_sightings(student.name, exercise.visible_words(), now)
+  if correction.part() is none { close_exercise(edit state, student, exercise.id, now) }
+  correction_prompt(exercise.id, exercise.sentence, correction)
+}
+
+fn correction_prompt(id: SentenceId, sentence: Sentence, correction: Correction) -> Prompt {
+  part = correction.part() else return :done(id, sentence.text)
   outline = correction.outline(sentence, part)
   if correction.is_shown(part) { return :shown(id, part, outline) }
   :gap(id, part, correction.tries_left(), outline)
