@@ -1,4 +1,6 @@
 // Lines an attempt up with a sentence. Both are lists of keys (see sentences.Word).
+part alignment_lemmas
+
 import ./likeness { Likeness }
 
 pub type Mark = right | accent | misspelled | swapped | missed
@@ -32,11 +34,14 @@ pub fn align(expected: [Text], typed: [Text]) -> List<Verdict> {
     }
   }
 
+  // Whatever went wrong, as many words are right or swapped as were typed in order.
+  claim count_caught(result) >= longest_match(expected, typed)
+
   tail = count_common_end(expected, typed)
   (expected_end, typed_end) = (expected.size - tail, typed.size - tail)
   head = count_common_start(expected[..expected_end], typed[..typed_end])
   middle = align_middle(expected[head..expected_end], typed[head..typed_end])
-  List.filled_by(expected.size, i => {
+  verdicts = List.filled_by(expected.size, i => {
     if i < head { return Verdict { mark: :right, typed_at: i } }
     if i >= expected_end {
       return Verdict { mark: :right, typed_at: typed_end + i - expected_end }
@@ -44,6 +49,12 @@ pub fn align(expected: [Text], typed: [Text]) -> List<Verdict> {
 
     Verdict { mark: middle[i - head].mark, typed_at: middle[i - head].typed_at.map(j => head + j) }
   })
+
+  proof drop_ends(expected, typed, head, tail)
+  prove count_caught(verdicts[..head]) == head
+  prove count_caught(verdicts[expected_end..]) == tail
+  prove count_caught(verdicts[head..expected_end]) == count_caught(middle)
+  verdicts
 }
 
 spec fn rights_were_typed(verdicts: [Verdict], expected: [Text], typed: [Text]) -> Bool {
@@ -52,6 +63,20 @@ spec fn rights_were_typed(verdicts: [Verdict], expected: [Text], typed: [Text]) 
       verdict.typed_at is some(j) and j < typed.size and typed[j] == expected[i]
     }
   }
+}
+
+// The most words that both lists have in the same order.
+pub spec fn longest_match(a: [Text], b: [Text]) -> Int {
+  claim 0 <= result <= min(a.size, b.size)
+  decreases a.size + b.size
+
+  if a.is_empty() or b.is_empty() { return 0 }
+  paired = Int(a[0] == b[0]) + longest_match(a[1..], b[1..])
+  max(paired, max(longest_match(a[1..], b), longest_match(a, b[1..])))
+}
+
+spec fn count_caught(verdicts: [Verdict]) -> Int {
+  verdicts.count(verdict => verdict.mark is :right | :swapped)
 }
 
 spec fn ends_alike(a: [Text], b: [Text], n: Int) -> Bool {
@@ -101,6 +126,8 @@ fn align_middle(expected: [Text], typed: [Text]) -> List<Verdict> {
     every verdict in result { verdict.mark is :missed }
   }
 
+  claim count_caught(result) >= longest_match(expected, typed)
+
   var verdicts = align_in_order(expected, typed)
   mark_moved_words(edit verdicts, expected, typed)
   mark_swapped_neighbors(edit verdicts)
@@ -117,6 +144,7 @@ spec fn adds_no_rights(before: [Verdict], after: [Verdict]) -> Bool {
 fn mark_moved_words(edit verdicts: List<Verdict>, expected: [Text], typed: [Text]) {
   claim adds_no_rights(old verdicts, verdicts)
   claim if typed.is_empty() { verdicts == old verdicts }
+  claim every i, verdict in old verdicts { verdict.mark is not :right or verdicts[i] == verdict }
 
   for i, word in expected {
     if verdicts[i].mark is not :missed | :misspelled { continue }
@@ -140,6 +168,8 @@ fn mark_swapped_neighbors(edit verdicts: List<Verdict>) {
     if verdict.mark is :missed { verdicts[i].mark is :missed }
   }
 
+  claim count_caught(verdicts) == count_caught(old verdicts)
+
   for i in 1..verdicts.size {
     (first, second) = (verdicts[i - 1], verdicts[i])
     if (first.mark, second.mark) is not (:swapped, :right) | (:right, :swapped) { continue }
@@ -161,17 +191,29 @@ fn align_in_order(expected: [Text], typed: [Text]) -> List<Verdict> {
     every verdict in result { verdict.mark is :missed }
   }
 
+  claim count_rights(result) >= longest_match(expected, typed)
+
   pairs = expected.map(word => typed.map(attempt => likeness.compare(word, attempt)))
   best = best_scores(pairs, typed.size)
+  proof best_score_is_enough(expected, typed, pairs, best, 0, 0)
   var verdicts = List<Verdict>(), next: Size = 0
   for i in 0..expected.size {
+    invariant next <= typed.size
+    invariant best[0][0] <= (3 * expected.size + 1) * count_rights(verdicts) + 3 * i + best[i][next]
+
     // In a tie this word is the missed one, so that the words after it keep their marks.
     if best[i][next] == best[i + 1][next] {
       verdicts.push(missed)
       continue
     }
 
+    spec rest = best[i][next]
+    prove next < typed.size and is_best_at(best, pairs, i, next)
     while best[i][next] != score(pairs[i][next], expected.size) + best[i + 1][next + 1] {
+      invariant next < typed.size and best[i][next] == rest and rest > best[i + 1][next]
+
+      prove is_best_at(best, pairs, i, next)
+      prove i + 1 == pairs.size or is_best_at(best, pairs, i + 1, next)
       next += 1
     }
 
@@ -184,6 +226,9 @@ fn align_in_order(expected: [Text], typed: [Text]) -> List<Verdict> {
 
 // Entry [i][j] is the best score for the sentence from word i on and the attempt from word j on.
 fn best_scores(pairs: [List<Likeness>], typed_count: Size) -> List<List<Int>> {
+  proved require every row in pairs { row.size == typed_count }
+  claim is_score_table(result, pairs, typed_count)
+
   var best = List.filled(pairs.size + 1, List.filled(typed_count + 1, 0))
   for i in reverse 0..pairs.size {
     for j in reverse 0..typed_count {
