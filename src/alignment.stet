@@ -37,6 +37,10 @@ pub fn align(expected: [Text], typed: [Text]) -> List<Verdict> {
   // Whatever went wrong, as many words are right or swapped as were typed in order.
   claim count_caught(result) >= longest_match(expected, typed)
 
+  // However many words are left out, misspelled or added, each word of the sentence that was typed
+  // is right, so long as those are in order.
+  claim if is_in_order(expected, typed) { marks_all_right(result, expected, typed) }
+
   tail = count_common_end(expected, typed)
   (expected_end, typed_end) = (expected.size - tail, typed.size - tail)
   head = count_common_start(expected[..expected_end], typed[..typed_end])
@@ -54,6 +58,28 @@ pub fn align(expected: [Text], typed: [Text]) -> List<Verdict> {
   prove count_caught(verdicts[..head]) == head
   prove count_caught(verdicts[expected_end..]) == tail
   prove count_caught(verdicts[head..expected_end]) == count_caught(middle)
+  prove if is_in_order(expected, typed) { marks_all_right(verdicts, expected, typed) } by {
+    middle_is_in_order(expected, typed, head, tail)
+    prove every j in 0..head { is_marked_right(verdicts, j) } by {
+      prove verdicts[j].mark is :right
+    }
+
+    prove every j in typed_end..typed.size { is_marked_right(verdicts, j) } by {
+      prove verdicts[expected_end + j - typed_end].mark is :right
+    }
+
+    prove every j in head..typed_end {
+      if expected.has(typed[j]) { is_marked_right(verdicts, j) }
+    } by {
+      prove typed[head..typed_end][j - head] == typed[j]
+      prove is_marked_right(middle, j - head)
+      prove every i, verdict in middle {
+        verdicts[head + i].mark == verdict.mark
+          and verdicts[head + i].typed_at == verdict.typed_at.map(k => head + k)
+      }
+    }
+  }
+
   verdicts
 }
 
@@ -73,6 +99,28 @@ pub spec fn longest_match(a: [Text], b: [Text]) -> Int {
   if a.is_empty() or b.is_empty() { return 0 }
   paired = Int(a[0] == b[0]) + longest_match(a[1..], b[1..])
   max(paired, max(longest_match(a[1..], b), longest_match(a, b[1..])))
+}
+
+// Those typed words that the sentence has are all in its order, with none too many.
+pub spec fn is_in_order(expected: [Text], typed: [Text]) -> Bool {
+  longest_match(expected, typed) >= count_known(expected, typed)
+}
+
+spec fn count_known(expected: [Text], typed: [Text]) -> Int {
+  typed.count(word => expected.has(word))
+}
+
+// Every typed word that the sentence has is marked right.
+pub spec fn marks_all_right(verdicts: [Verdict], expected: [Text], typed: [Text]) -> Bool {
+  every j, word in typed {
+    if expected.has(word) { is_marked_right(verdicts, j) }
+  }
+}
+
+spec fn is_marked_right(verdicts: [Verdict], typed_at: Int) -> Bool {
+  any verdict in verdicts {
+    verdict.mark is :right and verdict.typed_at is some(j) and j == typed_at
+  }
 }
 
 spec fn count_caught(verdicts: [Verdict]) -> Int {
@@ -127,8 +175,17 @@ fn align_middle(expected: [Text], typed: [Text]) -> List<Verdict> {
   }
 
   claim count_caught(result) >= longest_match(expected, typed)
+  claim if is_in_order(expected, typed) { marks_all_right(result, expected, typed) }
 
   var verdicts = align_in_order(expected, typed)
+  prove if is_in_order(expected, typed) { marks_all_right(verdicts, expected, typed) } by {
+    prove every j, word in typed {
+      if expected.has(word) { is_marked_right(verdicts, j) }
+    } by {
+      rights_use_up_words(verdicts, expected, typed, verdicts.size, typed.size, j)
+    }
+  }
+
   mark_moved_words(edit verdicts, expected, typed)
   mark_swapped_neighbors(edit verdicts)
   verdicts
@@ -145,6 +202,9 @@ fn mark_moved_words(edit verdicts: List<Verdict>, expected: [Text], typed: [Text
   claim adds_no_rights(old verdicts, verdicts)
   claim if typed.is_empty() { verdicts == old verdicts }
   claim every i, verdict in old verdicts { verdict.mark is not :right or verdicts[i] == verdict }
+  claim if keeps_order(old verdicts) and marks_all_right(old verdicts, expected, typed) {
+    verdicts == old verdicts
+  }
 
   for i, word in expected {
     if verdicts[i].mark is not :missed | :misspelled { continue }
@@ -169,6 +229,9 @@ fn mark_swapped_neighbors(edit verdicts: List<Verdict>) {
   }
 
   claim count_caught(verdicts) == count_caught(old verdicts)
+  claim if every verdict in old verdicts { verdict.mark is not :swapped } {
+    verdicts == old verdicts
+  }
 
   for i in 1..verdicts.size {
     (first, second) = (verdicts[i - 1], verdicts[i])
@@ -192,13 +255,18 @@ fn align_in_order(expected: [Text], typed: [Text]) -> List<Verdict> {
   }
 
   claim count_rights(result) >= longest_match(expected, typed)
+  claim keeps_order(result) and every verdict in result { verdict.mark is not :swapped }
 
   pairs = expected.map(word => typed.map(attempt => likeness.compare(word, attempt)))
   best = best_scores(pairs, typed.size)
   proof best_score_is_enough(expected, typed, pairs, best, 0, 0)
   var verdicts = List<Verdict>(), next: Size = 0
   for i in 0..expected.size {
-    invariant next <= typed.size
+    invariant next <= typed.size and keeps_order(verdicts)
+    invariant every verdict in verdicts {
+      if verdict.typed_at is some(j) { j < next }
+    }
+
     invariant best[0][0] <= (3 * expected.size + 1) * count_rights(verdicts) + 3 * i + best[i][next]
 
     // In a tie this word is the missed one, so that the words after it keep their marks.

@@ -5,6 +5,15 @@ spec fn count_rights(verdicts: [Verdict]) -> Int {
   verdicts.count(verdict => verdict.mark is :right)
 }
 
+// The verdicts stand for different typed words, from left to right.
+spec fn keeps_order(verdicts: [Verdict]) -> Bool {
+  every later in 0..verdicts.size {
+    every earlier in 0..later {
+      if verdicts[earlier].typed_at is some(j) and verdicts[later].typed_at is some(k) { j < k }
+    }
+  }
+}
+
 // Each entry of `best` is the best of pairing two words and passing over either.
 spec fn is_score_table(best: [List<Int>], pairs: [List<Likeness>], typed_count: Int) -> Bool {
   best.size == pairs.size + 1
@@ -92,5 +101,137 @@ proof fn drop_ends(a: [Text], b: [Text], head: Int, tail: Int) {
   } else if tail > 0 {
     drop_last(a, b)
     drop_ends(a[..a.size - 1], b[..b.size - 1], head, tail - 1)
+  }
+}
+
+// Each of the first `n` verdicts that's right takes a known word from before `end`. So there are
+// fewer of them than of those words if none takes the one at `spare`.
+proof fn rights_use_up_words(
+  verdicts: [Verdict],
+  expected: [Text],
+  typed: [Text],
+  n: Int,
+  end: Int,
+  spare: Int,
+) {
+  require rights_were_typed(verdicts, expected, typed), keeps_order(verdicts)
+  require 0 <= n <= verdicts.size, 0 <= end <= typed.size
+  require 0 <= spare < typed.size, expected.has(typed[spare])
+  require every i in 0..n {
+    if verdicts[i].mark is :right and verdicts[i].typed_at is some(j) { j < end }
+  }
+
+  claim is_marked_right(verdicts, spare)
+    or count_rights(verdicts[..n]) + Int(spare < end) <= count_known(expected, typed[..end])
+  decreases n + end
+
+  if n > 0 and verdicts[n - 1].mark is not :right {
+    rights_use_up_words(verdicts, expected, typed, n - 1, end, spare)
+  } else if n > 0 and verdicts[n - 1].typed_at is some(j) and j == end - 1 {
+    rights_use_up_words(verdicts, expected, typed, n - 1, end - 1, spare)
+  } else if end > 0 {
+    rights_use_up_words(verdicts, expected, typed, n, end - 1, spare)
+  }
+}
+
+proof fn match_is_known(a: [Text], b: [Text], vocabulary: [Text]) {
+  require every word in a { vocabulary.has(word) }
+  claim longest_match(a, b) <= count_known(vocabulary, b)
+  decreases a.size + b.size
+
+  if a.size > 0 and b.size > 0 {
+    match_is_known(a[1..], b[1..], vocabulary)
+    match_is_known(a[1..], b, vocabulary)
+    match_is_known(a, b[1..], vocabulary)
+  }
+}
+
+proof fn known_to_fewer(few: [Text], many: [Text], typed: [Text]) {
+  require every word in few { many.has(word) }
+  claim count_known(few, typed) <= count_known(many, typed)
+  claim if count_known(few, typed) == count_known(many, typed) {
+    every word in typed {
+      if many.has(word) { few.has(word) }
+    }
+  }
+
+  if typed.size > 0 { known_to_fewer(few, many, typed[..typed.size - 1]) }
+}
+
+// An attempt that's in order stays so without the words that it begins and ends with correctly.
+proof fn middle_is_in_order(expected: [Text], typed: [Text], head: Int, tail: Int) {
+  require head >= 0, tail >= 0, head + tail <= min(expected.size, typed.size)
+  require is_in_order(expected, typed), ends_alike(expected, typed, tail)
+  require every i in 0..head { expected[i] == typed[i] }
+
+  spec expected_middle = expected[head..expected.size - tail]
+  spec typed_middle = typed[head..typed.size - tail]
+  claim is_in_order(expected_middle, typed_middle)
+  claim every word in typed_middle {
+    if expected.has(word) { expected_middle.has(word) }
+  }
+
+  drop_ends(expected, typed, head, tail)
+  match_is_known(expected_middle, typed_middle, expected_middle)
+  known_to_fewer(expected_middle, expected, typed_middle)
+  prove count_known(expected, typed[..head]) == head
+  prove every j in typed.size - tail..typed.size {
+    typed[j] == expected[expected.size - (typed.size - j)]
+  }
+
+  prove count_known(expected, typed[typed.size - tail..]) == tail
+}
+
+// This shows what `is_in_order` takes in. `sources` has the place in the sentence that each typed
+// word came from, or none for a mistake that isn't one of its words. Any places may be left out.
+pub proof fn omissions_keep_order(expected: [Text], typed: [Text], sources: [Size?]) {
+  require sources.size == typed.size
+  require every j, word in typed {
+    if sources[j] is some(i) { expected.get(i) == word } else { not expected.has(word) }
+  }
+
+  require every k in 0..typed.size {
+    every j in 0..k {
+      if sources[j] is some(earlier) and sources[k] is some(later) { earlier < later }
+    }
+  }
+
+  claim is_in_order(expected, typed)
+
+  sources_match(expected, typed, sources, 0, 0)
+}
+
+proof fn sources_match(expected: [Text], typed: [Text], sources: [Size?], first: Int, start: Int) {
+  require sources.size == typed.size, 0 <= first <= expected.size, 0 <= start <= typed.size
+  require every j in start..typed.size {
+    if sources[j] is some(i) {
+      i >= first and expected.get(i) == typed[j]
+    } else {
+      not expected.has(typed[j])
+    }
+  }
+
+  require every k in 0..typed.size {
+    every j in 0..k {
+      if sources[j] is some(earlier) and sources[k] is some(later) { earlier < later }
+    }
+  }
+
+  claim longest_match(expected[first..], typed[start..]) >= count_known(expected, typed[start..])
+  decreases expected.size + typed.size - first - start
+
+  if start < typed.size {
+    prove typed[start..][1..] == typed[start + 1..]
+    prove if first < expected.size { expected[first..][1..] == expected[first + 1..] }
+    match sources[start] {
+      none => sources_match(expected, typed, sources, first, start + 1)
+      some(i) => sources_match(
+        expected,
+        typed,
+        sources,
+        first + 1,
+        if i == first { start + 1 } else { start },
+      )
+    }
   }
 }
