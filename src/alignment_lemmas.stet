@@ -235,3 +235,92 @@ proof fn sources_match(expected: [Text], typed: [Text], sources: [Size?], first:
     }
   }
 }
+
+// A word that was typed as often as the sentence has it is right in every place.
+pub proof fn all_places_are_right(
+  verdicts: [Verdict],
+  expected: [Text],
+  typed: [Text],
+  word: Text,
+) {
+  require verdicts.size == expected.size
+  require rights_were_typed(verdicts, expected, typed), marks_all_right(verdicts, expected, typed)
+  require typed.count_of(word) >= expected.count_of(word)
+  claim every i, verdict in verdicts { expected[i] != word or verdict.mark is :right }
+
+  prove every i, verdict in verdicts { expected[i] != word or verdict.mark is :right } by {
+    if expected[i] == word and verdict.mark is not :right {
+      each_copy_has_a_place(verdicts, expected, typed, word, typed.size)
+      wrong_place_is_left_over(verdicts, expected, word, typed.size, expected.size, i)
+    }
+  }
+}
+
+// How many of the first `n` places have `word`, and were typed right before `end`.
+spec fn count_places(verdicts: [Verdict], expected: [Text], word: Text, end: Int, n: Int) -> Int {
+  claim result >= 0
+
+  if n <= 0 or n > verdicts.size or n > expected.size { return 0 }
+  last = verdicts[n - 1]
+  is_counted =
+    expected[n - 1] == word and last.mark is :right and last.typed_at is some(j) and j < end
+  count_places(verdicts, expected, word, end, n - 1) + Int(is_counted)
+}
+
+proof fn each_copy_has_a_place(
+  verdicts: [Verdict],
+  expected: [Text],
+  typed: [Text],
+  word: Text,
+  end: Int,
+) {
+  require verdicts.size == expected.size, expected.has(word), 0 <= end <= typed.size
+  require rights_were_typed(verdicts, expected, typed), marks_all_right(verdicts, expected, typed)
+  claim typed[..end].count_of(word) <= count_places(verdicts, expected, word, end, expected.size)
+
+  if end > 0 {
+    each_copy_has_a_place(verdicts, expected, typed, word, end - 1)
+    next_copy_adds_a_place(verdicts, expected, word, end - 1, expected.size)
+    prove if typed[end - 1] == word { is_marked_right(verdicts, end - 1) }
+  }
+}
+
+proof fn next_copy_adds_a_place(
+  verdicts: [Verdict],
+  expected: [Text],
+  word: Text,
+  end: Int,
+  n: Int,
+) {
+  require verdicts.size == expected.size, 0 <= n <= expected.size
+
+  spec has_place = any i in 0..n {
+    expected[i] == word
+      and verdicts[i].mark is :right
+      and verdicts[i].typed_at is some(j)
+      and j == end
+  }
+
+  claim count_places(verdicts, expected, word, end, n) + Int(has_place)
+    <= count_places(verdicts, expected, word, end + 1, n)
+
+  if n > 0 { next_copy_adds_a_place(verdicts, expected, word, end, n - 1) }
+}
+
+proof fn wrong_place_is_left_over(
+  verdicts: [Verdict],
+  expected: [Text],
+  word: Text,
+  end: Int,
+  n: Int,
+  wrong: Int,
+) {
+  require verdicts.size == expected.size, 0 <= n <= expected.size, 0 <= wrong < expected.size
+  require expected[wrong] == word, verdicts[wrong].mark is not :right
+  claim count_places(verdicts, expected, word, end, n) + Int(wrong < n)
+    <= expected[..n].count_of(word)
+
+  if n > 0 {
+    wrong_place_is_left_over(verdicts, expected, word, end, n - 1, wrong)
+  }
+}

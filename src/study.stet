@@ -76,6 +76,28 @@ pub spec fn is_graded(
   }
 }
 
+// A word that was typed as often as the sentence has it goes up a level if it can earn one, and
+// otherwise keeps its level. Its review comes no sooner.
+spec fn credits_correct_words(
+  before: State,
+  after: State,
+  student: Student,
+  sentence: Sentence,
+  typed: [Text],
+  now: Moment,
+) -> Bool {
+  expected = sentence.words.map(word => word.key)
+  every word in sentence.vocabulary {
+    key = (student.name, student.course, word)
+    if typed.count_of(word) >= expected.count_of(word) {
+      gain = Int(can_earn(before, key, now))
+      after.cards.row(key) is some(card)
+        and card.level == min(level(before, key) + gain, 8)
+        and card.due >= (before.cards.row(key)?.due else now)
+    }
+  }
+}
+
 // The card keeps its level, and its review is moved to an hour from now if it was any sooner.
 pub spec fn is_put_off(before: State, after: State, key: CardKey, now: Moment) -> Bool {
   before.cards.row(key) is some(was)
@@ -273,6 +295,15 @@ pub fn answer(
       and is_graded(old state, state, student, open.sentence, result.verdicts, now)
   }
 
+  // No omission costs another word anything, in the marks or in the schedule.
+  claim if succeeds and (old state).exercises.row((student.name, student.course)) is some(open) {
+    expected = open.sentence.words.map(word => word.key)
+    if alignment.is_in_order(expected, typed) {
+      alignment.marks_all_right(result.verdicts, expected, typed)
+        and credits_correct_words(old state, state, student, open.sentence, typed, now)
+    }
+  }
+
   exercise = open_exercise(state, student, id)
   if exercise.correction is not none { fail Rejection.stale }
   verdicts = grade(edit state, student, exercise.sentence, typed, now)
@@ -295,9 +326,20 @@ fn grade(
   claim no_review_comes_near(old state, state, now)
   claim is_graded(old state, state, student, sentence, result, now)
   claim identical(result, alignment.align(sentence.keys(), typed))
+  claim if alignment.is_in_order(sentence.words.map(word => word.key), typed) {
+    credits_correct_words(old state, state, student, sentence, typed, now)
+  }
 
   expected = sentence.keys()
   verdicts = alignment.align(expected, typed)
+  prove every word in sentence.vocabulary {
+    if alignment.is_in_order(expected, typed) and typed.count_of(word) >= expected.count_of(word) {
+      every i, verdict in verdicts { expected[i] != word or verdict.mark is :right }
+    }
+  } by {
+    alignment.all_places_are_right(verdicts, expected, typed, word)
+  }
+
   graded = sentence.vocabulary.map(word => {
     was_shown = state.was_just_shown(student.name, word, now)
     card = state.cards.get((student.name, student.course, word))

@@ -62,6 +62,14 @@ test "each word is scheduled by its own marks" {
     == "a:3:388 chat:3:388 le:0:220 sage:3:388 soir:3:388 très:1:220 vieux:1:220 été:1:220"
 }
 
+test "omissions beside other mistakes cost the correct words nothing" {
+  var state = state_with(["Le vieux chat et le chien dorment ici."])
+  set_allowance(edit state, ann(state), 7)
+  _ = ask(edit state)
+  _ = attempt(edit state, "le chat euh le chein ici")
+  expect schedule(state) == "chat:1:44 chien:0:20 dorment:0:20 et:0:20 ici:1:44 le:1:44 vieux:0:20"
+}
+
 test "a sentence stays open until it's skipped, and then rests for an hour" {
   var state = state_with(["Un deux.", "Un, un, deux, trois."])
   for _ in 0..2 { expect ask(edit state) == "LISTEN s0 words=2 due=0 new=2" }
