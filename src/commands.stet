@@ -42,10 +42,21 @@ pub spec fn spells_out(
   }
 }
 
+spec fn awaits_answer(state: State, student: Student, id: SentenceId) -> Bool {
+  state.exercises.row((student.name, student.course)) is some(open)
+    and open.id == id
+    and open.correction is none
+}
+
 // A proposal that's out of date is rejected as busy.
 pub fn run(edit state: State, student: Student, command: Command, now: Moment) -> Reply {
   // No row of anyone else's changes.
   claim every other: Name { other == student.name or agree_for(old state, state, other) }
+
+  // An answer is accepted exactly when its sentence awaits one, which it then no longer does.
+  claim if command is :answer(id, _) {
+    succeeds == awaits_answer(old state, student, id) and not awaits_answer(state, student, id)
+  }
 
   // Only ANSWER raises a level, and only one that's earned.
   claim if command is :answer(_, typed) {

@@ -13,6 +13,9 @@ import ./privacy
 import ./state { database }
 import ./talk
 
+// A learner's changes have no way around `commands.run` and its claims.
+claim never uses saved_state.Database.change except [talk.change_as, talk.respond_to_staff]
+
 data Options is cli.Cli {
   listen: net.Address,  // where clients connect
   data: cli.File?,      // the folder for sentences and progress (data by default)

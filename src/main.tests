@@ -416,6 +416,21 @@ test "whatever fails, an answer is saved whole or not at all, and a confirmed on
   })
 }
 
+test "whatever fails, a word that the learner was sent is noted as shown" {
+  with_two_courses("Oui.", token => {
+    (answer, request) = each(("ANSWER s1", "SHOW s1"), ("ANSWER s1\nSKIP s1", "WORDS"))
+    _ = send("a", "NEXT\n{answer}")
+    reply = simulate(() => send("a", request))
+
+    log_in("after", "ann", token, "b")
+    expect send("after", "NEXT\nANSWER s1 oui").ends_with("\nDONE s1 Oui.")
+    if reply.lower_ascii().contains("oui") {
+      move_clock(1h)
+      expect send("after", "NEXT") == "LISTEN s1 words=1 due=1 new=0"
+    }
+  })
+}
+
 test "a learner finishes a sentence as it was, even if staff replace it" {
   with_server(() => {
     expect send("staff", "ADD fr s1 Oui.") == "OK"
