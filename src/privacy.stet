@@ -59,7 +59,11 @@ pub proof fn status_is_private(a: State, b: State, student: Student, now: Moment
     x == y
   }
 
-  same_cards(a, b, student.name, student.course)
+  same_members_sorted(
+    progress.own_rows(a, student),
+    progress.own_rows(b, student),
+    (p, q) => p.0 < q.0,
+  )
 }
 
 pub proof fn proposal_is_private(a: State, b: State, student: Student, now: Moment) {

@@ -11,12 +11,48 @@ const words_per_page = 100
 pub type Cursor = store.Prefix<CardKey>
 
 pub fn status(state: State, student: Student, now: Moment) -> Text {
-  cards = state.cards_of(student.name, student.course).map(((_, card)) => card)
+  cards = own_cards(state, student)
   due = cards.count(card => card.is_due(now))
   allowance = state.allowance(student.name, student.course)
   counts = "OK words={cards.size} due={due} allowance={allowance}"
   soonest = cards.min_by(card => card.due) else return counts
   "{counts} next={soonest.due}"
+}
+
+spec fn is_own(key: CardKey, student: Student) -> Bool {
+  key.0 == student.name and key.1 == student.course
+}
+
+pub spec fn own_rows(state: State, student: Student) -> [(CardKey, Card)] {
+  claim result.strictly_sorted((p, q) => p.0 < q.0)
+  claim every (key, card) in result { is_own(key, student) and state.cards.row(key) == some(card) }
+  claim every key: CardKey {
+    if is_own(key, student) and state.cards.row(key) is some(card) { result.has((key, card)) }
+  }
+
+  state.cards.entries().filter(row => is_own(row.0, student))
+}
+
+// This is `values()` as a loop, whose order a proof can follow. `State.cards_of` would copy each
+// key too, which takes several times as long.
+fn own_cards(state: State, student: Student) -> List<Card> {
+  spec rows = own_rows(state, student)
+  claim identical(result, rows.map(row => row.1))
+
+  var cards = List<Card>()
+  for row in state.cards.all().under((student.name, student.course)) {
+    invariant cards.size <= rows.size
+    invariant every i, card in cards { card == rows[i].1 }
+    invariant every i, entry in rows { _rest.rows_left().has(entry.0) == (i >= cards.size) }
+
+    prove rows.has((row.key(), row.value()))
+    prove cards.size < rows.size
+    prove row.key() <= rows[cards.size].0
+    prove row.key() == rows[cards.size].0
+    cards.push(row.value())
+  }
+
+  cards
 }
 
 // This is a change, since a word that's listed in one course could be copied into another.
