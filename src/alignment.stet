@@ -54,29 +54,17 @@ pub fn align(expected: [Text], typed: [Text]) -> List<Verdict> {
     Verdict { mark: middle[i - head].mark, typed_at: middle[i - head].typed_at.map(j => head + j) }
   })
 
+  // The common start and end are all right, and no longer match is lost by setting them aside.
   proof drop_ends(expected, typed, head, tail)
   prove count_caught(verdicts[..head]) == head
   prove count_caught(verdicts[expected_end..]) == tail
   prove count_caught(verdicts[head..expected_end]) == count_caught(middle)
   prove if is_in_order(expected, typed) { marks_all_right(verdicts, expected, typed) } by {
     middle_is_in_order(expected, typed, head, tail)
-    prove every j in 0..head { is_marked_right(verdicts, j) } by {
-      prove verdicts[j].mark is :right
-    }
+    prove every j in 0..head { is_marked_right(verdicts, j) }
 
     prove every j in typed_end..typed.size { is_marked_right(verdicts, j) } by {
       prove verdicts[expected_end + j - typed_end].mark is :right
-    }
-
-    prove every j in head..typed_end {
-      if expected.has(typed[j]) { is_marked_right(verdicts, j) }
-    } by {
-      prove typed[head..typed_end][j - head] == typed[j]
-      prove is_marked_right(middle, j - head)
-      prove every i, verdict in middle {
-        verdicts[head + i].mark == verdict.mark
-          and verdicts[head + i].typed_at == verdict.typed_at.map(k => head + k)
-      }
     }
   }
 
@@ -276,12 +264,9 @@ fn align_in_order(expected: [Text], typed: [Text]) -> List<Verdict> {
     }
 
     spec rest = best[i][next]
-    prove next < typed.size and is_best_at(best, pairs, i, next)
     while best[i][next] != score(pairs[i][next], expected.size) + best[i + 1][next + 1] {
       invariant next < typed.size and best[i][next] == rest and rest > best[i + 1][next]
 
-      prove is_best_at(best, pairs, i, next)
-      prove i + 1 == pairs.size or is_best_at(best, pairs, i + 1, next)
       next += 1
     }
 

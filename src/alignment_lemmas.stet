@@ -60,8 +60,6 @@ proof fn best_score_is_enough(
     best_score_is_enough(expected, typed, pairs, best, i + 1, j + 1)
     best_score_is_enough(expected, typed, pairs, best, i + 1, j)
     best_score_is_enough(expected, typed, pairs, best, i, j + 1)
-    prove is_best_at(best, pairs, i, j)
-    prove expected[i..][1..] == expected[i + 1..] and typed[j..][1..] == typed[j + 1..]
   }
 }
 
@@ -84,8 +82,6 @@ proof fn drop_last(a: [Text], b: [Text]) {
     drop_last(a[1..], b)
     drop_last(a, b[1..])
     drop_last(a[1..], b[1..])
-    prove a[1..][..a.size - 2] == a[..a.size - 1][1..]
-      and b[1..][..b.size - 2] == b[..b.size - 1][1..]
   }
 }
 
@@ -175,9 +171,6 @@ proof fn middle_is_in_order(expected: [Text], typed: [Text], head: Int, tail: In
   match_is_known(expected_middle, typed_middle, expected_middle)
   known_to_fewer(expected_middle, expected, typed_middle)
   prove count_known(expected, typed[..head]) == head
-  prove every j in typed.size - tail..typed.size {
-    typed[j] == expected[expected.size - (typed.size - j)]
-  }
 
   prove count_known(expected, typed[typed.size - tail..]) == tail
 }
@@ -221,8 +214,6 @@ proof fn sources_match(expected: [Text], typed: [Text], sources: [Size?], first:
   decreases expected.size + typed.size - first - start
 
   if start < typed.size {
-    prove typed[start..][1..] == typed[start + 1..]
-    prove if first < expected.size { expected[first..][1..] == expected[first + 1..] }
     match sources[start] {
       none => sources_match(expected, typed, sources, first, start + 1)
       some(i) => sources_match(
@@ -281,7 +272,6 @@ proof fn each_copy_has_a_place(
   if end > 0 {
     each_copy_has_a_place(verdicts, expected, typed, word, end - 1)
     next_copy_adds_a_place(verdicts, expected, word, end - 1, expected.size)
-    prove if typed[end - 1] == word { is_marked_right(verdicts, end - 1) }
   }
 }
 

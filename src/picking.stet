@@ -87,6 +87,7 @@ pub fn pick(state: State, student: Student, now: Moment) -> Pick {
     profile.heard_at.get(id) == state.hearings.row((name, course, id))?.at
   }
 
+  // So the profile finds the same reviews as the state.
   prove every id: SentenceId {
     profile.can_review(state.sentences, course, id, now) == is_review(state, student, id, now)
   }

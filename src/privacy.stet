@@ -1,13 +1,13 @@
 // Proves that no learner can see or change another's progress. Nothing calls this code.
 import ./access { Student }
 import ./commands { Command }
-import ./names { Course, Name, SentenceId }
+import ./names { Course, Name }
 import ./picking
 import ./progress { Cursor }
 import ./rejection { Rejection }
 import ./replies { Listing, Reply }
 import ./sentences { Sentence }
-import ./state { agree_for, Allowance, CardKey, State }
+import ./state { agree_for, State }
 import ./study
 
 type Outcome = replied(Reply) | rejected(Rejection)
@@ -42,6 +42,7 @@ pub fn command_is_private(
     same_page(old a, old b, student, (student.name, student.course, after), now, x, y)
   }
 
+  // Each command has a step of its own, since all of them are too much for one search.
   prove if command is :allow(_) { identical(first, second) and agree_for(a, b, student.name) }
   prove if command is :next(_) { identical(first, second) and agree_for(a, b, student.name) }
   prove if command is :answer(_, _) { identical(first, second) and agree_for(a, b, student.name) }
@@ -131,17 +132,9 @@ proof fn same_page(
   require progress.is_page(a, student, start, now, x), progress.is_page(b, student, start, now, y)
   claim identical(x, y)
 
-  prove every word: Text {
-    progress.is_ahead(a, student, start, word) == progress.is_ahead(b, student, start, word)
-      and progress.may_list(a, student, word, now) == progress.may_list(b, student, word, now)
-  }
-
-  prove progress.is_page(a, student, start, now, y)
-
   same_start(a, student, start, now, x, y, min(x.cards.size, y.cards.size))
   no_longer(a, student, start, now, x, y)
   no_longer(a, student, start, now, y, x)
-  prove identical(x.cards, y.cards)
 }
 
 proof fn no_longer(
@@ -178,6 +171,8 @@ proof fn same_start(
 
   if n > 0 {
     same_start(state, student, start, now, x, y, n - 1)
+
+    // Neither page passes over the other's next word.
     prove x.cards[n - 1].0 <= y.cards[n - 1].0
     prove y.cards[n - 1].0 <= x.cards[n - 1].0
   }

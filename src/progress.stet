@@ -41,14 +41,11 @@ fn own_cards(state: State, student: Student) -> List<Card> {
 
   var cards = List<Card>()
   for row in state.cards.all().under((student.name, student.course)) {
-    invariant cards.size <= rows.size
     invariant every i, card in cards { card == rows[i].1 }
     invariant every i, entry in rows { _rest.rows_left().has(entry.0) == (i >= cards.size) }
 
     prove rows.has((row.key(), row.value()))
-    prove cards.size < rows.size
     prove row.key() <= rows[cards.size].0
-    prove row.key() == rows[cards.size].0
     cards.push(row.value())
   }
 
