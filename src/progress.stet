@@ -2,7 +2,7 @@
 import server/store
 import ./access { Student }
 import ./cards { Card }
-import ./names { Course }
+import ./names { Course, Name }
 import ./replies { Listing }
 import ./state { CardKey, State }
 
@@ -57,7 +57,7 @@ pub fn words(edit state: State, student: Student, after: Str, now: Moment) -> Li
   // No word is listed that the learner still has to correct unaided, in any course.
   claim every course: Course {
     if (old state).exercises.row((student.name, course)) is some(exercise) {
-      every (word, _) in result.cards { not exercise.has_hidden(word) }
+      every (word, _) in result.cards { not exercise.hides(word) }
     }
   }
 
@@ -77,9 +77,33 @@ pub spec fn is_ahead(state: State, student: Student, start: Cursor, word: Text) 
 pub spec fn may_list(state: State, student: Student, word: Text, now: Moment) -> Bool {
   state.cards.row((student.name, student.course, word)) is some(card)
     and card.due >= now + 1h
-    and every course: Course {
-      not (state.exercises.row((student.name, course)) is some(open) and open.has_hidden(word))
+    and not is_hidden(state, student.name, word)
+}
+
+spec fn is_hidden(state: State, name: Name, word: Text) -> Bool {
+  any course: Course {
+    state.exercises.row((name, course)) is some(open) and open.hides(word)
+  }
+}
+
+fn hidden_words(state: State, name: Name) -> List<Text> {
+  claim every word: Text { result.has(word) == is_hidden(state, name, word) }
+
+  var hidden = List<Text>()
+  for row in state.exercises.all().under(name) {
+    invariant every word in hidden { is_hidden(state, name, word) }
+    invariant every course: Course {
+      if state.exercises.row((name, course)) is some(open)
+          and not _rest.rows_left().has((name, course)) {
+        every word: Text { hidden.has(word) or not open.hides(word) }
+      }
     }
+
+    prove identical(state.exercises.row((name, row.key().1)), some(row.value()))
+    hidden.append(row.value().hidden_words())
+  }
+
+  hidden
 }
 
 // These cards may all be listed, and are in the order of their words' bytes.
@@ -122,7 +146,7 @@ pub fn page_after(state: State, student: Student, start: Cursor, now: Moment) ->
   claim is_page(state, student, start, now, result)
 
   var cards = List<(Text, Card)>()
-  open = state.exercises.all().under(student.name).values()
+  hidden = hidden_words(state, student.name)
   for row in state.cards.all().under((student.name, student.course)).after(start) {
     invariant cards.size <= 100 and lists_in_order(state, student, start, now, cards)
     invariant every key: CardKey {
@@ -155,10 +179,7 @@ pub fn page_after(state: State, student: Student, start: Cursor, now: Moment) ->
     card = row.value()
     if not card.may_be_shown(now) { continue }
     word = row.key().2
-    is_hidden = open.any(exercise => exercise.hides(word))
-    prove if is_hidden { not may_list(state, student, word, now) }
-    prove if not is_hidden { may_list(state, student, word, now) }
-    if not is_hidden { cards.push((word, card)) }
+    if not hidden.has(word) { cards.push((word, card)) }
   }
 
   Listing { cards, has_more: false }

@@ -24,20 +24,21 @@ pub data Preferences { allowance: Allowance }
 pub data Exercise { id: SentenceId, sentence: Sentence, correction: Correction? = none }
 
 // Whether the learner still has to correct this word unaided.
-pub spec fn Exercise.has_hidden(self, word: Text) -> Bool {
+pub spec fn Exercise.hides(self, word: Text) -> Bool {
   correction = @correction else return false
   any i, own in @sentence.words { own.key == word and correction.slots.get(i) == some(:hidden) }
 }
 
-pub fn Exercise.hides(self, word: Text) -> Bool {
-  claim result == @has_hidden(word)
+pub fn Exercise.hidden_words(self) -> List<Text> {
+  claim every word: Text { result.has(word) == @hides(word) }
 
-  correction = @correction else return false
-  for i, own in @sentence.words {
-    if own.key == word and correction.slots[i] is :hidden { return true }
+  correction = @correction else return []
+  var hidden = List<Text>()
+  for i, word in @sentence.words {
+    if correction.slots[i] is :hidden { hidden.push(word.key) }
   }
 
-  false
+  hidden
 }
 
 // Whether the exercise's prompt spells this word out.
