@@ -107,6 +107,7 @@ pub fn run(edit state: State, student: Student, command: Command, now: Moment) -
     }
   }
 
+  // No other open sentence changes.
   claim every key: (Name, Course) {
     key == own or identical(state.exercises.row(key), (old state).exercises.row(key))
   }

@@ -52,7 +52,7 @@ fn ask(edit connection: listener.Connection, request: Str) -> Text {
   connection.send("{request}\n")
   loop {
     line = connection.read_line(10_000).utf8_lossy()
-    if not line.starts_with("WORD ") and not line.starts_with("EXTRA ") { return line }
+    if not ["WORD ", "EXTRA ", "CARD "].any(kind => line.starts_with(kind)) { return line }
   }
 }
 
@@ -127,5 +127,6 @@ fn study(port: net.Port, name: Str) {
     check(ask(edit learner, "ALLOW 50"), "OK")
     check(ask(edit learner, "NEXT"), "LISTEN s0 ")
     check(ask(edit learner, "ANSWER s0 {longest_sentence(0)}"), "DONE s0 ")
+    check(ask(edit learner, "WORDS"), "OK")
   })
 }
