@@ -3,7 +3,9 @@
 ## Open questions
 SPEC.md is a brief. These were decided here, and the owner may want them otherwise.
 
-- **How long does a shown word stay "copied"?** For the rest of its exercise, and for an hour in any other sentence.
+- **How long does a shown word stay "copied"?** For the rest of its exercise, and for an hour in any other sentence, in any of the learner's courses. Words are matched by spelling, so "pain" in a French course is also "pain" in an English one.
+- **Does seeing a word in `WORDS` count as being shown it?** Yes. That costs nothing in the same course, but an app that keeps calling `WORDS` in one course stops the listed words from going up in the others.
+- **Should a slip cost more if its word is then shown in another course?** It doesn't. `SHOW` drops a word to level 0 only in the course where it's sent. Nor does the server know if the learner copies from a list that they got before the gap.
 - **Does a word that the learner corrects unaided count as remembered?** No. Only the first attempt at a sentence can lengthen a word's interval.
 - **Is the allowance of new words for a sentence or for a day?** For a sentence. Nothing limits how many sentences a learner takes.
 - **Where does the sound come from?** The app has it. The server names a sentence by an id that staff chose, so an id shouldn't give the text away.
@@ -11,7 +13,7 @@ SPEC.md is a brief. These were decided here, and the owner may want them otherwi
 ## Rules that must always hold
 1. If I leave out a word, the words that I got right after it are still marked right.
 2. A word is marked right only if I typed it, with its spelling and accents.
-3. A word that I copy after seeing it doesn't count as remembered, even if I reconnect or meet it in another sentence.
+3. A word that I copy after seeing it doesn't count as remembered, even if I reconnect or meet it in another sentence or course.
 4. No sentence brings me more new words than I allow.
 5. Each word has its own review date, which a mistake in another word doesn't touch.
 6. Progress that the server has confirmed is never lost, and one answer never counts twice.
@@ -28,6 +30,9 @@ SPEC.md is a brief. These were decided here, and the owner may want them otherwi
 - Two neighbors that trade places are both swapped, unless a missed word is beside them. Then, as with a word that moved further, only one is.
 - Extra words are reported, but cost nothing and need no correction.
 - A word that comes twice in a sentence counts once as due or new, and is scheduled by its worse mark.
+- A word is shown whenever `GAP`, `COPY`, `DONE` or `WORDS` spells it out, even if the learner had it right. One that stays blank isn't.
+- Showing a word moves no review in another course. `NEXT` may offer it there as due, and a right answer then only puts it off for an hour. If it was new there, it starts at level 0.
+- While a sentence is being corrected, each prompt puts off any of its words that's due within an hour, so that it can't be copied.
 - A word stops being new when a sentence that has it is answered. Skipping a sentence changes no level.
 - A sentence that was finished or skipped isn't picked again for an hour. Between equal scores, the one heard longest ago wins, and then the shortest.
 - A learner has one open sentence in each course, which all their devices share. It's withdrawn if it's unanswered and a lower allowance no longer fits it, or if `NEXT` replaces it with a review.

@@ -90,7 +90,7 @@ Each word has a level from 0 to 8, which stands for an interval of 1, 2, 4 and s
 
 | In the first attempt, the word was | Its level | Its next review |
 |-|-|-|
-| right, and due or new | goes up by one | after that level's interval |
+| right, due or new, and not just shown | goes up by one | after that level's interval |
 | right, but not due, or shown in any course in the last hour | stays | stays, but is at least an hour away |
 | misspelled, wrongly accented or swapped | goes down by one | in 20 hours |
 | missed, or had to be shown later | goes to 0 | in 20 hours |
@@ -98,20 +98,40 @@ Each word has a level from 0 to 8, which stands for an interval of 1, 2, 4 and s
 Sentences with a due word come first. Among them, each due word scores two and each new word costs one.
 
 ## What's proved
-These are about lists of words. Splitting text into words, and reading and writing the protocol's lines, are only tested.
-- If an attempt is the sentence with one word left out, that word is missed and every other is right. The correct words that end an attempt are right, whatever went wrong before them.
+The proofs are about lists of words, and about what a command does to the stored tables and puts in its reply. Splitting text into words, drawing an outline with its blanks, and reading and writing the protocol's lines are only tested. The proofs take the store's word for its tables, and say nothing of a request that panics.
+
+**Marks**
 - A word is marked right only if the attempt has exactly that word.
-- An answer raises a word's level only if the learner typed that word and it was due or new. `FIX`, `SHOW` and `NEXT` never raise a level.
-- The function that makes `GAP`, `COPY` and `DONE` leaves none of the sentence's words due within an hour, so typing them in that time earns nothing. That `WORDS` gives nothing away is only tested.
-- `ALLOW` leaves no unanswered sentence open that has more new words than it allows, and `NEXT` never opens one.
+- Say that the words of the sentence that were typed are in its order. Then each of them is right, however many others were left out, misspelled or added. One that was typed as often as the sentence has it goes up a level if it was due or new and hadn't just been shown. Otherwise it keeps its level, and its review comes no sooner.
+- That leaves out an attempt with a swap, or with a mistake that's a word from elsewhere in the sentence. Of any attempt, it's proved that at least as many words are right or swapped as were typed in order, and that the correct words that end it are right. Which words count as swapped is only tested.
+
+**Copying**
+- Only `ANSWER` raises a level, and only if the learner typed that word, it was due or new, and it wasn't shown in the last hour.
+- For an hour after `GAP`, `COPY`, `DONE` or `WORDS` spells a word out, its level rises in none of the learner's courses, and it doesn't fall due in the course that showed it. That holds whatever commands any learners send in that hour, by the server's clock.
+- `WORDS` lists no word that's due within an hour, or that an open `GAP` hides in any course.
+
+**The schedule**
+- An answer schedules each word of its sentence as the table above says, from that word's own card, its own marks and when it was last shown.
+- No command changes the card of a word outside the learner's open sentence, and `ALLOW`, `SKIP` and `WORDS` change none. `NEXT` can only put a review off until an hour from now. So can `FIX` and `SHOW`, outside the part in brackets.
+
+**Sentences**
+- `ALLOW` leaves no unanswered sentence open that has more new words than it allows, and no other command opens one.
+- `ANSWER` is accepted exactly when its sentence is open and unanswered, which it then no longer is.
+- An answered sentence stays open until it's skipped, or the learner has typed every word of it.
 - `NEXT` gives `LISTEN` with `due=0`, or `NONE`, only if no sentence with a due word could be picked when it looked. That's proved of the function that looks and the one that acts. The loop that joins them, and gives `ERR busy` if things keep changing in between, is only tested.
 - `NEXT` never replaces a sentence that's being corrected or has a due word. It replaces any other only with a review, which changes no word's schedule and makes no sentence rest.
 
-Two rules are also checked on every change, which isn't saved if it breaks one: a level only rises at a first attempt, when the word is due, and no change adds more words than the learner allows.
+**Other learners**
+- No learner's command changes another's rows, and no reply or rejection of it depends on them. That includes `STATUS` and the sentence that `NEXT` picks. It says nothing of how long a reply takes, or of `ERR busy` and `ERR down` from a server that's overloaded or full.
+- A sign-in acts only as the learner that it names, and exactly while the hash of its token is theirs. That each connection uses its own sign-in is only tested.
 
-The rest is only tested. That includes an omitted word among other mistakes, telling the kinds of mistake apart, the intervals, picking the best sentence, that `ALLOW` leaves an answered sentence open, sign-in, two devices at once, and that confirmed progress survives a crash.
+**Every change,** including those by staff, is proved to keep these rules, which are also checked before it's saved. A level only rises at a first attempt, for a word that's due or new and wasn't just shown. No card is removed, or moved to within an hour. No record that a word was shown is removed or backdated. No answered sentence is withdrawn or made unanswered.
+
+One rule is only checked at run time: no change adds more words than the learner allows.
+
+The rest is only tested. That includes telling the kinds of mistake apart, that a word which had to be shown goes to level 0, picking the best sentence, staff's sign-in, two devices at once, and that confirmed progress survives a crash.
 
 ## The code
-main.stet starts the server, talk.stet handles a connection, and protocol.stet and replies.stet read and write its lines. The commands are in study.stet, progress.stet, staff.stet and access.stet, and the stored tables in state.stet. They build on sentences.stet, likeness.stet, alignment.stet, corrections.stet, cards.stet and picking.stet.
+main.stet starts the server, talk.stet handles a connection, and protocol.stet and replies.stet read and write its lines. Every change that a learner makes goes through commands.stet. The commands are in study.stet, progress.stet, staff.stet and access.stet, and the stored tables in state.stet. They build on sentences.stet, likeness.stet, alignment.stet, corrections.stet, cards.stet and picking.stet. copying.stet, privacy.stet and alignment_lemmas.stet hold only proofs.
 
 `NEXT` reads the whole course to pick a sentence, or to look for a review that could replace the open one when some word is due. A full course of the longest sentences takes it 80 to 200 ms, depending on the machine, and 400 MB of memory to hold.
