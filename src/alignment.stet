@@ -54,8 +54,9 @@ pub fn align(expected: [Text], typed: [Text]) -> List<Verdict> {
     Verdict { mark: middle[i - head].mark, typed_at: middle[i - head].typed_at.map(j => head + j) }
   })
 
-  // The common start and end are all right, and no longer match is lost by setting them aside.
   proof drop_ends(expected, typed, head, tail)
+
+  // The common start and end are all right, so they make up for what the middle can't match.
   prove count_caught(verdicts[..head]) == head
   prove count_caught(verdicts[expected_end..]) == tail
   prove count_caught(verdicts[head..expected_end]) == count_caught(middle)

@@ -173,7 +173,6 @@ proof fn same_start(
     same_start(state, student, start, now, x, y, n - 1)
 
     // Neither page passes over the other's next word.
-    prove x.cards[n - 1].0 <= y.cards[n - 1].0
-    prove y.cards[n - 1].0 <= x.cards[n - 1].0
+    prove x.cards[n - 1].0 <= y.cards[n - 1].0 and y.cards[n - 1].0 <= x.cards[n - 1].0
   }
 }

@@ -171,10 +171,7 @@ pub fn page_after(state: State, student: Student, start: Cursor, now: Moment) ->
       }
     }
 
-    if cards.size == words_per_page {
-      prove is_ahead(state, student, start, row.key().2) and cards[99].0 < row.key().2
-      return Listing { cards, has_more: true }
-    }
+    if cards.size == words_per_page { return Listing { cards, has_more: true } }
 
     card = row.value()
     if not card.may_be_shown(now) { continue }
