@@ -102,7 +102,7 @@ The proofs are about lists of words, and about what a command does to the stored
 
 **Marks**
 - A word is marked right only if the attempt has exactly that word.
-- Say that the words of the sentence that were typed are in its order. Then each of them is right, however many others were left out, misspelled or added. One that was typed as often as the sentence has it goes up a level if it was due or new and hadn't just been shown. Otherwise it keeps its level, and its review comes no sooner.
+- Say that the words of the sentence that were typed are in its order. Then each of them is right, however many others were left out, misspelled or added. One that was typed as often as the sentence has it goes up a level, as far as 8, if it was due or new and hadn't just been shown. Otherwise it keeps its level, and its review comes no sooner.
 - That leaves out an attempt with a swap, or with a mistake that's a word from elsewhere in the sentence. Of any attempt, it's proved that at least as many words are right or swapped as were typed in order, and that the correct words that end it are right. Which words count as swapped is only tested.
 
 **Copying**
@@ -117,7 +117,7 @@ The proofs are about lists of words, and about what a command does to the stored
 **Sentences**
 - `ALLOW` leaves no unanswered sentence open that has more new words than it allows, and no other command opens one.
 - `ANSWER` is accepted exactly when its sentence is open and unanswered, which it then no longer is.
-- An answered sentence stays open until it's skipped, or the learner has typed every word of it.
+- An answered sentence stays open until it's skipped, or an attempt has every word that was still to be corrected.
 - `NEXT` gives `LISTEN` with `due=0`, or `NONE`, only if no sentence with a due word could be picked when it looked. That's proved of the function that looks and the one that acts. The loop that joins them, and gives `ERR busy` if things keep changing in between, is only tested.
 - `NEXT` never replaces a sentence that's being corrected or has a due word. It replaces any other only with a review, which changes no word's schedule and makes no sentence rest.
 
