@@ -240,6 +240,16 @@ test "a word that WORDS lists in one course earns nothing in another" {
   })
 }
 
+test "a swapped word that the marks put in its place earns nothing in another course" {
+  with_two_courses("Il pleut.", _ => {
+    attempt = each("ANSWER s1 pleut il", "ANSWER s1\nFIX s1 pleut il")
+    expect send("a", "NEXT\n{attempt}").contains("WORD 1 swapped il\nWORD 2 swapped pleut\n")
+    _ = send("b", "NEXT\nANSWER s1 il pleut")
+    move_clock(1h)
+    expect send("b", "NEXT") == "LISTEN s1 words=2 due=2 new=0"
+  })
+}
+
 test "a word that stayed hidden in one course counts in another" {
   with_two_courses("Il pleut.", _ => {
     _ = send("a", "NEXT\nANSWER s1 il\nSKIP s1")
