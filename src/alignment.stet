@@ -126,6 +126,13 @@ spec fn is_without(typed: [Text], expected: [Text], omitted: Int) -> Bool {
   }
 }
 
+// Whether the verdicts say that this typed word is spelled as the sentence has it.
+pub spec fn confirms(verdicts: [Verdict], typed: [Text], word: Text) -> Bool {
+  any verdict in verdicts {
+    verdict.mark is :right | :swapped and verdict.typed_at is some(j) and typed.get(j) == word
+  }
+}
+
 // Returns the typed words that stand for no word of the sentence.
 pub fn extra_words(verdicts: [Verdict], typed: [Text]) -> List<Text> {
   var extras = List<Text>()

@@ -1,6 +1,7 @@
 // Every change that a learner can make. The server saves them all through `run`, so a claim there
 // also covers a command that's added later.
 import ./access { Student }
+import ./alignment
 import ./names { Course, Name, SentenceId }
 import ./progress
 import ./rejection { Rejection }
@@ -17,7 +18,7 @@ pub type Command =
   | skip(SentenceId)
   | words(after: Text)
 
-// Whether a command's reply spells this word out, other than by quoting the learner.
+// Whether any line of a command's reply spells this word out, other than as a mistake.
 pub spec fn spells_out(
   before: State,
   after: State,
@@ -30,6 +31,8 @@ pub spec fn spells_out(
     :ok => return false
     :listing(listing) => return any card in listing.cards { card.0 == word }
     :prompt(prompt) => prompt
+    :feedback(feedback) if alignment.confirms(feedback.verdicts, feedback.typed, word) =>
+      return true
     :feedback(feedback) => feedback.prompt
   }
 

@@ -227,13 +227,19 @@ fn Observer.read_line(edit self, line: Str) {
       unmet = @count_unmet(@here.sentence)
       expect unmet <= @here.allowance and new == "new={unmet}"
     }
-    ["WORD" | "EXTRA", ..] => {}  // These quote the learner.
+    ["WORD", position, _, typed] => {
+      at = position.to_int() else panic("that isn't a position")
+      if texts[@here.sentence].words().get(at - 1) == typed { @last_shown[typed] = @now }
+    }
+    ["WORD" | "EXTRA", ..] => {}
     else => for word in sentences.split(line) { @last_shown[word.key] = @now }
   }
 }
 
 fn Observer.act(edit self, action: Action) {
-  (before, typed) = (copy self, sloppy(texts[@here.sentence]))
+  (before, is_backward) = (copy self, Sim.below(5) == 0)
+  var typed = sloppy(texts[@here.sentence])
+  if is_backward { typed.reverse() }
   reply = @reply_to(action, typed) catch reason {
     expect reason is :stale
     return
@@ -252,7 +258,8 @@ fn Observer.act(edit self, action: Action) {
     before.check_next(reply, @state, pending.could_review)
   }
 
-  @check_cards(before.state, action, typed)
+  in_place = typed.filter(word => not (is_backward and reply.contains(" swapped {word}\n")))
+  @check_cards(before.state, action, in_place)
   for line in reply.lines() { @read_line(line) }
 }
 
