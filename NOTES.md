@@ -30,7 +30,7 @@ SPEC.md is a brief. These were decided here, and the owner may want them otherwi
 - Two neighbors that trade places are both swapped, unless a missed word is beside them. Then, as with a word that moved further, only one is.
 - Extra words are reported, but cost nothing and need no correction.
 - A word that comes twice in a sentence counts once as due or new, and is scheduled by its worse mark.
-- A word is shown whenever `GAP`, `COPY`, `DONE` or `WORDS` spells it out, even if the learner had it right. One that stays blank isn't.
+- A word is shown whenever `GAP`, `COPY`, `DONE` or `WORDS` spells it out, or a `WORD` line marks it right or swapped. Any other word that stays blank isn't.
 - Showing a word moves no review in another course. `NEXT` may offer it there as due, and a right answer then only puts it off for an hour. If it was new there, it starts at level 0.
 - While a sentence is being corrected, each prompt puts off any of its words that's due within an hour, so that it can't be copied.
 - A word stops being new when a sentence that has it is answered. Skipping a sentence changes no level.

@@ -101,13 +101,13 @@ Sentences with a due word come first. Among them, each due word scores two and e
 The proofs are about lists of words, and about what a command does to the stored tables and puts in its reply. Splitting text into words, drawing an outline with its blanks, and reading and writing the protocol's lines are only tested. The proofs take the store's word for its tables, and say nothing of a request that panics.
 
 **Marks**
-- A word is marked right only if the attempt has exactly that word.
+- A word is marked right or swapped only if the attempt has exactly that word.
 - Say that the words of the sentence that were typed are in its order. Then each of them is right, however many others were left out, misspelled or added. One that was typed as often as the sentence has it goes up a level, as far as 8, if it was due or new and hadn't just been shown. Otherwise it keeps its level, and its review comes no sooner.
 - That leaves out an attempt with a swap, or with a mistake that's a word from elsewhere in the sentence. Of any attempt, it's proved that at least as many words are right or swapped as were typed in order, and that the correct words that end it are right. Which words count as swapped is only tested.
 
 **Copying**
 - Only `ANSWER` raises a level, and only if the learner typed that word, it was due or new, and it wasn't shown in the last hour.
-- For an hour after `GAP`, `COPY`, `DONE` or `WORDS` spells a word out, its level rises in none of the learner's courses, and it doesn't fall due in the course that showed it. That holds whatever commands any learners send in that hour, by the server's clock.
+- For an hour after `GAP`, `COPY`, `DONE` or `WORDS` spells a word out, or a `WORD` line marks it right or swapped, its level rises in none of the learner's courses, and it doesn't fall due in the course that showed it. That holds whatever commands any learners send in that hour, by the server's clock.
 - `WORDS` lists no word that's due within an hour, or that an open `GAP` hides in any course.
 
 **The schedule**

@@ -14,8 +14,8 @@ const missed = Verdict { mark: :missed, typed_at: none }
 pub fn align(expected: [Text], typed: [Text]) -> List<Verdict> {
   claim result.size == expected.size
 
-  // A word is only right if it was typed exactly.
-  claim rights_were_typed(result, expected, typed)
+  // A word is only right or swapped if it was typed exactly.
+  claim caught_were_typed(result, expected, typed)
 
   // The correct words that end an attempt are right, whatever went wrong before them.
   claim every n in 1..=min(expected.size, typed.size) {
@@ -72,9 +72,9 @@ pub fn align(expected: [Text], typed: [Text]) -> List<Verdict> {
   verdicts
 }
 
-spec fn rights_were_typed(verdicts: [Verdict], expected: [Text], typed: [Text]) -> Bool {
+spec fn caught_were_typed(verdicts: [Verdict], expected: [Text], typed: [Text]) -> Bool {
   verdicts.size <= expected.size and every i, verdict in verdicts {
-    if verdict.mark is :right {
+    if verdict.mark is :right | :swapped {
       verdict.typed_at is some(j) and j < typed.size and typed[j] == expected[i]
     }
   }
@@ -133,6 +133,19 @@ pub spec fn confirms(verdicts: [Verdict], typed: [Text], word: Text) -> Bool {
   }
 }
 
+pub fn confirmed_words(verdicts: [Verdict], typed: [Text]) -> List<Text> {
+  claim every word: Text { result.has(word) == confirms(verdicts, typed, word) }
+
+  var confirmed = List<Text>()
+  for verdict in verdicts {
+    if verdict.mark is :right | :swapped and verdict.typed_at is some(j) {
+      confirmed.push(typed[j])
+    }
+  }
+
+  confirmed
+}
+
 // Returns the typed words that stand for no word of the sentence.
 pub fn extra_words(verdicts: [Verdict], typed: [Text]) -> List<Text> {
   var extras = List<Text>()
@@ -165,7 +178,7 @@ fn count_common_end(a: [Text], b: [Text]) -> Size {
 }
 
 fn align_middle(expected: [Text], typed: [Text]) -> List<Verdict> {
-  claim result.size == expected.size and rights_were_typed(result, expected, typed)
+  claim result.size == expected.size and caught_were_typed(result, expected, typed)
   claim if typed.is_empty() {
     every verdict in result { verdict.mark is :missed }
   }
@@ -196,6 +209,10 @@ spec fn adds_no_rights(before: [Verdict], after: [Verdict]) -> Bool {
 // misspelling, so "de … le" for "le … de" is a swap. It isn't likelier than a wrong accent.
 fn mark_moved_words(edit verdicts: List<Verdict>, expected: [Text], typed: [Text]) {
   claim adds_no_rights(old verdicts, verdicts)
+  claim if caught_were_typed(old verdicts, expected, typed) {
+    caught_were_typed(verdicts, expected, typed)
+  }
+
   claim if typed.is_empty() { verdicts == old verdicts }
   claim every i, verdict in old verdicts { verdict.mark is not :right or verdicts[i] == verdict }
   claim if keeps_order(old verdicts) and marks_all_right(old verdicts, expected, typed) {
@@ -221,7 +238,8 @@ fn mark_moved_words(edit verdicts: List<Verdict>, expected: [Text], typed: [Text
 fn mark_swapped_neighbors(edit verdicts: List<Verdict>) {
   claim adds_no_rights(old verdicts, verdicts)
   claim every i, verdict in old verdicts {
-    if verdict.mark is :missed { verdicts[i].mark is :missed }
+    verdicts[i] == verdict
+      or (verdict.mark is :right and verdicts[i] == Verdict { ..verdict, mark: :swapped })
   }
 
   claim count_caught(verdicts) == count_caught(old verdicts)
@@ -245,7 +263,7 @@ fn mark_swapped_neighbors(edit verdicts: List<Verdict>) {
 // Pairs words without changing their order. It finds as many right words as it can, and among the
 // ways to do that, the most near misses.
 fn align_in_order(expected: [Text], typed: [Text]) -> List<Verdict> {
-  claim result.size == expected.size and rights_were_typed(result, expected, typed)
+  claim result.size == expected.size and caught_were_typed(result, expected, typed)
   claim if typed.is_empty() {
     every verdict in result { verdict.mark is :missed }
   }

@@ -110,7 +110,7 @@ proof fn rights_use_up_words(
   end: Int,
   spare: Int,
 ) {
-  require rights_were_typed(verdicts, expected, typed), keeps_order(verdicts)
+  require caught_were_typed(verdicts, expected, typed), keeps_order(verdicts)
   require 0 <= n <= verdicts.size, 0 <= end <= typed.size
   require 0 <= spare < typed.size, expected.has(typed[spare])
   require every i in 0..n {
@@ -235,7 +235,7 @@ pub proof fn all_places_are_right(
   word: Text,
 ) {
   require verdicts.size == expected.size
-  require rights_were_typed(verdicts, expected, typed), marks_all_right(verdicts, expected, typed)
+  require caught_were_typed(verdicts, expected, typed), marks_all_right(verdicts, expected, typed)
   require typed.count_of(word) >= expected.count_of(word)
   claim every i, verdict in verdicts { expected[i] != word or verdict.mark is :right }
 
@@ -266,7 +266,7 @@ proof fn each_copy_has_a_place(
   end: Int,
 ) {
   require verdicts.size == expected.size, expected.has(word), 0 <= end <= typed.size
-  require rights_were_typed(verdicts, expected, typed), marks_all_right(verdicts, expected, typed)
+  require caught_were_typed(verdicts, expected, typed), marks_all_right(verdicts, expected, typed)
   claim typed[..end].count_of(word) <= count_places(verdicts, expected, word, end, expected.size)
 
   if end > 0 {

@@ -37,7 +37,7 @@ pub fn Prompt.line(self) -> Text {
 fn place(part: Part) -> Text { "at={part.first + 1} words={part.end - part.first}" }
 
 // How an attempt lined up with the sentence, from word `first` on. It only quotes what was typed,
-// so the learner can still correct a mistake unaided.
+// which gives away the words that are right or swapped, and no others.
 pub data Feedback { first: Size, verdicts: List<Verdict>, typed: List<Text>, prompt: Prompt }
 
 pub fn Feedback.lines(self) -> Text {

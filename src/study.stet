@@ -311,6 +311,7 @@ pub fn answer(
     verdicts[i].mark is not :right or typed.has(word.key)
   }
 
+  state.record_sightings(student.name, alignment.confirmed_words(verdicts, typed), now)
   answered = Exercise { ..exercise, correction: Correction(verdicts) }
   Feedback { first: 0, verdicts, typed, prompt: carry_on(edit state, student, answered, now) }
 }
@@ -395,6 +396,7 @@ pub fn fix(
     forget(edit state, student, sentence, part, now)
   }
 
+  state.record_sightings(student.name, alignment.confirmed_words(verdicts, typed), now)
   prompt = carry_on(edit state, student, Exercise { id, sentence, correction }, now)
   Feedback { first: part.first, verdicts, typed, prompt }
 }
