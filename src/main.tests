@@ -452,6 +452,21 @@ test "a learner finishes a sentence as it was, even if staff replace it" {
   })
 }
 
+test "a learner can sign in to finish a sentence that was the last of its course" {
+  with_two_courses("Il pleut.", token => {
+    _ = send("b", "NEXT\nANSWER s1 il pleut")
+    _ = send("a", "NEXT\nANSWER s1 il")
+    expect send("staff", "REMOVE a s1") == "OK"
+    expect send_last("bo", "LOGIN bo {enroll("bo")} a") == "ERR missing"
+
+    log_in("again", "ann", token, "a")
+    expect send("again", "NEXT") == "GAP s1 at=2 words=1 tries=3 Il [___]."
+    expect send("again", "FIX s1 pleut\nNEXT").ends_with("\nDONE s1 Il pleut.\nNONE due=0")
+    expect levels("b") == "il:1 pleut:1"
+    expect send_last("late", "LOGIN ann {token} a") == "ERR missing"
+  })
+}
+
 test "a client that doesn't sign in is dropped long before one that has" {
   with_server(() => {
     expect not write_bytes("silent", "", 1s).is_closed()
