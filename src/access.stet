@@ -24,6 +24,16 @@ pub fn Pass.student(self, state: State) -> Student fails Rejection {
   Student { name: @name, course: @course }
 }
 
+pub fn Pass.sign_in(self, state: State) fails Rejection {
+  // A learner gets in exactly where there's a sentence for them, in the course or still open.
+  claim succeeds
+    == (state.learners.row(@name)?.token_hash == some(@token_hash)
+      and (state.has_course(@course) or state.exercises.row((@name, @course)) is not none))
+
+  _ = @student(state)
+  if not state.has_course(@course) { fail Rejection.missing }
+}
+
 // A learner who is already enrolled keeps their progress, and their old token stops working.
 pub fn enroll(edit state: State, name: Name, token: Str) {
   state.learners.put(name, Learner { token_hash: sha256.sha256(token) })

@@ -76,9 +76,8 @@ fn sign_in(socket: net.Conn, line: [u8], staff_tokens: config.Tokens) -> Client 
     }
     :learner(name, token, course) => {
       // A learner's token is always 16 random bytes, so guesses at it need no throttle.
-      (pass, state) = (Pass(name, course, token), database.state())
-      _ = pass.student(state)
-      if not state.has_course(course) { fail Rejection.missing }
+      pass = Pass(name, course, token)
+      pass.sign_in(database.state())
       :learner(pass)
     }
   }
