@@ -117,7 +117,7 @@ The proofs are about lists of words, and about what a command does to the stored
 **Sentences**
 - `ALLOW` leaves no unanswered sentence open that has more new words than it allows, and no other command opens one.
 - `ANSWER` is accepted exactly when its sentence is open and unanswered, which it then no longer is.
-- An answered sentence stays open until it's skipped, or an attempt has every word that was still to be corrected.
+- An answered sentence stays open until it's skipped, or an attempt has every word that was still to be corrected. While a sentence is open, its learner's token signs in to that course.
 - `NEXT` gives `LISTEN` with `due=0`, or `NONE`, only if no sentence with a due word could be picked when it looked. That's proved of the function that looks and the one that acts. The loop that joins them, and gives `ERR busy` if things keep changing in between, is only tested.
 - `NEXT` never replaces a sentence that's being corrected or has a due word. It replaces any other only with a review, which changes no word's schedule and makes no sentence rest.
 

@@ -31,7 +31,8 @@ pub fn Pass.sign_in(self, state: State) fails Rejection {
       and (state.has_course(@course) or state.exercises.row((@name, @course)) is not none))
 
   _ = @student(state)
-  if not state.has_course(@course) { fail Rejection.missing }
+  has_open_sentence = state.exercises.has((@name, @course))
+  if not (state.has_course(@course) or has_open_sentence) { fail Rejection.missing }
 }
 
 // A learner who is already enrolled keeps their progress, and their old token stops working.
