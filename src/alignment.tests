@@ -49,6 +49,15 @@ test "an omitted word that turns up as a later mistake doesn't make a swap of a 
   expect marked("le chat du roi", "chat le roi") == "le:swapped chat du:missed roi"
 }
 
+test "a wrong accent or a misspelling isn't a missed word, though it's out of order" {
+  expect marked("un café noir", "un noir cafe") == "un café:accent noir"
+  expect marked("le chat noir", "le noir chta") == "le chat:misspelled noir"
+
+  // These only seem out of order, because the a that was typed for à is taken for the omitted one.
+  expect marked("il a déjà été à paris", "il deja ete a paris")
+    == "il a déjà:accent été:accent à:missed paris"
+}
+
 // These words are like each other in every way that `likeness` knows.
 const lookalikes: List<Text> = ["le", "la", "là", "chat"]
 
