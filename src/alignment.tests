@@ -109,6 +109,30 @@ test "as many words are in order as can be, and no typed word stands for two" {
   }
 }
 
+fn all_orders(typed: [Text]) -> List<List<Text>> {
+  if typed.is_empty() { return [[]] }
+  var orders = List<List<Text>>()
+  for rest in all_orders(typed[1..]) {
+    for at in 0..=rest.size { orders.push(rest[..at] + typed[..1] + rest[at..]) }
+  }
+
+  orders
+}
+
+test "only a word that was left out is missed, whatever the order and the slips" {
+  expected = words("café très fort à")
+  ways = [
+    each(("café", Mark.right), ("cafe", :accent), ("caffé", :misspelled), ("", :missed)),
+    each(("très", Mark.right), ("trés", :accent), ("trè", :misspelled), ("", :missed)),
+    each(("fort", Mark.right), ("fôrt", :accent), ("frot", :misspelled), ("euh", :missed)),
+    each(("à", Mark.right), ("a", :accent), ("", :missed)),
+  ]
+  for typed in all_orders(ways.flat_map(way => words(way.0))) {
+    marks = align(expected, typed).map(it => if it.mark is :swapped { Mark.right } else { it.mark })
+    expect marks == ways.map(way => way.1)
+  }
+}
+
 test "an omitted word and one other mistake leave every other word right" {
   expected = words("la le de là chat chats")
   for omitted in 0..expected.size {
