@@ -27,6 +27,7 @@ SPEC.md is a brief. These were decided here, and the owner may want them otherwi
 - Case follows no one language, so a Turkish capital I is taken for i and not ı.
 - A plain spelling of œ, ß or ł is a wrong accent.
 - A misspelling has up to one typo from two letters on, two from five and three from eight. Anything further off is a missed word and an extra one.
+- A word that's out of order, and wrongly accented or misspelled too, gets the mark for its accent or spelling. But if it's misspelled and has under four letters, it's missed.
 - Two neighbors that trade places are both swapped, unless a missed word is beside them. Then, as with a word that moved further, only one is.
 - Extra words are reported, but cost nothing and need no correction.
 - A word that comes twice in a sentence counts once as due or new, and is scheduled by its worse mark.

@@ -10,6 +10,9 @@ pub data Verdict { mark: Mark, typed_at: Size? }
 
 const missed = Verdict { mark: :missed, typed_at: none }
 
+// Too many shorter words are one typo apart, so a stray "de" says nothing about an omitted "le".
+const min_letters_out_of_order = 4
+
 // Returns a verdict for each word of `expected`.
 pub fn align(expected: [Text], typed: [Text]) -> List<Verdict> {
   claim result.size == expected.size
@@ -150,10 +153,14 @@ pub fn confirmed_words(verdicts: [Verdict], typed: [Text]) -> List<Text> {
 pub fn extra_words(verdicts: [Verdict], typed: [Text]) -> List<Text> {
   var extras = List<Text>()
   for j, word in typed {
-    if not verdicts.any(verdict => verdict.typed_at == j) { extras.push(word) }
+    if is_extra(verdicts, j) { extras.push(word) }
   }
 
   extras
+}
+
+fn is_extra(verdicts: [Verdict], typed_at: Size) -> Bool {
+  not verdicts.any(verdict => verdict.typed_at == typed_at)
 }
 
 fn count_common_start(a: [Text], b: [Text]) -> Size {
@@ -186,7 +193,8 @@ fn align_middle(expected: [Text], typed: [Text]) -> List<Verdict> {
   claim count_caught(result) >= longest_match(expected, typed)
   claim if is_in_order(expected, typed) { marks_all_right(result, expected, typed) }
 
-  var verdicts = align_in_order(expected, typed)
+  pairs = compare_all(expected, typed)
+  var verdicts = align_in_order(expected, typed, pairs)
   prove if is_in_order(expected, typed) { marks_all_right(verdicts, expected, typed) } by {
     prove every j, word in typed {
       if expected.has(word) { is_marked_right(verdicts, j) }
@@ -197,7 +205,16 @@ fn align_middle(expected: [Text], typed: [Text]) -> List<Verdict> {
 
   mark_moved_words(edit verdicts, expected, typed)
   mark_swapped_neighbors(edit verdicts)
+  mark_moved_slips(edit verdicts, expected, pairs, :accent)
+  mark_moved_slips(edit verdicts, expected, pairs, :misspelled)
   verdicts
+}
+
+// Entry [i][j] compares word i of the sentence with word j of the attempt.
+fn compare_all(expected: [Text], typed: [Text]) -> List<List<Likeness>> {
+  claim is_comparison(result, expected, typed)
+
+  expected.map(word => typed.map(attempt => likeness.compare(word, attempt)))
 }
 
 spec fn adds_no_rights(before: [Verdict], after: [Verdict]) -> Bool {
@@ -260,9 +277,38 @@ fn mark_swapped_neighbors(edit verdicts: List<Verdict>) {
   }
 }
 
+type Slip = Likeness where it is :accent | :misspelled
+
+// Finds the words that were typed with this slip, and in the wrong place too.
+fn mark_moved_slips(
+  edit verdicts: List<Verdict>,
+  expected: [Text],
+  pairs: [List<Likeness>],
+  slip: Slip,
+) {
+  claim verdicts.size == (old verdicts).size and every i, verdict in old verdicts {
+    verdicts[i] == verdict
+      or (verdict.mark is :missed and verdicts[i].mark is :accent | :misspelled)
+  }
+
+  claim if every row in pairs { row.is_empty() } { verdicts == old verdicts }
+
+  for i, word in expected {
+    if verdicts[i].mark is not :missed { continue }
+    if slip is :misspelled and word.char_count() < min_letters_out_of_order { continue }
+    for j, pair in pairs[i] {
+      if pair == slip and is_extra(verdicts, j) {
+        verdicts[i] = Verdict { mark: mark_for(slip), typed_at: j }
+        break
+      }
+    }
+  }
+}
+
 // Pairs words without changing their order. It finds as many right words as it can, and among the
 // ways to do that, the most near misses.
-fn align_in_order(expected: [Text], typed: [Text]) -> List<Verdict> {
+fn align_in_order(expected: [Text], typed: [Text], pairs: [List<Likeness>]) -> List<Verdict> {
+  proved require is_comparison(pairs, expected, typed)
   claim result.size == expected.size and caught_were_typed(result, expected, typed)
   claim if typed.is_empty() {
     every verdict in result { verdict.mark is :missed }
@@ -271,7 +317,6 @@ fn align_in_order(expected: [Text], typed: [Text]) -> List<Verdict> {
   claim count_rights(result) >= longest_match(expected, typed)
   claim keeps_order(result) and every verdict in result { verdict.mark is not :swapped }
 
-  pairs = expected.map(word => typed.map(attempt => likeness.compare(word, attempt)))
   best = best_scores(pairs, typed.size)
   proof best_score_is_enough(expected, typed, pairs, best, 0, 0)
   var verdicts = List<Verdict>(), next: Size = 0

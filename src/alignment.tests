@@ -34,7 +34,8 @@ test "a near miss beside an omission goes to the word that it's most like" {
 }
 
 test "near misses never take the place of a right word" {
-  expect marked("un été très sûr oui", "oui ete tres sur non").contains("sûr:missed oui +")
+  expect marked("un été très sûr oui", "oui ete tres sur non")
+    == "un:missed été:accent très:accent sûr:accent oui +non"
 }
 
 test "words in the wrong order are swapped, and not missed or misspelled" {
@@ -56,6 +57,11 @@ test "a wrong accent or a misspelling isn't a missed word, though it's out of or
   // These only seem out of order, because the a that was typed for à is taken for the omitted one.
   expect marked("il a déjà été à paris", "il deja ete a paris")
     == "il a déjà:accent été:accent à:missed paris"
+}
+
+test "a stray word goes to the word that it's most like, but misspells no short one" {
+  expect marked("mare mère dort", "dort mere") == "mare:missed mère:accent dort"
+  expect marked("les chats dorment", "chats dorment des") == "les:missed chats dorment +des"
 }
 
 // These words are like each other in every way that `likeness` knows.
@@ -95,7 +101,8 @@ test "as many words are in order as can be, and no typed word stands for two" {
   for expected in lists {
     for typed in lists {
       most = most_in_order(expected, typed)
-      expect align_in_order(expected, typed).count(verdict => verdict.mark is :right) == most
+      in_order = align_in_order(expected, typed, compare_all(expected, typed))
+      expect in_order.count(verdict => verdict.mark is :right) == most
 
       // Only a swap of two neighbors may cost a word that was in order its mark.
       verdicts = align(expected, typed)

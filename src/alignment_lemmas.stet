@@ -14,6 +14,13 @@ spec fn keeps_order(verdicts: [Verdict]) -> Bool {
   }
 }
 
+// `pairs` has an entry for any two words, and finds those that are the same.
+spec fn is_comparison(pairs: [List<Likeness>], expected: [Text], typed: [Text]) -> Bool {
+  pairs.size == expected.size and every i, row in pairs {
+    row.size == typed.size and every j, pair in row { (pair is :same) == (expected[i] == typed[j]) }
+  }
+}
+
 // Each entry of `best` is the best of pairing two words and passing over either.
 spec fn is_score_table(best: [List<Int>], pairs: [List<Likeness>], typed_count: Int) -> Bool {
   best.size == pairs.size + 1
@@ -44,14 +51,7 @@ proof fn best_score_is_enough(
   i: Int,
   j: Int,
 ) {
-  require pairs.size == expected.size, is_score_table(best, pairs, typed.size)
-  require every row in pairs { row.size == typed.size }
-  require every p, word in expected {
-    every q, attempt in typed {
-      if word == attempt { pairs[p][q] is :same }
-    }
-  }
-
+  require is_comparison(pairs, expected, typed), is_score_table(best, pairs, typed.size)
   require 0 <= i <= expected.size, 0 <= j <= typed.size
   claim best[i][j] >= (3 * expected.size + 1) * longest_match(expected[i..], typed[j..])
   decreases expected.size + typed.size - i - j
