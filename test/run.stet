@@ -9,6 +9,7 @@ import server/listener
 const token = "0123456789abcdef0123456789abcdef"
 const course_size = 50_000
 const uploaders = 50
+const crowd_size = 40
 
 fn main() {
   port = settings.port("PORT") else panic("PORT isn't set")
@@ -16,6 +17,7 @@ fn main() {
   timed("filling a course", () => fill_course(port))
   timed("the costliest answers", () => answer_largest(port))
   timed("20 learners at once", () => { _ = tasks.map_index(20, i => study(port, "learner-{i}")) })
+  timed("one learner on many connections", () => crowd_out(port))
   _ = exec.stop(first, :kill, 10s)
 
   second = start_server(port)
@@ -60,7 +62,11 @@ fn check(reply: Str, prefix: Str) {
   if not reply.starts_with(prefix) { panic("expected {prefix}, but got {reply}") }
 }
 
-fn with_client<E>(port: net.Port, greeting: Str, talk: fn(edit listener.Connection) fails E) {
+fn with_client<R: Owned, E>(
+  port: net.Port,
+  greeting: Str,
+  talk: fn(edit listener.Connection) -> R fails E,
+) -> R {
   socket = net.connect("127.0.0.1", port)
   var connection = listener.wrap_outgoing(socket.id(), 120s)
   check(ask(edit connection, greeting), "OK")
@@ -129,4 +135,32 @@ fn study(port: net.Port, name: Str) {
     check(ask(edit learner, "ANSWER s0 {longest_sentence(0)}"), "DONE s0 ")
     check(ask(edit learner, "WORDS"), "OK")
   })
+}
+
+// Cy signs in many times, and then sends NEXT on every connection. Bo sends a few just after.
+fn crowd_out(port: net.Port) {
+  cy_token = with_client(port, "STAFF {token}", staff => ask(edit staff, "ENROLL cy"))
+  greeting = "LOGIN cy {cy_token.trim_prefix("OK ")} big"
+  with_learner(port, "bo", "big", bo => {
+    start = Clock.monotonic() + 1s
+    (served_at, crowd_served_at) = tasks.all(
+      () => send_next_at(edit bo, start + 100ms, times: 3),
+      () => tasks.map_index(crowd_size, _ => {
+        with_client(port, greeting, cy => send_next_at(edit cy, start))
+      }),
+    )
+    ahead = crowd_served_at.count(at => at < served_at)
+    if ahead > crowd_size / 2 { panic("Bo waited for most of Cy's requests") }
+  })
+}
+
+// Returns when the last reply came.
+fn send_next_at(
+  edit learner: listener.Connection,
+  at: MonotonicTime,
+  times: Int = 1,
+) -> MonotonicTime {
+  _ = tasks.sleep(max(at - Clock.monotonic(), 0s))
+  for _ in 0..times { check(ask(edit learner, "NEXT"), "NONE due=0 needs=50") }
+  Clock.monotonic()
 }
