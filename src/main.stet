@@ -8,6 +8,7 @@ import tasks
 import server/config
 import server/listener
 import server/saved_state
+import server/slots
 import ./copying
 import ./privacy
 import ./state { database }
@@ -15,6 +16,10 @@ import ./talk
 
 // A learner's changes have no way around `commands.run` and its claims.
 claim never uses saved_state.Database.change except [talk.change_as, talk.respond_to_staff]
+
+// A learner's requests wait in line, so that more connections don't get them more of the server.
+claim before talk.read_as(_, _) inside slots.run_when_free { true }
+claim before talk.change_as(_, _) inside slots.run_when_free { true }
 
 data Options is cli.Cli {
   listen: net.Address,  // where clients connect
