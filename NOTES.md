@@ -38,7 +38,7 @@ SPEC.md is a brief. These were decided here, and the owner may want them otherwi
 - A sentence that was finished or skipped isn't picked again for an hour. Between equal scores, the one heard longest ago wins, and then the shortest.
 - A learner has one open sentence in each course, which all their devices share. It's withdrawn if it's unanswered and a lower allowance no longer fits it, or if `NEXT` replaces it with a review.
 - A withdrawn sentence wasn't skipped: it doesn't rest, doesn't count as heard and changes no word's schedule. A command that names it gets `ERR stale` until it's picked again. Time alone withdraws nothing.
-- `NEXT` looks for a review when it starts. One that only becomes possible while it runs, by the clock, by staff or by another device, may wait for the following `NEXT`.
+- `NEXT` looks for a review when it starts. One that only becomes possible while it runs, by the clock or by staff, may wait for the following `NEXT`.
 - A learner can finish a sentence that staff have removed, even the last of its course, and keeps its words.
 - Adding the same sentence under the same id again does nothing. A course exists while it has a sentence.
 - Staff are trusted: they can get a new token for any learner.

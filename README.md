@@ -83,6 +83,8 @@ A request is one line of UTF-8, of up to 2,048 bytes. A reply is any number of `
 | `DONE id text` | The sentence is finished |
 | `ERR reason` | Nothing changed. src/rejection.stet explains each reason |
 
+A learner's requests run one at a time, however many connections they have. One that has waited 30 seconds for the others gets `ERR busy`.
+
 The server closes the connection after `ERR unknown`, `ERR denied`, a failed sign-in, a line that's too long, or 15 minutes of silence. It also does after `ERR down`, which means that a change may or may not have been saved. Sign in again, and `NEXT` says where things stand.
 
 ## The schedule
@@ -129,7 +131,7 @@ The proofs are about lists of words, and about what a command does to the stored
 
 One rule is only checked at run time: no change adds more words than the learner allows.
 
-The rest is only tested. That includes telling the kinds of mistake apart, that a word which had to be shown goes to level 0, picking the best sentence, staff's sign-in, two devices at once, and that confirmed progress survives a crash.
+The rest is only tested. That includes telling the kinds of mistake apart, that a word which had to be shown goes to level 0, picking the best sentence, staff's sign-in, two devices at once, that one learner's connections don't crowd out another learner, and that confirmed progress survives a crash.
 
 ## The code
 main.stet starts the server, talk.stet handles a connection, and protocol.stet and replies.stet read and write its lines. Every change that a learner makes goes through commands.stet. The commands are in study.stet, progress.stet, staff.stet and access.stet, and the stored tables in state.stet. They build on sentences.stet, likeness.stet, alignment.stet, corrections.stet, cards.stet and picking.stet. copying.stet, privacy.stet and alignment_lemmas.stet hold only proofs.

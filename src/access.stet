@@ -5,7 +5,7 @@ import ./rejection { Rejection }
 import ./state { Learner, State }
 
 // What a connection signed in with. It may be wrong, or have been replaced since.
-pub type Pass { name: Name, course: Course, token_hash: [u8; 32] }
+pub type Pass { pub readonly name: Name, course: Course, token_hash: [u8; 32] }
 
 pub fn Pass.new(name: Name, course: Course, token: Str) -> Pass {
   Pass { name, course, token_hash: sha256.sha256(token) }

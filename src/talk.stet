@@ -7,6 +7,7 @@ import server/auth_throttle
 import server/config
 import server/listener
 import server/rules
+import server/slots
 import ./access { Pass, Student }
 import ./commands { Command }
 import ./progress
@@ -19,6 +20,7 @@ import ./study
 const max_line_size = 2_048
 const greeting_timeout = 10s
 const max_proposals = 3
+const turn_timeout = 30s  // How long a request may wait for the same learner's earlier ones.
 
 pub const options: listener.Options = listener.Options {
   idle_timeout: 15m,
@@ -86,7 +88,11 @@ fn sign_in(socket: net.Conn, line: [u8], staff_tokens: config.Tokens) -> Client 
 fn respond(client: Client, line: [u8]) -> Text {
   match client {
     :staff => respond_to_staff(protocol.parse_staff_request(line))
-    :learner(pass) => respond_to_learner(pass, protocol.parse_learner_request(line))
+    :learner(pass) => {
+      request = protocol.parse_learner_request(line)
+      slots.run_when_free(pass.name, () => 1, turn_timeout, () => respond_to_learner(pass, request))
+        else fail Rejection.busy
+    }
   }
 }
 
@@ -122,7 +128,7 @@ fn respond_to_learner(pass: Pass, request: protocol.LearnerRequest) -> Text {
   }
 }
 
-// A proposal only goes out of date if staff or the learner's other device act while it's made.
+// A proposal can go out of date if staff change the course while it's made.
 fn next_prompt(pass: Pass) -> Text {
   for _ in 0..max_proposals {
     proposal = read_as(pass, study.propose)

@@ -1,10 +1,13 @@
 // Random dialogues in two courses, judged from the learner's side: by what was typed, what the
 // replies spelled out, and how the levels then moved.
 import sim
+import system { FakeDisk }
 import server/saved_state
 import ./fixtures { ann, start, state_with }
-import ./names { Course }
+import ./names { Course, Name }
 import ./sentences
+
+with Fs, Disk, FileInfo, FileControl = FakeDisk.new()
 
 const texts: List<Text> = [
   "le chat",
@@ -274,4 +277,24 @@ test "no dialogue earns a level by copying, brings too many new words or hides a
       if action is :next | :switch_course and Sim.below(3) > 0 { observer.act(:answer) }
     }
   })
+}
+
+fn enrolled(name: Name) -> Client {
+  :learner(Pass(name, "fr", respond(:staff, "ENROLL {name}").trim_prefix("OK ")))
+}
+
+test "a request gives up behind a stuck one of the same learner's, and changes nothing" {
+  with saved_state.Store = database.open_in("data") {
+    (ann_client, bo_client) = (enrolled("ann"), enrolled("bo"))
+    was_stuck = slots.run_when_free("ann", () => 1, 1s, () => {
+      began = Clock.monotonic()
+      expect respond(bo_client, "ALLOW 9") == "OK"
+      expect respond(ann_client, "ALLOW 9") fails Rejection(:busy)
+      expect 30s <= Clock.monotonic() - began < 31s
+      true
+    })
+
+    expect was_stuck == true
+    expect respond(ann_client, "STATUS") == "OK words=0 due=0 allowance=3"
+  }
 }
