@@ -110,6 +110,7 @@ The proofs are about lists of words, and about what a command does to the stored
 **Copying**
 - Only `ANSWER` raises a level, and only if the learner typed that word, it was due or new, and it wasn't shown in the last hour.
 - For an hour after `GAP`, `COPY`, `DONE` or `WORDS` spells a word out, or a `WORD` line marks it right or swapped, its level rises in none of the learner's courses, and it doesn't fall due in the course that showed it. That holds whatever commands any learners send in that hour, by the server's clock.
+- A hidden word that `SHOW` or a failed `FIX` reveals goes to level 0.
 - `WORDS` lists no word that's due within an hour, or that an open `GAP` hides in any course.
 
 **The schedule**
@@ -117,7 +118,7 @@ The proofs are about lists of words, and about what a command does to the stored
 - No command changes the card of a word outside the learner's open sentence, and `ALLOW`, `SKIP` and `WORDS` change none. `NEXT` can only put a review off until an hour from now. So can `FIX` and `SHOW`, outside the part in brackets.
 
 **Sentences**
-- `ALLOW` leaves no unanswered sentence open that has more new words than it allows, and no other command opens one.
+- `ALLOW` saves the number that was sent, and no other command changes it. It leaves no unanswered sentence open that has more new words than that, and no other command opens one. `LISTEN` only names the open sentence.
 - `ANSWER` is accepted exactly when its sentence is open and unanswered, which it then no longer is.
 - An answered sentence stays open until it's skipped, or an attempt has every word that was still to be corrected. While a sentence is open, its learner's token signs in to that course.
 - `NEXT` gives `LISTEN` with `due=0`, or `NONE`, only if no sentence with a due word could be picked when it looked. That's proved of the function that looks and the one that acts. The loop that joins them, and gives `ERR busy` if things keep changing in between, is only tested.
@@ -131,7 +132,7 @@ The proofs are about lists of words, and about what a command does to the stored
 
 One rule is only checked at run time: no change adds more words than the learner allows.
 
-The rest is only tested. That includes telling the kinds of mistake apart, that a word which had to be shown goes to level 0, picking the best sentence, staff's sign-in, two devices at once, that one learner's connections don't crowd out another learner, and that confirmed progress survives a crash.
+The rest is only tested. That includes telling the kinds of mistake apart, counting the tries at a gap, picking the best sentence, staff's sign-in, two devices at once, that one learner's connections don't crowd out another learner, and that confirmed progress survives a crash.
 
 ## The code
 main.stet starts the server, talk.stet handles a connection, and protocol.stet and replies.stet read and write its lines. Every change that a learner makes goes through commands.stet. The commands are in study.stet, progress.stet, staff.stet and access.stet, and the stored tables in state.stet. They build on sentences.stet, likeness.stet, alignment.stet, corrections.stet, cards.stet and picking.stet. copying.stet, privacy.stet and alignment_lemmas.stet hold only proofs.

@@ -45,12 +45,6 @@ pub spec fn spells_out(
   }
 }
 
-spec fn awaits_answer(state: State, student: Student, id: SentenceId) -> Bool {
-  state.exercises.row((student.name, student.course)) is some(open)
-    and open.id == id
-    and open.correction is none
-}
-
 // A proposal that's out of date is rejected as busy.
 pub fn run(edit state: State, student: Student, command: Command, now: Moment) -> Reply {
   // No row of anyone else's changes.
@@ -58,7 +52,8 @@ pub fn run(edit state: State, student: Student, command: Command, now: Moment) -
 
   // An answer is accepted exactly when its sentence awaits one, which it then no longer does.
   claim if command is :answer(id, _) {
-    succeeds == awaits_answer(old state, student, id) and not awaits_answer(state, student, id)
+    succeeds == study.awaits_answer(old state, student, id)
+      and not study.awaits_answer(state, student, id)
   }
 
   // Only ANSWER raises a level, and only one that's earned.
@@ -89,8 +84,23 @@ pub fn run(edit state: State, student: Student, command: Command, now: Moment) -
   // No command leaves an unanswered sentence open that has too many new words.
   claim if study.open_sentence_fits(old state, student) { study.open_sentence_fits(state, student) }
 
-  // No card changes but those of the open sentence's words.
+  // LISTEN names that sentence. `study.propose` claims the same of a reply that it makes itself.
   spec own = (student.name, student.course)
+  claim if succeeds and command is not :next(:reply(_)) and result is :prompt(prompt) {
+    study.names_open_sentence(state, student, prompt)
+  }
+
+  // The allowance is what the learner last asked for.
+  claim every key: (Name, Course) {
+    state.preferences.row(key)?.allowance
+      == if key == own and command is :allow(asked) {
+        some(asked)
+      } else {
+        (old state).preferences.row(key)?.allowance
+      }
+  }
+
+  // No card changes but those of the open sentence's words.
   claim every key: CardKey {
     state.cards.row(key) == (old state).cards.row(key)
       or ((old state).exercises.row(own) is some(open)

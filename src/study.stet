@@ -19,6 +19,18 @@ pub spec fn open_sentence_fits(state: State, student: Student) -> Bool {
       <= (state.preferences.row((name, course))?.allowance else 3)
 }
 
+// A LISTEN is for the open sentence, which is unanswered, so `open_sentence_fits` covers it.
+pub spec fn names_open_sentence(state: State, student: Student, prompt: Prompt) -> Bool {
+  :listen(id, _, _, _) = prompt else return true
+  awaits_answer(state, student, id)
+}
+
+pub spec fn awaits_answer(state: State, student: Student, id: SentenceId) -> Bool {
+  state.exercises.row((student.name, student.course)) is some(open)
+    and open.id == id
+    and open.correction is none
+}
+
 pub spec fn level(state: State, key: CardKey) -> Int { state.cards.row(key)?.level else 0 }
 
 spec fn is_due_or_new(state: State, key: CardKey, now: Moment) -> Bool {
@@ -179,6 +191,19 @@ spec fn spares_other_words(before: State, after: State, student: Student, now: M
   }
 }
 
+// A word that was blank, and is now there to be copied, is at level 0.
+spec fn forgets_revealed_words(before: State, after: State, student: Student) -> Bool {
+  own = (student.name, student.course)
+  was = before.exercises.row(own)?.correction else return true
+  open = after.exercises.row(own) else return true
+  correction = open.correction else return true
+  every i, word in open.sentence.words {
+    if was.slots.get(i) == some(:hidden) and correction.slots.get(i) == some(:shown) {
+      level(after, (student.name, student.course, word.key)) == 0
+    }
+  }
+}
+
 // This is what makes an app end the session.
 spec fn offers_no_review(prompt: Prompt) -> Bool { prompt is :listen(_, _, 0, _) | :nothing(_, _) }
 
@@ -208,6 +233,7 @@ pub type Proposal =
 pub fn propose(state: State, student: Student, now: Moment) -> Proposal {
   claim if result is :reply(_) | :introduce(_) { not picking.has_review(state, student, now) }
   claim if result is :review(id) { picking.is_review(state, student, id, now) }
+  claim if result is :reply(prompt) { names_open_sentence(state, student, prompt) }
 
   if state.exercises.get((student.name, student.course)) is some(exercise) {
     if holds_its_place(state, student, exercise, now) { return :resume }
@@ -383,6 +409,7 @@ pub fn fix(
   now: Moment,
 ) -> Feedback {
   claim no_level_rises(old state, state) and spares_other_words(old state, state, student, now)
+  claim if succeeds { forgets_revealed_words(old state, state, student) }
   claim if succeeds and (old state).exercises.row((student.name, student.course)) is some(open) {
     is_being_corrected(state, student, open) or finishes(open, typed)
   }
@@ -403,6 +430,7 @@ pub fn fix(
 
 pub fn show(edit state: State, student: Student, id: SentenceId, now: Moment) -> Prompt {
   claim no_level_rises(old state, state) and spares_other_words(old state, state, student, now)
+  claim if succeeds { forgets_revealed_words(old state, state, student) }
 
   (sentence, before, part) = open_correction(state, student, id)
   var correction = before
