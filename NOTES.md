@@ -8,6 +8,11 @@ SPEC.md is a brief. These were decided here, and the owner may want them otherwi
 - **Should a slip cost more if its word is then shown in another course?** It doesn't. `SHOW` drops a word to level 0 only in the course where it's sent. Nor does the server know if the learner copies from a list that they got before the gap.
 - **Does a word that the learner corrects unaided count as remembered?** No. Only the first attempt at a sentence can lengthen a word's interval.
 - **Is the allowance of new words for a sentence or for a day?** For a sentence. Nothing limits how many sentences a learner takes.
+- **Should extra words cost anything?** They don't, so "il pleu pleux pleut" earns *pleut* a level. And a `FIX` that retypes the whole sentence with the same mistake passes, if the word is elsewhere in it. A near miss among the extras could count as a slip instead.
+- **Is an exact match always the likelier story?** It's taken to be. "il deja ete a paris" for "Il a déjà été à Paris" credits the omitted *a*, and marks *à* missed. Weighing the near misses would mend that, but give up the proof that words typed in order are right.
+- **Should a sentence with no spaces between its words be refused?** It isn't. A Chinese sentence then counts as one new word, and so gets past the allowance.
+- **Are ‘, ´ and \` apostrophes?** No, only ', ’ and ʼ are, so "l´eau" is two words and a mistake. Accepting them would mean splitting the stored sentences again.
+- **What becomes of a word whose last sentence is removed?** Once it falls due, it stays due, so `STATUS` and `NONE` count it and `WORDS` leaves it out. It could be retired instead.
 - **Where does the sound come from?** The app has it. The server names a sentence by an id that staff chose, so an id shouldn't give the text away.
 
 ## Rules that must always hold

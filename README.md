@@ -85,7 +85,7 @@ A request is one line of UTF-8, of up to 2,048 bytes. A reply is any number of `
 
 A learner's requests run one at a time, however many connections they have. One that has waited 30 seconds for the others gets `ERR busy`.
 
-The server closes the connection after `ERR unknown`, `ERR denied`, a failed sign-in, a line that's too long, or 15 minutes of silence. It also does after `ERR down`, which means that a change may or may not have been saved. Sign in again, and `NEXT` says where things stand.
+The server closes the connection after `ERR unknown`, `ERR denied`, a failed sign-in, a line that's too long, or 15 minutes of silence. When it's full or shutting down, it sends `ERR busy` and closes. It also closes after `ERR down`, which means that a change may or may not have been saved. Sign in again, and `NEXT` says where things stand.
 
 ## The schedule
 Each word has a level from 0 to 8, which stands for an interval of 1, 2, 4 and so on up to 256 days, less four hours.
@@ -128,7 +128,7 @@ The proofs are about lists of words, and about what a command does to the stored
 - No learner's command changes another's rows, and no reply or rejection of it depends on them. That includes `STATUS` and the sentence that `NEXT` picks. It says nothing of how long a reply takes, or of `ERR busy` and `ERR down` from a server that's overloaded or full.
 - A sign-in acts only as the learner that it names, and exactly while the hash of its token is theirs. That each connection uses its own sign-in is only tested.
 
-**Every change,** including those by staff, is proved to keep these rules, which are also checked before it's saved. A level only rises at a first attempt, for a word that's due or new and wasn't just shown. No card is removed, or moved to within an hour. No record that a word was shown is removed or backdated. No answered sentence is withdrawn or made unanswered.
+**Every change,** including those by staff, is proved to keep these rules, which are also checked before it's saved. A level only rises at a first attempt, for a word that's due or new and wasn't just shown. No card is removed, or moved to within an hour. No record that a word was shown is removed, or set to any time but the server's clock. No answered sentence is withdrawn or made unanswered.
 
 One rule is only checked at run time: no change adds more words than the learner allows.
 
