@@ -310,6 +310,35 @@ test "a learner gets the same replies whatever another does at the same time" {
   })
 }
 
+// Ann is listening to `text`, which is s1, and allows any number of new words.
+fn with_sentence(text: Str, scenario: fn(Str)) {
+  with_server(() => {
+    expect send("staff", "ADD fr s1 {text}") == "OK"
+    token = enroll("ann")
+    log_in("ann", "ann", token)
+    expect send("ann", "ALLOW 50\nNEXT").starts_with("OK\nLISTEN s1 ")
+    scenario(token)
+  })
+}
+
+test "a FIX with more words than the brackets hold is refused, and uses no try" {
+  with_sentence("Le chat voit le chien.", _ => {
+    gap = "GAP s1 at=4 words=1 tries=3 Le chat voit [___] chien."
+    expect send("ann", "ANSWER s1 le chat voit la chien").ends_with("\n{gap}")
+    for text in ["le chat voit la chien", "le chat voit le chien", "le la", "le la les un une"] {
+      expect send("ann", "FIX s1 {text}") == "ERR long"
+    }
+
+    expect send("ann", "FIX s2 le la") == "ERR stale"
+    expect send("ann", "NEXT") == gap
+
+    expect send("ann", "SHOW s1") == "COPY s1 at=4 words=1 Le chat voit [le] chien."
+    expect send("ann", "FIX s1 le chien") == "ERR long"
+    expect send("ann", "FIX s1 le") == "WORD 4 right le\nDONE s1 Le chat voit le chien."
+    expect send("ann", "FIX s1 le la") == "ERR stale"
+  })
+}
+
 // Ann finishes s1 and leaves s2 unanswered, as an app does when it's told that nothing is due.
 fn with_sentence_left_open(scenario: fn(Str)) {
   with_server(() => {
