@@ -56,6 +56,15 @@ pub fn run(edit state: State, student: Student, command: Command, now: Moment) -
       and not study.awaits_answer(state, student, id)
   }
 
+  // A FIX is graded exactly when it has no more words than the brackets. Any other changes nothing.
+  claim if command is :fix(id, typed) {
+    match study.words_in_brackets(old state, student, id) {
+      some(room) if typed.size <= room => succeeds
+      some(_) => fails Rejection(:long) and identical(state, old state)
+      none => fails Rejection(:stale) and identical(state, old state)
+    }
+  }
+
   // Only ANSWER raises a level, and only one that's earned.
   claim if command is :answer(_, typed) {
     every key: CardKey {

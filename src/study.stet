@@ -31,6 +31,13 @@ pub spec fn awaits_answer(state: State, student: Student, id: SentenceId) -> Boo
     and open.correction is none
 }
 
+// How many words are in brackets, if this sentence is being corrected.
+pub spec fn words_in_brackets(state: State, student: Student, id: SentenceId) -> Int? {
+  open = try state.exercises.row((student.name, student.course))
+  part = try open.correction?.part()
+  if open.id == id { part.end - part.first } else { none }
+}
+
 pub spec fn level(state: State, key: CardKey) -> Int { state.cards.row(key)?.level else 0 }
 
 spec fn is_due_or_new(state: State, key: CardKey, now: Moment) -> Bool {
