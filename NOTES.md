@@ -8,7 +8,7 @@ SPEC.md is a brief. These were decided here, and the owner may want them otherwi
 - **Should a slip cost more if its word is then shown in another course?** It doesn't. `SHOW` drops a word to level 0 only in the course where it's sent. Nor does the server know if the learner copies from a list that they got before the gap.
 - **Does a word that the learner corrects unaided count as remembered?** No. Only the first attempt at a sentence can lengthen a word's interval.
 - **Is the allowance of new words for a sentence or for a day?** For a sentence. Nothing limits how many sentences a learner takes.
-- **Should extra words cost anything?** They don't, so "il pleu pleux pleut" earns *pleut* a level. And a `FIX` that retypes the whole sentence with the same mistake passes, if the word is elsewhere in it. A near miss among the extras could count as a slip instead.
+- **Should extra words cost anything?** They don't, so "il pleu pleux pleut" earns *pleut* a level. A near miss among the extras could count as a slip instead.
 - **Is an exact match always the likelier story?** It's taken to be. "il deja ete a paris" for "Il a déjà été à Paris" credits the omitted *a*, and marks *à* missed. Weighing the near misses would mend that, but give up the proof that words typed in order are right.
 - **Should a sentence with no spaces between its words be refused?** It isn't. A Chinese sentence then counts as one new word, and so gets past the allowance.
 - **Are ‘, ´ and \` apostrophes?** No, only ', ’ and ʼ are, so "l´eau" is two words and a mistake. Accepting them would mean splitting the stored sentences again.
@@ -25,6 +25,7 @@ SPEC.md is a brief. These were decided here, and the owner may want them otherwi
 7. Nobody else can see or change my progress.
 8. `NEXT` never gives me `LISTEN` with `due=0`, or `NONE`, while there's a sentence that it could pick to review a due word of mine.
 9. A sentence that I've answered stays open until I finish or skip it.
+10. A `FIX` never settles a word by offering more words than the brackets hold.
 
 ## Other rules
 - Case and punctuation don't count. An apostrophe inside a word does ("l'eau" is one word), and a hyphen separates two.
@@ -34,6 +35,7 @@ SPEC.md is a brief. These were decided here, and the owner may want them otherwi
 - A misspelling has up to one typo from two letters on, two from five and three from eight. Anything further off is a missed word and an extra one.
 - A word that's out of order, and wrongly accented or misspelled too, gets the mark for its accent or spelling. But if it's misspelled and has under four letters, it's missed.
 - Two neighbors that trade places are both swapped, unless a missed word is beside them. Then, as with a word that moved further, only one is.
+- A `FIX` that's both stale and too long for the brackets gets `ERR stale`. One of over 100 words gets `ERR long` at any stage.
 - Extra words are reported, but cost nothing and need no correction.
 - A word that comes twice in a sentence counts once as due or new, and is scheduled by its worse mark.
 - A word is shown whenever `GAP`, `COPY`, `DONE` or `WORDS` spells it out, or a `WORD` line marks it right or swapped. Any other word that stays blank isn't.

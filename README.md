@@ -66,7 +66,7 @@ A request is one line of UTF-8, of up to 2,048 bytes. A reply is any number of `
 | `ALLOW n` | allow 0 to 50 new words in a sentence of this course. It starts at 3 |
 | `NEXT` | get a sentence, or the prompt of the one that's still open. If that one is unanswered and has no due word, and a sentence with a due word can be picked, it's withdrawn for that sentence |
 | `ANSWER id text` | make the first attempt, of 0 to 100 words |
-| `FIX id text` | retype the part in brackets |
+| `FIX id text` | retype the part in brackets. More words than it holds get `ERR long`, which uses no try |
 | `SHOW id` | see that part. Three tries in a row with no word right show it too |
 | `SKIP id` | put the sentence aside at any stage |
 | `STATUS` | get `OK words=… due=… allowance=…`, with `next=` and the soonest review if there is one |
@@ -120,6 +120,7 @@ The proofs are about lists of words, and about what a command does to the stored
 **Sentences**
 - `ALLOW` saves the number that was sent, and no other command changes it. It leaves no unanswered sentence open that has more new words than that, and no other command opens one. `LISTEN` only names the open sentence.
 - `ANSWER` is accepted exactly when its sentence is open and unanswered, which it then no longer is.
+- A `FIX` is graded exactly when its sentence is being corrected and it has no more words than the brackets hold. Any other is refused, as `long` or `stale`, and changes nothing.
 - An answered sentence stays open until it's skipped, or an attempt has every word that was still to be corrected. While a sentence is open, its learner's token signs in to that course.
 - `NEXT` gives `LISTEN` with `due=0`, or `NONE`, only if no sentence with a due word could be picked when it looked. That's proved of the function that looks and the one that acts. The loop that joins them, and gives `ERR busy` if things keep changing in between, is only tested.
 - `NEXT` never replaces a sentence that's being corrected or has a due word. It replaces any other only with a review, which changes no word's schedule and makes no sentence rest.

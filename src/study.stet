@@ -422,6 +422,7 @@ pub fn fix(
   }
 
   (sentence, before, part) = open_correction(state, student, id)
+  if typed.size > part.end - part.first { fail Rejection.long }
   verdicts = alignment.align(sentence.keys()[part.first..part.end], typed)
   var correction = before
   correction.record_try(part, verdicts)

@@ -45,6 +45,7 @@ type Track {
   sentence: Size = 0,                    // The last one that the server named.
   stage: Stage = :closed,                // How far the learner is with that sentence.
   hidden: List<Text> = [],               // The words that its last outline left blank.
+  bracketed: List<Text> = [],            // The words in that outline's brackets.
   closed_at: Map<Size, Moment> = Map(),  // When each was last finished or skipped.
   pending: Pending? = none,
   met: Set<Text> = Set(),  // The words of every sentence that was answered.
@@ -208,11 +209,16 @@ fn Observer.check_cards(self, before: State, action: Action, typed: [Text]) {
 
 fn Observer.read_outline(edit self, line: Str) {
   heard = texts[@here.sentence].words().list()
-  outline = line.words().list().last_items(heard.size).map(word => word.contains("___"))
+  outline = line.words().map(word => Text(word))
   @here.stage = :correcting
   @here.hidden = []
-  for i, is_blank in outline {
-    if is_blank { @here.hidden.push(heard[i]) }
+  @here.bracketed = []
+  var is_in_brackets = false
+  for i, word in outline.last_items(heard.size) {
+    if word.contains("___") { @here.hidden.push(heard[i]) }
+    if word.starts_with("[") { is_in_brackets = true }
+    if is_in_brackets { @here.bracketed.push(heard[i]) }
+    if word.ends_with("]") { is_in_brackets = false }
   }
 }
 
@@ -241,13 +247,16 @@ fn Observer.read_line(edit self, line: Str) {
 
 fn Observer.act(edit self, action: Action) {
   (before, is_backward) = (copy self, Sim.below(5) == 0)
-  var typed = sloppy(texts[@here.sentence])
+  retypes_part = action is :fix and Sim.below(4) > 0
+  var typed = sloppy(if retypes_part { @here.bracketed.join(" ") } else { texts[@here.sentence] })
   if is_backward { typed.reverse() }
+  is_too_long = action is :fix and @here.stage is :correcting and typed.size > @here.bracketed.size
   reply = @reply_to(action, typed) catch reason {
-    expect reason is :stale
+    expect reason == if is_too_long { :long } else { :stale }
     return
   }
 
+  expect not is_too_long
   var tx = saved_state.fake_tx("", @now)
   saved_state.run_rules(before.state, @state, edit tx)
   expect tx.broken_rule is none
