@@ -1,5 +1,6 @@
 // These tests run the real main on a simulated network, disk and clock.
 import tasks
+import time
 import server/scenarios {
   checkpoint, move_clock, power_loss, send_sigterm, start, wait, write_bytes,
 }
@@ -336,6 +337,51 @@ test "a FIX with more words than the brackets hold is refused, and uses no try" 
     expect send("ann", "FIX s1 le chien") == "ERR long"
     expect send("ann", "FIX s1 le") == "WORD 4 right le\nDONE s1 Le chat voit le chien."
     expect send("ann", "FIX s1 le la") == "ERR stale"
+  })
+}
+
+// Sends STATUS. Returns its counts, and how many hours away the next review is, to the nearest.
+fn status_of(connection: Str) -> Text {
+  (counts, date) = send(connection, "STATUS").replace(" allowance=50", "").cut_text(" next=")
+  next = time.parse(date else return counts) else panic("that isn't a date")
+  "{counts} next={(next - Clock.now() + 30m).ms().floor_div(1h.ms())}h"
+}
+
+test "a word doesn't count while no sentence has it, and then goes on from where it was" {
+  with_sentence("Le chatt dort.", token => {
+    expect send("ann", "ANSWER s1 le chatt dort").ends_with("\nDONE s1 Le chatt dort.")
+    expect send("staff", "ADD fr s2 Le chat dort.\nREMOVE fr s1") == "OK\nOK"
+    expect send("staff", "ADD fr-ca s1 Un chatt.") == "OK"
+    if each(false, true) {
+      power_loss()
+      start([])
+    }
+
+    log_in("later", "ann", token)
+    expect status_of("later") == "OK words=2 due=0 next=44h"
+    expect levels("later") == "dort:1 le:1"
+
+    move_clock(44h)
+    expect status_of("later") == "OK words=2 due=2 next=0h"
+    expect send("later", "NEXT") == "LISTEN s2 words=3 due=2 new=1"
+    expect send("later", "ANSWER s2 le chat dort\nNEXT").ends_with(" dort.\nNONE due=0")
+    expect status_of("later") == "OK words=3 due=0 next=44h"
+
+    expect send("editor", "STAFF {staff_token}\nADD fr s3 Un chatt.") == "OK\nOK"
+    expect status_of("later") == "OK words=4 due=1 next=0h"
+    expect send("later", "NEXT") == "LISTEN s3 words=2 due=1 new=1"
+    _ = send("later", "ANSWER s3 un chatt")
+    expect levels("later") == "chat:1 chatt:2 dort:2 le:2 un:1"
+  })
+}
+
+test "the words of a removed sentence that's finished are kept, but don't count" {
+  with_sentence("Il pleut.", _ => {
+    expect send("staff", "REMOVE fr s1") == "OK"
+    expect send("ann", "ANSWER s1 il\nFIX s1 pleut").ends_with("\nDONE s1 Il pleut.")
+    expect send("ann", "STATUS\nWORDS") == "OK words=0 due=0 allowance=50\nOK"
+    expect send("staff", "ADD fr s2 Il pleut fort.") == "OK"
+    expect levels("ann") == "il:1 pleut:0"
   })
 }
 
