@@ -1,11 +1,10 @@
 // Picks a learner's next sentence. This only proposes one, from a snapshot of the state, since it
 // reads the whole course and other learners' changes shouldn't wait for that.
-import server/store
 import ./access { Student }
 import ./cards { Card }
 import ./names { Course, SentenceId }
 import ./sentences { Sentence }
-import ./state { Allowance, CardKey, Hearing, HearingKey, State }
+import ./state { Allowance, CardKey, Hearing, HearingKey, is_taught, Sentences, State }
 
 // A review is a sentence with a due word, and an introduction is picked only if there's no review.
 // `allowance_needed` is the lowest allowance that would let a sentence through, if any would.
@@ -49,8 +48,6 @@ pub spec fn has_review(state: State, student: Student, now: Moment) -> Bool {
 // All that a pick may know of the learner. `is_due` has each word that they've met.
 type Profile { allowance: Allowance, is_due: Map<Text, Bool>, heard_at: Map<SentenceId, Moment> }
 
-type Sentences = store.Table<(Course, SentenceId), Sentence>
-
 // This is `is_review`, going by a profile.
 spec fn Profile.can_review(
   self,
@@ -70,6 +67,15 @@ pub fn pick(state: State, student: Student, now: Moment) -> Pick {
     is_review(state, student, id, now)
   } else {
     not has_review(state, student, now)
+  }
+
+  // NONE counts a review only if the course has a sentence for it.
+  claim if result is :nothing(due, _) {
+    (due > 0) == any word: Text {
+      state.cards.row((student.name, student.course, word)) is some(card)
+        and card.due <= now
+        and is_taught(state.sentences, student.course, word)
+    }
   }
 
   (name, course) = (student.name, student.course)
@@ -100,6 +106,10 @@ fn Profile.pick(self, sentences: Sentences, course: Course, now: Moment) -> Pick
     @can_review(sentences, course, id, now)
   } else {
     every id: SentenceId { not @can_review(sentences, course, id, now) }
+  }
+
+  claim if result is :nothing(count, _) {
+    count == @is_due.count((word, due) => due and is_taught(sentences, course, word))
   }
 
   var best: (Rank, SentenceId)? = none, allowance_needed: Size? = none

@@ -61,8 +61,8 @@ pub proof fn status_is_private(a: State, b: State, student: Student, now: Moment
   }
 
   same_members_sorted(
-    progress.own_rows(a, student),
-    progress.own_rows(b, student),
+    progress.counted_rows(a, student),
+    progress.counted_rows(b, student),
     (p, q) => p.0 < q.0,
   )
 }

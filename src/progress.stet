@@ -4,14 +4,14 @@ import ./access { Student }
 import ./cards { Card }
 import ./names { Course, Name }
 import ./replies { Listing }
-import ./state { CardKey, State }
+import ./state { CardKey, is_taught, State }
 
 const words_per_page = 100
 
 pub type Cursor = store.Prefix<CardKey>
 
 pub fn status(state: State, student: Student, now: Moment) -> Text {
-  cards = own_cards(state, student)
+  cards = counted_cards(state, student)
   due = cards.count(card => card.is_due(now))
   allowance = state.allowance(student.name, student.course)
   counts = "OK words={cards.size} due={due} allowance={allowance}"
@@ -19,24 +19,30 @@ pub fn status(state: State, student: Student, now: Moment) -> Text {
   "{counts} next={soonest.due}"
 }
 
-spec fn is_own(key: CardKey, student: Student) -> Bool {
-  key.0 == student.name and key.1 == student.course
+// A card is left out while no sentence has its word, since nothing could review it.
+spec fn is_counted(state: State, student: Student, key: CardKey) -> Bool {
+  key.0 == student.name and key.1 == student.course and is_taught(state.sentences, key.1, key.2)
 }
 
-pub spec fn own_rows(state: State, student: Student) -> [(CardKey, Card)] {
+pub spec fn counted_rows(state: State, student: Student) -> [(CardKey, Card)] {
   claim result.strictly_sorted((p, q) => p.0 < q.0)
-  claim every (key, card) in result { is_own(key, student) and state.cards.row(key) == some(card) }
-  claim every key: CardKey {
-    if is_own(key, student) and state.cards.row(key) is some(card) { result.has((key, card)) }
+  claim every (key, card) in result {
+    is_counted(state, student, key) and state.cards.row(key) == some(card)
   }
 
-  state.cards.entries().filter(row => is_own(row.0, student))
+  claim every key: CardKey {
+    if is_counted(state, student, key) and state.cards.row(key) is some(card) {
+      result.has((key, card))
+    }
+  }
+
+  state.cards.entries().filter(row => is_counted(state, student, row.0))
 }
 
 // This is `values()` as a loop, whose order a proof can follow. `State.cards_of` would copy each
 // key too, which takes several times as long.
-fn own_cards(state: State, student: Student) -> List<Card> {
-  spec rows = own_rows(state, student)
+fn counted_cards(state: State, student: Student) -> List<Card> {
+  spec rows = counted_rows(state, student)
   claim identical(result, rows.map(row => row.1))
 
   var cards = List<Card>()
@@ -66,10 +72,13 @@ pub fn words(edit state: State, student: Student, after: Str, now: Moment) -> Li
   listing
 }
 
-// The learner has this word, which comes after `start`.
+// The learner has this word, which counts and comes after `start`.
 pub spec fn is_ahead(state: State, student: Student, start: Cursor, word: Text) -> Bool {
   key = (student.name, student.course, word)
-  state.cards.row(key) is not none and not start.follows(key) and not start.covers(key)
+  state.cards.row(key) is not none
+    and is_counted(state, student, key)
+    and not start.follows(key)
+    and not start.covers(key)
 }
 
 // A word that's due, nearly due, or hidden by a gap in any course is left out, or the learner could

@@ -20,6 +20,8 @@ pub fn add_sentence(edit state: State, course: Course, id: SentenceId, sentence:
 
 // Learners keep the words that it taught them, and anyone who has it open can finish it.
 pub fn remove_sentence(edit state: State, course: Course, id: SentenceId) {
+  claim identical(state, State { ..old state, sentences: state.sentences })
+
   if not state.sentences.has((course, id)) { fail Rejection.missing }
   state.sentences.remove((course, id))
 }

@@ -65,8 +65,10 @@ pub data Sighting { at: Moment }
 // When a learner last finished or skipped a sentence.
 pub data Hearing { at: Moment }
 
+pub type Sentences = store.Table<(Course, SentenceId), Sentence>
+
 pub data State {
-  sentences: store.Table<(Course, SentenceId), Sentence> = store.Table(),
+  sentences: Sentences = store.Table(),
   learners: store.Table<Name, Learner> = store.Table(),
   preferences: store.Table<(Name, Course), Preferences> = store.Table(),
   // A word is new to a learner until it has a card.
@@ -166,6 +168,13 @@ pub spec fn agree_for(a: State, b: State, name: Name) -> Bool {
     and every key: (Name, Text) {
       if key.0 == name { a.sightings.row(key) == b.sightings.row(key) }
     }
+}
+
+// Some sentence that's now in the course has this word.
+pub spec fn is_taught(sentences: Sentences, course: Course, word: Text) -> Bool {
+  any id: SentenceId {
+    sentences.row((course, id)) is some(sentence) and sentence.vocabulary.has(word)
+  }
 }
 
 pub fn State.has_course(self, course: Course) -> Bool { @sentences.count_under(course) > 0 }

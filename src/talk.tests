@@ -3,6 +3,7 @@
 import sim
 import system { FakeDisk }
 import server/saved_state
+import ./cards { Card }
 import ./fixtures { ann, start, state_with }
 import ./names { Course, Name }
 import ./sentences
@@ -156,6 +157,30 @@ fn Observer.has_due_word(self, sentence: Size) -> Bool {
   })
 }
 
+fn Observer.is_taught(self, word: Str) -> Bool {
+  for sentence, text in texts {
+    if @is_in_course(sentence) and text.words().has(word) { return true }
+  }
+
+  false
+}
+
+// The cards of the words that the learner has met, and that some sentence of the course still has.
+fn Observer.counted_cards(self) -> List<Card> {
+  @here.met.keys().filter(word => @is_taught(word)).map(word => {
+    @state.cards.get(("ann", @here.course, word)) else panic("a card was lost")
+  })
+}
+
+fn Observer.count_due(self) -> Size { @counted_cards().count(card => card.due <= @now) }
+
+fn Observer.check_status(self) {
+  counted = @counted_cards()
+  next = counted.map(card => card.due).min().map(due => " next={due}") else ""
+  expect progress.status(@state, ann(@state, @here.course), @now)
+    == "OK words={counted.size} due={@count_due()} allowance={@here.allowance}{next}"
+}
+
 // Whether some sentence could be picked to review a due word.
 fn Observer.can_review(self) -> Bool {
   for sentence in 0..texts.size {
@@ -226,8 +251,10 @@ fn Observer.read_line(edit self, line: Str) {
   if line.starts_with("GAP ") or line.starts_with("COPY ") { @read_outline(line) }
   if line.words().list() is ["CARD", word, ..] {
     expect not @here.hidden.has(word) and not @elsewhere.hidden.has(word)
+    expect @is_taught(word)
   }
 
+  if line.words().list() is ["NONE", due, ..] { expect due == "due={@count_due()}" }
   if line.starts_with("DONE ") { @close() }
   match line.words().list() {
     ["LISTEN", id, _, _, new] => {
@@ -273,6 +300,7 @@ fn Observer.act(edit self, action: Action) {
   in_place = typed.filter(word => not (is_backward and reply.contains(" swapped {word}\n")))
   @check_cards(before.state, action, in_place)
   for line in reply.lines() { @read_line(line) }
+  @check_status()
 }
 
 test "no dialogue earns a level by copying, brings too many new words or hides a review" {
