@@ -12,7 +12,6 @@ SPEC.md is a brief. These were decided here, and the owner may want them otherwi
 - **Is an exact match always the likelier story?** It's taken to be. "il deja ete a paris" for "Il a déjà été à Paris" credits the omitted *a*, and marks *à* missed. Weighing the near misses would mend that, but give up the proof that words typed in order are right.
 - **Should a sentence with no spaces between its words be refused?** It isn't. A Chinese sentence then counts as one new word, and so gets past the allowance.
 - **Are ‘, ´ and \` apostrophes?** No, only ', ’ and ʼ are, so "l´eau" is two words and a mistake. Accepting them would mean splitting the stored sentences again.
-- **What becomes of a word whose last sentence is removed?** Once it falls due, it stays due, so `STATUS` and `NONE` count it and `WORDS` leaves it out. It could be retired instead.
 - **Where does the sound come from?** The app has it. The server names a sentence by an id that staff chose, so an id shouldn't give the text away.
 
 ## Rules that must always hold
@@ -26,6 +25,7 @@ SPEC.md is a brief. These were decided here, and the owner may want them otherwi
 8. `NEXT` never gives me `LISTEN` with `due=0`, or `NONE`, while there's a sentence that it could pick to review a due word of mine.
 9. A sentence that I've answered stays open until I finish or skip it.
 10. A `FIX` never settles a word by offering more words than the brackets hold.
+11. `STATUS` and `NONE` count a word as due only if a sentence of the course has it, and removing a sentence never loses a word's level or date.
 
 ## Other rules
 - Case and punctuation don't count. An apostrophe inside a word does ("l'eau" is one word), and a hyphen separates two.
@@ -46,6 +46,6 @@ SPEC.md is a brief. These were decided here, and the owner may want them otherwi
 - A learner has one open sentence in each course, which all their devices share. It's withdrawn if it's unanswered and a lower allowance no longer fits it, or if `NEXT` replaces it with a review.
 - A withdrawn sentence wasn't skipped: it doesn't rest, doesn't count as heard and changes no word's schedule. A command that names it gets `ERR stale` until it's picked again. Time alone withdraws nothing.
 - `NEXT` looks for a review when it starts. One that only becomes possible while it runs, by the clock or by staff, may wait for the following `NEXT`.
-- A learner can finish a sentence that staff have removed, even the last of its course, and keeps its words.
+- A learner can finish a sentence that staff have removed, even the last of its course, and keeps its words. Its `LISTEN` counts them all, whether or not another sentence has them.
 - Adding the same sentence under the same id again does nothing. A course exists while it has a sentence.
 - Staff are trusted: they can get a new token for any learner.

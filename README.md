@@ -97,6 +97,8 @@ Each word has a level from 0 to 8, which stands for an interval of 1, 2, 4 and s
 | misspelled, wrongly accented or swapped | goes down by one | in 20 hours |
 | missed, or had to be shown later | goes to 0 | in 20 hours |
 
+A word that no sentence now in the course has is left out of `STATUS`, `WORDS` and `NONE`'s `due=`. It keeps its level and date, which count again once staff add a sentence that has it.
+
 Sentences with a due word come first. Among them, each due word scores two and each new word costs one.
 
 ## What's proved
@@ -116,6 +118,7 @@ The proofs are about lists of words, and about what a command does to the stored
 **The schedule**
 - An answer schedules each word of its sentence as the table above says, from that word's own card, its own marks and when it was last shown.
 - No command changes the card of a word outside the learner's open sentence, and `ALLOW`, `SKIP` and `WORDS` change none. `NEXT` can only put a review off until an hour from now. So can `FIX` and `SHOW`, outside the part in brackets.
+- `STATUS` is worked out from exactly the learner's words that a sentence of the course has, and `WORDS` lists no others. `NONE` has `due=0` exactly when none of them is due. The rest of the two lines' arithmetic is only tested. `REMOVE` changes nothing but the course's sentences.
 
 **Sentences**
 - `ALLOW` saves the number that was sent, and no other command changes it. It leaves no unanswered sentence open that has more new words than that, and no other command opens one. `LISTEN` only names the open sentence.

@@ -4,7 +4,7 @@ import ./access { Student }
 import ./cards { Card }
 import ./names { Course, SentenceId }
 import ./sentences { Sentence }
-import ./state { Allowance, CardKey, Hearing, HearingKey, is_taught, Sentences, State }
+import ./state { Allowance, CardKey, Hearing, HearingKey, is_taught, Sentences, State, teaches }
 
 // A review is a sentence with a due word, and an introduction is picked only if there's no review.
 // `allowance_needed` is the lowest allowance that would let a sentence through, if any would.
@@ -137,7 +137,11 @@ fn Profile.pick(self, sentences: Sentences, course: Course, now: Moment) -> Pick
     best = (candidate, id)
   }
 
-  (highest, id) = best else return :nothing(@is_due.count((_, due) => due), allowance_needed)
+  (highest, id) = best else {
+    waiting = @is_due.count((word, due) => due and teaches(sentences, course, word))
+    return :nothing(waiting, allowance_needed)
+  }
+
   if highest.0 { :review(id) } else { :introduction(id) }
 }
 

@@ -4,7 +4,7 @@ import ./access { Student }
 import ./cards { Card }
 import ./names { Course, Name }
 import ./replies { Listing }
-import ./state { CardKey, is_taught, State }
+import ./state { CardKey, is_taught, State, teaches }
 
 const words_per_page = 100
 
@@ -50,6 +50,7 @@ fn counted_cards(state: State, student: Student) -> List<Card> {
     invariant every i, card in cards { card == rows[i].1 }
     invariant every i, entry in rows { _rest.rows_left().has(entry.0) == (i >= cards.size) }
 
+    if not teaches(state.sentences, student.course, row.key().2) { continue }
     prove rows.has((row.key(), row.value()))
     prove row.key() <= rows[cards.size].0
     cards.push(row.value())
@@ -162,7 +163,7 @@ pub fn page_after(state: State, student: Student, start: Cursor, now: Moment) ->
       if _rest.rows_left().has(key) {
         key.0 == student.name
           and key.1 == student.course
-          and is_ahead(state, student, start, key.2)
+          and (is_ahead(state, student, start, key.2) or not is_counted(state, student, key))
           and every entry in cards { entry.0 < key.2 }
       }
     }
@@ -180,11 +181,11 @@ pub fn page_after(state: State, student: Student, start: Cursor, now: Moment) ->
       }
     }
 
-    if cards.size == words_per_page { return Listing { cards, has_more: true } }
-
-    card = row.value()
-    if not card.may_be_shown(now) { continue }
+    (card, is_full) = (row.value(), cards.size == words_per_page)
+    if not (is_full or card.may_be_shown(now)) { continue }
     word = row.key().2
+    if not teaches(state.sentences, student.course, word) { continue }
+    if is_full { return Listing { cards, has_more: true } }
     if not hidden.has(word) { cards.push((word, card)) }
   }
 

@@ -1,7 +1,11 @@
 import ./cards
 import ./fixtures { ann, start, state_with }
+import ./sentences { Sentence }
+import ./staff
 
+// Also adds a sentence of just that word, which is its id too.
 fn add_card(edit state: State, word: Str, recall: cards.Recall) {
+  staff.add_sentence(edit state, "fr", fixtures.name(word), Sentence.parse(word))
   state.cards.put(("ann", "fr", word), cards.review(none, recall, start))
 }
 
@@ -37,4 +41,14 @@ test "words are listed 100 at a time, and only the learner's own" {
   expect first_page.lines().size == 101 and first_page.ends_with("\nMORE")
   expect state.was_just_shown("ann", "w199", start) and state.sightings.size() == 100
   expect listed(edit state, "w199", start) == "CARD w200 level=0 due=2027-01-15T20:00:00.000Z\nOK"
+}
+
+test "a word that no sentence has takes no place on a page, and isn't a reason for another" {
+  var state = state_with([])
+  for n in 100..=201 { add_card(edit state, "w{n}", :forgotten) }
+  for id in ["w100", "w201"] { staff.remove_sentence(edit state, "fr", fixtures.name(id)) }
+
+  page = listed(edit state, "", start)
+  expect page.starts_with("CARD w101 ") and page.lines().size == 101 and page.ends_with("\nOK")
+  expect not state.was_just_shown("ann", "w100", start)
 }

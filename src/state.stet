@@ -65,7 +65,20 @@ pub data Sighting { at: Moment }
 // When a learner last finished or skipped a sentence.
 pub data Hearing { at: Moment }
 
-pub type Sentences = store.Table<(Course, SentenceId), Sentence>
+pub data SentenceIndexes { word: store.Index<(Course, Text)> }
+
+pub SentenceIndexes is store.Indexes<(Course, SentenceId), Sentence> {
+  fn add_keys(edit self, key: (Course, SentenceId), sentence: Sentence) {
+    claim every entry: (Course, Text) {
+      @word.has(entry)
+        == ((old self).word.has(entry) or (entry.0 == key.0 and sentence.vocabulary.has(entry.1)))
+    }
+
+    for word in sentence.vocabulary { @word.add((key.0, word)) }
+  }
+}
+
+pub type Sentences = store.Table<(Course, SentenceId), Sentence, store.InMemory, SentenceIndexes>
 
 pub data State {
   sentences: Sentences = store.Table(),
@@ -175,6 +188,12 @@ pub spec fn is_taught(sentences: Sentences, course: Course, word: Text) -> Bool 
   any id: SentenceId {
     sentences.row((course, id)) is some(sentence) and sentence.vocabulary.has(word)
   }
+}
+
+pub fn teaches(sentences: Sentences, course: Course, word: Text) -> Bool {
+  claim result == is_taught(sentences, course, word)
+
+  sentences.count_by(it => it.word, (course, word)) > 0
 }
 
 pub fn State.has_course(self, course: Course) -> Bool { @sentences.count_under(course) > 0 }
