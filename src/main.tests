@@ -385,6 +385,26 @@ test "the words of a removed sentence that's finished are kept, but don't count"
   })
 }
 
+test "an attempt may use any keyboard's apostrophe" {
+  with_sentence("Je bois de l'eau.", _ => {
+    expect send("ann", "ANSWER s1 je bois de l{each("´", "‘", "`")}eau").lines() == [
+      "WORD 1 right je",
+      "WORD 2 right bois",
+      "WORD 3 right de",
+      "WORD 4 right l'eau",
+      "DONE s1 Je bois de l'eau.",
+    ]
+  })
+}
+
+test "a sentence may use any keyboard's apostrophe, which is a quote outside a word" {
+  with_sentence("Il dit ‘non’ à l´eau.", _ => {
+    expect send("ann", "NEXT") == "LISTEN s1 words=5 due=0 new=5"
+    expect send("ann", "ANSWER s1 il dit non à l'eau")
+      .ends_with("\nWORD 5 right l'eau\nDONE s1 Il dit ‘non’ à l´eau.")
+  })
+}
+
 // Ann finishes s1 and leaves s2 unanswered, as an app does when it's told that nothing is due.
 fn with_sentence_left_open(scenario: fn(Str)) {
   with_server(() => {
