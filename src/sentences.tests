@@ -45,3 +45,23 @@ test "any text splits into words that are in order, and whose keys have no space
     previous_end = word.end
   }
 }
+
+const apostrophes: List<Text> = ["'", "’", "ʼ", "‘", "´", "`"]
+
+// Returns every text of up to `max_size` of these pieces.
+fn all_texts(pieces: [Text], max_size: Int) -> List<Text> {
+  var texts: List<Text> = [""]
+  if max_size == 0 { return texts }
+  for rest in all_texts(pieces, max_size - 1) {
+    for piece in pieces { texts.push(rest + piece) }
+  }
+
+  texts
+}
+
+test "the shape of an apostrophe never changes a text's words" {
+  apostrophe = apostrophes[each(0..apostrophes.size)]
+  for text in all_texts(["'", "’", "a", "Σ", " ", "\u{301}", "\u{ad}"], 5) {
+    expect keys(text.replace("'", apostrophe)) == keys(text)
+  }
+}
