@@ -11,7 +11,6 @@ SPEC.md is a brief. These were decided here, and the owner may want them otherwi
 - **Should extra words cost anything?** They don't, so "il pleu pleux pleut" earns *pleut* a level. A near miss among the extras could count as a slip instead.
 - **Is an exact match always the likelier story?** It's taken to be. "il deja ete a paris" for "Il a déjà été à Paris" credits the omitted *a*, and marks *à* missed. Weighing the near misses would mend that, but give up the proof that words typed in order are right.
 - **Should a sentence with no spaces between its words be refused?** It isn't. A Chinese sentence then counts as one new word, and so gets past the allowance.
-- **Are ‘, ´ and \` apostrophes?** No, only ', ’ and ʼ are, so "l´eau" is two words and a mistake. Accepting them would mean splitting the stored sentences again.
 - **Where does the sound come from?** The app has it. The server names a sentence by an id that staff chose, so an id shouldn't give the text away.
 
 ## Rules that must always hold
@@ -28,7 +27,8 @@ SPEC.md is a brief. These were decided here, and the owner may want them otherwi
 11. `STATUS` and `NONE` count a word as due only if a sentence of the course has it, and removing a sentence never loses a word's level or date.
 
 ## Other rules
-- Case and punctuation don't count. An apostrophe inside a word does ("l'eau" is one word), and a hyphen separates two.
+- Case and punctuation don't count. An apostrophe inside a word does ("l'eau" is one word), and a hyphen separates two. Each of ' ’ ʼ ‘ ´ and \` is an apostrophe.
+- A sentence that was stored before the last three were apostrophes keeps its words, so its "l´eau" is *l* and *eau*, whose cards and showings have nothing to do with *l'eau*'s. An attempt is cut to match, whichever apostrophe it has, and a `FIX` is counted after that. To join the words, staff remove the sentence and add it again.
 - Words are found by spaces and punctuation, so a sentence in Chinese, Japanese or Thai needs spaces between its words, and so does the attempt.
 - Case follows no one language, so a Turkish capital I is taken for i and not ı.
 - A plain spelling of œ, ß or ł is a wrong accent.

@@ -102,7 +102,7 @@ A word that no sentence now in the course has is left out of `STATUS`, `WORDS` a
 Sentences with a due word come first. Among them, each due word scores two and each new word costs one.
 
 ## What's proved
-The proofs are about lists of words, and about what a command does to the stored tables and puts in its reply. Splitting text into words, drawing an outline with its blanks, and reading and writing the protocol's lines are only tested. The proofs take the store's word for its tables, and say nothing of a request that panics.
+The proofs are about lists of words, and about what a command does to the stored tables and puts in its reply. Splitting text into words, cutting an attempt to fit a sentence that was stored before ‘ ´ and \` were apostrophes, drawing an outline with its blanks, and reading and writing the protocol's lines are only tested. The proofs take the store's word for its tables, and say nothing of a request that panics.
 
 **Marks**
 - A word is marked right or swapped only if the attempt has exactly that word.
@@ -139,6 +139,6 @@ One rule is only checked at run time: no change adds more words than the learner
 The rest is only tested. That includes telling the kinds of mistake apart, counting the tries at a gap, picking the best sentence, staff's sign-in, two devices at once, that one learner's connections don't crowd out another learner, and that confirmed progress survives a crash.
 
 ## The code
-main.stet starts the server, talk.stet handles a connection, and protocol.stet and replies.stet read and write its lines. Every change that a learner makes goes through commands.stet. The commands are in study.stet, progress.stet, staff.stet and access.stet, and the stored tables in state.stet. They build on sentences.stet, likeness.stet, alignment.stet, corrections.stet, cards.stet and picking.stet. copying.stet, privacy.stet and alignment_lemmas.stet hold only proofs.
+main.stet starts the server, talk.stet handles a connection, and protocol.stet and replies.stet read and write its lines. Every change that a learner makes goes through commands.stet. The commands are in study.stet, progress.stet, staff.stet and access.stet, and the stored tables in state.stet. They build on sentences.stet, old_sentences.stet, likeness.stet, alignment.stet, corrections.stet, cards.stet and picking.stet. copying.stet, privacy.stet and alignment_lemmas.stet hold only proofs.
 
 `NEXT` reads the whole course to pick a sentence, or to look for a review that could replace the open one when some word is due. A full course of the longest sentences takes it 80 to 200 ms, depending on the machine, and 400 MB of memory to hold.

@@ -25,6 +25,8 @@ pub Sentence is store.Row
 pub Sentence is Equal
 
 pub fn Sentence.parse(text: Str) -> Sentence fails Rejection {
+  claim if succeeds { result.words == split(result.text) }
+
   if text.size > max_bytes { fail Rejection.long }
   if text.char_list().any(breaks_line) { fail Rejection.bad }
   words = split(text)
@@ -76,7 +78,9 @@ fn begins_word(c: Char) -> Bool {
 
 fn is_mark(c: Char) -> Bool { unicode.category(c) is :nonspacing_mark | :spacing_mark }
 
-fn is_apostrophe(c: Char) -> Bool { c is '\'' | '\u{2019}' | '\u{2bc}' }
+fn is_apostrophe(c: Char) -> Bool {
+  c is '\'' | '\u{2019}' | '\u{2bc}' | '\u{2018}' | '\u{b4}' | '`'
+}
 
 // A key leaves out what can't be heard or depends on the keyboard: case, invisible characters, the
 // shape of an apostrophe, and whether an accent is a character of its own.

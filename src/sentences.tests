@@ -1,3 +1,10 @@
+import ./commands
+import ./corrections { Part }
+import ./fixtures { ann, start, state_with }
+import ./old_sentences
+import ./protocol
+import ./state { State }
+
 fn keys(text: Str) -> Text { split(text).map(word => word.key).join("|") }
 
 test "case and punctuation aren't part of a word" {
@@ -63,5 +70,73 @@ test "the shape of an apostrophe never changes a text's words" {
   apostrophe = apostrophes[each(0..apostrophes.size)]
   for text in all_texts(["'", "’", "a", "Σ", " ", "\u{301}", "\u{ad}"], 5) {
     expect keys(text.replace("'", apostrophe)) == keys(text)
+  }
+}
+
+// The tests of old_sentences.stet are here, since no other module can build such a sentence. This
+// splits the text as if the last three apostrophes were other punctuation of the same size.
+fn old_sentence(text: Str) -> Sentence {
+  words = split(text.replace("‘", "“").replace("´", "«").replace("`", ","))
+  Sentence { text, words, vocabulary: Set.of(words.map(word => word.key)).keys() }
+}
+
+// Returns a state in which Ann is listening to an old sentence.
+fn listening_to_old(text: Str) -> State {
+  var state = state_with([])
+  state.sentences.put(("fr", "s1"), old_sentence(text))
+  _ = send(edit state, "ALLOW 50")
+  _ = commands.run(edit state, ann(state), :next(:introduce("s1")), start)
+  state
+}
+
+fn send(edit state: State, line: Str) -> Text {
+  :command(command) = protocol.parse_learner_request(line) else panic("that isn't a command")
+  commands.run(edit state, ann(state), command, start).lines()
+}
+
+test "an old sentence keeps its words, and takes any apostrophe between them" {
+  var state = listening_to_old("Je bois de l´eau.")
+  expect send(edit state, "ANSWER s1 Je bois de l{each("´", "'", "`", " ")}eau.").lines()[3..]
+    == ["WORD 4 right l", "WORD 5 right eau", "DONE s1 Je bois de l´eau."]
+}
+
+test "a mistake in an old sentence costs no word across an apostrophe" {
+  for (attempt, ending) in [
+    ("l'air et l´eua", "\nWORD 3 right l\nWORD 4 misspelled eua\nGAP s1 at=4 "),
+    ("l'air et l´homme", "\nWORD 3 right l\nWORD 4 missed\nEXTRA homme\nGAP s1 at=4 "),
+    ("l´aire et l´eau", "WORD 1 misspelled l'aire\nWORD 2 right et\nWORD 3 right l\n"),
+    ("d´abord et l´eau", "\nWORD 4 right eau\nEXTRA d'abord\nGAP s1 at=1 words=1 "),
+  ] {
+    var state = listening_to_old("L'air et l´eau.")
+    expect send(edit state, "ANSWER s1 {attempt}").contains(ending)
+  }
+}
+
+test "an omission in an old sentence leaves the other words right" {
+  var state = listening_to_old("L'eau et l´eau, qu´aujourd'hui.")
+  expect send(edit state, "ANSWER s1 et l'eau aujourd'hui")
+    .ends_with("\nGAP s1 at=1 words=1 tries=3 [___] et l´eau, ___´aujourd'hui.")
+}
+
+test "an old sentence's brackets hold as many words as they say" {
+  var state = listening_to_old("Je bois de l´eau.")
+  expect send(edit state, "ANSWER s1 je bois de")
+    .ends_with(" words=2 tries=3 Je bois de [___´___].")
+  expect send(edit state, "FIX s1 {each("de l´eau", "le´la´l´eau")}") fails :long
+  expect send(edit state, "FIX s1 l´eau").ends_with("\nDONE s1 Je bois de l´eau.")
+}
+
+test "any old sentence is right as it's written, and so is each of its parts" {
+  for text in all_texts(["a", "AΣ", "'", "´", "‘a", "`\u{301}", " a'a ", " a´a "], 4) {
+    sentence = old_sentence(text)
+    if sentence.words.is_empty() { continue }
+    expect old_sentences.cut_to_fit(parse_attempt(text), sentence, none) == sentence.keys()
+    for first in 0..sentence.words.size {
+      for end in first + 1..=sentence.words.size {
+        typed = parse_attempt(text[sentence.words[first].start..sentence.words[end - 1].end])
+        expect old_sentences.cut_to_fit(typed, sentence, Part { first, end })
+          == sentence.keys()[first..end]
+      }
+    }
   }
 }
