@@ -70,6 +70,49 @@ test "omissions beside other mistakes cost the correct words nothing" {
   expect schedule(state) == "chat:1:44 chien:0:20 dorment:0:20 et:0:20 ici:1:44 le:1:44 vieux:0:20"
 }
 
+test "a right word that's typed beside another spelling of it is scheduled as a slip" {
+  var state = state_with(["Il a mangé."])
+  _ = ask(edit state)
+  expect attempt(edit state, "il a à mangé manger")
+    == "WORD 1 right il\nWORD 2 right a\nWORD 3 right mangé\nEXTRA à\nEXTRA manger\nDONE s0 Il a mangé."
+  expect schedule(state) == "a:0:20 il:1:44 mangé:0:20"
+}
+
+test "listing spellings costs one level, even if the word isn't due" {
+  var state = state_with(["Il a mangé."])
+  for hours in [0, 100, 200] {
+    _ = ask(edit state, start + 1h * hours)
+    _ = attempt(edit state, "il a mangé", start + 1h * hours)
+  }
+
+  expect schedule(state) == "a:3:388 il:3:388 mangé:3:388"
+  fixtures.add_course(edit state, "fr", ["Il a mangé.", "Il a bien mangé."])
+  _ = ask(edit state, start + 300h)
+  _ = attempt(edit state, "il a à bien mangé manger", start + 300h)
+  expect schedule(state) == "a:2:320 bien:1:344 il:3:388 mangé:2:320"
+}
+
+test "only a near miss that's next to a right word costs it anything" {
+  for (text, typed, expected) in [
+    ("Il pleut.", "il pleu pleux pleut", "il:1:44 pleut:0:20"),
+    ("Il pleut.", "il pleut pleut", "il:1:44 pleut:1:44"),
+    ("Il pleut.", "il pleu euh pleut", "il:1:44 pleut:1:44"),
+    ("Je dors bien.", "je ne dors pas bien", "bien:1:44 dors:1:44 je:1:44"),
+    (
+      "Il a parlé avec Marie.",
+      "il a parlé à marie",
+      "a:1:44 avec:0:20 il:1:44 marie:1:44 parlé:1:44",
+    ),
+    ("Il a à manger.", "il a à manger", "a:1:44 il:1:44 manger:1:44 à:1:44"),
+  ] {
+    var state = state_with([text])
+    set_allowance(edit state, ann(state), 50)
+    _ = ask(edit state)
+    _ = attempt(edit state, typed)
+    expect schedule(state) == expected
+  }
+}
+
 test "a sentence stays open until it's skipped, and then rests for an hour" {
   var state = state_with(["Un deux.", "Un, un, deux, trois."])
   for _ in 0..2 { expect ask(edit state) == "LISTEN s0 words=2 due=0 new=2" }
