@@ -149,6 +149,24 @@ pub fn confirmed_words(verdicts: [Verdict], typed: [Text]) -> List<Text> {
   confirmed
 }
 
+// Typed word j stands for no word of the sentence, and is next to the one that this verdict is for.
+pub spec fn is_extra_beside(verdicts: [Verdict], verdict: Verdict, j: Int) -> Bool {
+  verdict.typed_at is some(at)
+    and (j == at - 1 or j == at + 1)
+    and every other in verdicts { not (other.typed_at is some(taken) and taken == j) }
+}
+
+// A word is *hedged* if it's right, but an extra word next to it is another way to spell it.
+pub spec fn hedges(verdicts: [Verdict], typed: [Text], word: Text, verdict: Verdict) -> Bool {
+  verdict.mark is :right and any j, other in typed {
+    is_extra_beside(verdicts, verdict, j) and match likeness.compare(word, other) {
+      :accent => true
+      :misspelled => word.char_count() >= 4
+      :same | :unrelated => false
+    }
+  }
+}
+
 // Returns the typed words that stand for no word of the sentence.
 pub fn extra_words(verdicts: [Verdict], typed: [Text]) -> List<Text> {
   var extras = List<Text>()

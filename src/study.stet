@@ -61,7 +61,19 @@ pub spec fn is_among(key: CardKey, student: Student, words: [Text]) -> Bool {
   key.0 == student.name and key.1 == student.course and words.has(key.2)
 }
 
-spec fn worst_recall(word: Text, expected: [Text], verdicts: [Verdict], was_shown: Bool) -> Recall {
+spec fn was_hedged(word: Text, expected: [Text], verdicts: [Verdict], typed: [Text]) -> Bool {
+  any i, verdict in verdicts {
+    expected.get(i) == word and alignment.hedges(verdicts, typed, word, verdict)
+  }
+}
+
+spec fn worst_recall(
+  word: Text,
+  expected: [Text],
+  verdicts: [Verdict],
+  typed: [Text],
+  was_shown: Bool,
+) -> Recall {
   if any i, verdict in verdicts { expected.get(i) == word and verdict.mark is :missed } {
     return :forgotten
   }
@@ -70,23 +82,25 @@ spec fn worst_recall(word: Text, expected: [Text], verdicts: [Verdict], was_show
     return :slipped
   }
 
+  if was_hedged(word, expected, verdicts, typed) { return :slipped }
   if was_shown { :copied } else { :remembered }
 }
 
-// Each word of the sentence is scheduled by its own card and its own marks, and no other card
-// changes.
+// Each word of the sentence is scheduled by its own card, its own marks and the extra words next to
+// it, and no other card changes.
 pub spec fn is_graded(
   before: State,
   after: State,
   student: Student,
   sentence: Sentence,
   verdicts: [Verdict],
+  typed: [Text],
   now: Moment,
 ) -> Bool {
   expected = sentence.words.map(word => word.key)
   every key: CardKey {
     if is_among(key, student, sentence.vocabulary) {
-      recall = worst_recall(key.2, expected, verdicts, was_just_shown(before, key, now))
+      recall = worst_recall(key.2, expected, verdicts, typed, was_just_shown(before, key, now))
       after.cards.row(key) is some(card)
         and cards.follows_schedule(before.cards.row(key), recall, now, card)
     } else {
@@ -95,24 +109,44 @@ pub spec fn is_graded(
   }
 }
 
-// A word that was typed as often as the sentence has it goes up a level if it can earn one, and
-// otherwise keeps its level. Its review comes no sooner.
+// The word goes up a level if it can earn one, and otherwise keeps its level. Its review comes no
+// sooner.
+spec fn is_credited(before: State, after: State, key: CardKey, now: Moment) -> Bool {
+  after.cards.row(key) is some(card)
+    and card.level == min(level(before, key) + Int(can_earn(before, key, now)), 8)
+    and card.due >= (before.cards.row(key)?.due else now)
+}
+
+// A word that was typed as often as the sentence has it is credited, unless it was hedged.
 spec fn credits_correct_words(
   before: State,
   after: State,
   student: Student,
   sentence: Sentence,
+  verdicts: [Verdict],
   typed: [Text],
   now: Moment,
 ) -> Bool {
   expected = sentence.words.map(word => word.key)
   every word in sentence.vocabulary {
-    key = (student.name, student.course, word)
-    if typed.count_of(word) >= expected.count_of(word) {
-      gain = Int(can_earn(before, key, now))
-      after.cards.row(key) is some(card)
-        and card.level == min(level(before, key) + gain, 8)
-        and card.due >= (before.cards.row(key)?.due else now)
+    if typed.count_of(word) >= expected.count_of(word)
+        and not was_hedged(word, expected, verdicts, typed) {
+      is_credited(before, after, (student.name, student.course, word), now)
+    }
+  }
+}
+
+// Wherever the sentence has this word, it's right and has no extra word next to it.
+spec fn is_right_and_alone(
+  word: Text,
+  sentence: Sentence,
+  verdicts: [Verdict],
+  typed: [Text],
+) -> Bool {
+  every i, verdict in verdicts {
+    if sentence.words.get(i)?.key == word {
+      verdict.mark is :right
+        and every j in 0..typed.size { not alignment.is_extra_beside(verdicts, verdict, j) }
     }
   }
 }
@@ -325,7 +359,7 @@ pub fn answer(
   // The schedule that's saved follows from the marks that the learner is sent.
   claim if succeeds {
     (old state).exercises.row((student.name, student.course)) is some(open)
-      and is_graded(old state, state, student, open.sentence, result.verdicts, now)
+      and is_graded(old state, state, student, open.sentence, result.verdicts, typed, now)
   }
 
   // No omission costs another word anything, in the marks or in the schedule.
@@ -333,7 +367,24 @@ pub fn answer(
     expected = open.sentence.words.map(word => word.key)
     if alignment.is_in_order(expected, typed) {
       alignment.marks_all_right(result.verdicts, expected, typed)
-        and credits_correct_words(old state, state, student, open.sentence, typed, now)
+        and credits_correct_words(
+          old state,
+          state,
+          student,
+          open.sentence,
+          result.verdicts,
+          typed,
+          now,
+        )
+    }
+  }
+
+  // An extra word costs nothing to a right word that it isn't next to.
+  claim if succeeds and (old state).exercises.row((student.name, student.course)) is some(open) {
+    every word in open.sentence.vocabulary {
+      if is_right_and_alone(word, open.sentence, result.verdicts, typed) {
+        is_credited(old state, state, (student.name, student.course, word), now)
+      }
     }
   }
 
@@ -358,10 +409,10 @@ fn grade(
 ) -> List<Verdict> {
   claim every key: CardKey { rise_is_earned(old state, state, key, student, typed, now) }
   claim no_review_comes_near(old state, state, now)
-  claim is_graded(old state, state, student, sentence, result, now)
+  claim is_graded(old state, state, student, sentence, result, typed, now)
   claim identical(result, alignment.align(sentence.keys(), typed))
   claim if alignment.is_in_order(sentence.words.map(word => word.key), typed) {
-    credits_correct_words(old state, state, student, sentence, typed, now)
+    credits_correct_words(old state, state, student, sentence, result, typed, now)
   }
 
   expected = sentence.keys()
@@ -377,7 +428,7 @@ fn grade(
   graded = sentence.vocabulary.map(word => {
     was_shown = state.was_just_shown(student.name, word, now)
     card = state.cards.get((student.name, student.course, word))
-    cards.review(card, recall(word, expected, verdicts, was_shown), now)
+    cards.review(card, recall(word, expected, verdicts, typed, was_shown), now)
   })
 
   for i, word in sentence.vocabulary {
@@ -388,11 +439,18 @@ fn grade(
 }
 
 // A word that comes twice in a sentence is judged by its worse showing.
-fn recall(word: Text, expected: [Text], verdicts: [Verdict], was_shown: Bool) -> Recall {
+fn recall(
+  word: Text,
+  expected: [Text],
+  verdicts: [Verdict],
+  typed: [Text],
+  was_shown: Bool,
+) -> Recall {
   require verdicts.size == expected.size
-  claim result == worst_recall(word, expected, verdicts, was_shown)
+  claim result == worst_recall(word, expected, verdicts, typed, was_shown)
   claim (result is :remembered | :copied)
-    == every i, key in expected { key != word or verdicts[i].mark is :right }
+    == ((every i, key in expected { key != word or verdicts[i].mark is :right })
+      and not was_hedged(word, expected, verdicts, typed))
 
   var worst: Recall = if was_shown { :copied } else { :remembered }
   for i, key in expected {

@@ -113,6 +113,39 @@ test "only a near miss that's next to a right word costs it anything" {
   }
 }
 
+// Each of these is typed as an extra word, and hedges the word that it's paired with, if any.
+const extras: List<(Text, Text)> = [
+  ("à", "a"),
+  ("deja", "déjà"),
+  ("vue", ""),
+  ("lu", ""),
+  ("vû", "vu"),
+  ("chta", "chat"),
+  ("euh", ""),
+]
+
+test "wherever two extra words go, just the words that they hedge lose their level" {
+  heard: List<Text> = ["chat", "a", "déjà", "vu"]
+  var state = state_with([heard.join(" ")])
+  set_allowance(edit state, ann(state), 4)
+  _ = ask(edit state)
+
+  var typed = copy heard
+  for _ in 0..2 {
+    typed.insert(each(0..typed.size + 1), extras[each(0..extras.size)].0)
+  }
+
+  _ = attempt(edit state, typed.join(" "))
+  for j, word in typed {
+    if not heard.has(word) { continue }
+    is_hedged = extras.any(((extra, target)) => {
+      target == word and (typed.get(j - 1) == extra or typed.get(j + 1) == extra)
+    })
+
+    expect schedule(state).words().has(if is_hedged { "{word}:0:20" } else { "{word}:1:44" })
+  }
+}
+
 test "a sentence stays open until it's skipped, and then rests for an hour" {
   var state = state_with(["Un deux.", "Un, un, deux, trois."])
   for _ in 0..2 { expect ask(edit state) == "LISTEN s0 words=2 due=0 new=2" }
