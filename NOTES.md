@@ -8,7 +8,6 @@ SPEC.md is a brief. These were decided here, and the owner may want them otherwi
 - **Should a slip cost more if its word is then shown in another course?** It doesn't. `SHOW` drops a word to level 0 only in the course where it's sent. Nor does the server know if the learner copies from a list that they got before the gap.
 - **Does a word that the learner corrects unaided count as remembered?** No. Only the first attempt at a sentence can lengthen a word's interval.
 - **Is the allowance of new words for a sentence or for a day?** For a sentence. Nothing limits how many sentences a learner takes.
-- **Should extra words cost anything?** They don't, so "il pleu pleux pleut" earns *pleut* a level. A near miss among the extras could count as a slip instead.
 - **Is an exact match always the likelier story?** It's taken to be. "il deja ete a paris" for "Il a déjà été à Paris" credits the omitted *a*, and marks *à* missed. Weighing the near misses would mend that, but give up the proof that words typed in order are right.
 - **Should a sentence with no spaces between its words be refused?** It isn't. A Chinese sentence then counts as one new word, and so gets past the allowance.
 - **Where does the sound come from?** The app has it. The server names a sentence by an id that staff chose, so an id shouldn't give the text away.
@@ -25,6 +24,7 @@ SPEC.md is a brief. These were decided here, and the owner may want them otherwi
 9. A sentence that I've answered stays open until I finish or skip it.
 10. A `FIX` never settles a word by offering more words than the brackets hold.
 11. `STATUS` and `NONE` count a word as due only if a sentence of the course has it, and removing a sentence never loses a word's level or date.
+12. An extra word never changes the schedule of a right word that it wasn't typed next to.
 
 ## Other rules
 - Case and punctuation don't count. An apostrophe inside a word does ("l'eau" is one word), and a hyphen separates two. Each of ' ’ ʼ ‘ ´ and \` is an apostrophe.
@@ -36,8 +36,8 @@ SPEC.md is a brief. These were decided here, and the owner may want them otherwi
 - A word that's out of order, and wrongly accented or misspelled too, gets the mark for its accent or spelling. But if it's misspelled and has under four letters, it's missed.
 - Two neighbors that trade places are both swapped, unless a missed word is beside them. Then, as with a word that moved further, only one is.
 - A `FIX` that's both stale and too long for the brackets gets `ERR stale`. One of over 100 words gets `ERR long` at any stage.
-- Extra words are reported, but cost nothing and need no correction.
-- A word that comes twice in a sentence counts once as due or new, and is scheduled by its worse mark.
+- Extra words are reported and need no correction. One that hedges a word costs it a level even if it wasn't due or had just been shown. In a `FIX`, none costs anything.
+- A word that comes twice in a sentence counts once as due or new, and is scheduled by its worse mark. It's hedged if it is in either place.
 - A word is shown whenever `GAP`, `COPY`, `DONE` or `WORDS` spells it out, or a `WORD` line marks it right or swapped. Any other word that stays blank isn't.
 - Showing a word moves no review in another course. `NEXT` may offer it there as due, and a right answer then only puts it off for an hour. If it was new there, it starts at level 0.
 - While a sentence is being corrected, each prompt puts off any of its words that's due within an hour, so that it can't be copied.

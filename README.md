@@ -94,8 +94,10 @@ Each word has a level from 0 to 8, which stands for an interval of 1, 2, 4 and s
 |-|-|-|
 | right, due or new, and not just shown | goes up by one | after that level's interval |
 | right, but not due, or shown in any course in the last hour | stays | stays, but is at least an hour away |
-| misspelled, wrongly accented or swapped | goes down by one | in 20 hours |
+| misspelled, wrongly accented, swapped or hedged | goes down by one | in 20 hours |
 | missed, or had to be shown later | goes to 0 | in 20 hours |
+
+A right word is *hedged* if the word typed directly before or after it in an `ANSWER` is an `EXTRA` that differs from it only by accent, or misspells it where it has four letters or more. So "il pleu pleux pleut" takes *pleut* down a level, though its mark stays `right` and it needs no correction. Other extra words cost nothing, and that's the rule's limit: a guess is free if it's further away, is too far off to be a misspelling, or misspells a shorter word, as in "la le".
 
 A word that no sentence now in the course has is left out of `STATUS`, `WORDS` and `NONE`'s `due=`. It keeps its level and date, which count again once staff add a sentence that has it.
 
@@ -106,7 +108,7 @@ The proofs are about lists of words, and about what a command does to the stored
 
 **Marks**
 - A word is marked right or swapped only if the attempt has exactly that word.
-- Say that the words of the sentence that were typed are in its order. Then each of them is right, however many others were left out, misspelled or added. One that was typed as often as the sentence has it goes up a level, as far as 8, if it was due or new and hadn't just been shown. Otherwise it keeps its level, and its review comes no sooner.
+- Say that the words of the sentence that were typed are in its order. Then each of them is right, however many others were left out, misspelled or added. One that was typed as often as the sentence has it, and wasn't hedged, goes up a level, as far as 8, if it was due or new and hadn't just been shown. If it wasn't due or had just been shown, it keeps its level, and its review comes no sooner.
 - That leaves out an attempt with a swap, or with a mistake that's a word from elsewhere in the sentence. Of any attempt, it's proved that at least as many words are right or swapped as were typed in order, and that the correct words that end it are right. Which words count as swapped is only tested.
 
 **Copying**
@@ -116,7 +118,8 @@ The proofs are about lists of words, and about what a command does to the stored
 - `WORDS` lists no word that's due within an hour, or that an open `GAP` hides in any course.
 
 **The schedule**
-- An answer schedules each word of its sentence as the table above says, from that word's own card, its own marks and when it was last shown.
+- An answer schedules each word of its sentence as the table above says, from that word's own card, its own marks, the extra words next to it and when it was last shown. Whether two spellings are close enough to hedge is only tested.
+- A word that's right, with no extra word next to it, is scheduled as right whatever else was typed.
 - No command changes the card of a word outside the learner's open sentence, and `ALLOW`, `SKIP` and `WORDS` change none. `NEXT` can only put a review off until an hour from now. So can `FIX` and `SHOW`, outside the part in brackets.
 - `STATUS` is worked out from exactly the learner's words that a sentence of the course has, and `WORDS` lists no others. `NONE` has `due=0` exactly when none of them is due. The rest of the two lines' arithmetic is only tested. `REMOVE` changes nothing but the course's sentences.
 

@@ -10,8 +10,8 @@ pub data Verdict { mark: Mark, typed_at: Size? }
 
 const missed = Verdict { mark: :missed, typed_at: none }
 
-// Too many shorter words are one typo apart, so a stray "de" says nothing about an omitted "le".
-const min_letters_out_of_order = 4
+// Too many shorter words are one typo apart, so a stray "de" says nothing about "le".
+const min_letters_for_stray_typo = 4
 
 // Returns a verdict for each word of `expected`.
 pub fn align(expected: [Text], typed: [Text]) -> List<Verdict> {
@@ -167,6 +167,21 @@ pub spec fn hedges(verdicts: [Verdict], typed: [Text], word: Text, verdict: Verd
   }
 }
 
+pub fn is_hedged(verdicts: [Verdict], typed: [Text], word: Text, verdict: Verdict) -> Bool {
+  claim result == hedges(verdicts, typed, word, verdict)
+
+  if verdict.mark is not :right { return false }
+  at = verdict.typed_at else return false
+  for j, other in typed {
+    if (j - at).abs() != 1 or not is_extra(verdicts, j) { continue }
+    pair = likeness.compare(word, other)
+    if pair is :accent { return true }
+    if pair is :misspelled and word.char_count() >= min_letters_for_stray_typo { return true }
+  }
+
+  false
+}
+
 // Returns the typed words that stand for no word of the sentence.
 pub fn extra_words(verdicts: [Verdict], typed: [Text]) -> List<Text> {
   var extras = List<Text>()
@@ -313,7 +328,7 @@ fn mark_moved_slips(
 
   for i, word in expected {
     if verdicts[i].mark is not :missed { continue }
-    if slip is :misspelled and word.char_count() < min_letters_out_of_order { continue }
+    if slip is :misspelled and word.char_count() < min_letters_for_stray_typo { continue }
     for j, pair in pairs[i] {
       if pair == slip and is_extra(verdicts, j) {
         verdicts[i] = Verdict { mark: mark_for(slip), typed_at: j }

@@ -19,7 +19,7 @@ pub Card is store.Row
 pub Card is Equal
 
 // A copied word was right, but had just been shown. A slip is a word that was caught, but with the
-// wrong spelling, accent or place.
+// wrong spelling, accent or place, or hedged with another spelling.
 pub type Recall = remembered | copied | slipped | forgotten
 
 pub fn Card.is_due(self, now: Moment) -> Bool { @due <= now }

@@ -456,7 +456,7 @@ fn recall(
   for i, key in expected {
     if key != word { continue }
     match verdicts[i].mark {
-      :right => {}
+      :right => if alignment.is_hedged(verdicts, typed, word, verdicts[i]) { worst = :slipped }
       :accent | :misspelled | :swapped => worst = :slipped
       :missed => return :forgotten
     }
