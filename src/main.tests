@@ -405,6 +405,19 @@ test "a sentence may use any keyboard's apostrophe, which is a quote outside a w
   })
 }
 
+test "a Chinese, Japanese or Thai sentence needs spaces, and so can't get past the allowance" {
+  with_server(() => {
+    for text in ["我今天看到了一只黑猫。", "私はコーヒーを飲みます。", "ฉันชอบแมว"] {
+      expect send("staff", "ADD zh s1 {text}") == "ERR bad"
+    }
+
+    expect send("staff", "ADD fr s1 Bonjour.\nADD ko s1 안녕하세요.") == "OK\nOK"
+    expect send("staff", "ADD zh s1 我 喜欢 猫。") == "OK"
+    log_in("ann", "ann", enroll("ann"), "zh")
+    expect send("ann", "ALLOW 2\nNEXT") == "OK\nNONE due=0 needs=3"
+  })
+}
+
 // Ann finishes s1 and leaves s2 unanswered, as an app does when it's told that nothing is due.
 fn with_sentence_left_open(scenario: fn(Str)) {
   with_server(() => {
