@@ -73,6 +73,28 @@ test "the shape of an apostrophe never changes a text's words" {
   }
 }
 
+test "a sentence in a script that runs its words together needs a space between some two" {
+  unspaced: List<Text> = ["猫", "𠮷", "ねこ", "ネコ", "ﾈｺ", "ㄇㄠ", "แมว", "Tシャツ"]
+  others: List<Text> = ["chat", "고양이", "кот", "๑๒"]
+  words = unspaced + others
+  (first, last) = (words[each(0..words.size)], words[each(0..words.size)])
+  needs_space = unspaced.has(first) or unspaced.has(last)
+  for (before, after) in [("", ""), ("", "。"), ("« ", " »")] {
+    for gap in [" ", "\u{3000}", "\u{a0}", "， "] {
+      expect Sentence.parse(before + first + gap + last + "、" + first + after).words.size == 3
+    }
+
+    for gap in ["", "，", "-", "\u{200b}"] {
+      text = before + first + gap + last + after
+      if needs_space {
+        expect Sentence.parse(text) fails :bad
+      } else {
+        expect Sentence.parse(text).text == text
+      }
+    }
+  }
+}
+
 // The tests of old_sentences.stet are here, since no other module can build such a sentence. This
 // splits the text as if the last three apostrophes were other punctuation of the same size.
 fn old_sentence(text: Str) -> Sentence {
