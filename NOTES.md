@@ -9,7 +9,6 @@ SPEC.md is a brief. These were decided here, and the owner may want them otherwi
 - **Does a word that the learner corrects unaided count as remembered?** No. Only the first attempt at a sentence can lengthen a word's interval.
 - **Is the allowance of new words for a sentence or for a day?** For a sentence. Nothing limits how many sentences a learner takes.
 - **Is an exact match always the likelier story?** It's taken to be. "il deja ete a paris" for "Il a déjà été à Paris" credits the omitted *a*, and marks *à* missed. Weighing the near misses would mend that, but give up the proof that words typed in order are right.
-- **Should a sentence with no spaces between its words be refused?** It isn't. A Chinese sentence then counts as one new word, and so gets past the allowance.
 - **Where does the sound come from?** The app has it. The server names a sentence by an id that staff chose, so an id shouldn't give the text away.
 
 ## Rules that must always hold
@@ -29,7 +28,7 @@ SPEC.md is a brief. These were decided here, and the owner may want them otherwi
 ## Other rules
 - Case and punctuation don't count. An apostrophe inside a word does ("l'eau" is one word), and a hyphen separates two. Each of ' ’ ʼ ‘ ´ and \` is an apostrophe.
 - A sentence that was stored before the last three were apostrophes keeps its words, so its "l´eau" is *l* and *eau*, whose cards and showings have nothing to do with *l'eau*'s. An attempt is cut to match, whichever apostrophe it has, and a `FIX` is counted after that. To join the words, staff remove the sentence and add it again.
-- Words are found by spaces and punctuation, so a sentence in Chinese, Japanese or Thai needs spaces between its words, and so does the attempt.
+- Words are found by spaces and punctuation, so an attempt in Chinese, Japanese or Thai needs the sentence's spaces. One space between two words, of any width, is enough for `ADD`. A sentence that was stored with none stays, but sending its `ADD` again gets `ERR bad`.
 - Case follows no one language, so a Turkish capital I is taken for i and not ı.
 - A plain spelling of œ, ß or ł is a wrong accent.
 - A misspelling has up to one typo from two letters on, two from five and three from eight. Anything further off is a missed word and an extra one.

@@ -83,6 +83,8 @@ A request is one line of UTF-8, of up to 2,048 bytes. A reply is any number of `
 | `DONE id text` | The sentence is finished |
 | `ERR reason` | Nothing changed. src/rejection.stet explains each reason |
 
+`ADD` gives `ERR bad` for a sentence that has a Chinese, Japanese or Thai letter and no space between any two of its words, since its words couldn't be counted. That has two limits. A one-word sentence in those scripts is refused too. And the server trusts the spaces that staff put in, so words that they leave joined count as one against the allowance.
+
 A learner's requests run one at a time, however many connections they have. One that has waited 30 seconds for the others gets `ERR busy`.
 
 The server closes the connection after `ERR unknown`, `ERR denied`, a failed sign-in, a line that's too long, or 15 minutes of silence. When it's full or shutting down, it sends `ERR busy` and closes. It also closes after `ERR down`, which means that a change may or may not have been saved. Sign in again, and `NEXT` says where things stand.

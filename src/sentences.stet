@@ -32,6 +32,8 @@ pub fn Sentence.parse(text: Str) -> Sentence fails Rejection {
   words = split(text)
   if words.is_empty() { fail Rejection.bad }
   if words.size > max_words { fail Rejection.long }
+  wording = text[words[0].start..words[words.size - 1].end].char_list()
+  if wording.any(is_written_unspaced) and not wording.any(c => c.is_space()) { fail Rejection.bad }
 
   var vocabulary = List<Text>()
   for word in words { vocabulary.push_unique(word.key) }
@@ -50,6 +52,11 @@ pub fn parse_attempt(text: Str) -> List<Text> fails Rejection {
 // A sentence is sent within one line of a reply.
 fn breaks_line(c: Char) -> Bool {
   unicode.category(c) is :control | :line_separator | :paragraph_separator
+}
+
+// Without spaces from staff, a whole sentence of these letters would count as one new word.
+fn is_written_unspaced(c: Char) -> Bool {
+  unicode.is_letter(c) and unicode.script(c) is :han | :bopomofo | :hiragana | :katakana | :thai
 }
 
 // A word is a run of letters and digits, along with any marks and inner apostrophes.
