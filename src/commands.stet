@@ -3,7 +3,6 @@
 import ./access { Student }
 import ./alignment
 import ./names { Course, Name, SentenceId }
-import ./old_sentences { as_graded }
 import ./progress
 import ./rejection { Rejection }
 import ./replies { Reply }
@@ -48,8 +47,6 @@ pub spec fn spells_out(
 
 // A proposal that's out of date is rejected as busy.
 pub fn run(edit state: State, student: Student, command: Command, now: Moment) -> Reply {
-  spec own = (student.name, student.course)
-
   // No row of anyone else's changes.
   claim every other: Name { other == student.name or agree_for(old state, state, other) }
 
@@ -62,7 +59,7 @@ pub fn run(edit state: State, student: Student, command: Command, now: Moment) -
   // A FIX is graded exactly when it has no more words than the brackets. Any other changes nothing.
   claim if command is :fix(id, typed) {
     match study.words_in_brackets(old state, student, id) {
-      some(room) if as_graded(typed, (old state).exercises.row(own)).size <= room => succeeds
+      some(room) if typed.size <= room => succeeds
       some(_) => fails Rejection(:long) and identical(state, old state)
       none => fails Rejection(:stale) and identical(state, old state)
     }
@@ -70,9 +67,8 @@ pub fn run(edit state: State, student: Student, command: Command, now: Moment) -
 
   // Only ANSWER raises a level, and only one that's earned.
   claim if command is :answer(_, typed) {
-    graded = as_graded(typed, (old state).exercises.row(own))
     every key: CardKey {
-      study.rise_is_earned(old state, state, key, student, graded, now)
+      study.rise_is_earned(old state, state, key, student, typed, now)
     }
   } else {
     study.no_level_rises(old state, state)
@@ -98,6 +94,7 @@ pub fn run(edit state: State, student: Student, command: Command, now: Moment) -
   claim if study.open_sentence_fits(old state, student) { study.open_sentence_fits(state, student) }
 
   // LISTEN names that sentence. `study.propose` claims the same of a reply that it makes itself.
+  spec own = (student.name, student.course)
   claim if succeeds and command is not :next(:reply(_)) and result is :prompt(prompt) {
     study.names_open_sentence(state, student, prompt)
   }
@@ -127,10 +124,16 @@ pub fn run(edit state: State, student: Student, command: Command, now: Moment) -
       and (exercise.correction is not none or command is :answer(_, _)) {
     study.is_being_corrected(state, student, exercise) or match command {
       :skip(id) => id == exercise.id
-      :answer(_, typed) | :fix(_, typed) =>
-        study.finishes(exercise, as_graded(typed, (old state).exercises.row(own)))
+      :answer(_, typed) | :fix(_, typed) => study.finishes(exercise, typed)
       else => study.finishes(exercise, [])
     }
+  }
+
+  // Closing it leaves a hearing, which is how the store's rules tell that from a withdrawal.
+  claim if (old state).exercises.row(own) is some(exercise) and exercise.correction is not none {
+    study.is_being_corrected(state, student, exercise)
+      or (state.exercises.row(own) is none
+        and state.hearings.row((student.name, student.course, exercise.id))?.at == now)
   }
 
   // No other open sentence changes.
@@ -147,14 +150,8 @@ pub fn run(edit state: State, student: Student, command: Command, now: Moment) -
       prompt = study.next(edit state, student, proposal, now) else fail Rejection.busy
       :prompt(prompt)
     }
-    :answer(id, typed) => {
-      graded = as_graded(typed, state.exercises.get((student.name, student.course)))
-      :feedback(study.answer(edit state, student, id, graded, now))
-    }
-    :fix(id, typed) => {
-      graded = as_graded(typed, state.exercises.get((student.name, student.course)))
-      :feedback(study.fix(edit state, student, id, graded, now))
-    }
+    :answer(id, typed) => :feedback(study.answer(edit state, student, id, typed, now))
+    :fix(id, typed) => :feedback(study.fix(edit state, student, id, typed, now))
     :show(id) => :prompt(study.show(edit state, student, id, now))
     :skip(id) => {
       study.skip(edit state, student, id, now)

@@ -1,24 +1,29 @@
 // A sentence that was stored before ‘, ´ and ` were apostrophes keeps its words, along with their
 // cards and any correction. So its "l´eau" is l and eau, and an attempt has to be cut there too.
+import ./access { Student }
 import ./alignment
+import ./commands { Command }
 import ./corrections { Part }
 import ./sentences { Sentence }
-import ./state { Exercise }
+import ./state { State }
 
 // One word as an attempt has it, and the keys of the words that it's stored as.
 data Spelling { key: Text, stored: List<Text> }
 
 fn Spelling.is_cut(self) -> Bool { @stored.size > 1 }
 
-// Returns the words to grade, for an attempt at the learner's open exercise.
-pub fn as_graded(typed: [Text], exercise: Exercise?) -> List<Text> {
+// Returns the command with its attempt, if it has one, in the words of the learner's open sentence.
+pub fn adapt(state: State, student: Student, command: Command) -> Command {
   // The sentences that ADD stores now, and nearly all older ones, take an attempt as it is.
-  claim result == typed
-    or (exercise is some(open) and open.sentence.words != sentences.split(open.sentence.text))
+  claim identical(result, command)
+    or (state.exercises.row((student.name, student.course)) is some(open)
+      and open.sentence.words != sentences.split(open.sentence.text))
 
-  open = exercise else return typed
-  if open.sentence.words == sentences.split(open.sentence.text) { return typed }
-  cut_to_fit(typed, open.sentence, open.correction?.part())
+  :answer(id, typed) | :fix(id, typed) = command else return command
+  open = state.exercises.get((student.name, student.course)) else return command
+  if open.sentence.words == sentences.split(open.sentence.text) { return command }
+  words = cut_to_fit(typed, open.sentence, open.correction?.part())
+  if command is :answer(_, _) { :answer(id, words) } else { :fix(id, words) }
 }
 
 // Returns an attempt at `part`, or else at the whole sentence, in the sentence's own words.

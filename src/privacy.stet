@@ -2,6 +2,7 @@
 import ./access { Student }
 import ./commands { Command }
 import ./names { Course, Name }
+import ./old_sentences
 import ./picking
 import ./progress { Cursor }
 import ./rejection { Rejection }
@@ -47,10 +48,19 @@ pub fn command_is_private(
   prove if command is :next(_) { identical(first, second) and agree_for(a, b, student.name) }
   prove if command is :answer(_, _) { identical(first, second) and agree_for(a, b, student.name) }
   prove if command is :fix(_, _) { identical(first, second) and agree_for(a, b, student.name) }
-  prove if command is :show(_) { identical(first, second) and agree_for(a, b, student.name) }
+  prove if command is :show(_) { identical(first, second) }
+  prove if command is :show(_) { agree_for(a, b, student.name) }
   prove if command is :skip(_) { identical(first, second) and agree_for(a, b, student.name) }
   prove if command is :words(_) { identical(first, second) and agree_for(a, b, student.name) }
   proof_only(identical(first, second) and agree_for(a, b, student.name))
+}
+
+pub proof fn adapting_is_private(a: State, b: State, student: Student, command: Command) {
+  require agree_for(a, b, student.name)
+  claim if old_sentences.adapt(a, student, command) returns x
+      and old_sentences.adapt(b, student, command) returns y {
+    identical(x, y)
+  }
 }
 
 pub proof fn status_is_private(a: State, b: State, student: Student, now: Moment) {

@@ -113,7 +113,8 @@ fn listening_to_old(text: Str) -> State {
 
 fn send(edit state: State, line: Str) -> Text {
   :command(command) = protocol.parse_learner_request(line) else panic("that isn't a command")
-  commands.run(edit state, ann(state), command, start).lines()
+  adapted = old_sentences.adapt(state, ann(state), command)
+  commands.run(edit state, ann(state), adapted, start).lines()
 }
 
 test "an old sentence keeps its words, and takes any apostrophe between them" {

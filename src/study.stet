@@ -62,6 +62,7 @@ pub spec fn is_among(key: CardKey, student: Student, words: [Text]) -> Bool {
 }
 
 spec fn was_hedged(word: Text, expected: [Text], verdicts: [Verdict], typed: [Text]) -> Bool {
+  opaque
   any i, verdict in verdicts {
     expected.get(i) == word and alignment.hedges(verdicts, typed, word, verdict)
   }

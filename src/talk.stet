@@ -10,6 +10,7 @@ import server/rules
 import server/slots
 import ./access { Pass, Student }
 import ./commands { Command }
+import ./old_sentences
 import ./progress
 import ./protocol
 import ./rejection { Rejection }
@@ -152,8 +153,9 @@ fn read_as<T: Copy + Owned>(
 
 // Runs a learner's command as one change, and waits until its edits are on disk.
 fn change_as(pass: Pass, command: Command) -> Text {
-  database.change(
-    rules.no_caller(),
-    (state, tx) => commands.run(edit state, pass.student(state), command, tx.now).lines(),
-  )
+  database.change(rules.no_caller(), (state, tx) => {
+    student = pass.student(state)
+    adapted = old_sentences.adapt(state, student, command)
+    commands.run(edit state, student, adapted, tx.now).lines()
+  })
 }
