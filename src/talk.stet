@@ -153,6 +153,9 @@ fn read_as<T: Copy + Owned>(
 
 // Runs a learner's command as one change, and waits until its edits are on disk.
 fn change_as(pass: Pass, command: Command) -> Text {
+  // No attempt is graded until it's been cut to fit its sentence.
+  claim before commands.run(_, _, given, _) { old_sentences.adapt returned given }
+
   database.change(rules.no_caller(), (state, tx) => {
     student = pass.student(state)
     adapted = old_sentences.adapt(state, student, command)
