@@ -16,6 +16,7 @@ fn main() {
   first = start_server(port)
   timed("filling a course", () => fill_course(port))
   timed("the costliest answers", () => answer_largest(port))
+  timed("a learner with 50,000 words", () => learn_many_words(port))
   timed("20 learners at once", () => { _ = tasks.map_index(20, i => study(port, "learner-{i}")) })
   timed("one learner on many connections", () => crowd_out(port))
   _ = exec.stop(first, :kill, 10s)
@@ -123,8 +124,32 @@ fn answer_largest(port: net.Port) {
     check(ask(edit learner, "NEXT"), "LISTEN s0 words=50 due=0 new=50")
     attempt = "{"x".repeat(19)} ".repeat(100)
     check(ask(edit learner, "ANSWER s0 {attempt}"), "GAP s0 at=1 words=50 ")
+    check(ask(edit learner, "FIX s0 {attempt}"), "ERR long")
     check(ask(edit learner, "SHOW s0"), "COPY s0 at=1 words=50 ")
     check(ask(edit learner, "FIX s0 {longest_sentence(0)}"), "DONE s0 ")
+  })
+}
+
+// These sentences share no word. Once they're removed, STATUS and WORDS pass over all of theirs.
+fn learn_many_words(port: net.Port) {
+  with_client(port, "STAFF {token}", staff => {
+    check(ask(edit staff, "ADD many last Zut."), "OK")
+    with_learner(port, "di", "many", learner => {
+      check(ask(edit learner, "ALLOW 50"), "OK")
+      check(ask(edit learner, "NEXT"), "LISTEN last ")
+      check(ask(edit learner, "ANSWER last zut"), "DONE last ")
+      for number in 0..997 {
+        check(ask(edit staff, "ADD many s{number} {longest_sentence(number)}"), "OK")
+        check(ask(edit learner, "NEXT"), "LISTEN s{number} ")
+        check(ask(edit learner, "ANSWER s{number} {longest_sentence(number)}"), "DONE ")
+      }
+
+      check(ask(edit learner, "STATUS"), "OK words=49851 due=0 ")
+      check(ask(edit learner, "WORDS"), "MORE")
+      for number in 0..997 { check(ask(edit staff, "REMOVE many s{number}"), "OK") }
+      check(ask(edit learner, "STATUS"), "OK words=1 due=0 ")
+      check(ask(edit learner, "WORDS"), "OK")
+    })
   })
 }
 
