@@ -3,13 +3,8 @@
 ## Open questions
 SPEC.md is a brief. These were decided here, and the owner may want them otherwise.
 
-- **How long does a shown word stay "copied"?** For the rest of its exercise, and for an hour in any other sentence, in any of the learner's courses. Words are matched by spelling, so "pain" in a French course is also "pain" in an English one.
-- **Does seeing a word in `WORDS` count as being shown it?** Yes. That costs nothing in the same course, but an app that keeps calling `WORDS` in one course stops the listed words from going up in the others.
-- **Should a slip cost more if its word is then shown in another course?** It doesn't. `SHOW` drops a word to level 0 only in the course where it's sent. Nor does the server know if the learner copies from a list that they got before the gap.
-- **Does a word that the learner corrects unaided count as remembered?** No. Only the first attempt at a sentence can lengthen a word's interval.
-- **Is the allowance of new words for a sentence or for a day?** For a sentence. Nothing limits how many sentences a learner takes.
-- **Is an exact match always the likelier story?** It's taken to be. "il deja ete a paris" for "Il a déjà été à Paris" credits the omitted *a*, and marks *à* missed. Weighing the near misses would mend that, but give up the proof that words typed in order are right.
-- **Where does the sound come from?** The app has it. The server names a sentence by an id that staff chose, so an id shouldn't give the text away.
+- **Which copy counts when the right word is typed twice?** Only the one that the marks took is checked for a hedge, and other words can sway which that is. For "Il pleut fort.", "il pleu pleut pleut fort" earns *pleut* a level, but with "euh" at the end it's hedged. So rule 12 holds of the copy that's marked. Checking every copy would charge for extra words that aren't next to that one.
+- **Is an apostrophe one of a word's four letters?** Yes, and so is a digit, as in the other rules about a word's length. So "j'a j'ai" hedges *j'ai*.
 
 ## Rules that must always hold
 1. If I leave out a word, the words that I got right after it are still marked right.
@@ -38,6 +33,11 @@ SPEC.md is a brief. These were decided here, and the owner may want them otherwi
 - Extra words are reported and need no correction. One that hedges a word costs it a level even if it wasn't due or had just been shown. In a `FIX`, none costs anything.
 - A word that comes twice in a sentence counts once as due or new, and is scheduled by its worse mark. It's hedged if it is in either place.
 - A word is shown whenever `GAP`, `COPY`, `DONE` or `WORDS` spells it out, or a `WORD` line marks it right or swapped. Any other word that stays blank isn't.
+- A shown word counts as copied for the rest of its exercise, and for an hour in any other sentence, in any of the learner's courses. Words are matched by spelling, so "pain" in a French course is also "pain" in an English one.
+- Being listed by `WORDS` costs a word nothing in the same course, but an app that keeps calling it stops those words from going up in the others.
+- `SHOW` drops a word to level 0 only in the course where it's sent. The server doesn't know if the learner copies from a list that they got before the gap.
+- A word that's corrected unaided doesn't count as remembered. Only a first attempt can lengthen an interval.
+- The allowance is for each sentence, and nothing limits how many sentences a learner takes.
 - Showing a word moves no review in another course. `NEXT` may offer it there as due, and a right answer then only puts it off for an hour. If it was new there, it starts at level 0.
 - While a sentence is being corrected, each prompt puts off any of its words that's due within an hour, so that it can't be copied.
 - A word stops being new when a sentence that has it is answered. Skipping a sentence changes no level.
@@ -47,4 +47,5 @@ SPEC.md is a brief. These were decided here, and the owner may want them otherwi
 - `NEXT` looks for a review when it starts. One that only becomes possible while it runs, by the clock or by staff, may wait for the following `NEXT`.
 - A learner can finish a sentence that staff have removed, even the last of its course, and keeps its words. Its `LISTEN` counts them all, whether or not another sentence has them.
 - Adding the same sentence under the same id again does nothing. A course exists while it has a sentence.
+- The app has the sound. The server names a sentence by an id that staff chose, so an id shouldn't give the text away.
 - Staff are trusted: they can get a new token for any learner.

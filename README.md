@@ -101,6 +101,8 @@ Each word has a level from 0 to 8, which stands for an interval of 1, 2, 4 and s
 
 A right word is *hedged* if the word typed directly before or after it in an `ANSWER` is an `EXTRA` that differs from it only by accent, or misspells it where it has four letters or more. So "il pleu pleux pleut" takes *pleut* down a level, though its mark stays `right` and it needs no correction. Other extra words cost nothing, and that's the rule's limit: a guess is free if it's further away, is too far off to be a misspelling, or misspells a shorter word, as in "la le".
 
+The marks have a limit too: an exact match is always taken for the likelier story. So "il deja ete a paris" for "Il a déjà été à Paris" credits the omitted *a*, and marks *à* missed.
+
 A word that no sentence now in the course has is left out of `STATUS`, `WORDS` and `NONE`'s `due=`. It keeps its level and date, which count again once staff add a sentence that has it.
 
 Sentences with a due word come first. Among them, each due word scores two and each new word costs one.
@@ -123,7 +125,7 @@ The proofs are about lists of words, and about what a command does to the stored
 - An answer schedules each word of its sentence as the table above says, from that word's own card, its own marks, the extra words next to it and when it was last shown. Whether two spellings are close enough to hedge is only tested.
 - A word that's right, with no extra word next to it, is scheduled as right whatever else was typed.
 - No command changes the card of a word outside the learner's open sentence, and `ALLOW`, `SKIP` and `WORDS` change none. `NEXT` can only put a review off until an hour from now. So can `FIX` and `SHOW`, outside the part in brackets.
-- `STATUS` is worked out from exactly the learner's words that a sentence of the course has, and `WORDS` lists no others. `NONE` has `due=0` exactly when none of them is due. The rest of the two lines' arithmetic is only tested. `REMOVE` changes nothing but the course's sentences.
+- `STATUS` is worked out from exactly the learner's words that a sentence of the course has, and `WORDS` lists no others. `NONE` has `due=0` exactly when none of them is due. The exact numbers that the two lines give are only tested. `REMOVE` changes nothing but the course's sentences.
 
 **Sentences**
 - `ALLOW` saves the number that was sent, and no other command changes it. It leaves no unanswered sentence open that has more new words than that, and no other command opens one. `LISTEN` only names the open sentence.
@@ -141,9 +143,9 @@ The proofs are about lists of words, and about what a command does to the stored
 
 One rule is only checked at run time: no change adds more words than the learner allows.
 
-The rest is only tested. That includes telling the kinds of mistake apart, counting the tries at a gap, picking the best sentence, staff's sign-in, two devices at once, that one learner's connections don't crowd out another learner, and that confirmed progress survives a crash.
+The rest is only tested. That includes telling the kinds of mistake apart, counting the tries at a gap, refusing a sentence with no spaces, picking the best sentence, staff's sign-in, two devices at once, that one learner's connections don't crowd out another learner, and that confirmed progress survives a crash.
 
 ## The code
 main.stet starts the server, talk.stet handles a connection, and protocol.stet and replies.stet read and write its lines. Every change that a learner makes goes through commands.stet. The commands are in study.stet, progress.stet, staff.stet and access.stet, and the stored tables in state.stet. They build on sentences.stet, old_sentences.stet, likeness.stet, alignment.stet, corrections.stet, cards.stet and picking.stet. copying.stet, privacy.stet and alignment_lemmas.stet hold only proofs.
 
-`NEXT` reads the whole course to pick a sentence, or to look for a review that could replace the open one when some word is due. A full course of the longest sentences takes it 80 to 200 ms, depending on the machine, and 400 MB of memory to hold.
+`NEXT` reads the whole course to pick a sentence, or to look for a review that could replace the open one when some word is due. A full course of the longest sentences takes it 80 to 200 ms, depending on the machine, and 500 MB of memory to hold, with the index of its words. `STATUS` looks each of the learner's words up in that index, which takes 35 ms for 50,000.
