@@ -99,7 +99,7 @@ Each word has a level from 0 to 8, which stands for an interval of 1, 2, 4 and s
 | misspelled, wrongly accented, swapped or hedged | goes down by one | in 20 hours |
 | missed, or had to be shown later | goes to 0 | in 20 hours |
 
-A right word is *hedged* if the word typed directly before or after it in an `ANSWER` is an `EXTRA` that differs from it only by accent, or misspells it where it has four letters or more. So "il pleu pleux pleut" takes *pleut* down a level, though its mark stays `right` and it needs no correction. Other extra words cost nothing, and that's the rule's limit: a guess is free if it's further away, is too far off to be a misspelling, or misspells a shorter word, as in "la le".
+A right word is *hedged* if the word typed directly before or after it in an `ANSWER` is an `EXTRA` that differs from it only by accent, or misspells it where it has four letters or more. So "il pleu pleux pleut" takes *pleut* down a level, though its mark stays `right` and it needs no correction. Other extra words cost nothing, and that's the rule's limit: a guess is free if it's further away, is too far off to be a misspelling, or misspells a shorter word, as in "la le". If the right word is typed twice, only the neighbors of the copy that's marked count.
 
 The marks have a limit too: an exact match is always taken for the likelier story. So "il deja ete a paris" for "Il a déjà été à Paris" credits the omitted *a*, and marks *à* missed.
 
@@ -123,7 +123,7 @@ The proofs are about lists of words, and about what a command does to the stored
 
 **The schedule**
 - An answer schedules each word of its sentence as the table above says, from that word's own card, its own marks, the extra words next to it and when it was last shown. Whether two spellings are close enough to hedge is only tested.
-- A word that's right, with no extra word next to it, is scheduled as right whatever else was typed.
+- A word that's marked right wherever the sentence has it, with no extra word next to it, is scheduled as right whatever else was typed.
 - No command changes the card of a word outside the learner's open sentence, and `ALLOW`, `SKIP` and `WORDS` change none. `NEXT` can only put a review off until an hour from now. So can `FIX` and `SHOW`, outside the part in brackets.
 - `STATUS` is worked out from exactly the learner's words that a sentence of the course has, and `WORDS` lists no others. `NONE` has `due=0` exactly when none of them is due. The exact numbers that the two lines give are only tested. `REMOVE` changes nothing but the course's sentences.
 
