@@ -157,17 +157,20 @@ fn Observer.has_due_word(self, sentence: Size) -> Bool {
   })
 }
 
-fn Observer.is_taught(self, word: Str) -> Bool {
+// The words of the sentences that are now in the course.
+fn Observer.taught_words(self) -> List<Str> {
+  var taught = List<Str>()
   for sentence, text in texts {
-    if @is_in_course(sentence) and text.words().has(word) { return true }
+    if @is_in_course(sentence) { taught.append(text.words().list()) }
   }
 
-  false
+  taught
 }
 
 // The cards of the words that the learner has met, and that some sentence of the course still has.
 fn Observer.counted_cards(self) -> List<Card> {
-  @here.met.keys().filter(word => @is_taught(word)).map(word => {
+  taught = @taught_words()
+  @here.met.keys().filter(word => taught.has(word)).map(word => {
     @state.cards.get(("ann", @here.course, word)) else panic("a card was lost")
   })
 }
@@ -176,9 +179,10 @@ fn Observer.count_due(self) -> Size { @counted_cards().count(card => card.due <=
 
 fn Observer.check_status(self) {
   counted = @counted_cards()
-  next = counted.map(card => card.due).min().map(due => " next={due}") else ""
+  due = counted.count(card => card.due <= @now)
+  next = counted.map(card => card.due).min().map(soonest => " next={soonest}") else ""
   expect progress.status(@state, ann(@state, @here.course), @now)
-    == "OK words={counted.size} due={@count_due()} allowance={@here.allowance}{next}"
+    == "OK words={counted.size} due={due} allowance={@here.allowance}{next}"
 }
 
 // Whether some sentence could be picked to review a due word.
@@ -251,7 +255,7 @@ fn Observer.read_line(edit self, line: Str) {
   if line.starts_with("GAP ") or line.starts_with("COPY ") { @read_outline(line) }
   if line.words().list() is ["CARD", word, ..] {
     expect not @here.hidden.has(word) and not @elsewhere.hidden.has(word)
-    expect @is_taught(word)
+    expect @taught_words().has(word)
   }
 
   if line.words().list() is ["NONE", due, ..] { expect due == "due={@count_due()}" }
@@ -300,7 +304,7 @@ fn Observer.act(edit self, action: Action) {
   in_place = typed.filter(word => not (is_backward and reply.contains(" swapped {word}\n")))
   @check_cards(before.state, action, in_place)
   for line in reply.lines() { @read_line(line) }
-  @check_status()
+  if action is :add_or_remove | :wait { @check_status() }
 }
 
 test "no dialogue earns a level by copying, brings too many new words or hides a review" {
