@@ -3,8 +3,7 @@
 ## Open questions
 SPEC.md is a brief. These were decided here, and the owner may want them otherwise.
 
-- **Which copy counts when the right word is typed twice?** Only the one that the marks took is checked for a hedge, and other words can sway which that is. For "Il pleut fort.", "il pleu pleut pleut fort" earns *pleut* a level, but with "euh" at the end it's hedged. So rule 12 holds of the copy that's marked. Checking every copy would charge for extra words that aren't next to that one.
-- **Is an apostrophe one of a word's four letters?** Yes, and so is a digit, as in the other rules about a word's length. So "j'a j'ai" hedges *j'ai*.
+- **What if the server's clock is set back into a day that had ended?** That day runs again, with its counts, and may have no room for a sentence that was opened since. Rule 13 comes first: its `ANSWER` gets `ERR stale`, and `NEXT` acts as if it weren't open. It can be answered again once there's room, unless `NEXT` has given another or `PLAN` has withdrawn it.
 
 ## Rules that must always hold
 1. If I leave out a word, the words that I got right after it are still marked right.
@@ -17,8 +16,11 @@ SPEC.md is a brief. These were decided here, and the owner may want them otherwi
 8. `NEXT` never gives me `LISTEN` with `due=0`, or `NONE`, while there's a sentence that it could pick to review a due word of mine.
 9. A sentence that I've answered stays open until I finish or skip it.
 10. A `FIX` never settles a word by offering more words than the brackets hold.
-11. `STATUS` and `NONE` count a word as due only if a sentence of the course has it, and removing a sentence never loses a word's level or date.
-12. An extra word never changes the schedule of a right word that it wasn't typed next to.
+11. `STATUS`, `NONE` and `REST` count a word as due only if a sentence of the course has it, and removing a sentence never loses a word's level or date.
+12. An extra word never changes the schedule of a right word that it wasn't typed next to. If I typed the word twice, that means the copy that's marked.
+13. No answer takes me past my plan's sentences for the day, or brings more new words than the day has left, however many devices I use.
+14. While the day has room for a sentence that could review a due word of mine, `NEXT` never gives `REST`, `NONE` or `LISTEN` with `due=0`.
+15. I can always finish a sentence that I've answered, and `PLAN` and `TODAY` change no word's level or date.
 
 ## Other rules
 - Case and punctuation don't count. An apostrophe inside a word does ("l'eau" is one word), and a hyphen separates two. Each of ' ’ ʼ ‘ ´ and \` is an apostrophe.
@@ -27,22 +29,27 @@ SPEC.md is a brief. These were decided here, and the owner may want them otherwi
 - Case follows no one language, so a Turkish capital I is taken for i and not ı.
 - A plain spelling of œ, ß or ł is a wrong accent.
 - A misspelling has up to one typo from two letters on, two from five and three from eight. Anything further off is a missed word and an extra one.
+- An apostrophe or a digit counts as a letter in every rule about a word's length. So "j'a j'ai" hedges *j'ai*.
 - A word that's out of order, and wrongly accented or misspelled too, gets the mark for its accent or spelling. But if it's misspelled and has under four letters, it's missed.
 - Two neighbors that trade places are both swapped, unless a missed word is beside them. Then, as with a word that moved further, only one is.
 - A `FIX` that's both stale and too long for the brackets gets `ERR stale`. One of over 100 words gets `ERR long` at any stage.
 - Extra words are reported and need no correction. One that hedges a word costs it a level even if it wasn't due or had just been shown. In a `FIX`, none costs anything.
+- If the right word is typed twice, only the copy that the marks took is checked for a hedge, and other words can sway which that is. For "Il pleut fort.", "il pleu pleut pleut fort" earns *pleut* a level, but with "euh" at the end it's hedged.
 - A word that comes twice in a sentence counts once as due or new, and is scheduled by its worse mark. It's hedged if it is in either place.
 - A word is shown whenever `GAP`, `COPY`, `DONE` or `WORDS` spells it out, or a `WORD` line marks it right or swapped. Any other word that stays blank isn't.
 - A shown word counts as copied for the rest of its exercise, and for an hour in any other sentence, in any of the learner's courses. Words are matched by spelling, so "pain" in a French course is also "pain" in an English one.
 - Being listed by `WORDS` costs a word nothing in the same course, but an app that keeps calling it stops those words from going up in the others.
 - `SHOW` drops a word to level 0 only in the course where it's sent. The server doesn't know if the learner copies from a list that they got before the gap.
 - A word that's corrected unaided doesn't count as remembered. Only a first attempt can lengthen an interval.
-- The allowance is for each sentence, and nothing limits how many sentences a learner takes.
+- The allowance is for each sentence, and only a plan limits a day. A sentence has to fit both.
+- Each accepted `ANSWER` counts on the day when it's sent, plan or no plan, right or wrong, and even if staff have removed its sentence. Nothing gives a count back before the day ends, and no `PLAN` moves that end.
+- A day's first answer sets its end, so a day can be as short as a moment. One that began with no plan ends at 00:00, whatever plan comes later.
+- `REST` comes before any review, however overdue. With a plan, a word that has waited longer scores more.
 - Showing a word moves no review in another course. `NEXT` may offer it there as due, and a right answer then only puts it off for an hour. If it was new there, it starts at level 0.
 - While a sentence is being corrected, each prompt puts off any of its words that's due within an hour, so that it can't be copied.
 - A word stops being new when a sentence that has it is answered. Skipping a sentence changes no level.
 - A sentence that was finished or skipped isn't picked again for an hour. Between equal scores, the one heard longest ago wins, and then the shortest.
-- A learner has one open sentence in each course, which all their devices share. It's withdrawn if it's unanswered and a lower allowance no longer fits it, or if `NEXT` replaces it with a review.
+- A learner has one open sentence in each course, which all their devices share. It's withdrawn if it's unanswered and a lower allowance no longer fits it, if a `PLAN` leaves the day no room for it, or if `NEXT` replaces it with a review.
 - A withdrawn sentence wasn't skipped: it doesn't rest, doesn't count as heard and changes no word's schedule. A command that names it gets `ERR stale` until it's picked again. Time alone withdraws nothing.
 - `NEXT` looks for a review when it starts. One that only becomes possible while it runs, by the clock or by staff, may wait for the following `NEXT`.
 - A learner can finish a sentence that staff have removed, even the last of its course, and keeps its words. Its `LISTEN` counts them all, whether or not another sentence has them.
