@@ -531,6 +531,8 @@ test "whatever fails, an answer is saved whole or not at all, and a confirmed on
     was_saved = status.starts_with("OK words=2 ") and prompt.starts_with("GAP s1 at=2 ")
     was_dropped = status.starts_with("OK words=0 ") and prompt.starts_with("LISTEN s1 ")
     expect was_saved or (was_dropped and not reply.contains("WORD"))
+    expect send("after", "TODAY")
+      .starts_with(if was_saved { "OK new=2 sentences=1 " } else { "OK new=0 sentences=0" })
   })
 }
 
@@ -590,5 +592,51 @@ test "a shutdown doesn't wait for an idle client" {
     send_sigterm()
     expect since.exit_codes() == [0]
     expect checkpoint().at - since.at < 1_000
+  })
+}
+
+// Sets the server's clock to a time in March 2027, such as "02T03:00:00".
+fn go_to(day_and_time: Str) {
+  target = time.parse("2027-03-{day_and_time}Z") else panic("that isn't a date")
+  move_clock(target - Clock.now())
+}
+
+// Ann is new to a course of three sentences, on 1 March at 10:00.
+fn with_three_sentences(scenario: fn(Str)) {
+  with_server(() => {
+    for i, text in ["Il dort.", "Il mange bien.", "Le chat noir dort."] {
+      expect send("staff", "ADD fr s{i + 1} {text}") == "OK"
+    }
+
+    token = enroll("ann")
+    log_in("ann", "ann", token)
+    go_to("01T10:00:00")
+    scenario(token)
+  })
+}
+
+// Ann is given this sentence, and gets it right.
+fn study(id: Str, text: Str) {
+  expect send("ann", "NEXT").starts_with("LISTEN {id} ")
+  expect send("ann", "ANSWER {id} {text}").contains("\nDONE {id} ")
+}
+
+test "a day counts each accepted answer and its new words, and nothing else, until midnight" {
+  with_three_sentences(_ => {
+    expect send("ann", "TODAY x") == "ERR bad"
+    expect send("ann", "ANSWER s1 il dort") == "ERR stale"
+    _ = send("ann", "NEXT")
+    expect send("ann", "TODAY") == "OK new=0 sentences=0"
+
+    _ = send("ann", "ANSWER s1\nANSWER s1 il dort\nFIX s1 il\nSHOW s1\nSKIP s1\nWORDS")
+    expect send("ann", "TODAY") == "OK new=2 sentences=1 until=2027-03-02T00:00:00.000Z"
+    study("s2", "il mange bien")
+    expect send("ann", "TODAY") == "OK new=4 sentences=2 until=2027-03-02T00:00:00.000Z"
+
+    _ = send("ann", "NEXT")
+    go_to("02T00:00:00")
+    expect send("ann", "TODAY") == "OK new=0 sentences=0"
+    _ = send("ann", "ANSWER s3 le chat noir dort")
+    expect send("ann", "TODAY") == "OK new=3 sentences=1 until=2027-03-03T00:00:00.000Z"
   })
 }

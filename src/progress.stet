@@ -19,6 +19,13 @@ pub fn status(state: State, student: Student, now: Moment) -> Text {
   "{counts} next={soonest.due}"
 }
 
+pub fn day_status(state: State, student: Student, now: Moment) -> Text {
+  today = state.today(student.name, student.course, now)
+  counts = "OK new={today.new_words_used()} sentences={today.sentences_used()}"
+  day = today.day else return counts
+  "{counts} until={day.until}"
+}
+
 // A card is left out while no sentence has its word, since nothing could review it.
 spec fn is_counted(state: State, student: Student, key: CardKey) -> Bool {
   key.0 == student.name and key.1 == student.course and is_taught(state.sentences, key.1, key.2)

@@ -14,7 +14,7 @@ pub type StaffRequest =
   | enroll(Name)
 
 // NEXT only becomes a command once a sentence has been proposed.
-pub type LearnerRequest = next | status | command(Command)
+pub type LearnerRequest = next | status | today | command(Command)
 
 pub fn parse_greeting(line: [u8]) -> Greeting {
   match as_text(line).words().list() {
@@ -46,6 +46,7 @@ pub fn parse_learner_request(line: [u8]) -> LearnerRequest {
   match command {
     "NEXT" => if arguments.is_empty() { :next } else { fail Rejection.bad }
     "STATUS" => if arguments.is_empty() { :status } else { fail Rejection.bad }
+    "TODAY" => if arguments.is_empty() { :today } else { fail Rejection.bad }
     else => :command(parse_command(command, arguments))
   }
 }

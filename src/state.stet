@@ -4,6 +4,7 @@ import server/store
 import ./cards { Card }
 import ./corrections { Correction }
 import ./names { Course, Name, SentenceId }
+import ./plans { Day, Today }
 import ./sentences { Sentence }
 
 const default_allowance = 3
@@ -91,6 +92,8 @@ pub data State {
   hearings: store.Table<HearingKey, Hearing> = store.Table(),
   // A word that's seen in one course can be copied in any, so this isn't kept by course.
   sightings: store.Table<(Name, Text), Sighting> = store.Table(),
+  // The latest day on which the learner answered, which may have ended.
+  days: store.Table<(Name, Course), Day> = store.Table(),
 }
 
 pub State is store.Tables
@@ -170,6 +173,7 @@ pub spec fn agree_for(a: State, b: State, name: Name) -> Bool {
       if key.0 == name {
         identical(a.preferences.row(key), b.preferences.row(key))
           and identical(a.exercises.row(key), b.exercises.row(key))
+          and identical(a.days.row(key), b.days.row(key))
       }
     })
     and (every key: CardKey {
@@ -200,6 +204,10 @@ pub fn State.has_course(self, course: Course) -> Bool { @sentences.count_under(c
 
 pub fn State.allowance(self, name: Name, course: Course) -> Allowance {
   @preferences.get((name, course))?.allowance else default_allowance
+}
+
+pub fn State.today(self, name: Name, course: Course, now: Moment) -> Today {
+  Today(@days.get((name, course)), now)
 }
 
 pub fn State.cards_of(self, name: Name, course: Course) -> List<(CardKey, Card)> {

@@ -344,7 +344,7 @@ fn holds_its_place(state: State, student: Student, exercise: Exercise, now: Mome
   exercise.correction is not none or count_due(state, student, exercise.sentence, now) > 0
 }
 
-// Grades the first attempt at a sentence, and reschedules each of its words.
+// Grades the first attempt at a sentence, counts it on the day, and reschedules each of its words.
 pub fn answer(
   edit state: State,
   student: Student,
@@ -391,6 +391,7 @@ pub fn answer(
 
   exercise = open_exercise(state, student, id)
   if exercise.correction is not none { fail Rejection.stale }
+  count_answer(edit state, student, exercise.sentence, now)
   verdicts = grade(edit state, student, exercise.sentence, typed, now)
   prove every i, word in exercise.sentence.words {
     verdicts[i].mark is not :right or typed.has(word.key)
@@ -399,6 +400,13 @@ pub fn answer(
   state.record_sightings(student.name, alignment.confirmed_words(verdicts, typed), now)
   answered = Exercise { ..exercise, correction: Correction(verdicts) }
   Feedback { first: 0, verdicts, typed, prompt: carry_on(edit state, student, answered, now) }
+}
+
+// This comes before grading, after which none of the sentence's words is new.
+fn count_answer(edit state: State, student: Student, sentence: Sentence, now: Moment) {
+  today = state.today(student.name, student.course, now)
+  day = today.after_answer(count_new(state, student, sentence), now)
+  state.days.put((student.name, student.course), day)
 }
 
 fn grade(

@@ -1,4 +1,5 @@
 import ./fixtures { ann, start, state_with }
+import ./progress
 
 // Returns the reply to NEXT.
 fn ask(edit state: State, now: Moment = start) -> Text {
@@ -255,4 +256,14 @@ test "a word that was shown earns nothing in the next sentence, even days into i
   expect ask(edit state, later + 1m) == "LISTEN s1 words=2 due=0 new=1"
   _ = attempt(edit state, "il dort", later + 1m)
   expect schedule(state) == "chat:3:188 dort:0:73 il:1:116 le:3:188"
+}
+
+test "a sentence that was answered before days were counted is finished with no day running" {
+  var state = state_with(["Il dort."])
+  _ = ask(edit state)
+  _ = attempt(edit state, "il")
+  state.days = State {}.days  // This is what the table is opened as.
+  expect progress.day_status(state, ann(state), start) == "OK new=0 sentences=0"
+  expect retype(edit state, "dort").ends_with("\nDONE s0 Il dort.")
+  expect progress.day_status(state, ann(state), start) == "OK new=0 sentences=0"
 }

@@ -125,6 +125,7 @@ fn respond_to_learner(pass: Pass, request: protocol.LearnerRequest) -> Text {
   match request {
     :next => next_prompt(pass)
     :status => read_as(pass, progress.status)
+    :today => read_as(pass, progress.day_status)
     :command(command) => change_as(pass, command)
   }
 }
