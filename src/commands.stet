@@ -3,6 +3,7 @@
 import ./access { Student }
 import ./alignment
 import ./names { Course, Name, SentenceId }
+import ./plans { Plan }
 import ./progress
 import ./rejection { Rejection }
 import ./replies { Reply }
@@ -11,6 +12,7 @@ import ./study { Proposal }
 
 pub type Command =
   | allow(Allowance)
+  | plan(Plan?)
   | next(Proposal)
   | answer(id: SentenceId, typed: List<Text>)
   | fix(id: SentenceId, typed: List<Text>)
@@ -144,6 +146,10 @@ pub fn run(edit state: State, student: Student, command: Command, now: Moment) -
   match command {
     :allow(allowance) => {
       study.set_allowance(edit state, student, allowance)
+      :ok
+    }
+    :plan(plan) => {
+      study.set_plan(edit state, student, plan)
       :ok
     }
     :next(proposal) => {

@@ -640,3 +640,40 @@ test "a day counts each accepted answer and its new words, and nothing else, unt
     expect send("ann", "TODAY") == "OK new=3 sentences=1 until=2027-03-03T00:00:00.000Z"
   })
 }
+
+test "PLAN takes only its two forms, and is for one learner in one course" {
+  with_three_sentences(token => {
+    expect send("ann", "PLAN off") == "OK"
+    expect send("ann", "PLAN 1000 1 00:00\nPLAN 0 1000 23:59") == "OK\nOK"
+    for limits in ["", "5 5", "5 0 03:00", "1001 5 03:00", "5 1001 03:00", "-1 5 03:00", "off 5"] {
+      expect send("ann", "PLAN {limits}".trim()) == "ERR bad"
+    }
+
+    for starts in ["24:00", "3:00", "03:0", "03:60", "+3:00", "0300", "03:00:00", "03:00 x"] {
+      expect send("ann", "PLAN 5 5 {starts}") == "ERR bad"
+    }
+
+    expect send("ann", "TODAY") == "OK new=0/0 sentences=0/1000 starts=23:59"
+    expect send("staff", "ADD en s1 Yes.") == "OK"
+    log_in("english", "ann", token, "en")
+    log_in("bo", "bo", enroll("bo"))
+    for other in ["english", "bo"] {
+      expect send(other, "TODAY") == "OK new=0 sentences=0"
+      expect send(other, "NEXT\nANSWER s1").contains("\nGAP s1 ")
+    }
+
+    expect send("ann", "TODAY") == "OK new=0/0 sentences=0/1000 starts=23:59"
+  })
+}
+
+test "a sentence counts on the day when it's answered, and a skipped one doesn't count" {
+  with_three_sentences(_ => {
+    _ = send("ann", "PLAN 10 1 10:00\nNEXT\nSKIP s1")
+    expect send("ann", "TODAY") == "OK new=0/10 sentences=0/1 starts=10:00"
+    expect send("ann", "NEXT") == "LISTEN s2 words=3 due=0 new=3"
+    go_to("02T10:00:00")
+    _ = send("ann", "ANSWER s2 il mange bien")
+    expect send("ann", "TODAY")
+      == "OK new=3/10 sentences=1/1 starts=10:00 until=2027-03-03T10:00:00.000Z"
+  })
+}

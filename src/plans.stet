@@ -1,13 +1,21 @@
 // A learner's daily plan in one course, and what a day has used of it.
 
+pub type NewWordLimit = Int where 0 <= it <= 1_000
+pub type SentenceLimit = Int where 1 <= it <= 1_000
+
+// A time of day, in minutes after midnight UTC.
+pub type StartTime = Int where 0 <= it < 24 * 60
+
+pub data Plan { new_words: NewWordLimit, sentences: SentenceLimit, starts: StartTime }
+
 // A day begins with an answer, and counts each one that comes before `until`.
 pub data Day { until: Moment, new_words: Size, sentences: Size }
 
 // How a learner's day stands at one moment. `day` is none while no day is running.
-pub data Today { day: Day? }
+pub data Today { plan: Plan?, day: Day? }
 
-pub fn Today.new(latest: Day?, now: Moment) -> Today {
-  Today { day: if latest is some(day) and now < day.until { day } else { none } }
+pub fn Today.new(plan: Plan?, latest: Day?, now: Moment) -> Today {
+  Today { plan, day: if latest is some(day) and now < day.until { day } else { none } }
 }
 
 pub fn Today.new_words_used(self) -> Size { @day?.new_words else 0 }
@@ -17,8 +25,14 @@ pub fn Today.sentences_used(self) -> Size { @day?.sentences else 0 }
 // Returns the day with one more answer counted, which begins it if none is running.
 pub fn Today.after_answer(self, new_words: Size, now: Moment) -> Day {
   Day {
-    until: @day?.until else (now.round_down(24h) + 24h),
+    until: @day?.until else next_start(@plan?.starts else 0, now),
     new_words: @new_words_used() + new_words,
     sentences: @sentences_used() + 1,
   }
+}
+
+// Returns the first moment after `now` at which the clock shows this time.
+fn next_start(starts: StartTime, now: Moment) -> Moment {
+  on_this_date = now.round_down(24h) + 1m * starts
+  if on_this_date > now { on_this_date } else { on_this_date + 24h }
 }

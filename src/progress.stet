@@ -21,7 +21,14 @@ pub fn status(state: State, student: Student, now: Moment) -> Text {
 
 pub fn day_status(state: State, student: Student, now: Moment) -> Text {
   today = state.today(student.name, student.course, now)
-  counts = "OK new={today.new_words_used()} sentences={today.sentences_used()}"
+  (new, sentences) = (today.new_words_used(), today.sentences_used())
+  counts = if today.plan is some(plan) {
+    starts = "{(plan.starts / 60).zero_pad(2)}:{(plan.starts % 60).zero_pad(2)}"
+    "OK new={new}/{plan.new_words} sentences={sentences}/{plan.sentences} starts={starts}"
+  } else {
+    "OK new={new} sentences={sentences}"
+  }
+
   day = today.day else return counts
   "{counts} until={day.until}"
 }

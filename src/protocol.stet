@@ -1,6 +1,7 @@
 // Parses a line into a request. README.md lists the commands.
 import ./commands { Command }
 import ./names { Course, Name, SentenceId }
+import ./plans { NewWordLimit, Plan, SentenceLimit, StartTime }
 import ./rejection { Rejection }
 import ./sentences { Sentence }
 import ./state { Allowance }
@@ -54,6 +55,7 @@ pub fn parse_learner_request(line: [u8]) -> LearnerRequest {
 fn parse_command(command: Str, arguments: Str) -> Command {
   match command {
     "ALLOW" => :allow(parse_allowance(arguments))
+    "PLAN" => :plan(if arguments == "off" { none } else { parse_plan(arguments) })
     "ANSWER" => {
       (id, text) = first_word(arguments)
       :answer(parse_name(id), sentences.parse_attempt(text))
@@ -80,6 +82,24 @@ fn first_word(text: Str) -> (Str, Str) {
 fn parse_name(word: Str) -> Name { Name.of(word) else fail Rejection.bad }
 
 fn parse_allowance(word: Str) -> Allowance {
-  number = word.parse_digits(10) else fail Rejection.bad
-  Allowance.of(number) else fail Rejection.bad
+  Allowance.of(parse_number(word)) else fail Rejection.bad
 }
+
+fn parse_plan(arguments: Str) -> Plan {
+  (new_words, rest) = first_word(arguments)
+  (sentence_count, starts) = first_word(rest)
+  Plan {
+    new_words: NewWordLimit.of(parse_number(new_words)) else fail Rejection.bad,
+    sentences: SentenceLimit.of(parse_number(sentence_count)) else fail Rejection.bad,
+    starts: parse_start_time(starts),
+  }
+}
+
+fn parse_start_time(word: Str) -> StartTime {
+  [hh, mm] = word.split(':').list() else fail Rejection.bad
+  (hour, minute) = (parse_number(hh), parse_number(mm))
+  if hh.size != 2 or mm.size != 2 or hour > 23 or minute > 59 { fail Rejection.bad }
+  60 * hour + minute
+}
+
+fn parse_number(word: Str) -> Int { word.parse_digits(10) else fail Rejection.bad }

@@ -4,7 +4,7 @@ import server/store
 import ./cards { Card }
 import ./corrections { Correction }
 import ./names { Course, Name, SentenceId }
-import ./plans { Day, Today }
+import ./plans { Day, Plan, Today }
 import ./sentences { Sentence }
 
 const default_allowance = 3
@@ -92,6 +92,7 @@ pub data State {
   hearings: store.Table<HearingKey, Hearing> = store.Table(),
   // A word that's seen in one course can be copied in any, so this isn't kept by course.
   sightings: store.Table<(Name, Text), Sighting> = store.Table(),
+  plans: store.Table<(Name, Course), Plan> = store.Table(),
   // The latest day on which the learner answered, which may have ended.
   days: store.Table<(Name, Course), Day> = store.Table(),
 }
@@ -173,6 +174,7 @@ pub spec fn agree_for(a: State, b: State, name: Name) -> Bool {
       if key.0 == name {
         identical(a.preferences.row(key), b.preferences.row(key))
           and identical(a.exercises.row(key), b.exercises.row(key))
+          and identical(a.plans.row(key), b.plans.row(key))
           and identical(a.days.row(key), b.days.row(key))
       }
     })
@@ -207,7 +209,7 @@ pub fn State.allowance(self, name: Name, course: Course) -> Allowance {
 }
 
 pub fn State.today(self, name: Name, course: Course, now: Moment) -> Today {
-  Today(@days.get((name, course)), now)
+  Today(@plans.get((name, course)), @days.get((name, course)), now)
 }
 
 pub fn State.cards_of(self, name: Name, course: Course) -> List<(CardKey, Card)> {

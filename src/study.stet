@@ -5,6 +5,7 @@ import ./cards { Recall }
 import ./corrections { Correction, Part }
 import ./names { Name, SentenceId }
 import ./picking
+import ./plans { Plan }
 import ./rejection { Rejection }
 import ./replies { Feedback, Prompt }
 import ./sentences { Sentence }
@@ -260,6 +261,11 @@ pub fn set_allowance(edit state: State, student: Student, allowance: Allowance) 
       and not fits(state, student, exercise.sentence) {
     state.exercises.remove(key)
   }
+}
+
+pub fn set_plan(edit state: State, student: Student, plan: Plan?) {
+  key = (student.name, student.course)
+  if plan is some(limits) { state.plans.put(key, limits) } else { state.plans.remove(key) }
 }
 
 // A prompt that spells out no word, so nothing has to be noted before it's sent.
