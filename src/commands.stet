@@ -39,7 +39,7 @@ pub spec fn spells_out(
   }
 
   match prompt {
-    :listen(_, _, _, _) | :nothing(_, _) => false
+    :listen(_, _, _, _) | :nothing(_, _, _) | :rest(_, _) => false
     :gap(_, _, _, _) | :shown(_, _, _) =>
       after.exercises.row(own) is some(open) and open.shows(word)
     :done(_, _) =>
@@ -149,7 +149,7 @@ pub fn run(edit state: State, student: Student, command: Command, now: Moment) -
       :ok
     }
     :plan(plan) => {
-      study.set_plan(edit state, student, plan)
+      study.set_plan(edit state, student, plan, now)
       :ok
     }
     :next(proposal) => {

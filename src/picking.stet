@@ -3,15 +3,18 @@
 import ./access { Student }
 import ./cards { Card }
 import ./names { Course, SentenceId }
+import ./plans { Today }
 import ./sentences { Sentence }
 import ./state { Allowance, CardKey, Hearing, HearingKey, is_taught, Sentences, State, teaches }
 
 // A review is a sentence with a due word, and an introduction is picked only if there's no review.
-// `allowance_needed` is the lowest allowance that would let a sentence through, if any would.
+// `allowance_needed` is the fewest new words in a sentence that's only held back for having too
+// many.
 pub type Pick =
   | review(SentenceId)
   | introduction(SentenceId)
-  | nothing(due: Size, allowance_needed: Size?)
+  | nothing(due: Size, allowance_needed: Size?, new_words_left: Size?)
+  | rest(due: Size, until: Moment)
 
 // A sentence that was finished or skipped isn't picked again for this long.
 const repeat_delay = 1h
@@ -46,7 +49,12 @@ pub spec fn has_review(state: State, student: Student, now: Moment) -> Bool {
 }
 
 // All that a pick may know of the learner. `is_due` has each word that they've met.
-type Profile { allowance: Allowance, is_due: Map<Text, Bool>, heard_at: Map<SentenceId, Moment> }
+type Profile {
+  allowance: Allowance,
+  today: Today,
+  is_due: Map<Text, Bool>,
+  heard_at: Map<SentenceId, Moment>,
+}
 
 // This is `is_review`, going by a profile.
 spec fn Profile.can_review(
@@ -69,8 +77,8 @@ pub fn pick(state: State, student: Student, now: Moment) -> Pick {
     not has_review(state, student, now)
   }
 
-  // NONE counts a review only if the course has a sentence for it.
-  claim if result is :nothing(due, _) {
+  // NONE and REST count a review only if the course has a sentence for it.
+  claim if result is :nothing(due, _, _) | :rest(due, _) {
     (due > 0) == any word: Text {
       state.cards.row((student.name, student.course, word)) is some(card)
         and card.due <= now
@@ -81,6 +89,7 @@ pub fn pick(state: State, student: Student, now: Moment) -> Pick {
   (name, course) = (student.name, student.course)
   profile = Profile {
     allowance: state.allowance(name, course),
+    today: state.today(name, course, now),
     is_due: known_words(state.cards_of(name, course), now),
     heard_at: heard_sentences(state.hearings_of(name, course)),
   }
@@ -108,10 +117,14 @@ fn Profile.pick(self, sentences: Sentences, course: Course, now: Moment) -> Pick
     every id: SentenceId { not @can_review(sentences, course, id, now) }
   }
 
-  claim if result is :nothing(count, _) {
+  claim if result is :nothing(count, _, _) | :rest(count, _) {
     count == @is_due.count((word, due) => due and is_taught(sentences, course, word))
   }
 
+  if @today.rests_until() is some(until) { return :rest(@count_due(sentences, course), until) }
+
+  left = @today.new_words_left()
+  max_new = min(@allowance, left else @allowance)
   var best: (Rank, SentenceId)? = none, allowance_needed: Size? = none
   for row in sentences.all().under(course) {
     invariant if best is some((highest, id)) and highest.0 {
@@ -127,7 +140,7 @@ fn Profile.pick(self, sentences: Sentences, course: Course, now: Moment) -> Pick
     if due == 0 and new == 0 { continue }
     since_heard = time_since(@heard_at.get(id), now)
     if is_too_soon(since_heard) { continue }
-    if new > @allowance {
+    if new > max_new {
       allowance_needed = min(new, allowance_needed else new)
       continue
     }
@@ -137,12 +150,12 @@ fn Profile.pick(self, sentences: Sentences, course: Course, now: Moment) -> Pick
     best = (candidate, id)
   }
 
-  (highest, id) = best else {
-    waiting = @is_due.count((word, due) => due and teaches(sentences, course, word))
-    return :nothing(waiting, allowance_needed)
-  }
-
+  (highest, id) = best else return :nothing(@count_due(sentences, course), allowance_needed, left)
   if highest.0 { :review(id) } else { :introduction(id) }
+}
+
+fn Profile.count_due(self, sentences: Sentences, course: Course) -> Size {
+  @is_due.count((word, due) => due and teaches(sentences, course, word))
 }
 
 // Returns what `pick` does, if that's a review. It doesn't read the course when no word is due.

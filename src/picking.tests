@@ -21,7 +21,8 @@ fn course(texts: [Str], allowance: Allowance = 3) -> State {
 fn picked(state: State) -> Text {
   match pick(state, ann(state), start) {
     :review(id) | :introduction(id) => id
-    :nothing(due, needed) => "{due} due, needs {needed else -1}"
+    :nothing(due, needed, _) => "{due} due, needs {needed else -1}"
+    :rest(due, _) => "{due} due, rests"
   }
 }
 

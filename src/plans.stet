@@ -22,6 +22,23 @@ pub fn Today.new_words_used(self) -> Size { @day?.new_words else 0 }
 
 pub fn Today.sentences_used(self) -> Size { @day?.sentences else 0 }
 
+// Returns none with no plan. A plan that was lowered may be overspent, which leaves 0.
+pub fn Today.new_words_left(self) -> Size? {
+  @plan.map(plan => max(plan.new_words - @new_words_used(), 0))
+}
+
+// Returns the day's end, if its sentences are used up.
+pub fn Today.rests_until(self) -> Moment? {
+  (plan, day) = (try @plan, try @day)
+  if day.sentences >= plan.sentences { day.until } else { none }
+}
+
+// Whether one more sentence may be answered, if it has this many new words.
+pub fn Today.has_room_for(self, new_words: Size) -> Bool {
+  left = @new_words_left() else return true
+  new_words <= left and @rests_until() is none
+}
+
 // Returns the day with one more answer counted, which begins it if none is running.
 pub fn Today.after_answer(self, new_words: Size, now: Moment) -> Day {
   Day {

@@ -21,7 +21,8 @@ pub type Prompt =
   | gap(id: SentenceId, part: Part, tries_left: Int, outline: Text)
   | shown(id: SentenceId, part: Part, outline: Text)
   | done(id: SentenceId, text: Text)
-  | nothing(due: Size, allowance_needed: Size?)
+  | nothing(due: Size, allowance_needed: Size?, new_words_left: Size?)
+  | rest(due: Size, until: Moment)
 
 pub fn Prompt.line(self) -> Text {
   match self {
@@ -29,10 +30,12 @@ pub fn Prompt.line(self) -> Text {
     :gap(id, part, tries, outline) => "GAP {id} {place(part)} tries={tries} {outline}"
     :shown(id, part, outline) => "COPY {id} {place(part)} {outline}"
     :done(id, text) => "DONE {id} {text}"
-    :nothing(due, none) => "NONE due={due}"
-    :nothing(due, some(allowance)) => "NONE due={due} needs={allowance}"
+    :nothing(due, needed, left) => "NONE due={due}{field("needs", needed)}{field("left", left)}"
+    :rest(due, until) => "REST due={due} until={until}"
   }
 }
+
+fn field(name: Str, value: Size?) -> Text { value.map(number => " {name}={number}") else "" }
 
 fn place(part: Part) -> Text { "at={part.first + 1} words={part.end - part.first}" }
 

@@ -248,7 +248,9 @@ spec fn forgets_revealed_words(before: State, after: State, student: Student) ->
 }
 
 // This is what makes an app end the session.
-spec fn offers_no_review(prompt: Prompt) -> Bool { prompt is :listen(_, _, 0, _) | :nothing(_, _) }
+spec fn offers_no_review(prompt: Prompt) -> Bool {
+  prompt is :listen(_, _, 0, _) | :nothing(_, _, _) | :rest(_, _)
+}
 
 // A sentence that's waiting for its answer is withdrawn if it no longer fits.
 pub fn set_allowance(edit state: State, student: Student, allowance: Allowance) {
@@ -263,13 +265,17 @@ pub fn set_allowance(edit state: State, student: Student, allowance: Allowance) 
   }
 }
 
-pub fn set_plan(edit state: State, student: Student, plan: Plan?) {
+// A sentence that's waiting for its answer is withdrawn if the day now has no room for it.
+pub fn set_plan(edit state: State, student: Student, plan: Plan?, now: Moment) {
   key = (student.name, student.course)
   if plan is some(limits) { state.plans.put(key, limits) } else { state.plans.remove(key) }
+  if state.exercises.get(key) is some(exercise) and not can_go_on(state, student, exercise, now) {
+    state.exercises.remove(key)
+  }
 }
 
 // A prompt that spells out no word, so nothing has to be noted before it's sent.
-pub type WordlessPrompt = Prompt where it is :listen(_, _, _, _) | :nothing(_, _)
+pub type WordlessPrompt = Prompt where it is :listen(_, _, _, _) | :nothing(_, _, _) | :rest(_, _)
 
 // What NEXT should do, going by a snapshot of the state.
 pub type Proposal =
@@ -283,7 +289,8 @@ pub fn propose(state: State, student: Student, now: Moment) -> Proposal {
   claim if result is :review(id) { picking.is_review(state, student, id, now) }
   claim if result is :reply(prompt) { names_open_sentence(state, student, prompt) }
 
-  if state.exercises.get((student.name, student.course)) is some(exercise) {
+  if state.exercises.get((student.name, student.course)) is some(exercise)
+      and can_go_on(state, student, exercise, now) {
     if holds_its_place(state, student, exercise, now) { return :resume }
     if picking.pick_review(state, student, now) is some(id) { return :review(id) }
     return :reply(listen_prompt(state, student, exercise, now))
@@ -292,7 +299,8 @@ pub fn propose(state: State, student: Student, now: Moment) -> Proposal {
   match picking.pick(state, student, now) {
     :review(id) => :review(id)
     :introduction(id) => :introduce(id)
-    :nothing(due, allowance_needed) => :reply(:nothing(due, allowance_needed))
+    :nothing(due, allowance_needed, left) => :reply(:nothing(due, allowance_needed, left))
+    :rest(due, until) => :reply(:rest(due, until))
   }
 }
 
@@ -333,16 +341,26 @@ pub fn next(edit state: State, student: Student, proposal: Proposal, now: Moment
 
   if proposal is :reply(prompt) { return prompt }
   if state.exercises.get((student.name, student.course)) is some(exercise)
+      and can_go_on(state, student, exercise, now)
       and (proposal is :introduce(_) or holds_its_place(state, student, exercise, now)) {
     return carry_on(edit state, student, exercise, now)
   }
 
   :review(id) | :introduce(id) = proposal else return none
   sentence = try state.sentences.get((student.course, id))
-  if not fits(state, student, sentence) { return none }
+  if not (fits(state, student, sentence) and fits_day(state, student, sentence, now)) {
+    return none
+  }
+
   if picking.was_just_heard(state, student, id, now) { return none }
   if proposal is :review(_) and count_due(state, student, sentence, now) == 0 { return none }
   carry_on(edit state, student, Exercise { id, sentence }, now)
+}
+
+// An unanswered exercise needs room in the day. PLAN withdraws one that has none, so other commands
+// only meet that if the clock is set back into a day that had ended.
+fn can_go_on(state: State, student: Student, exercise: Exercise, now: Moment) -> Bool {
+  exercise.correction is not none or fits_day(state, student, exercise.sentence, now)
 }
 
 // An open exercise gives way to a review, unless it's been answered or is a review itself.
@@ -397,6 +415,7 @@ pub fn answer(
 
   exercise = open_exercise(state, student, id)
   if exercise.correction is not none { fail Rejection.stale }
+  if not fits_day(state, student, exercise.sentence, now) { fail Rejection.stale }
   count_answer(edit state, student, exercise.sentence, now)
   verdicts = grade(edit state, student, exercise.sentence, typed, now)
   prove every i, word in exercise.sentence.words {
@@ -564,6 +583,10 @@ fn open_correction(state: State, student: Student, id: SentenceId) -> (Sentence,
 
 fn fits(state: State, student: Student, sentence: Sentence) -> Bool {
   count_new(state, student, sentence) <= state.allowance(student.name, student.course)
+}
+
+fn fits_day(state: State, student: Student, sentence: Sentence, now: Moment) -> Bool {
+  state.today(student.name, student.course, now).has_room_for(count_new(state, student, sentence))
 }
 
 pub fn count_new(state: State, student: Student, sentence: Sentence) -> Size {
