@@ -24,6 +24,11 @@ pub type Recall = remembered | copied | slipped | forgotten
 
 pub fn Card.is_due(self, now: Moment) -> Bool { @due <= now }
 
+// How many whole 24-hour periods have passed since the review date. This is none until then.
+pub fn Card.wait(self, now: Moment) -> Size? {
+  if @is_due(now) { (now - @due) / 24h } else { none }
+}
+
 // Whether the word can be spelled out now without giving away a review.
 pub fn Card.may_be_shown(self, now: Moment) -> Bool { @due >= now + copy_window }
 

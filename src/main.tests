@@ -807,3 +807,22 @@ test "a clock that's set back into a spent day lets no answer past the plan" {
     expect send("ann", "ANSWER s2 il mange bien").ends_with("\nDONE s2 Il mange bien.")
   })
 }
+
+test "a plan catches up on the word that has waited longest, and brings no new word with it" {
+  with_server(() => {
+    expect send("staff", "ADD fr a Bonjour.") == "OK"
+    log_in("ann", "ann", enroll("ann"))
+    go_to("01T10:00:00")
+    study("a", "bonjour")
+    go_to("06T10:00:00")
+    expect send("staff", "ADD fr b Il dort.") == "OK"
+    _ = send("ann", "NEXT\nSKIP a")
+    study("b", "il dort")
+    expect send("staff", "ADD fr c Bonjour Marie, il dort.") == "OK"
+
+    go_to("08T10:00:00")
+    (plan, prompt) =
+      each(("off", "c words=4 due=3 new=1"), ("10 20 03:00", "a words=1 due=1 new=0"))
+    expect send("ann", "PLAN {plan}\nNEXT") == "OK\nLISTEN {prompt}"
+  })
+}

@@ -19,13 +19,23 @@ pub type Pick =
 // A sentence that was finished or skipped isn't picked again for this long.
 const repeat_delay = 1h
 
-// The highest rank wins. A due word is worth two points and a new one costs one, but any review
-// comes before a sentence that has none. Ties go to the sentence that was heard longest ago, so
-// that learners meet a word in several, and then to the shortest.
+// A sentence's due and new words, and how many days the due ones have waited.
+type Tally { due: Size = 0, new: Size = 0, total_wait: Size = 0, longest_wait: Size = 0 }
+
+// A due word is worth two points and a new one costs one. With a plan, the waits add to both, so
+// that a short day goes to the oldest reviews, and they don't bring more new words with them.
+fn Tally.score(self, has_plan: Bool) -> Int {
+  if not has_plan { return 2 * @due - @new }
+  2 * @due + @total_wait - @new * (1 + @longest_wait)
+}
+
+// The highest rank wins. Any review comes before a sentence that has none, and then the score
+// decides. Ties go to the sentence that was heard longest ago, so that learners meet a word in
+// several, and then to the shortest.
 type Rank = (Bool, Int, Duration, Int)
 
-fn rank(due: Size, new: Size, since_heard: Duration, length: Size) -> Rank {
-  (due > 0, 2 * due - new, since_heard, -length)
+fn rank(tally: Tally, has_plan: Bool, since_heard: Duration, length: Size) -> Rank {
+  (tally.due > 0, tally.score(has_plan), since_heard, -length)
 }
 
 pub spec fn has_due_word(state: State, student: Student, sentence: Sentence, now: Moment) -> Bool {
@@ -48,11 +58,13 @@ pub spec fn has_review(state: State, student: Student, now: Moment) -> Bool {
   any id: SentenceId { is_review(state, student, id, now) }
 }
 
-// All that a pick may know of the learner. `is_due` has each word that they've met.
+type Review = not_due | due(wait: Size)
+
+// All that a pick may know of the learner. `reviews` has each word that they've met.
 type Profile {
   allowance: Allowance,
   today: Today,
-  is_due: Map<Text, Bool>,
+  reviews: Map<Text, Review>,
   heard_at: Map<SentenceId, Moment>,
 }
 
@@ -65,8 +77,8 @@ spec fn Profile.can_review(
   now: Moment,
 ) -> Bool {
   sentence = sentences.row((course, id)) else return false
-  (any word in sentence.vocabulary { @is_due.get(word) == some(true) })
-    and sentence.vocabulary.count(word => not @is_due.has(word)) <= @allowance
+  (any word in sentence.vocabulary { @reviews.get(word) is some(:due(_)) })
+    and sentence.vocabulary.count(word => not @reviews.has(word)) <= @allowance
     and not (@heard_at.get(id) is some(at) and now - at < 1h)
 }
 
@@ -90,12 +102,13 @@ pub fn pick(state: State, student: Student, now: Moment) -> Pick {
   profile = Profile {
     allowance: state.allowance(name, course),
     today: state.today(name, course, now),
-    is_due: known_words(state.cards_of(name, course), now),
+    reviews: known_words(state.cards_of(name, course), now),
     heard_at: heard_sentences(state.hearings_of(name, course)),
   }
 
   prove every word: Text {
-    profile.is_due.get(word) == state.cards.row((name, course, word)).map(card => card.due <= now)
+    profile.reviews.get(word)
+      == state.cards.row((name, course, word)).map(card => review_of(card, now))
   }
 
   prove every id: SentenceId {
@@ -118,7 +131,8 @@ fn Profile.pick(self, sentences: Sentences, course: Course, now: Moment) -> Pick
   }
 
   claim if result is :nothing(count, _, _) | :rest(count, _) {
-    count == @is_due.count((word, due) => due and is_taught(sentences, course, word))
+    count
+      == @reviews.count((word, review) => review is :due(_) and is_taught(sentences, course, word))
   }
 
   if @today.rests_until() is some(until) { return :rest(@count_due(sentences, course), until) }
@@ -136,16 +150,16 @@ fn Profile.pick(self, sentences: Sentences, course: Course, now: Moment) -> Pick
     }
 
     (id, sentence) = (row.key().1, row.value())
-    (due, new) = count_due_and_new(sentence.vocabulary, @is_due)
-    if due == 0 and new == 0 { continue }
+    tally = tally_words(sentence.vocabulary, @reviews)
+    if tally.due == 0 and tally.new == 0 { continue }
     since_heard = time_since(@heard_at.get(id), now)
     if is_too_soon(since_heard) { continue }
-    if new > max_new {
-      allowance_needed = min(new, allowance_needed else new)
+    if tally.new > max_new {
+      allowance_needed = min(tally.new, allowance_needed else tally.new)
       continue
     }
 
-    candidate = rank(due, new, since_heard, sentence.words.size)
+    candidate = rank(tally, @today.plan is not none, since_heard, sentence.words.size)
     if best is some((highest, _)) and highest >= candidate { continue }
     best = (candidate, id)
   }
@@ -155,7 +169,7 @@ fn Profile.pick(self, sentences: Sentences, course: Course, now: Moment) -> Pick
 }
 
 fn Profile.count_due(self, sentences: Sentences, course: Course) -> Size {
-  @is_due.count((word, due) => due and teaches(sentences, course, word))
+  @reviews.count((word, review) => review is :due(_) and teaches(sentences, course, word))
 }
 
 // Returns what `pick` does, if that's a review. It doesn't read the course when no word is due.
@@ -183,26 +197,34 @@ fn time_since(heard_at: Moment?, now: Moment) -> Duration {
   if heard_at is some(at) { now - at } else { forever }
 }
 
-fn known_words(cards: [(CardKey, Card)], now: Moment) -> Map<Text, Bool> {
-  Map.of(cards, ((key, card)) => (key.2, card.is_due(now)))
+fn known_words(cards: [(CardKey, Card)], now: Moment) -> Map<Text, Review> {
+  Map.of(cards, ((key, card)) => (key.2, review_of(card, now)))
+}
+
+fn review_of(card: Card, now: Moment) -> Review {
+  if card.wait(now) is some(days) { :due(days) } else { :not_due }
 }
 
 fn heard_sentences(hearings: [(HearingKey, Hearing)]) -> Map<SentenceId, Moment> {
   Map.of(hearings, ((key, hearing)) => (key.2, hearing.at))
 }
 
-fn count_due_and_new(vocabulary: [Text], is_due: Map<Text, Bool>) -> (Size, Size) {
-  claim (result.0 > 0) == any word in vocabulary { is_due.get(word) == some(true) }
-  claim result.1 == vocabulary.count(word => not is_due.has(word))
+fn tally_words(vocabulary: [Text], reviews: Map<Text, Review>) -> Tally {
+  claim (result.due > 0) == any word in vocabulary { reviews.get(word) is some(:due(_)) }
+  claim result.new == vocabulary.count(word => not reviews.has(word))
 
-  var due: Size = 0, new: Size = 0
+  var tally = Tally {}
   for word in vocabulary {
-    match is_due.get(word) {
-      some(true) => due += 1
-      some(false) => {}
-      none => new += 1
+    match reviews.get(word) {
+      some(:due(wait)) => {
+        tally.due += 1
+        tally.total_wait += wait
+        tally.longest_wait = max(tally.longest_wait, wait)
+      }
+      some(:not_due) => {}
+      none => tally.new += 1
     }
   }
 
-  (due, new)
+  tally
 }
