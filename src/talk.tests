@@ -29,6 +29,7 @@ type Action =
   | show
   | skip
   | allow
+  | plan
   | list_words
   | add_or_remove
   | wait
@@ -38,6 +39,9 @@ type Stage = closed | listening | correcting
 
 // A NEXT that's under way, and whether a review could be picked when it began.
 type Pending { proposal: study.Proposal, could_review: Bool }
+
+// A plan, whose days start on the hour.
+type Limits { new_words: Int, sentences: Int, hour: Int }
 
 // What the learner knows of one course.
 type Track {
@@ -50,6 +54,9 @@ type Track {
   closed_at: Map<Size, Moment> = Map(),  // When each was last finished or skipped.
   pending: Pending? = none,
   met: Set<Text> = Set(),  // The words of every sentence that was answered.
+  limits: Limits? = none,
+  day_ends: Moment = start,
+  answers: List<Int> = [],  // How many new words each answer of the latest day brought.
 }
 
 type Observer {
@@ -108,6 +115,16 @@ fn Observer.reply_to(edit self, action: Action, typed: [Text]) -> Text {
       @here.allowance = allowance
       if @count_unmet(@here.sentence) > allowance { @here.stage = :closed }
       @run(:allow(allowance))
+    }
+    :plan => {
+      limits = Limits { new_words: Sim.below(6), sentences: 1 + Sim.below(4), hour: Sim.below(24) }
+      is_off = Sim.below(5) == 0
+      @here.limits = if is_off { none } else { limits }
+      if @here.stage is :listening and not @has_room_for(@here.sentence) { @here.stage = :closed }
+      form = "{limits.new_words} {limits.sentences} {limits.hour.zero_pad(2)}:00"
+      :command(command) = protocol.parse_learner_request("PLAN {if is_off { "off" } else { form }}")
+        else panic("PLAN is a command")
+      @run(command)
     }
     :list_words => @run(:words(""))
     :switch_course => {
@@ -185,11 +202,47 @@ fn Observer.check_status(self) {
     == "OK words={counted.size} due={due} allowance={@here.allowance}{next}"
 }
 
+fn Observer.answers_today(self) -> List<Int> {
+  if @now < @here.day_ends { @here.answers } else { [] }
+}
+
+fn Observer.is_day_spent(self) -> Bool {
+  @here.limits is some(limits) and @answers_today().size >= limits.sentences
+}
+
+fn Observer.has_room_for(self, sentence: Size) -> Bool {
+  limits = @here.limits else return true
+  new = @count_unmet(sentence)
+  not @is_day_spent() and (new == 0 or @answers_today().sum() + new <= limits.new_words)
+}
+
+fn Observer.count_answer(edit self) {
+  expect @here.stage is :listening and @has_room_for(@here.sentence)
+  if @now >= @here.day_ends {
+    hours = (@now - start) / 1h + 1
+    @here.day_ends = start + 1h * (hours + ((@here.limits?.hour else 0) - hours).floor_mod(24))
+    @here.answers = []
+  }
+
+  @here.answers.push(@count_unmet(@here.sentence))
+}
+
+fn Observer.check_today(self) {
+  (new, count) = (@answers_today().sum(), @answers_today().size)
+  counts = @here.limits.map(it => {
+    "new={new}/{it.new_words} sentences={count}/{it.sentences} starts={it.hour.zero_pad(2)}:00"
+  })
+
+  until = if count > 0 { " until={@here.day_ends}" } else { "" }
+  expect progress.day_status(@state, ann(@state, @here.course), @now)
+    == "OK {counts else "new={new} sentences={count}"}{until}"
+}
+
 // Whether some sentence could be picked to review a due word.
 fn Observer.can_review(self) -> Bool {
   for sentence in 0..texts.size {
     is_resting = @here.closed_at.get(sentence) is some(closed) and @now - closed < 1h
-    if is_resting or not @is_in_course(sentence) { continue }
+    if is_resting or not @is_in_course(sentence) or not @has_room_for(sentence) { continue }
     if @has_due_word(sentence) and @count_unmet(sentence) <= @here.allowance { return true }
   }
 
@@ -206,6 +259,7 @@ fn Observer.check_next(self, reply: Str, after: State, could_review: Bool) {
   }
 
   expect after.cards.all().to_list() == @state.cards.all().to_list()
+  expect reply.starts_with("REST ") == @is_day_spent()
   if @here.stage is :listening and (@has_due_word(@here.sentence) or not @can_review()) {
     expect reply.starts_with("LISTEN s{@here.sentence} ")
   }
@@ -258,14 +312,23 @@ fn Observer.read_line(edit self, line: Str) {
     expect @taught_words().has(word)
   }
 
-  if line.words().list() is ["NONE", due, ..] { expect due == "due={@count_due()}" }
+  if line.words().list() is ["NONE", due, ..] {
+    expect due == "due={@count_due()}"
+    left = @here.limits.map(it => "{max(it.new_words - @answers_today().sum(), 0)}")
+    expect line.cut_text(" left=").1 == left
+  }
+
+  if line.starts_with("REST ") {
+    expect line == "REST due={@count_due()} until={@here.day_ends}"
+  }
+
   if line.starts_with("DONE ") { @close() }
   match line.words().list() {
     ["LISTEN", id, _, _, new] => {
       @here.sentence = id[1..].to_int() else panic("that isn't a sentence's id")
       @here.stage = :listening
       unmet = @count_unmet(@here.sentence)
-      expect unmet <= @here.allowance and new == "new={unmet}"
+      expect unmet <= @here.allowance and new == "new={unmet}" and @has_room_for(@here.sentence)
     }
     ["WORD", position, _, typed] => {
       at = position.to_int() else panic("that isn't a position")
@@ -284,6 +347,7 @@ fn Observer.act(edit self, action: Action) {
   is_too_long = action is :fix and @here.stage is :correcting and typed.size > @here.bracketed.size
   reply = @reply_to(action, typed) catch reason {
     expect reason == if is_too_long { :long } else { :stale }
+    expect not (action is :answer and @here.stage is :listening)
     return
   }
 
@@ -293,6 +357,7 @@ fn Observer.act(edit self, action: Action) {
   expect tx.broken_rule is none
 
   if action is :answer {
+    @count_answer()
     for word in texts[@here.sentence].words() { @here.met.add(word) }
   }
 
@@ -307,17 +372,24 @@ fn Observer.act(edit self, action: Action) {
   if action is :add_or_remove | :wait { @check_status() }
 }
 
+fn hold_dialogue(actions: [Action], length: Int, check: fn(Observer)) {
+  var observer = Observer { state: state_with(texts.map(text => text[..])) }
+  fixtures.add_course(edit observer.state, "fr-ca", texts.map(text => text[..]))
+  for _ in 0..length {
+    action = sim.one_of(actions)
+    observer.act(action)
+    if action is :switch_course { observer.act(:next) }
+    if action is :next | :switch_course and Sim.below(3) > 0 { observer.act(:answer) }
+    check(observer)
+  }
+}
+
 test "no dialogue earns a level by copying, brings too many new words or hides a review" {
-  simulate(() => {
-    var observer = Observer { state: state_with(texts.map(text => text[..])) }
-    fixtures.add_course(edit observer.state, "fr-ca", texts.map(text => text[..]))
-    for _ in 0..200 {
-      action = sim.one_of(Action.all)
-      observer.act(action)
-      if action is :switch_course { observer.act(:next) }
-      if action is :next | :switch_course and Sim.below(3) > 0 { observer.act(:answer) }
-    }
-  })
+  simulate(() => hold_dialogue(Action.all.filter(action => action is not :plan), 200, _ => {}))
+}
+
+test "no dialogue with plans goes past one, miscounts a day or hides a review that has room" {
+  simulate(() => hold_dialogue(Action.all, 150, observer => observer.check_today()))
 }
 
 fn enrolled(name: Name) -> Client {
