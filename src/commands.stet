@@ -52,10 +52,15 @@ pub fn run(edit state: State, student: Student, command: Command, now: Moment) -
   // No row of anyone else's changes.
   claim every other: Name { other == student.name or agree_for(old state, state, other) }
 
-  // An answer is accepted exactly when its sentence awaits one, which it then no longer does.
+  // An answer is accepted exactly when its sentence awaits one, which it then no longer does. That
+  // needs room in the day, which a claim below shows it has unless the clock is set back.
   claim if command is :answer(id, _) {
-    succeeds == study.awaits_answer(old state, student, id)
-      and not study.awaits_answer(state, student, id)
+    if study.open_sentence_has_room(old state, student, now) {
+      succeeds == study.awaits_answer(old state, student, id)
+        and not study.awaits_answer(state, student, id)
+    } else {
+      fails Rejection(:stale) and identical(state, old state)
+    }
   }
 
   // A FIX is graded exactly when it has no more words than the brackets. Any other changes nothing.
@@ -111,6 +116,37 @@ pub fn run(edit state: State, student: Student, command: Command, now: Moment) -
       }
   }
 
+  // So is the plan.
+  claim every key: (Name, Course) {
+    state.plans.row(key)
+      == if key == own and command is :plan(asked) { asked } else { (old state).plans.row(key) }
+  }
+
+  // An accepted answer is counted, and nothing else changes a day.
+  claim every key: (Name, Course) {
+    if key == own and succeeds and command is :answer(_, _) {
+      study.counts_answer(old state, state, student, now)
+    } else {
+      state.days.row(key) == (old state).days.row(key)
+    }
+  }
+
+  // No answer takes the day past its sentences, or gives the learner a new word past its limit.
+  claim if succeeds and command is :answer(_, _) and state.plans.row(own) is some(plan) {
+    state.days.row(own) is some(day)
+      and day.sentences <= plan.sentences
+      and (day.new_words <= plan.new_words or every key: CardKey {
+        state.cards.row(key) is none or (old state).cards.row(key) is not none
+      })
+  }
+
+  // No command leaves an unanswered sentence open that has no room, now or at any later time.
+  claim if command is :plan(_) or study.open_sentence_has_room(old state, student, now) {
+    every later: Moment {
+      later < now or study.open_sentence_has_room(state, student, later)
+    }
+  }
+
   // No card changes but those of the open sentence's words.
   claim every key: CardKey {
     state.cards.row(key) == (old state).cards.row(key)
@@ -118,7 +154,9 @@ pub fn run(edit state: State, student: Student, command: Command, now: Moment) -
         and study.is_among(key, student, open.sentence.vocabulary))
   }
 
-  claim if command is :allow(_) | :skip(_) | :words(_) { identical(state.cards, (old state).cards) }
+  claim if command is :allow(_) | :plan(_) | :skip(_) | :words(_) {
+    identical(state.cards, (old state).cards)
+  }
 
   // A sentence that's been answered stays open until it's skipped or every word has been typed.
   claim if succeeds

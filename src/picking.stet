@@ -3,7 +3,7 @@
 import ./access { Student }
 import ./cards { Card }
 import ./names { Course, SentenceId }
-import ./plans { Today }
+import ./plans { Day, Today }
 import ./sentences { Sentence }
 import ./state { Allowance, CardKey, Hearing, HearingKey, is_taught, Sentences, State, teaches }
 
@@ -44,13 +44,34 @@ pub spec fn has_due_word(state: State, student: Student, sentence: Sentence, now
   }
 }
 
-// The course has this sentence, which has a due word, is within the allowance and isn't resting.
+pub spec fn running_day(state: State, student: Student, now: Moment) -> Day? {
+  day = try state.days.row((student.name, student.course))
+  if now < day.until { day } else { none }
+}
+
+pub spec fn is_day_spent(state: State, student: Student, now: Moment) -> Bool {
+  state.plans.row((student.name, student.course)) is some(plan)
+    and (running_day(state, student, now)?.sentences else 0) >= plan.sentences
+}
+
+// The learner's plan, if they have one, lets them answer this sentence now.
+pub spec fn has_room(state: State, student: Student, sentence: Sentence, now: Moment) -> Bool {
+  (name, course) = (student.name, student.course)
+  plan = state.plans.row((name, course)) else return true
+  new = sentence.vocabulary.count(word => state.cards.row((name, course, word)) is none)
+  used = running_day(state, student, now)?.new_words else 0
+  not is_day_spent(state, student, now) and (new == 0 or used + new <= plan.new_words)
+}
+
+// The course has this sentence, which has a due word, is within the allowance and the day's plan,
+// and isn't resting.
 pub spec fn is_review(state: State, student: Student, id: SentenceId, now: Moment) -> Bool {
   (name, course) = (student.name, student.course)
   sentence = state.sentences.row((course, id)) else return false
   has_due_word(state, student, sentence, now)
     and sentence.vocabulary.count(word => state.cards.row((name, course, word)) is none)
       <= (state.preferences.row((name, course))?.allowance else 3)
+    and has_room(state, student, sentence, now)
     and not (state.hearings.row((name, course, id)) is some(hearing) and now - hearing.at < 1h)
 }
 
@@ -79,6 +100,7 @@ spec fn Profile.can_review(
   sentence = sentences.row((course, id)) else return false
   (any word in sentence.vocabulary { @reviews.get(word) is some(:due(_)) })
     and sentence.vocabulary.count(word => not @reviews.has(word)) <= @allowance
+    and @today.has_room_for(sentence.vocabulary.count(word => not @reviews.has(word)))
     and not (@heard_at.get(id) is some(at) and now - at < 1h)
 }
 
@@ -88,6 +110,10 @@ pub fn pick(state: State, student: Student, now: Moment) -> Pick {
   } else {
     not has_review(state, student, now)
   }
+
+  // REST comes exactly when the day's sentences are used up, and gives the day's end.
+  claim (result is :rest(_, _)) == is_day_spent(state, student, now)
+  claim if result is :rest(_, until) { running_day(state, student, now)?.until == until }
 
   // NONE and REST count a review only if the course has a sentence for it.
   claim if result is :nothing(due, _, _) | :rest(due, _) {
@@ -134,6 +160,8 @@ fn Profile.pick(self, sentences: Sentences, course: Course, now: Moment) -> Pick
     count
       == @reviews.count((word, review) => review is :due(_) and is_taught(sentences, course, word))
   }
+
+  claim (if result is :rest(_, until) { some(until) } else { none }) == @today.rests_until()
 
   if @today.rests_until() is some(until) { return :rest(@count_due(sentences, course), until) }
 

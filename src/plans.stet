@@ -1,4 +1,5 @@
 // A learner's daily plan in one course, and what a day has used of it.
+import time
 
 pub type NewWordLimit = Int where 0 <= it <= 1_000
 pub type SentenceLimit = Int where 1 <= it <= 1_000
@@ -48,8 +49,17 @@ pub fn Today.after_answer(self, new_words: Size, now: Moment) -> Day {
   }
 }
 
-// Returns the first moment after `now` at which the clock shows this time.
+// This leaves out dates that are thousands of years off, where a Moment's arithmetic is clamped.
+pub spec fn is_in_calendar(now: Moment) -> Bool { time.min_millis <= now.ms() <= time.max_millis }
+
+// `end` is the first moment after `now` at which the clock shows this time.
+pub spec fn is_first_after(starts: Int, now: Moment, end: Moment) -> Bool {
+  now < end <= now + 24h and end.micros().floor_mod(24h.micros()) == starts * 1m.micros()
+}
+
 fn next_start(starts: StartTime, now: Moment) -> Moment {
+  claim if is_in_calendar(now) { is_first_after(starts, now, result) }
+
   on_this_date = now.round_down(24h) + 1m * starts
   if on_this_date > now { on_this_date } else { on_this_date + 24h }
 }

@@ -1,7 +1,7 @@
 // Proves that no learner can see or change another's progress. Nothing calls this code.
 import ./access { Student }
 import ./commands { Command }
-import ./names { Course, Name }
+import ./names { Course, Name, SentenceId }
 import ./old_sentences
 import ./picking
 import ./progress { Cursor }
@@ -31,6 +31,7 @@ pub fn command_is_private(
   proved require agree_for(a, b, student.name)
   claim result
 
+  if command is :show(id) { return show_is_private(edit a, edit b, student, id, now) }
   prove every sentence: Sentence {
     study.count_new(a, student, sentence) == study.count_new(b, student, sentence)
       and study.count_due(a, student, sentence, now) == study.count_due(b, student, sentence, now)
@@ -45,13 +46,30 @@ pub fn command_is_private(
 
   // Each command has a step of its own, since all of them are too much for one search.
   prove if command is :allow(_) { identical(first, second) and agree_for(a, b, student.name) }
+  prove if command is :plan(_) { identical(first, second) and agree_for(a, b, student.name) }
   prove if command is :next(_) { identical(first, second) and agree_for(a, b, student.name) }
   prove if command is :answer(_, _) { identical(first, second) and agree_for(a, b, student.name) }
   prove if command is :fix(_, _) { identical(first, second) and agree_for(a, b, student.name) }
-  prove if command is :show(_) { identical(first, second) }
-  prove if command is :show(_) { agree_for(a, b, student.name) }
   prove if command is :skip(_) { identical(first, second) and agree_for(a, b, student.name) }
   prove if command is :words(_) { identical(first, second) and agree_for(a, b, student.name) }
+  proof_only(identical(first, second) and agree_for(a, b, student.name))
+}
+
+// SHOW is too much for a search that has the other commands in view.
+fn show_is_private(
+  edit a: State,
+  edit b: State,
+  student: Student,
+  id: SentenceId,
+  now: Moment,
+) -> ProofOnly<Bool> fails nothing {
+  proved require agree_for(a, b, student.name)
+  claim result
+
+  first = outcome_of(edit a, student, :show(id), now)
+  second = outcome_of(edit b, student, :show(id), now)
+  prove identical(first, second)
+  prove agree_for(a, b, student.name)
   proof_only(identical(first, second) and agree_for(a, b, student.name))
 }
 
@@ -75,6 +93,14 @@ pub proof fn status_is_private(a: State, b: State, student: Student, now: Moment
     progress.counted_rows(b, student),
     (p, q) => p.0 < q.0,
   )
+}
+
+pub proof fn day_status_is_private(a: State, b: State, student: Student, now: Moment) {
+  require agree_for(a, b, student.name)
+  claim if progress.day_status(a, student, now) returns x
+      and progress.day_status(b, student, now) returns y {
+    x == y
+  }
 }
 
 pub proof fn proposal_is_private(a: State, b: State, student: Student, now: Moment) {

@@ -174,8 +174,8 @@ pub spec fn agree_for(a: State, b: State, name: Name) -> Bool {
       if key.0 == name {
         identical(a.preferences.row(key), b.preferences.row(key))
           and identical(a.exercises.row(key), b.exercises.row(key))
-          and identical(a.plans.row(key), b.plans.row(key))
-          and identical(a.days.row(key), b.days.row(key))
+          and a.plans.row(key) == b.plans.row(key)
+          and a.days.row(key) == b.days.row(key)
       }
     })
     and (every key: CardKey {

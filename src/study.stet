@@ -20,6 +20,30 @@ pub spec fn open_sentence_fits(state: State, student: Student) -> Bool {
       <= (state.preferences.row((name, course))?.allowance else 3)
 }
 
+// The day has room for the sentence that the learner is listening to, if any.
+pub spec fn open_sentence_has_room(state: State, student: Student, now: Moment) -> Bool {
+  exercise = state.exercises.row((student.name, student.course)) else return true
+  exercise.correction is not none or picking.has_room(state, student, exercise.sentence, now)
+}
+
+// The day has one more sentence and that sentence's new words. If none was running, it's a new one.
+pub spec fn counts_answer(before: State, after: State, student: Student, now: Moment) -> Bool {
+  (name, course) = (student.name, student.course)
+  open = before.exercises.row((name, course)) else return false
+  day = after.days.row((name, course)) else return false
+  new = open.sentence.vocabulary.count(word => before.cards.row((name, course, word)) is none)
+  if picking.running_day(before, student, now) is some(was) {
+    return day.until == was.until
+      and day.sentences == was.sentences + 1
+      and day.new_words == was.new_words + new
+  }
+
+  starts = before.plans.row((name, course))?.starts else 0
+  day.sentences == 1
+    and day.new_words == new
+    and (not plans.is_in_calendar(now) or plans.is_first_after(starts, now, day.until))
+}
+
 // A LISTEN is for the open sentence, which is unanswered, so `open_sentence_fits` covers it.
 pub spec fn names_open_sentence(state: State, student: Student, prompt: Prompt) -> Bool {
   :listen(id, _, _, _) = prompt else return true
@@ -267,6 +291,15 @@ pub fn set_allowance(edit state: State, student: Student, allowance: Allowance) 
 
 // A sentence that's waiting for its answer is withdrawn if the day now has no room for it.
 pub fn set_plan(edit state: State, student: Student, plan: Plan?, now: Moment) {
+  claim identical(state, State { ..old state, plans: state.plans, exercises: state.exercises })
+
+  spec own = (student.name, student.course)
+  claim if open_sentence_has_room(State { ..old state, plans: state.plans }, student, now) {
+    identical(state.exercises, (old state).exercises)
+  } else {
+    state.exercises.row(own) is none
+  }
+
   key = (student.name, student.course)
   if plan is some(limits) { state.plans.put(key, limits) } else { state.plans.remove(key) }
   if state.exercises.get(key) is some(exercise) and not can_go_on(state, student, exercise, now) {
@@ -288,6 +321,13 @@ pub fn propose(state: State, student: Student, now: Moment) -> Proposal {
   claim if result is :reply(_) | :introduce(_) { not picking.has_review(state, student, now) }
   claim if result is :review(id) { picking.is_review(state, student, id, now) }
   claim if result is :reply(prompt) { names_open_sentence(state, student, prompt) }
+
+  // A sentence that's being corrected comes first. Otherwise it's REST exactly if the day is spent.
+  claim if state.exercises.row((student.name, student.course))?.correction is not none {
+    result is :resume
+  } else {
+    (result is :reply(:rest(_, _))) == picking.is_day_spent(state, student, now)
+  }
 
   if state.exercises.get((student.name, student.course)) is some(exercise)
       and can_go_on(state, student, exercise, now) {
@@ -330,10 +370,12 @@ pub fn next(edit state: State, student: Student, proposal: Proposal, now: Moment
     identical(state.exercises.row(key), before)
   }
 
-  // An unanswered one only gives way to a review, if it has no due word, and that leaves no trace.
+  // An unanswered one that the day has room for only gives way to a review, if it has no due word.
+  // Giving way leaves no trace.
   claim if before is some(open) and open.correction is none {
     identical(state, State { ..old state, exercises: state.exercises })
       and (identical(state.exercises.row(key), before)
+        or not open_sentence_has_room(old state, student, now)
         or (not picking.has_due_word(old state, student, open.sentence, now)
           and result is some(:listen(_, _, due, _))
           and due > 0))
@@ -531,6 +573,10 @@ pub fn fix(
 pub fn show(edit state: State, student: Student, id: SentenceId, now: Moment) -> Prompt {
   claim no_level_rises(old state, state) and spares_other_words(old state, state, student, now)
   claim if succeeds { forgets_revealed_words(old state, state, student) }
+  claim if (old state).exercises.row((student.name, student.course)) is some(open)
+      and open.correction is not none {
+    is_being_corrected(state, student, open)
+  }
 
   (sentence, before, part) = open_correction(state, student, id)
   var correction = before
@@ -586,6 +632,8 @@ fn fits(state: State, student: Student, sentence: Sentence) -> Bool {
 }
 
 fn fits_day(state: State, student: Student, sentence: Sentence, now: Moment) -> Bool {
+  claim result == picking.has_room(state, student, sentence, now)
+
   state.today(student.name, student.course, now).has_room_for(count_new(state, student, sentence))
 }
 
