@@ -4,6 +4,7 @@ import exec
 import net
 import settings
 import tasks
+import time
 import server/listener
 
 const token = "0123456789abcdef0123456789abcdef"
@@ -17,6 +18,7 @@ fn main() {
   timed("filling a course", () => fill_course(port))
   timed("the costliest answers", () => answer_largest(port))
   timed("a learner with 50,000 words", () => learn_many_words(port))
+  timed("a plan in a full course", () => use_up_plan(port))
   timed("20 learners at once", () => { _ = tasks.map_index(20, i => study(port, "learner-{i}")) })
   timed("one learner on many connections", () => crowd_out(port))
   _ = exec.stop(first, :kill, 10s)
@@ -24,6 +26,10 @@ fn main() {
   second = start_server(port)
   with_learner(port, "learner-0", "big", learner => {
     check(ask(edit learner, "STATUS"), "OK words=50 due=0 allowance=50 ")
+  })
+
+  with_learner(port, "flo", "big", learner => {
+    check(ask(edit learner, "TODAY"), "OK new=52/52 sentences=3/3 ")
   })
 
   if exec.stop(second, :term, 10s) is not :exited(0) { panic("the server didn't stop cleanly") }
@@ -136,8 +142,10 @@ fn learn_many_words(port: net.Port) {
     check(ask(edit staff, "ADD many last Zut."), "OK")
     with_learner(port, "di", "many", learner => {
       check(ask(edit learner, "ALLOW 50"), "OK")
+      check(ask(edit learner, "PLAN 1 1 {start_time()}"), "OK")
       check(ask(edit learner, "NEXT"), "LISTEN last ")
       check(ask(edit learner, "ANSWER last zut"), "DONE last ")
+      check(ask(edit learner, "PLAN off"), "OK")
       for number in 0..997 {
         check(ask(edit staff, "ADD many s{number} {longest_sentence(number)}"), "OK")
         check(ask(edit learner, "NEXT"), "LISTEN s{number} ")
@@ -146,10 +154,34 @@ fn learn_many_words(port: net.Port) {
 
       check(ask(edit learner, "STATUS"), "OK words=49851 due=0 ")
       check(ask(edit learner, "WORDS"), "MORE")
+      check(ask(edit learner, "PLAN 0 1 {start_time()}"), "OK")
+      check(ask(edit learner, "NEXT"), "REST due=0 until=")
+      check(ask(edit learner, "TODAY"), "OK new=49851/0 sentences=998/1 ")
       for number in 0..997 { check(ask(edit staff, "REMOVE many s{number}"), "OK") }
       check(ask(edit learner, "STATUS"), "OK words=1 due=0 ")
       check(ask(edit learner, "WORDS"), "OK")
     })
+  })
+}
+
+// A day that starts at this time won't end while the script runs.
+fn start_time() -> Text { "{time.time_of_day(Clock.now() + 12h).hour.zero_pad(2)}:00" }
+
+// Flo's first sentence brings 50 words, and the easiest ones after it bring one each.
+fn use_up_plan(port: net.Port) {
+  with_learner(port, "flo", "big", learner => {
+    check(ask(edit learner, "ALLOW 50"), "OK")
+    check(ask(edit learner, "PLAN 1000 1000 {start_time()}"), "OK")
+    for _ in 0..3 {
+      id = ask(edit learner, "NEXT").trim_prefix("LISTEN ").cut(' ').0
+      check(ask(edit learner, "ANSWER {id}"), "GAP ")
+      check(ask(edit learner, "SKIP {id}"), "OK")
+    }
+
+    check(ask(edit learner, "PLAN 52 1000 00:00"), "OK")
+    check(ask(edit learner, "NEXT"), "NONE due=0 needs=1 left=0")
+    check(ask(edit learner, "PLAN 52 3 00:00"), "OK")
+    check(ask(edit learner, "NEXT"), "REST due=0 until=")
   })
 }
 
