@@ -4,6 +4,7 @@
 SPEC.md is a brief. These were decided here, and the owner may want them otherwise.
 
 - **What if the server's clock is set back into a day that had ended?** That day runs again, with its counts, and may have no room for a sentence that was opened since. Rule 13 comes first: its `ANSWER` gets `ERR stale`, and `NEXT` acts as if it weren't open. It can be answered again once there's room, unless `NEXT` has given another or `PLAN` has withdrawn it.
+- **Should a word's wait ever count against it?** With a plan, a sentence with one due word and two or more new ones scores less each day that the word waits, as the ticket's formula gives. That only matters once staff have removed the sentences in which the learner met the word. It then waits for a day with room after all the other reviews.
 
 ## Rules that must always hold
 1. If I leave out a word, the words that I got right after it are still marked right.

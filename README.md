@@ -1,6 +1,6 @@
 # Dictation review server
 
-A TCP server for dictation practice. A learner's app plays a sentence, and the learner types what they caught. The server lines the attempt up with the sentence, has the learner correct the parts that went wrong, and gives each word its own review date. It picks sentences that have many due words and few new ones.
+A TCP server for dictation practice. A learner's app plays a sentence, and the learner types what they caught. The server lines the attempt up with the sentence, has the learner correct the parts that went wrong, and gives each word its own review date. It picks sentences that have many due words and few new ones, within a daily plan if the learner sets one.
 
 ## Running it
 
@@ -64,6 +64,8 @@ A request is one line of UTF-8, of up to 2,048 bytes. A reply is any number of `
 | A learner sends | To |
 |-|-|
 | `ALLOW n` | allow 0 to 50 new words in a sentence of this course. It starts at 3 |
+| `PLAN new sentences HH:MM` | allow 0 to 1,000 new words and 1 to 1,000 sentences a day in this course, with days that start at that time in UTC. `PLAN off` drops the plan, and nobody has one at first |
+| `TODAY` | get `OK new=4/5 sentences=2/20 starts=03:00 until=…`, with what's used and what's allowed. The limits and `starts=` need a plan, and `until=`, the day's end, needs a running day |
 | `NEXT` | get a sentence, or the prompt of the one that's still open. If that one is unanswered and has no due word, and a sentence with a due word can be picked, it's withdrawn for that sentence |
 | `ANSWER id text` | make the first attempt, of 0 to 100 words |
 | `FIX id text` | retype the part in brackets. More words than it holds get `ERR long`, which uses no try |
@@ -75,7 +77,8 @@ A request is one line of UTF-8, of up to 2,048 bytes. A reply is any number of `
 | The server says | Meaning |
 |-|-|
 | `LISTEN id words= due= new=` | Play this sentence. Once `due` is 0, there's no review left to offer |
-| `NONE due= [needs=]` | No sentence suits. An allowance of `needs` would let one through |
+| `NONE due= [needs=] [left=]` | No sentence suits. One with `needs` new words would, if the allowance and the day had room for them. With a plan, `left` is the new words that the day has left |
+| `REST due= until=` | The day's sentences are used up |
 | `WORD position mark [typed]` | The mark is `right`, `accent`, `misspelled`, `swapped` or `missed` |
 | `EXTRA typed` | This stands for no word of the sentence |
 | `GAP id at= words= tries= outline` | Retype the hidden part |
@@ -105,7 +108,41 @@ The marks have a limit too: an exact match is always taken for the likelier stor
 
 A word that no sentence now in the course has is left out of `STATUS`, `WORDS` and `NONE`'s `due=`. It keeps its level and date, which count again once staff add a sentence that has it.
 
-Sentences with a due word come first. Among them, each due word scores two and each new word costs one.
+Sentences with a due word come first. Among them, each due word scores two and each new word costs one. With a plan, each due word scores two plus its *wait*, the whole 24-hour periods since its review date, and each new word costs one plus the longest wait in that sentence.
+
+## The daily plan
+Here a learner asks for at most five new words and two sentences a day, on 1 March:
+
+    > PLAN 5 2 03:00
+    OK
+    > NEXT
+    LISTEN s1 words=2 due=0 new=2
+    > ANSWER s1 il dort
+    WORD 1 right il
+    WORD 2 right dort
+    DONE s1 Il dort.
+    > NEXT
+    LISTEN s2 words=3 due=0 new=2
+    > ANSWER s2 il mange
+    WORD 1 right il
+    WORD 2 right mange
+    WORD 3 missed
+    GAP s2 at=3 words=1 tries=3 Il mange [___].
+    > FIX s2 bien
+    WORD 3 right bien
+    DONE s2 Il mange bien.
+    > NEXT
+    REST due=0 until=2027-03-02T03:00:00.000Z
+    > TODAY
+    OK new=4/5 sentences=2/2 starts=03:00 until=2027-03-02T03:00:00.000Z
+
+**At `REST`, an app ends the session.** It tells the learner that they're done until `until`, in their own time zone, and that `due` words are waiting. It needn't send `NEXT` again before then, unless the plan is raised or dropped. A higher plan stays in force on later days too.
+
+Each accepted `ANSWER` counts one sentence and its new words, plan or no plan, and nothing else counts. If no day is running, that answer begins one, which ends at the first `HH:MM` that's later, or 00:00 with no plan. Changing or dropping the plan neither moves that end nor clears the counts. A learner's devices share the plan and the counts, and each course has its own.
+
+A sentence is picked only if its new words fit both the allowance and what the day has left. One with none always fits, until the day's sentences are used up. A `PLAN` that leaves no room for the unanswered sentence withdraws it, but one that's been answered can always be finished.
+
+Once a plan or an answer has been saved, a build from before plans won't start on that data without dropping the plans and the counts.
 
 ## What's proved
 The proofs are about lists of words, and about what a command does to the stored tables and puts in its reply. Splitting text into words, cutting an attempt to fit a sentence that was stored before ‘ ´ and \` were apostrophes, drawing an outline with its blanks, and reading and writing the protocol's lines are only tested. The proofs take the store's word for its tables, and say nothing of a request that panics.
@@ -124,28 +161,36 @@ The proofs are about lists of words, and about what a command does to the stored
 **The schedule**
 - An answer schedules each word of its sentence as the table above says, from that word's own card, its own marks, the extra words next to it and when it was last shown. Whether two spellings are close enough to hedge is only tested.
 - A word that's marked right wherever the sentence has it, with no extra word next to it, is scheduled as right whatever else was typed.
-- No command changes the card of a word outside the learner's open sentence, and `ALLOW`, `SKIP` and `WORDS` change none. `NEXT` can only put a review off until an hour from now. So can `FIX` and `SHOW`, outside the part in brackets.
-- `STATUS` is worked out from exactly the learner's words that a sentence of the course has, and `WORDS` lists no others. `NONE` has `due=0` exactly when none of them is due. The exact numbers that the two lines give are only tested. `REMOVE` changes nothing but the course's sentences.
+- No command changes the card of a word outside the learner's open sentence, and `ALLOW`, `PLAN`, `SKIP` and `WORDS` change none. `STATUS` and `TODAY` only read. `NEXT` can only put a review off until an hour from now. So can `FIX` and `SHOW`, outside the part in brackets.
+- `STATUS` is worked out from exactly the learner's words that a sentence of the course has, and `WORDS` lists no others. `NONE` and `REST` have `due=0` exactly when none of them is due. The exact numbers that these lines give are only tested. `REMOVE` changes nothing but the course's sentences.
 
 **Sentences**
 - `ALLOW` saves the number that was sent, and no other command changes it. It leaves no unanswered sentence open that has more new words than that, and no other command opens one. `LISTEN` only names the open sentence.
-- `ANSWER` is accepted exactly when its sentence is open and unanswered, which it then no longer is.
+- `ANSWER` is accepted exactly when its sentence is open and unanswered, which it then no longer is, and the day has room for it.
 - A `FIX` is graded exactly when its sentence is being corrected and it has no more words than the brackets hold. Any other is refused, as `long` or `stale`, and changes nothing.
 - An answered sentence stays open until it's skipped, or an attempt has every word that was still to be corrected. While a sentence is open, its learner's token signs in to that course.
-- `NEXT` gives `LISTEN` with `due=0`, or `NONE`, only if no sentence with a due word could be picked when it looked. That's proved of the function that looks and the one that acts. The loop that joins them, and gives `ERR busy` if things keep changing in between, is only tested.
-- `NEXT` never replaces a sentence that's being corrected or has a due word. It replaces any other only with a review, which changes no word's schedule and makes no sentence rest.
+- `NEXT` gives `LISTEN` with `due=0`, `NONE` or `REST` only if, when it looked, no sentence with a due word fitted the allowance and the day, apart from those heard in the last hour. That's proved of the function that looks and the one that acts. The loop that joins them, and gives `ERR busy` if things keep changing in between, is only tested.
+- `NEXT` never replaces a sentence that's being corrected or has a due word. It replaces any other only with a review, which changes no word's schedule and makes no sentence rest. The exception is an unanswered sentence that the day has no room for.
+
+**The plan**
+- `PLAN` saves the plan that was sent, and no other command changes it.
+- Each accepted `ANSWER` adds one sentence and its new words to the running day, or begins a day that ends as described above. No other command changes a day's counts or its end.
+- No answer takes a day past the plan's sentences. One that gives the learner a new word leaves the day within the plan's new words.
+- `PLAN` withdraws the open sentence exactly when it's unanswered and has no room. No command leaves one open without room, then or later, so only a clock that's set back can take its room away.
+- `NEXT` finds that it's time to `REST` exactly when the day's sentences are used up and no sentence is being corrected.
+- The line that `TODAY` gives, and `NONE`'s `needs=` and `left=`, are only tested.
 
 **Other learners**
-- No learner's command changes another's rows, and no reply or rejection of it depends on them. That includes `STATUS` and the sentence that `NEXT` picks. It says nothing of how long a reply takes, or of `ERR busy` and `ERR down` from a server that's overloaded or full.
+- No learner's command changes another's rows, and no reply or rejection of it depends on them. That includes `STATUS`, `TODAY` and the sentence that `NEXT` picks. It says nothing of how long a reply takes, or of `ERR busy` and `ERR down` from a server that's overloaded or full.
 - A sign-in acts only as the learner that it names, and exactly while the hash of its token is theirs. That each connection uses its own sign-in is only tested.
 
 **Every change,** including those by staff, is proved to keep these rules, which are also checked before it's saved. A level only rises at a first attempt, for a word that's due or new and wasn't just shown. No card is removed, or moved to within an hour. No record that a word was shown is removed, or set to any time but the server's clock. No answered sentence is withdrawn or made unanswered.
 
 One rule is only checked at run time: no change adds more words than the learner allows.
 
-The rest is only tested. That includes telling the kinds of mistake apart, counting the tries at a gap, refusing a sentence with no spaces, picking the best sentence, staff's sign-in, two devices at once, that one learner's connections don't crowd out another learner, and that confirmed progress survives a crash.
+The rest is only tested. That includes telling the kinds of mistake apart, counting the tries at a gap, refusing a sentence with no spaces, picking the best sentence, with or without waits, staff's sign-in, two devices at once, that one learner's connections don't crowd out another learner, and that confirmed progress survives a crash.
 
 ## The code
-main.stet starts the server, talk.stet handles a connection, and protocol.stet and replies.stet read and write its lines. Every change that a learner makes goes through commands.stet. The commands are in study.stet, progress.stet, staff.stet and access.stet, and the stored tables in state.stet. They build on sentences.stet, old_sentences.stet, likeness.stet, alignment.stet, corrections.stet, cards.stet and picking.stet. copying.stet, privacy.stet and alignment_lemmas.stet hold only proofs.
+main.stet starts the server, talk.stet handles a connection, and protocol.stet and replies.stet read and write its lines. Every change that a learner makes goes through commands.stet. The commands are in study.stet, progress.stet, staff.stet and access.stet, and the stored tables in state.stet. They build on sentences.stet, old_sentences.stet, likeness.stet, alignment.stet, corrections.stet, cards.stet, plans.stet and picking.stet. copying.stet, privacy.stet and alignment_lemmas.stet hold only proofs.
 
-`NEXT` reads the whole course to pick a sentence, or to look for a review that could replace the open one when some word is due. A full course of the longest sentences takes it 80 to 200 ms, depending on the machine, and 500 MB of memory to hold, with the index of its words. `STATUS` looks each of the learner's words up in that index, which takes 35 ms for 50,000.
+`NEXT` reads the whole course to pick a sentence, or to look for a review that could replace the open one when some word is due. A full course of the longest sentences takes it 80 to 200 ms, depending on the machine, and 500 MB of memory to hold, with the index of its words. `STATUS` looks each of the learner's words up in that index, which takes 35 ms for 50,000. `REST` doesn't read the course.
