@@ -3,8 +3,7 @@
 ## Open questions
 SPEC.md is a brief. These were decided here, and the owner may want them otherwise.
 
-- **What if the server's clock is set back into a day that had ended?** That day runs again, with its counts, and may have no room for a sentence that was opened since. Rule 13 comes first: its `ANSWER` gets `ERR stale`, and `NEXT` acts as if it weren't open. It can be answered again once there's room, unless `NEXT` has given another or `PLAN` has withdrawn it.
-- **Should a word's wait ever count against it?** With a plan, a sentence with one due word and two or more new ones scores less each day that the word waits, as the ticket's formula gives. That only matters once staff have removed the sentences in which the learner met the word. It then waits for a day with room after all the other reviews.
+- **What if an `EDIT` gives an open sentence more new words than its learner has room for?** The ticket gives the new text to anyone who has it open and unanswered, but rules 4 and 13 come first. So if that text is over their allowance, or takes away the sentence's room in their day, it's withdrawn, as it is by `ALLOW` or `PLAN`. Their `ANSWER` gets `ERR stale`. That can happen for a one-letter correction, if they had met the typo and not the word in its place.
 
 ## Rules that must always hold
 1. If I leave out a word, the words that I got right after it are still marked right.
@@ -22,11 +21,13 @@ SPEC.md is a brief. These were decided here, and the owner may want them otherwi
 13. No answer takes me past my plan's sentences for the day, or brings more new words than the day has left, however many devices I use.
 14. While the day has room for a sentence that could review a due word of mine, `NEXT` never gives `REST`, `NONE` or `LISTEN` with `due=0`.
 15. I can always finish a sentence that I've answered, and `PLAN` and `TODAY` change no word's level or date.
+16. Once `EDIT` has got `OK`, no first attempt at that sentence is graded against an earlier text, even after a restart.
+17. `EDIT` changes no word's level or date, and no day's counts.
 
 ## Other rules
 - Case and punctuation don't count. An apostrophe inside a word does ("l'eau" is one word), and a hyphen separates two. Each of ' ’ ʼ ‘ ´ and \` is an apostrophe.
-- A sentence that was stored before the last three were apostrophes keeps its words, so its "l´eau" is *l* and *eau*, whose cards and showings have nothing to do with *l'eau*'s. An attempt is cut to match, whichever apostrophe it has, and a `FIX` is counted after that. To join the words, staff remove the sentence and add it again.
-- Words are found by spaces and punctuation, so an attempt in Chinese, Japanese or Thai needs the sentence's spaces. One space between two words, of any width, is enough for `ADD`. A sentence that was stored with none stays, but sending its `ADD` again gets `ERR bad`.
+- A sentence that was stored before the last three were apostrophes keeps its words, so its "l´eau" is *l* and *eau*, whose cards and showings have nothing to do with *l'eau*'s. An attempt is cut to match, whichever apostrophe it has, and a `FIX` is counted after that. To join the words, staff send its text in an `EDIT`, or remove it and add it again.
+- Words are found by spaces and punctuation, so an attempt in Chinese, Japanese or Thai needs the sentence's spaces. One space between two words, of any width, is enough for `ADD` and `EDIT`. A sentence that was stored with none stays, but sending that text again gets `ERR bad`.
 - Case follows no one language, so a Turkish capital I is taken for i and not ı.
 - A plain spelling of œ, ß or ł is a wrong accent.
 - A misspelling has up to one typo from two letters on, two from five and three from eight. Anything further off is a missed word and an extra one.
@@ -46,14 +47,19 @@ SPEC.md is a brief. These were decided here, and the owner may want them otherwi
 - Each accepted `ANSWER` counts on the day when it's sent, plan or no plan, right or wrong, and even if staff have removed its sentence. Nothing gives a count back before the day ends, and no `PLAN` moves that end.
 - A day's first answer sets its end, so a day can be as short as a moment. One that began with no plan ends at 00:00, whatever plan comes later.
 - `REST` comes before any review, however overdue. With a plan, a word that has waited longer scores more.
+- The exception is a sentence with one due word and two or more new ones, which with a plan scores less each day that the word waits. If no other sentence has the word any longer, it waits for a day with room after all the other reviews.
+- If the server's clock is set back into a day that had ended, that day runs again with its counts, and may have no room for a sentence that was opened since. Its `ANSWER` then gets `ERR stale`, and `NEXT` acts as if it weren't open. It can be answered again once there's room, unless `NEXT` has given another or it's been withdrawn. `PLAN` withdraws it, but an `EDIT` that's within the allowance doesn't.
 - Showing a word moves no review in another course. `NEXT` may offer it there as due, and a right answer then only puts it off for an hour. If it was new there, it starts at level 0.
 - While a sentence is being corrected, each prompt puts off any of its words that's due within an hour, so that it can't be copied.
 - A word stops being new when a sentence that has it is answered. Skipping a sentence changes no level.
 - A sentence that was finished or skipped isn't picked again for an hour. Between equal scores, the one heard longest ago wins, and then the shortest.
-- A learner has one open sentence in each course, which all their devices share. It's withdrawn if it's unanswered and a lower allowance no longer fits it, if a `PLAN` leaves the day no room for it, or if `NEXT` replaces it with a review.
+- A learner has one open sentence in each course, which all their devices share. It's withdrawn if it's unanswered and a lower allowance no longer fits it, if a `PLAN` leaves the day no room for it, if an `EDIT` takes it over the allowance or takes away its room, or if `NEXT` replaces it with a review.
 - A withdrawn sentence wasn't skipped: it doesn't rest, doesn't count as heard and changes no word's schedule. A command that names it gets `ERR stale` until it's picked again. Time alone withdraws nothing.
 - `NEXT` looks for a review when it starts. One that only becomes possible while it runs, by the clock or by staff, may wait for the following `NEXT`.
 - A learner can finish a sentence that staff have removed, even the last of its course, and keeps its words. Its `LISTEN` counts them all, whether or not another sentence has them.
+- `EDIT` gives its text to everyone who has that id open and unanswered in that course, whichever text they opened, and even if the course had that text already. They get no notice. Anyone who has answered it finishes with the text that they answered.
+- An edited sentence is still the same sentence, so it rests out its hour. A word that it loses is treated as after `REMOVE`, and the word in its place is new to anyone who hasn't met it.
+- `EDIT` checks its text before it looks for the sentence. One that's been removed gets `ERR missing`, even if a learner still has it open.
 - Adding the same sentence under the same id again does nothing. A course exists while it has a sentence.
 - The app has the sound. The server names a sentence by an id that staff chose, so an id shouldn't give the text away.
 - Staff are trusted: they can get a new token for any learner.
