@@ -826,3 +826,62 @@ test "a plan catches up on the word that has waited longest, and brings no new w
     expect send("ann", "PLAN {plan}\nNEXT") == "OK\nLISTEN {prompt}"
   })
 }
+
+// Ann is new to a course whose only sentence is s1, on 1 March at 10:00.
+fn with_one_sentence(text: Str, scenario: fn(Str)) {
+  with_server(() => {
+    expect send("staff", "ADD fr s1 {text}") == "OK"
+    token = enroll("ann")
+    log_in("ann", "ann", token)
+    go_to("01T10:00:00")
+    scenario(token)
+  })
+}
+
+test "EDIT takes the texts that ADD does, for a sentence that exists, and only from staff" {
+  with_one_sentence("Il dort.", _ => {
+    expect send("staff", "EDIT fr s9 Il dort.\nEDIT de s1 Il dort.") == "ERR missing\nERR missing"
+    for place in ["fr s1", "fr s9"] {
+      for text in ["", " ...", " 我喜欢猫"] {
+        expect send("staff", "EDIT {place}{text}") == "ERR bad"
+      }
+
+      for text in [" oui".repeat(51), " {"a".repeat(1_001)}"] {
+        expect send("staff", "EDIT {place}{text}") == "ERR long"
+      }
+    }
+
+    expect send("staff", "EDIT fr S1 Il mange.") == "ERR bad"
+    expect send_last("ann", "EDIT fr s1 Il mange.") == "ERR unknown"
+    expect send("staff", "ADD fr s1 Il dort.") == "OK"
+    expect send("staff", "EDIT fr s1 Il mange.\nADD fr s1 Il dort.") == "OK\nERR exists"
+  })
+}
+
+test "a sentence that's edited after its answer is finished as it was, and rests out its hour" {
+  with_one_sentence("Il mange bein.", _ => {
+    gap = "GAP s1 at=3 words=1 tries=3 Il mange [___]."
+    expect send("ann", "NEXT\nANSWER s1 il mange").ends_with("\n{gap}")
+    expect send("staff", "EDIT fr s1 Il mange bien.") == "OK"
+    expect send("ann", "NEXT") == gap
+    expect send("ann", "SHOW s1") == "COPY s1 at=3 words=1 Il mange [bein]."
+    expect send("ann", "FIX s1 bein") == "WORD 3 right bein\nDONE s1 Il mange bein."
+    expect send("ann", "NEXT") == "NONE due=0"
+    move_clock(1h)
+    expect send("ann", "NEXT") == "LISTEN s1 words=3 due=0 new=1"
+  })
+}
+
+test "a word that's edited out doesn't count, and keeps its level and date for when it's back" {
+  with_one_sentence("Il dort.", _ => {
+    study("s1", "il dort")
+    (cards, today) = (send("ann", "WORDS").lines().map(line => Text(line)), send("ann", "TODAY"))
+    expect cards[0].starts_with("CARD dort level=1 due=2027-03-03T06:00:")
+    expect cards[1].starts_with("CARD il level=1 due=2027-03-03T06:00:")
+
+    expect send("staff", "EDIT fr s1 Il mange.") == "OK"
+    expect send("ann", "NEXT\nWORDS\nTODAY") == "NONE due=0\n{cards[1]}\nOK\n{today}"
+    expect send("staff", "EDIT fr s1 Il dort.") == "OK"
+    expect send("ann", "WORDS") == "{cards[0]}\n{cards[1]}\nOK"
+  })
+}

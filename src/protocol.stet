@@ -11,6 +11,7 @@ pub type Greeting = staff(token: Text) | learner(name: Name, token: Text, course
 
 pub type StaffRequest =
   | add(course: Course, id: SentenceId, sentence: Sentence)
+  | edit_text(course: Course, id: SentenceId, sentence: Sentence)
   | remove(course: Course, id: SentenceId)
   | enroll(Name)
 
@@ -29,9 +30,12 @@ pub fn parse_staff_request(line: [u8]) -> StaffRequest {
   (command, arguments) = first_word(as_text(line))
   match command {
     "ADD" => {
-      (course, rest) = first_word(arguments)
-      (id, text) = first_word(rest)
-      :add(parse_name(course), parse_name(id), Sentence.parse(text))
+      (course, id, sentence) = parse_sentence(arguments)
+      :add(course, id, sentence)
+    }
+    "EDIT" => {
+      (course, id, sentence) = parse_sentence(arguments)
+      :edit_text(course, id, sentence)
     }
     "REMOVE" => {
       (course, id) = first_word(arguments)
@@ -80,6 +84,12 @@ fn first_word(text: Str) -> (Str, Str) {
 }
 
 fn parse_name(word: Str) -> Name { Name.of(word) else fail Rejection.bad }
+
+fn parse_sentence(arguments: Str) -> (Course, SentenceId, Sentence) {
+  (course, rest) = first_word(arguments)
+  (id, text) = first_word(rest)
+  (parse_name(course), parse_name(id), Sentence.parse(text))
+}
 
 fn parse_allowance(word: Str) -> Allowance {
   Allowance.of(parse_number(word)) else fail Rejection.bad

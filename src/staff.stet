@@ -18,6 +18,12 @@ pub fn add_sentence(edit state: State, course: Course, id: SentenceId, sentence:
   state.sentences.insert((course, id), sentence)
 }
 
+// Replaces a sentence's text.
+pub fn edit_sentence(edit state: State, course: Course, id: SentenceId, sentence: Sentence) {
+  if not state.sentences.has((course, id)) { fail Rejection.missing }
+  state.sentences.put((course, id), sentence)
+}
+
 // Learners keep the words that it taught them, and anyone who has it open can finish it.
 pub fn remove_sentence(edit state: State, course: Course, id: SentenceId) {
   claim identical(state, State { ..old state, sentences: state.sentences })

@@ -106,6 +106,13 @@ fn respond_to_staff(request: protocol.StaffRequest) -> Text {
       )
       "OK"
     }
+    :edit_text(course, id, sentence) => {
+      database.change(
+        rules.no_caller(),
+        (state, _) => staff.edit_sentence(edit state, course, id, sentence),
+      )
+      "OK"
+    }
     :remove(course, id) => {
       database.change(
         rules.no_caller(),
