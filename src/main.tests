@@ -885,3 +885,94 @@ test "a word that's edited out doesn't count, and keeps its level and date for w
     expect send("ann", "WORDS") == "{cards[0]}\n{cards[1]}\nOK"
   })
 }
+
+const well_answered =
+  "WORD 1 right il\nWORD 2 right mange\nWORD 3 right bien\nDONE s1 Il mange bien."
+
+test "an open sentence is graded against its edited text, even after a restart" {
+  with_one_sentence("Il mange bein.", token => {
+    expect send("ann", "NEXT") == "LISTEN s1 words=3 due=0 new=3"
+    for _ in 0..2 { expect send("staff", "EDIT fr s1 Il mange bien.") == "OK" }
+    device = each("ann", "after")
+    if device == "after" {
+      power_loss()
+      start([])
+      log_in(device, "ann", token)
+    }
+
+    expect send(device, "ANSWER s1 il mange bien") == well_answered
+  })
+}
+
+test "each learner's LISTEN, and their day, count the edited text's words" {
+  with_one_sentence("Il dort dort bien.", _ => {
+    log_in("bo", "bo", enroll("bo"))
+    for name in ["ann", "bo"] { expect send(name, "NEXT") == "LISTEN s1 words=4 due=0 new=3" }
+    expect send("staff", "EDIT fr s1 Il dort.") == "OK"
+    for name in ["ann", "bo"] { expect send(name, "NEXT") == "LISTEN s1 words=2 due=0 new=2" }
+    expect send("ann", "ANSWER s1 il dort").ends_with("\nDONE s1 Il dort.")
+    expect send("ann", "TODAY") == "OK new=2 sentences=1 until=2027-03-02T00:00:00.000Z"
+  })
+}
+
+test "EDIT reaches whichever text was opened under that id, and only in that course" {
+  with_one_sentence("Il mange bein.", _ => {
+    expect send("staff", "ADD fr-ca s1 Il mange bein.") == "OK"
+    log_in("bo", "bo", enroll("bo"), "fr-ca")
+    for name in ["ann", "bo"] { expect send(name, "NEXT") == "LISTEN s1 words=3 due=0 new=3" }
+    expect send("staff", "REMOVE fr s1\nEDIT fr s1 Il mange bien.") == "OK\nERR missing"
+    expect send("staff", "ADD fr s1 Il mange {each("bian", "bien")}.") == "OK"
+    expect send("staff", "EDIT fr s1 Il mange bien.") == "OK"
+    expect send("ann", "ANSWER s1 il mange bien") == well_answered
+    expect send("bo", "ANSWER s1 il mange bien").contains("\nWORD 3 misspelled bien\n")
+  })
+}
+
+test "an edit that's over a learner's allowance withdraws their sentence, which doesn't rest" {
+  with_one_sentence("Il mange bein.", _ => {
+    log_in("bo", "bo", enroll("bo"))
+    _ = (send("ann", "NEXT"), send("bo", "ALLOW 4\nNEXT"))
+    expect send("staff", "EDIT fr s1 Il mange très bien.") == "OK"
+    expect send("ann", "ANSWER s1 il mange bein\nNEXT") == "ERR stale\nNONE due=0 needs=4"
+    expect send("ann", "ALLOW 4\nSKIP s1\nNEXT") == "OK\nERR stale\nLISTEN s1 words=4 due=0 new=4"
+    expect send("bo", "ANSWER s1 il mange très bien").ends_with("\nDONE s1 Il mange très bien.")
+  })
+}
+
+test "an edit withdraws a sentence if the day has too few new words left for it" {
+  with_three_sentences(_ => {
+    study("s1", "il dort")
+    expect send("ann", "PLAN 4 20 03:00\nNEXT") == "OK\nLISTEN s2 words=3 due=0 new=2"
+    expect send("staff", "EDIT fr s2 Il dort très bien.") == "OK"
+    expect send("ann", "NEXT") == "LISTEN s2 words=4 due=0 new=2"
+    expect send("staff", "EDIT fr s2 Il mange très bien.") == "OK"
+    expect send("ann", "ANSWER s2 il\nNEXT") == "ERR stale\nNONE due=0 needs=3 left=2"
+    expect send("ann", "PLAN off\nSKIP s2") == "OK\nERR stale"
+    expect send("ann", "TODAY") == "OK new=2 sentences=1 until=2027-03-02T00:00:00.000Z"
+  })
+}
+
+test "a sentence that a clock left with no room takes its edit, and is answered once there's room" {
+  with_three_sentences(_ => {
+    _ = send("ann", "PLAN 10 1 03:00")
+    study("s1", "il dort")
+    go_to("02T03:00:00")
+    expect send("ann", "NEXT") == "LISTEN s2 words=3 due=0 new=2"
+    go_to("02T02:00:00")
+    expect send("staff", "EDIT fr s2 Il mange mal.") == "OK"
+    expect send("ann", "ANSWER s2 il mange mal") == "ERR stale"
+    go_to("02T03:00:00")
+    expect send("ann", "ANSWER s2 il mange mal").ends_with("\nDONE s2 Il mange mal.")
+  })
+}
+
+test "an open sentence whose due words are edited out gives way to a review" {
+  with_three_sentences(_ => {
+    study("s1", "il dort")
+    study("s2", "il mange bien")
+    move_clock(48h)
+    expect send("ann", "NEXT") == "LISTEN s2 words=3 due=3 new=0"
+    expect send("staff", "EDIT fr s2 Elle chante.") == "OK"
+    expect send("ann", "NEXT") == "LISTEN s1 words=2 due=2 new=0"
+  })
+}

@@ -4,6 +4,7 @@ import ./fixtures { ann, start, state_with }
 import ./old_sentences
 import ./protocol
 import ./state { State }
+import ./staff
 
 fn keys(text: Str) -> Text { split(text).map(word => word.key).join("|") }
 
@@ -121,6 +122,13 @@ test "an old sentence keeps its words, and takes any apostrophe between them" {
   var state = listening_to_old("Je bois de l´eau.")
   expect send(edit state, "ANSWER s1 Je bois de l{each("´", "'", "`", " ")}eau.").lines()[3..]
     == ["WORD 4 right l", "WORD 5 right eau", "DONE s1 Je bois de l´eau."]
+}
+
+test "editing an old sentence to its own text joins its words" {
+  var state = listening_to_old("Je bois de l´eau.")
+  staff.edit_sentence(edit state, "fr", "s1", Sentence.parse("Je bois de l´eau."), start)
+  expect send(edit state, "ANSWER s1 je bois de l'eau").lines()[3..]
+    == ["WORD 4 right l'eau", "DONE s1 Je bois de l´eau."]
 }
 
 test "a mistake in an old sentence costs no word across an apostrophe" {

@@ -20,8 +20,8 @@ pub type HearingKey = (Name, Course, SentenceId)
 pub data Learner { token_hash: [u8; 32] }
 pub data Preferences { allowance: Allowance }
 
-// The sentence that a learner is working on. It's a copy, so that a change to the course can't
-// disturb it. `correction` is none until the first attempt.
+// The sentence that a learner is working on. It's a copy, which only EDIT replaces, and only before
+// the first attempt. `correction` is none until then.
 pub data Exercise { id: SentenceId, sentence: Sentence, correction: Correction? = none }
 
 // Whether the learner still has to correct this word unaided.
@@ -210,6 +210,10 @@ pub fn State.allowance(self, name: Name, course: Course) -> Allowance {
 
 pub fn State.today(self, name: Name, course: Course, now: Moment) -> Today {
   Today(@plans.get((name, course)), @days.get((name, course)), now)
+}
+
+pub fn State.count_new(self, name: Name, course: Course, sentence: Sentence) -> Size {
+  sentence.vocabulary.count(word => not @cards.has((name, course, word)))
 }
 
 pub fn State.cards_of(self, name: Name, course: Course) -> List<(CardKey, Card)> {

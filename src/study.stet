@@ -399,8 +399,8 @@ pub fn next(edit state: State, student: Student, proposal: Proposal, now: Moment
   carry_on(edit state, student, Exercise { id, sentence }, now)
 }
 
-// An unanswered exercise needs room in the day. PLAN withdraws one that has none, so other commands
-// only meet that if the clock is set back into a day that had ended.
+// An unanswered exercise needs room in the day. PLAN and EDIT withdraw one whose room they take, so
+// other commands only meet that if the clock is set back into a day that had ended.
 fn can_go_on(state: State, student: Student, exercise: Exercise, now: Moment) -> Bool {
   exercise.correction is not none or fits_day(state, student, exercise.sentence, now)
 }
@@ -638,7 +638,7 @@ fn fits_day(state: State, student: Student, sentence: Sentence, now: Moment) -> 
 }
 
 pub fn count_new(state: State, student: Student, sentence: Sentence) -> Size {
-  sentence.vocabulary.count(word => not state.cards.has((student.name, student.course, word)))
+  state.count_new(student.name, student.course, sentence)
 }
 
 pub fn count_due(state: State, student: Student, sentence: Sentence, now: Moment) -> Size {

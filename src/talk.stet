@@ -109,7 +109,7 @@ fn respond_to_staff(request: protocol.StaffRequest) -> Text {
     :edit_text(course, id, sentence) => {
       database.change(
         rules.no_caller(),
-        (state, _) => staff.edit_sentence(edit state, course, id, sentence),
+        (state, tx) => staff.edit_sentence(edit state, course, id, sentence, tx.now),
       )
       "OK"
     }
