@@ -976,3 +976,48 @@ test "an open sentence whose due words are edited out gives way to a review" {
     expect send("ann", "NEXT") == "LISTEN s1 words=2 due=2 new=0"
   })
 }
+
+test "each answer that races an edit is graded against one text, which it's finished with" {
+  with_one_sentence("Il mange bein.", _ => {
+    log_in("bo", "bo", enroll("bo"))
+    names = ["ann", "bo"]
+    for name in names { _ = send(name, "NEXT") }
+    (_, replies) = simulate(only: [], () => {
+      tasks.all(
+        () => send("staff", "EDIT fr s1 Il mange bien."),
+        () => tasks.map(names, name => send(name, "ANSWER s1 il mange bien")),
+      )
+    })
+
+    for i, name in names {
+      if replies[i] == well_answered { continue }
+      expect replies[i].contains("\nWORD 3 misspelled bien\n")
+      expect send(name, "FIX s1 bein") == "WORD 3 right bein\nDONE s1 Il mange bein."
+    }
+  })
+}
+
+test "a sentence that's picked as it's edited has the new text, if that's within the allowance" {
+  with_one_sentence("Il mange bein.", _ => {
+    (text, reply) = each(("Il mange bien.", well_answered), ("Il mange très bien.", "ERR stale"))
+    _ = simulate(
+      only: [],
+      () => tasks.all(() => send("staff", "EDIT fr s1 {text}"), () => send("ann", "NEXT")),
+    )
+    expect send("ann", "ANSWER s1 il mange bien") == reply
+  })
+}
+
+test "whatever fails, an edit reaches the course and its listener or neither, and OK means both" {
+  with_one_sentence("Il mange bein.", token => {
+    _ = send("ann", "NEXT")
+    reply = simulate(() => send("staff", "EDIT fr s1 Il mange bien."))
+
+    expect send("editor", "STAFF {staff_token}") == "OK"
+    was_saved = send("editor", "ADD fr s1 Il mange bien.") == "OK"
+    expect was_saved or reply != "OK"
+    log_in("after", "ann", token)
+    mark = if was_saved { "right" } else { "misspelled" }
+    expect send("after", "ANSWER s1 il mange bien").contains("\nWORD 3 {mark} bien\n")
+  })
+}

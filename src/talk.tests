@@ -32,6 +32,7 @@ type Action =
   | plan
   | list_words
   | add_or_remove
+  | edit_text
   | wait
   | switch_course
 
@@ -47,7 +48,9 @@ type Limits { new_words: Int, sentences: Int, hour: Int }
 type Track {
   course: Course,
   allowance: Int = 3,
+  texts: List<Text> = texts,             // What staff last wrote for each sentence.
   sentence: Size = 0,                    // The last one that the server named.
+  text: Text = texts[0],                 // The text that the learner has for it.
   stage: Stage = :closed,                // How far the learner is with that sentence.
   hidden: List<Text> = [],               // The words that its last outline left blank.
   bracketed: List<Text> = [],            // The words in that outline's brackets.
@@ -113,14 +116,14 @@ fn Observer.reply_to(edit self, action: Action, typed: [Text]) -> Text {
     :allow => {
       allowance = Sim.below(5)
       @here.allowance = allowance
-      if @count_unmet(@here.sentence) > allowance { @here.stage = :closed }
+      if @count_unmet(@here.text) > allowance { @here.stage = :closed }
       @run(:allow(allowance))
     }
     :plan => {
       limits = Limits { new_words: Sim.below(6), sentences: 1 + Sim.below(4), hour: Sim.below(24) }
       is_off = Sim.below(5) == 0
       @here.limits = if is_off { none } else { limits }
-      if @here.stage is :listening and not @has_room_for(@here.sentence) { @here.stage = :closed }
+      if @here.stage is :listening and not @has_room_for(@here.text) { @here.stage = :closed }
       form = "{limits.new_words} {limits.sentences} {limits.hour.zero_pad(2)}:00"
       :command(command) = protocol.parse_learner_request("PLAN {if is_off { "off" } else { form }}")
         else panic("PLAN is a command")
@@ -141,10 +144,14 @@ fn Observer.reply_to(edit self, action: Action, typed: [Text]) -> Text {
           edit @state,
           @here.course,
           own_id,
-          sentences.Sentence.parse(texts[number]),
+          sentences.Sentence.parse(@here.texts[number]),
         )
       }
 
+      "OK"
+    }
+    :edit_text => {
+      @edit_text(if Sim.below(2) == 0 { @here.sentence } else { Sim.below(texts.size) })
       "OK"
     }
     :wait => {
@@ -152,6 +159,23 @@ fn Observer.reply_to(edit self, action: Action, typed: [Text]) -> Text {
       "OK"
     }
   }
+}
+
+// Gives a sentence any of the texts, which may be the one that it has.
+fn Observer.edit_text(edit self, number: Size) {
+  (before, text) = (copy @state, texts[Sim.below(texts.size)])
+  (id, sentence) = (fixtures.name("s{number}"), sentences.Sentence.parse(text))
+  if not @is_in_course(number) {
+    expect staff.edit_sentence(edit @state, @here.course, id, sentence, @now) fails :missing
+    return
+  }
+
+  staff.edit_sentence(edit @state, @here.course, id, sentence, @now)
+  expect @state.cards.all().to_list() == before.cards.all().to_list()
+  @here.texts[number] = text
+  if @here.stage is not :listening or @here.sentence != number { return }
+  @here.text = text
+  if @count_unmet(text) > @here.allowance or not @has_room_for(text) { @here.stage = :closed }
 }
 
 fn Observer.close(edit self) {
@@ -164,12 +188,12 @@ fn Observer.is_in_course(self, sentence: Size) -> Bool {
   @state.sentences.has((@here.course, fixtures.name("s{sentence}")))
 }
 
-fn Observer.count_unmet(self, sentence: Size) -> Size {
-  Set.of(texts[sentence].words().map(word => Text(word))).difference(@here.met).size
+fn Observer.count_unmet(self, text: Str) -> Size {
+  Set.of(text.words().map(word => Text(word))).difference(@here.met).size
 }
 
-fn Observer.has_due_word(self, sentence: Size) -> Bool {
-  texts[sentence].words().any(word => {
+fn Observer.has_due_word(self, text: Str) -> Bool {
+  text.words().any(word => {
     @state.cards.get(("ann", @here.course, word)) is some(card) and card.due <= @now
   })
 }
@@ -177,7 +201,7 @@ fn Observer.has_due_word(self, sentence: Size) -> Bool {
 // The words of the sentences that are now in the course.
 fn Observer.taught_words(self) -> List<Str> {
   var taught = List<Str>()
-  for sentence, text in texts {
+  for sentence, text in @here.texts {
     if @is_in_course(sentence) { taught.append(text.words().list()) }
   }
 
@@ -210,21 +234,21 @@ fn Observer.is_day_spent(self) -> Bool {
   @here.limits is some(limits) and @answers_today().size >= limits.sentences
 }
 
-fn Observer.has_room_for(self, sentence: Size) -> Bool {
+fn Observer.has_room_for(self, text: Str) -> Bool {
   limits = @here.limits else return true
-  new = @count_unmet(sentence)
+  new = @count_unmet(text)
   not @is_day_spent() and (new == 0 or @answers_today().sum() + new <= limits.new_words)
 }
 
 fn Observer.count_answer(edit self) {
-  expect @here.stage is :listening and @has_room_for(@here.sentence)
+  expect @here.stage is :listening and @has_room_for(@here.text)
   if @now >= @here.day_ends {
     hours = (@now - start) / 1h + 1
     @here.day_ends = start + 1h * (hours + ((@here.limits?.hour else 0) - hours).floor_mod(24))
     @here.answers = []
   }
 
-  @here.answers.push(@count_unmet(@here.sentence))
+  @here.answers.push(@count_unmet(@here.text))
 }
 
 fn Observer.check_today(self) {
@@ -240,10 +264,10 @@ fn Observer.check_today(self) {
 
 // Whether some sentence could be picked to review a due word.
 fn Observer.can_review(self) -> Bool {
-  for sentence in 0..texts.size {
+  for sentence, text in @here.texts {
     is_resting = @here.closed_at.get(sentence) is some(closed) and @now - closed < 1h
-    if is_resting or not @is_in_course(sentence) or not @has_room_for(sentence) { continue }
-    if @has_due_word(sentence) and @count_unmet(sentence) <= @here.allowance { return true }
+    if is_resting or not @is_in_course(sentence) or not @has_room_for(text) { continue }
+    if @has_due_word(text) and @count_unmet(text) <= @here.allowance { return true }
   }
 
   false
@@ -260,7 +284,7 @@ fn Observer.check_next(self, reply: Str, after: State, could_review: Bool) {
 
   expect after.cards.all().to_list() == @state.cards.all().to_list()
   expect reply.starts_with("REST ") == @is_day_spent()
-  if @here.stage is :listening and (@has_due_word(@here.sentence) or not @can_review()) {
+  if @here.stage is :listening and (@has_due_word(@here.text) or not @can_review()) {
     expect reply.starts_with("LISTEN s{@here.sentence} ")
   }
 
@@ -269,7 +293,7 @@ fn Observer.check_next(self, reply: Str, after: State, could_review: Bool) {
 }
 
 fn Observer.check_cards(self, before: State, action: Action, typed: [Text]) {
-  heard = texts[@here.sentence].words().list()
+  heard = @here.text.words().list()
   for (key, card) in @state.cards.all().to_list() {
     (word, old_card) = (key.2, before.cards.get(key))
     if key.1 != @here.course or not heard.has(word) {
@@ -291,7 +315,7 @@ fn Observer.check_cards(self, before: State, action: Action, typed: [Text]) {
 }
 
 fn Observer.read_outline(edit self, line: Str) {
-  heard = texts[@here.sentence].words().list()
+  heard = @here.text.words().list()
   outline = line.words().map(word => Text(word))
   @here.stage = :correcting
   @here.hidden = []
@@ -322,17 +346,23 @@ fn Observer.read_line(edit self, line: Str) {
     expect line == "REST due={@count_due()} until={@here.day_ends}"
   }
 
-  if line.starts_with("DONE ") { @close() }
+  if line.starts_with("DONE ") {
+    expect line == "DONE s{@here.sentence} {@here.text}"
+    @close()
+  }
+
   match line.words().list() {
-    ["LISTEN", id, _, _, new] => {
+    ["LISTEN", id, words, _, new] => {
       @here.sentence = id[1..].to_int() else panic("that isn't a sentence's id")
+      @here.text = @here.texts[@here.sentence]
       @here.stage = :listening
-      unmet = @count_unmet(@here.sentence)
-      expect unmet <= @here.allowance and new == "new={unmet}" and @has_room_for(@here.sentence)
+      expect words == "words={@here.text.words().count()}"
+      unmet = @count_unmet(@here.text)
+      expect unmet <= @here.allowance and new == "new={unmet}" and @has_room_for(@here.text)
     }
     ["WORD", position, _, typed] => {
       at = position.to_int() else panic("that isn't a position")
-      if texts[@here.sentence].words().get(at - 1) == typed { @last_shown[typed] = @now }
+      if @here.text.words().get(at - 1) == typed { @last_shown[typed] = @now }
     }
     ["WORD" | "EXTRA", ..] => {}
     else => for word in sentences.split(line) { @last_shown[word.key] = @now }
@@ -342,7 +372,7 @@ fn Observer.read_line(edit self, line: Str) {
 fn Observer.act(edit self, action: Action) {
   (before, is_backward) = (copy self, Sim.below(5) == 0)
   retypes_part = action is :fix and Sim.below(4) > 0
-  var typed = sloppy(if retypes_part { @here.bracketed.join(" ") } else { texts[@here.sentence] })
+  var typed = sloppy(if retypes_part { @here.bracketed.join(" ") } else { @here.text })
   if is_backward { typed.reverse() }
   is_too_long = action is :fix and @here.stage is :correcting and typed.size > @here.bracketed.size
   reply = @reply_to(action, typed) catch reason {
@@ -358,7 +388,7 @@ fn Observer.act(edit self, action: Action) {
 
   if action is :answer {
     @count_answer()
-    for word in texts[@here.sentence].words() { @here.met.add(word) }
+    for word in @here.text.words() { @here.met.add(word) }
   }
 
   if action is :next { before.check_next(reply, @state, before.can_review()) }
@@ -369,7 +399,7 @@ fn Observer.act(edit self, action: Action) {
   in_place = typed.filter(word => not (is_backward and reply.contains(" swapped {word}\n")))
   @check_cards(before.state, action, in_place)
   for line in reply.lines() { @read_line(line) }
-  if action is :add_or_remove | :wait { @check_status() }
+  if action is :add_or_remove | :edit_text | :wait { @check_status() }
 }
 
 fn hold_dialogue(actions: [Action], length: Int, check: fn(Observer)) {
@@ -385,11 +415,17 @@ fn hold_dialogue(actions: [Action], length: Int, check: fn(Observer)) {
 }
 
 test "no dialogue earns a level by copying, brings too many new words or hides a review" {
-  simulate(() => hold_dialogue(Action.all.filter(action => action is not :plan), 200, _ => {}))
+  actions = Action.all.filter(action => action is not :plan | :edit_text)
+  simulate(() => hold_dialogue(actions, 200, _ => {}))
 }
 
 test "no dialogue with plans goes past one, miscounts a day or hides a review that has room" {
-  simulate(() => hold_dialogue(Action.all, 150, observer => observer.check_today()))
+  actions = Action.all.filter(action => action is not :edit_text)
+  simulate(() => hold_dialogue(actions, 150, observer => observer.check_today()))
+}
+
+test "no dialogue with edits is graded against an old text, or goes past an allowance or a plan" {
+  simulate(() => hold_dialogue(Action.all, 120, observer => observer.check_today()))
 }
 
 fn enrolled(name: Name) -> Client {
