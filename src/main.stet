@@ -43,7 +43,10 @@ fn main() {
   options = cli.read<Options>("dictation")
   staff = config.tokens_from_env("STAFF_TOKENS")
   folder: Path = options.data?.path() else "data"
-  with saved_state.Store = database.open_in(folder, saved_state.Options {}) {
+
+  // An EDIT is one change, with a row for each of however many learners have its sentence open.
+  store_options = saved_state.Options { max_change_bytes: system.no_limit }
+  with saved_state.Store = database.open_in(folder, store_options) {
     database.upkeep().run(() => run_listener(options.listen, staff))
   }
 }

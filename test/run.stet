@@ -6,8 +6,10 @@ import settings
 import tasks
 import time
 import server/listener
+import ./client {
+  ask, check, longest_sentence, start_server, timed, token, with_client, with_learner,
+}
 
-const token = "0123456789abcdef0123456789abcdef"
 const course_size = 50_000
 const uploaders = 50
 const crowd_size = 40
@@ -35,68 +37,6 @@ fn main() {
   if exec.stop(second, :term, 10s) is not :exited(0) { panic("the server didn't stop cleanly") }
 }
 
-fn start_server(port: net.Port) -> exec.Child {
-  program = Env.get("PROGRAM") else panic("PROGRAM isn't set")
-  arguments: List<Text> = [
-    "STAFF_TOKENS=eve:{token}",
-    copy Str(program),
-    "--listen",
-    "127.0.0.1:{port}",
-  ]
-  command = exec.any_program("env", arguments)
-  :started(server) = exec.start(command, exec.Start { output: :pipe, error: :inherit })
-    else panic("the server didn't start")
-  if Exec.stream(server, :output)?.next() is none { panic("the server didn't start") }
-  server
-}
-
-fn timed<E>(name: Str, work: fn() fails E) {
-  began = Clock.monotonic()
-  work()
-  Console.print("{name}: {Clock.monotonic() - began}")
-}
-
-// Sends a request, and returns the last line of its reply.
-fn ask(edit connection: listener.Connection, request: Str) -> Text {
-  connection.send("{request}\n")
-  loop {
-    line = connection.read_line(10_000).utf8_lossy()
-    if not ["WORD ", "EXTRA ", "CARD "].any(kind => line.starts_with(kind)) { return line }
-  }
-}
-
-fn check(reply: Str, prefix: Str) {
-  if not reply.starts_with(prefix) { panic("expected {prefix}, but got {reply}") }
-}
-
-fn with_client<R: Owned, E>(
-  port: net.Port,
-  greeting: Str,
-  talk: fn(edit listener.Connection) -> R fails E,
-) -> R {
-  socket = net.connect("127.0.0.1", port)
-  var connection = listener.wrap_outgoing(socket.id(), 120s)
-  check(ask(edit connection, greeting), "OK")
-  talk(edit connection)
-}
-
-fn with_learner<E>(
-  port: net.Port,
-  name: Str,
-  course: Str,
-  talk: fn(edit listener.Connection) fails E,
-) {
-  with_client(port, "STAFF {token}", staff => {
-    own_token = ask(edit staff, "ENROLL {name}").trim_prefix("OK ")
-    with_client(port, "LOGIN {name} {own_token} {course}", learner => talk(edit learner))
-  })
-}
-
-// Fifty different words of 19 bytes, from a vocabulary of 50,000.
-fn longest_sentence(number: Int) -> Text {
-  List.filled_by(50, i => "w{((number + 997 * i) % 50_000).zero_pad(18)}").join(" ") + "."
-}
-
 fn fill_course(port: net.Port) {
   _ = tasks.map_index(uploaders, first => with_client(port, "STAFF {token}", staff => {
     for number in first..course_size by uploaders {
@@ -104,11 +44,12 @@ fn fill_course(port: net.Port) {
     }
   }))
 
-  with_client(
-    port,
-    "STAFF {token}",
-    staff => check(ask(edit staff, "ADD big extra Un."), "ERR full"),
-  )
+  with_client(port, "STAFF {token}", staff => {
+    check(ask(edit staff, "ADD big extra Un."), "ERR full")
+    for number in [2, 1] {
+      check(ask(edit staff, "EDIT big s1 {longest_sentence(number)}"), "OK")
+    }
+  })
 }
 
 // Every pair of words is of about the same length, so each is compared letter by letter.
