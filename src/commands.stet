@@ -7,7 +7,7 @@ import ./plans { Plan }
 import ./progress
 import ./rejection { Rejection }
 import ./replies { Reply }
-import ./state { agree_for, Allowance, CardKey, State }
+import ./state { agree_for, Allowance, CardKey, is_up_to_date, State }
 import ./study { Proposal }
 
 pub type Command =
@@ -174,6 +174,12 @@ pub fn run(edit state: State, student: Student, command: Command, now: Moment) -
     study.is_being_corrected(state, student, exercise)
       or (state.exercises.row(own) is none
         and state.hearings.row((student.name, student.course, exercise.id))?.at == now)
+  }
+
+  // No command brings back a text that EDIT has replaced.
+  claim identical(state.sentences, (old state).sentences)
+  claim every key: (Course, SentenceId) {
+    if is_up_to_date(old state, key.0, key.1) { is_up_to_date(state, key.0, key.1) }
   }
 
   // No other open sentence changes.

@@ -1,8 +1,10 @@
 // What staff can do.
+import ./access { Student }
 import ./names { Course, Name, SentenceId }
 import ./rejection { Rejection }
 import ./sentences { Sentence }
-import ./state { Exercise, State }
+import ./state { Exercise, is_up_to_date, State }
+import ./study
 
 // Picking a sentence looks at the whole course, so this bounds that work.
 const max_sentences_per_course = 50_000
@@ -27,9 +29,65 @@ pub fn edit_sentence(
   sentence: Sentence,
   now: Moment,
 ) {
+  claim if (old state).sentences.row((course, id)) is none {
+    fails Rejection(:missing) and identical(state, old state)
+  } else {
+    succeeds
+      and identical(state.sentences.row((course, id)), some(sentence))
+      and is_up_to_date(state, course, id)
+  }
+
+  // No other sentence changes, and nor does any card, day, hearing or setting.
+  claim state.sentences.differs_only_at((old state).sentences, (course, id))
+  claim identical(state, State {
+    ..old state,
+    sentences: state.sentences,
+    exercises: state.exercises,
+  })
+
+  // Each listener gets the new text unless it outgrows their limits. No other open sentence
+  // changes.
+  claim every key: (Name, Course) {
+    if succeeds and key.1 == course and is_listening(old state, key.0, course, id) {
+      if outgrows_limits(old state, key.0, course, sentence, now) {
+        state.exercises.row(key) is none
+      } else {
+        identical(state.exercises.row(key), some(Exercise { id, sentence }))
+      }
+    } else {
+      identical(state.exercises.row(key), (old state).exercises.row(key))
+    }
+  }
+
+  // Nobody is left listening to more new words than they allow, or than their day has room for.
+  claim every student: Student {
+    if study.open_sentence_fits(old state, student) { study.open_sentence_fits(state, student) }
+  }
+
+  claim every student: Student {
+    if study.open_sentence_has_room(old state, student, now) {
+      every later: Moment {
+        later < now or study.open_sentence_has_room(state, student, later)
+      }
+    }
+  }
+
   if not state.sentences.has((course, id)) { fail Rejection.missing }
   state.sentences.put((course, id), sentence)
-  for name in listeners(state, course, id) {
+  names = listeners(state, course, id)
+  for name in names {
+    invariant every key: (Name, Course) {
+      if key.1 == course and is_listening(old state, key.0, course, id) and not _rest.has(key.0) {
+        if outgrows_limits(old state, key.0, course, sentence, now) {
+          state.exercises.row(key) is none
+        } else {
+          identical(state.exercises.row(key), some(Exercise { id, sentence }))
+        }
+      } else {
+        identical(state.exercises.row(key), (old state).exercises.row(key))
+      }
+    }
+
     if can_take_over(state, name, course, sentence, now) {
       state.exercises.put((name, course), Exercise { id, sentence })
     } else {
@@ -38,13 +96,37 @@ pub fn edit_sentence(
   }
 }
 
+spec fn is_listening(state: State, name: Name, course: Course, id: SentenceId) -> Bool {
+  state.exercises.row((name, course)) is some(open) and open.id == id and open.correction is none
+}
+
+// This text is over the learner's allowance, or their day has room for the open one and not for it.
+spec fn outgrows_limits(
+  state: State,
+  name: Name,
+  course: Course,
+  sentence: Sentence,
+  now: Moment,
+) -> Bool {
+  open = state.exercises.row((name, course)) else return false
+  had = open.sentence.vocabulary.count(word => state.cards.row((name, course, word)) is none)
+  new = sentence.vocabulary.count(word => state.cards.row((name, course, word)) is none)
+  if new > (state.preferences.row((name, course))?.allowance else 3) { return true }
+  plan = state.plans.row((name, course)) else return false
+  day = state.days.row((name, course)) else return had <= plan.new_words < new
+  if day.until <= now { return had <= plan.new_words < new }
+  day.sentences < plan.sentences and had <= max(plan.new_words - day.new_words, 0) < new
+}
+
 // Returns the learners who have this sentence open and unanswered.
-fn listeners(state: State, course: Course, id: SentenceId) -> List<Name> {
-  var names = List<Name>()
+fn listeners(state: State, course: Course, id: SentenceId) -> Set<Name> {
+  claim every name: Name { result.has(name) == is_listening(state, name, course, id) }
+
+  var names = Set<Name>()
   for row in state.exercises.all() {
     open = row.value()
     if open.id == id and open.correction is none and row.key().1 == course {
-      names.push(row.key().0)
+      names.add(row.key().0)
     }
   }
 
