@@ -58,6 +58,7 @@ A request is one line of UTF-8, of up to 2,048 bytes. A reply is any number of `
 | Staff send | To |
 |-|-|
 | `ADD course id text` | add a sentence, of up to 50 words and 1,000 bytes. A course holds 50,000. The app finds the recording by its id |
+| `EDIT course id text` | correct one's text and keep its id, even in a full course. The text follows `ADD`'s rules |
 | `REMOVE course id` | remove one |
 | `ENROLL name` | get a learner's token. Doing it again replaces the token and keeps their progress |
 
@@ -86,7 +87,9 @@ A request is one line of UTF-8, of up to 2,048 bytes. A reply is any number of `
 | `DONE id text` | The sentence is finished |
 | `ERR reason` | Nothing changed. src/rejection.stet explains each reason |
 
-`ADD` gives `ERR bad` for a sentence that has a Chinese, Japanese or Thai letter and no space between any two of its words, since its words couldn't be counted. That has two limits. A one-word sentence in those scripts is refused too. And the server trusts the spaces that staff put in, so words that they leave joined count as one against the allowance.
+`ADD` and `EDIT` give `ERR bad` for a sentence that has a Chinese, Japanese or Thai letter and no space between any two of its words, since its words couldn't be counted. That has two limits. A one-word sentence in those scripts is refused too. And the server trusts the spaces that staff put in, so words that they leave joined count as one against the allowance.
+
+`EDIT` also gives its text to anyone who has that sentence open and unanswered, with no notice. If that would take them over their allowance, or over the new words that their day has left, the sentence is withdrawn instead. Their `ANSWER` then gets `ERR stale`, and the app should send `NEXT`. Anyone who has answered it finishes with the text that they answered, and a sentence that's resting goes on resting. It's safe to send the same `EDIT` again.
 
 A learner's requests run one at a time, however many connections they have. One that has waited 30 seconds for the others gets `ERR busy`.
 
@@ -106,7 +109,7 @@ A right word is *hedged* if the word typed directly before or after it in an `AN
 
 The marks have a limit too: an exact match is always taken for the likelier story. So "il deja ete a paris" for "Il a déjà été à Paris" credits the omitted *a*, and marks *à* missed.
 
-A word that no sentence now in the course has is left out of `STATUS`, `WORDS` and `NONE`'s `due=`. It keeps its level and date, which count again once staff add a sentence that has it.
+A word that no sentence now in the course has is left out of `STATUS`, `WORDS` and `NONE`'s `due=`. It keeps its level and date, which count again once staff add or edit a sentence so that one has it.
 
 Sentences with a due word come first. Among them, each due word scores two and each new word costs one. With a plan, each due word scores two plus its *wait*, the whole 24-hour periods since its review date, and each new word costs one plus the longest wait in that sentence.
 
@@ -180,6 +183,11 @@ The proofs are about lists of words, and about what a command does to the stored
 - `NEXT` finds that it's time to `REST` exactly when the day's sentences are used up and no sentence is being corrected.
 - The line that `TODAY` gives, and `NONE`'s `needs=` and `left=`, are only tested.
 
+**Corrections by staff**
+- An `EDIT` with a valid text is accepted exactly when the course has that id, and otherwise changes nothing. It changes only that sentence, and the copies of it that are open and unanswered in that course. So it changes no level, date or day's counts, and nothing that's been answered.
+- Each of those copies gets the new text, or is withdrawn exactly if that text is over the learner's allowance or takes away its room in their day. So `EDIT` leaves nobody listening to a sentence that it has made too much for either.
+- After it, everyone who has yet to answer that sentence has the course's text, and no learner's command changes that. `ANSWER` is graded against the text that the learner has. That this survives a restart is only tested.
+
 **Other learners**
 - No learner's command changes another's rows, and no reply or rejection of it depends on them. That includes `STATUS`, `TODAY` and the sentence that `NEXT` picks. It says nothing of how long a reply takes, or of `ERR busy` and `ERR down` from a server that's overloaded or full.
 - A sign-in acts only as the learner that it names, and exactly while the hash of its token is theirs. That each connection uses its own sign-in is only tested.
@@ -194,3 +202,5 @@ The rest is only tested. That includes telling the kinds of mistake apart, count
 main.stet starts the server, talk.stet handles a connection, and protocol.stet and replies.stet read and write its lines. Every change that a learner makes goes through commands.stet. The commands are in study.stet, progress.stet, staff.stet and access.stet, and the stored tables in state.stet. They build on sentences.stet, old_sentences.stet, likeness.stet, alignment.stet, corrections.stet, cards.stet, plans.stet and picking.stet. copying.stet, privacy.stet and alignment_lemmas.stet hold only proofs.
 
 `NEXT` reads the whole course to pick a sentence, or to look for a review that could replace the open one when some word is due. A full course of the longest sentences takes it 80 to 200 ms, depending on the machine, and 500 MB of memory to hold, with the index of its words. `STATUS` looks each of the learner's words up in that index, which takes 35 ms for 50,000. `REST` doesn't read the course.
+
+`EDIT` looks through everyone's open sentences, and saves all of its copies as one change, which other changes wait for. With 30,000 of the longest sentences open, it takes 50 ms if none is the one being edited, and about a second and 500 MB more memory if all of them are.
