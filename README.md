@@ -148,12 +148,17 @@ A sentence is picked only if its new words fit both the allowance and what the d
 Once a plan or an answer has been saved, a build from before plans won't start on that data without dropping the plans and the counts.
 
 ## What's proved
-The proofs are about lists of words, and about what a command does to the stored tables and puts in its reply. Splitting text into words, cutting an attempt to fit a sentence that was stored before ‘ ´ and \` were apostrophes, drawing an outline with its blanks, and reading and writing the protocol's lines are only tested. The proofs take the store's word for its tables, and say nothing of a request that panics.
+These limits apply to all of the rules below:
+- Splitting text into words is only tested, and REVIEWS.md has text that it gets wrong. A *word* here is whatever that splitting found. Fitting an attempt to a sentence that was stored before ‘ ´ and \` were apostrophes is only tested too.
+- Reading requests, writing replies, drawing a sentence with its blanks, and the numbers in `LISTEN`, `NONE`, `REST`, `STATUS` and `TODAY` are only tested.
+- "No command" and "no other command" mean a learner's commands. All that's proved of `ADD` and `ENROLL` is under "Every change". That `ENROLL` keeps a learner's levels, allowance, plan and counts isn't proved.
+- The proofs trust the store to keep the data, and say nothing of a request that panics.
 
 **Marks**
 - A word is marked right or swapped only if the attempt has exactly that word.
-- Say that the words of the sentence that were typed are in its order. Then each of them is right, however many others were left out, misspelled or added. One that was typed as often as the sentence has it, and wasn't hedged, goes up a level, as far as 8, if it was due or new and hadn't just been shown. If it wasn't due or had just been shown, it keeps its level, and its review comes no sooner.
-- That leaves out an attempt with a swap, or with a mistake that's a word from elsewhere in the sentence. Of any attempt, it's proved that at least as many words are right or swapped as were typed in order, and that the correct words that end it are right. Which words count as swapped is only tested.
+- Every correctly typed word is marked right, however many others were left out, misspelled or added. That's proved unless the attempt has one of the sentence's words out of order or too often, as with a swap, a doubled word, or "le" for "la" in a sentence that has both.
+- In any attempt at all, the correct words that end it are right, and at least as many words are right or swapped as were typed in order. Which words count as swapped is only tested.
+- These rules are for `ANSWER`. A `FIX` is marked by the same code, but that a right one settles the part in brackets is only tested.
 
 **Copying**
 - Only `ANSWER` raises a level, and only if the learner typed that word, it was due or new, and it wasn't shown in the last hour.
@@ -162,17 +167,18 @@ The proofs are about lists of words, and about what a command does to the stored
 - `WORDS` lists no word that's due within an hour, or that an open `GAP` hides in any course.
 
 **The schedule**
-- An answer schedules each word of its sentence as the table above says, from that word's own card, its own marks, the extra words next to it and when it was last shown. Whether two spellings are close enough to hedge is only tested.
-- A word that's marked right wherever the sentence has it, with no extra word next to it, is scheduled as right whatever else was typed.
-- No command changes the card of a word outside the learner's open sentence, and `ALLOW`, `PLAN`, `SKIP` and `WORDS` change none. `STATUS` and `TODAY` only read. `NEXT` can only put a review off until an hour from now. So can `FIX` and `SHOW`, outside the part in brackets.
-- `STATUS` is worked out from exactly the learner's words that a sentence of the course has, and `WORDS` lists no others. `NONE` and `REST` have `due=0` exactly when none of them is due. The exact numbers that these lines give are only tested. `REMOVE` changes nothing but the course's sentences.
+- An answer schedules each word of its sentence as the table above says, from that word's own level and date, its own marks, the extra words next to it and when it was last shown. Whether two spellings are close enough to hedge is only tested.
+- A word that's marked right wherever the sentence has it, and isn't hedged, is scheduled as right whatever else was typed. It goes up a level, as far as 8, if it was due or new and hadn't just been shown. If not, it keeps its level, and its review comes no sooner.
+- No command changes the level or date of a word outside the learner's open sentence, and `ALLOW`, `PLAN`, `SKIP` and `WORDS` change none. `STATUS` and `TODAY` only read. `NEXT` can only put a review off until an hour from now. So can `FIX` and `SHOW`, outside the part in brackets.
+- `STATUS` is worked out from exactly the learner's words that a sentence of the course has, and `WORDS` lists no others. That `NONE` and `REST` report the same due words is only tested.
+- `REMOVE` changes no learner's progress or open sentence. That it removes just the sentence that was named is only tested.
 
 **Sentences**
 - `ALLOW` saves the number that was sent, and no other command changes it. It leaves no unanswered sentence open that has more new words than that, and no other command opens one. `LISTEN` only names the open sentence.
 - `ANSWER` is accepted exactly when its sentence is open and unanswered, which it then no longer is, and the day has room for it.
 - A `FIX` is graded exactly when its sentence is being corrected and it has no more words than the brackets hold. Any other is refused, as `long` or `stale`, and changes nothing.
 - An answered sentence stays open until it's skipped, or an attempt has every word that was still to be corrected. While a sentence is open, its learner's token signs in to that course.
-- `NEXT` gives `LISTEN` with `due=0`, `NONE` or `REST` only if, when it looked, no sentence with a due word fitted the allowance and the day, apart from those heard in the last hour. That's proved of the function that looks and the one that acts. The loop that joins them, and gives `ERR busy` if things keep changing in between, is only tested.
+- `NEXT` gives `LISTEN` with `due=0`, `NONE` or `REST` only if, when it looked, no sentence with a due word fitted the allowance and the day, apart from those finished or skipped in the last hour. Looking again if things change before it acts, and giving `ERR busy` if they keep changing, are only tested. So is offering a sentence with new words when there's no review.
 - `NEXT` never replaces a sentence that's being corrected or has a due word. It replaces any other only with a review, which changes no word's schedule and makes no sentence rest. The exception is an unanswered sentence that the day has no room for.
 
 **The plan**
@@ -181,18 +187,17 @@ The proofs are about lists of words, and about what a command does to the stored
 - No answer takes a day past the plan's sentences. One that gives the learner a new word leaves the day within the plan's new words.
 - `PLAN` withdraws the open sentence exactly when it's unanswered and has no room. No command leaves one open without room, then or later, so only a clock that's set back can take its room away.
 - `NEXT` finds that it's time to `REST` exactly when the day's sentences are used up and no sentence is being corrected.
-- The line that `TODAY` gives, and `NONE`'s `needs=` and `left=`, are only tested.
 
 **Corrections by staff**
-- An `EDIT` with a valid text is accepted exactly when the course has that id, and otherwise changes nothing. It changes only that sentence, and the copies of it that are open and unanswered in that course. So it changes no level, date or day's counts, and nothing that's been answered.
-- Each of those copies gets the new text, or is withdrawn exactly if that text is over the learner's allowance or takes away its room in their day. So `EDIT` leaves nobody listening to a sentence that it has made too much for either.
+- An `EDIT` with a valid text is accepted exactly when the course has that id, and otherwise changes nothing. It changes only that sentence, in the course and for those who have it open and unanswered. So it changes no level, date or day's counts, and nothing that's been answered.
+- Each of those learners gets the new text, unless it's over their allowance or takes away the sentence's room in their day. Then their sentence is withdrawn.
 - After it, everyone who has yet to answer that sentence has the course's text, and no learner's command changes that. `ANSWER` is graded against the text that the learner has. That this survives a restart is only tested.
 
 **Other learners**
-- No learner's command changes another's rows, and no reply or rejection of it depends on them. That includes `STATUS`, `TODAY` and the sentence that `NEXT` picks. It says nothing of how long a reply takes, or of `ERR busy` and `ERR down` from a server that's overloaded or full.
+- No learner's command changes another's progress or settings, and no reply or rejection of it depends on them. That includes `STATUS`, `TODAY` and the sentence that `NEXT` picks. It says nothing of how long a reply takes, or of `ERR busy` and `ERR down` from a server that's overloaded or full.
 - A sign-in acts only as the learner that it names, and exactly while the hash of its token is theirs. That each connection uses its own sign-in is only tested.
 
-**Every change,** including those by staff, is proved to keep these rules, which are also checked before it's saved. A level only rises at a first attempt, for a word that's due or new and wasn't just shown. No card is removed, or moved to within an hour. No record that a word was shown is removed, or set to any time but the server's clock. No answered sentence is withdrawn or made unanswered.
+**Every change,** including those by staff, is proved to keep these rules, which are also checked before it's saved. A level only rises at a first attempt, for a word that's due or new and wasn't just shown. No word is removed from a learner's schedule, or has its review moved to within an hour. No record that a word was shown is removed, or set to any time but the server's clock. No answered sentence is withdrawn or made unanswered.
 
 One rule is only checked at run time: no change adds more words than the learner allows.
 
