@@ -8,8 +8,8 @@ import ./progress { Cursor }
 import ./rejection { Rejection }
 import ./replies { Listing, Reply }
 import ./sentences { Sentence }
-import ./state { agree_for, State }
-import ./study
+import ./state { agree_for, CardKey, HearingKey, State }
+import ./study { Proposal }
 
 type Outcome = replied(Reply) | rejected(Rejection)
 
@@ -31,6 +31,19 @@ pub fn command_is_private(
   proved require agree_for(a, b, student.name)
   claim result
 
+  // Each of these four is too much for a search that has the other commands in view.
+  if command is :next(proposal) {
+    return next_is_private(edit a, edit b, student, proposal, now)
+  }
+
+  if command is :answer(id, typed) {
+    return answer_is_private(edit a, edit b, student, id, typed, now)
+  }
+
+  if command is :fix(id, typed) {
+    return fix_is_private(edit a, edit b, student, id, typed, now)
+  }
+
   if command is :show(id) { return show_is_private(edit a, edit b, student, id, now) }
   prove every sentence: Sentence {
     study.count_new(a, student, sentence) == study.count_new(b, student, sentence)
@@ -44,18 +57,92 @@ pub fn command_is_private(
     same_page(old a, old b, student, (student.name, student.course, after), now, x, y)
   }
 
-  // Each command has a step of its own, since all of them are too much for one search.
+  // A step for each keeps the search short.
   prove if command is :allow(_) { identical(first, second) and agree_for(a, b, student.name) }
   prove if command is :plan(_) { identical(first, second) and agree_for(a, b, student.name) }
-  prove if command is :next(_) { identical(first, second) and agree_for(a, b, student.name) }
-  prove if command is :answer(_, _) { identical(first, second) and agree_for(a, b, student.name) }
-  prove if command is :fix(_, _) { identical(first, second) and agree_for(a, b, student.name) }
   prove if command is :skip(_) { identical(first, second) and agree_for(a, b, student.name) }
   prove if command is :words(_) { identical(first, second) and agree_for(a, b, student.name) }
   proof_only(identical(first, second) and agree_for(a, b, student.name))
 }
 
-// SHOW is too much for a search that has the other commands in view.
+fn next_is_private(
+  edit a: State,
+  edit b: State,
+  student: Student,
+  proposal: Proposal,
+  now: Moment,
+) -> ProofOnly<Bool> fails nothing {
+  proved require agree_for(a, b, student.name)
+  claim result
+
+  prove every sentence: Sentence {
+    study.count_new(a, student, sentence) == study.count_new(b, student, sentence)
+      and study.count_due(a, student, sentence, now) == study.count_due(b, student, sentence, now)
+  }
+
+  first = outcome_of(edit a, student, :next(proposal), now)
+  second = outcome_of(edit b, student, :next(proposal), now)
+  prove identical(first, second)
+  prove agree_for(a, b, student.name)
+  proof_only(identical(first, second) and agree_for(a, b, student.name))
+}
+
+fn answer_is_private(
+  edit a: State,
+  edit b: State,
+  student: Student,
+  id: SentenceId,
+  typed: List<Text>,
+  now: Moment,
+) -> ProofOnly<Bool> fails nothing {
+  proved require agree_for(a, b, student.name)
+  claim result
+
+  prove every sentence: Sentence {
+    study.count_new(a, student, sentence) == study.count_new(b, student, sentence)
+      and study.count_due(a, student, sentence, now) == study.count_due(b, student, sentence, now)
+  }
+
+  first = outcome_of(edit a, student, :answer(id, typed), now)
+  second = outcome_of(edit b, student, :answer(id, typed), now)
+  prove identical(first, second)
+  prove agree_for(a, b, student.name)
+  proof_only(identical(first, second) and agree_for(a, b, student.name))
+}
+
+fn fix_is_private(
+  edit a: State,
+  edit b: State,
+  student: Student,
+  id: SentenceId,
+  typed: List<Text>,
+  now: Moment,
+) -> ProofOnly<Bool> fails nothing {
+  proved require agree_for(a, b, student.name)
+  claim result
+
+  spec own = (student.name, student.course)
+  prove identical(a.exercises.row(own), b.exercises.row(own))
+  first = outcome_of(edit a, student, :fix(id, typed), now)
+  second = outcome_of(edit b, student, :fix(id, typed), now)
+  prove identical(first, second)
+  prove identical(a.exercises.row(own), b.exercises.row(own))
+  prove every key: CardKey {
+    key.0 != student.name or a.cards.row(key) == b.cards.row(key)
+  }
+
+  prove every key: HearingKey {
+    key.0 != student.name or a.hearings.row(key) == b.hearings.row(key)
+  }
+
+  prove every key: (Name, Text) {
+    key.0 != student.name or a.sightings.row(key) == b.sightings.row(key)
+  }
+
+  prove agree_for(a, b, student.name)
+  proof_only(identical(first, second) and agree_for(a, b, student.name))
+}
+
 fn show_is_private(
   edit a: State,
   edit b: State,
@@ -66,9 +153,24 @@ fn show_is_private(
   proved require agree_for(a, b, student.name)
   claim result
 
+  spec own = (student.name, student.course)
+  prove identical(a.exercises.row(own), b.exercises.row(own))
   first = outcome_of(edit a, student, :show(id), now)
   second = outcome_of(edit b, student, :show(id), now)
   prove identical(first, second)
+  prove identical(a.exercises.row(own), b.exercises.row(own))
+  prove every key: CardKey {
+    key.0 != student.name or a.cards.row(key) == b.cards.row(key)
+  }
+
+  prove every key: HearingKey {
+    key.0 != student.name or a.hearings.row(key) == b.hearings.row(key)
+  }
+
+  prove every key: (Name, Text) {
+    key.0 != student.name or a.sightings.row(key) == b.sightings.row(key)
+  }
+
   prove agree_for(a, b, student.name)
   proof_only(identical(first, second) and agree_for(a, b, student.name))
 }
