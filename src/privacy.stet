@@ -61,7 +61,6 @@ pub fn command_is_private(
   prove if command is :allow(_) { identical(first, second) and agree_for(a, b, student.name) }
   prove if command is :plan(_) { identical(first, second) and agree_for(a, b, student.name) }
   prove if command is :skip(_) { identical(first, second) and agree_for(a, b, student.name) }
-  prove if command is :words(_) { identical(first, second) and agree_for(a, b, student.name) }
   proof_only(identical(first, second) and agree_for(a, b, student.name))
 }
 
