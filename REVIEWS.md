@@ -41,3 +41,39 @@ Each was seen, and could hurt a learner. All but the first follow a rule or a li
 7. **One space lets a Chinese or Thai sentence past the allowance.** "我喜欢猫， 他喜欢狗。" and "ฉันชอบแมวมาก เขาชอบหมา" each count as two words. Thai normally has a space between clauses.
 8. **Marks that only help a reader have to be typed.** "она дома" for "Она́ до́ма" gets `accent` twice, as does plain Arabic or Hebrew for text with vowel points.
 9. **With a plan, waiting lowers the score of any sentence with more new words than due ones.** NOTES.md says so only of one with a single due word. One with three due words and four new ones beat one with one of each on the day that they fell due, and lost to it three days later.
+
+## 9 January 2027, a second review, at 11d9728
+
+### What was tried
+This looked where the review above didn't, and leaves its findings as they are.
+- Word order: 673 attempts at four sentences, with every move of one word and every trade of two, alone and with each other word left out. Also several slips together, corrections made piece by piece, and random Unicode text from `ADD` through to `DONE`.
+- Upgrades: data and open gaps saved by the builds of 3bbf7d6, 845fbcc and 30ac5ae. Every gap could be finished, and each old build then refused the new data and left it usable.
+- 16 stops, by four signals, while 24 learners sent about 48,000 answers. No confirmed answer was lost, and none that got `ERR busy` was saved.
+- Connections: 50,000 `ADD`s sent without waiting, twice over, a client that never reads, a half-closed one, CRLF, and paging through 8,802 words.
+- With the real main on a simulated clock: 120 days on a plan, and 20 days in two courses.
+
+### Bugs, worst first
+In each, the course has only `s1`, and the learner has all of its words due at level 5 and has sent `NEXT`. A new learner who sends `ALLOW 50` gets the same marks.
+
+**1. Between two words that trade places, one omission gets the correct word after it marked wrong.**
+- Input: `s1` is "Paul a vu Marie.". The learner trades the names and leaves out *a*: `ANSWER s1 marie vu paul`.
+- Right answer: *paul* and *marie* swapped, *a* missed, and *vu* right, at level 6. SPEC.md and rule 1 say that an omission never costs the correct words after it. *vu* is right with either mistake alone, in "marie a vu paul" and in "paul vu marie".
+- What it did: `WORD 3 swapped vu`, and *vu* fell to level 4. It also gave `WORD 4 right marie` for the last word, which was typed first, and raised that to 6.
+
+**2. When two words trade places around a third, that one is marked swapped too.**
+- Input: `s1` is "Un film noir et blanc.", and the learner sends `ANSWER s1 un film blanc et noir`.
+- Right answer: *noir* and *blanc* swapped, and *et* right, at level 6. It's the fourth word, was typed fourth, and traded places with nothing. Rule 5 says that a mistake in another word doesn't touch it. With two or more words between the pair, those were right in all 20 attempts.
+- What it did: `WORD 4 swapped et`, and a gap of three words. *et* fell to level 4, due in 20 hours rather than 64 days, and to 0 after `SHOW s1`. All 14 attempts with one word between the pair went this way, and a `FIX` is marked the same.
+
+### For the owner to decide
+Each was seen, and could hurt a learner.
+
+1. **A word that two courses share can stay at level 0 for good in one of them.** A learner did French and then Spanish each day, and both have *la*. After 20 right answers in 20 days, the Spanish *la* hadn't risen, and "La casa." had come back every day for it. It rose on the day that Spanish came first. That follows the rule on copying.
+2. **Preferring an exact match can turn a typo into a missed word.** For "Le roi et la reine dorment.", "la roy est le reine dorment" has every word in its place, and none more than a letter off. *roi* and *et* are marked missed, and fall from level 5 to 0, while *la* is right and rises. Likewise "il à ete a paris" for "Il a été à Paris." has three wrong accents, but gets *a* swapped and *à* right.
+3. **An `ANSWER` that's sent again much later counts again,** since it names only the sentence. A phone answers "Il dort.". Two days on, a tablet gets it as a review, and the phone repeats its line, as an app might if it never saw the reply. Both words rise to level 2, and the tablet's answer gets `ERR stale`. Does rule 6 cover that?
+4. **Enrolling a second Ann gives her the first one's progress,** and shuts the first out. Staff get the same `OK` and a token whether or not the name was taken.
+5. **A Turkish word that begins with a capital I fails in lower case.** For "Işık yandı.", the correct "ışık" gets `accent`, even at `COPY`. The misspelled "işık" is right, and is what `WORDS` lists. NOTES.md gives the rule.
+6. **Leaving out an elided word loses the word after it.** "je pense il dort" for "Je pense qu'il dort." omits only *que*, and gets *qu'il* missed and `EXTRA il`. NOTES.md makes them one word.
+7. **Numbers and symbols aren't graded as they're heard.** "il a cinq ans" for "Il a 5 ans." gets a missed word. "add cup" for "Add ½ cup" and "il fait 5 degrés" for "Il fait -5 degrés." are right throughout.
+8. **More text can't be typed with plain keys,** as in bugs 1 and 3 of the review above. "1er" for "1ᵉʳ" is missed, "o'zbek" for the Uzbek "oʻzbek" (U+02BB) gets `accent`, and a Hebrew word with a geresh (U+05F3) counts as two, which fail if it's typed with '. Each fails at `COPY` too.
+9. **A sentence that was stored before ´ was an apostrophe lets a hedge through.** For "Il voit l´homme.", "il voit l'home l'homme" raises *l* and *homme*. If the sentence was added since, that answer is a slip.
