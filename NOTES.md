@@ -1,9 +1,7 @@
 # Notes
 
 ## Open questions
-SPEC.md is a brief. These were decided here, and the owner may want them otherwise.
-
-- **What if an `EDIT` gives an open sentence more new words than its learner has room for?** The ticket gives the new text to anyone who has it open and unanswered, but rules 4 and 13 come first. So if that text is over their allowance, or takes away the sentence's room in their day, it's withdrawn, as it is by `ALLOW` or `PLAN`. Their `ANSWER` gets `ERR stale`. That can happen for a one-letter correction, if they had met the typo and not the word in its place.
+There are none.
 
 ## Rules that must always hold
 1. If I leave out a word, the words that I got right after it are still marked right.
@@ -58,6 +56,7 @@ SPEC.md is a brief. These were decided here, and the owner may want them otherwi
 - `NEXT` looks for a review when it starts. One that only becomes possible while it runs, by the clock or by staff, may wait for the following `NEXT`.
 - A learner can finish a sentence that staff have removed, even the last of its course, and keeps its words. Its `LISTEN` counts them all, whether or not another sentence has them.
 - `EDIT` gives its text to everyone who has that id open and unanswered in that course, whichever text they opened, and even if the course had that text already. They get no notice. Anyone who has answered it finishes with the text that they answered.
+- Rules 4 and 13 come before that. If the edited text is over a learner's allowance, or takes away the sentence's room in their day, it's withdrawn. That can happen for a one-letter correction, if they had met the typo and not the word in its place.
 - An edited sentence is still the same sentence, so it rests out its hour. A word that it loses is treated as after `REMOVE`, and the word in its place is new to anyone who hasn't met it.
 - `EDIT` checks its text before it looks for the sentence. One that's been removed gets `ERR missing`, even if a learner still has it open.
 - Adding the same sentence under the same id again does nothing. A course exists while it has a sentence.
