@@ -1021,3 +1021,28 @@ test "whatever fails, an edit reaches the course and its listener or neither, an
     expect send("after", "ANSWER s1 il mange bien").contains("\nWORD 3 {mark} bien\n")
   })
 }
+
+test "the word between two that trade places is right, in an ANSWER or a FIX" {
+  with_sentence("Un film noir et blanc.", _ => {
+    attempt = each("ANSWER s1 un film blanc et noir", "ANSWER s1 un film\nFIX s1 blanc et noir")
+    expect send("ann", attempt).lines().last_items(4) == [
+      "WORD 3 swapped noir",
+      "WORD 4 right et",
+      "WORD 5 swapped blanc",
+      "GAP s1 at=3 words=1 tries=3 Un film [___] et ___.",
+    ]
+    expect levels("ann") == "et:{if attempt.contains("FIX") { 0 } else { 1 }} film:1 un:1"
+  })
+}
+
+test "the word between two that trade places is right after an omission too" {
+  with_sentence("Paul a vu Marie.", _ => {
+    expect send("ann", "ANSWER s1 marie vu paul").lines() == [
+      "WORD 1 swapped paul",
+      "WORD 2 missed",
+      "WORD 3 right vu",
+      "WORD 4 swapped marie",
+      "GAP s1 at=1 words=2 tries=3 [___ ___] vu ___.",
+    ]
+  })
+}
