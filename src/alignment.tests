@@ -158,3 +158,76 @@ test "an omitted word and one other mistake leave every other word right" {
     }
   }
 }
+
+// Returns the sentence's places in the order that they're typed, if two trade and one is left out.
+fn trade(size: Size, first: Size, last: Size, omitted: Size?) -> List<Size> {
+  var places: List<Size> = List.filled_by(size, i => i)
+  places.swap(first, last)
+  places.filter(i => i != omitted)
+}
+
+// Tries every trade around some word, alone and with each other word left out.
+fn for_each_trade(size: Size, check: fn(Size, Size, List<Size>)) {
+  for last in 2..size {
+    for first in 0..last - 1 {
+      check(first, last, trade(size, first, last, none))
+      for omitted in 0..size {
+        if omitted == first or omitted == last { continue }
+        if last - first == 2 and omitted == first + 1 { continue }
+        check(first, last, trade(size, first, last, omitted))
+      }
+    }
+  }
+}
+
+test "a trade costs just its two words and any that's left out, however alike the words are" {
+  for expected in all_orders(words("la là le chat chats dort")) {
+    for_each_trade(expected.size, (first, last, places) => {
+      for i, verdict in align(expected, places.map(place => expected[place])) {
+        expect (verdict.mark is :right) == (i != first and i != last and places.has(i))
+      }
+    })
+  }
+}
+
+test "a slip or an extra word in a trade costs no other word" {
+  expected = words("voici café très noir avec thé glacé")
+  for_each_trade(expected.size, (first, last, places) => {
+    typed = places.map(place => expected[place])
+    for at, place in places {
+      with_extra = typed[..at] + ["euh"] + typed[at..]
+      with_slip = typed[..at] + ["{typed[at]}x"] + typed[at + 1..]
+      attempts: List<(List<Text>, Size?)> = [(with_extra, none), (with_slip, place)]
+      for (attempt, slipped) in attempts {
+        if not places.any(i => first < i < last and i != slipped) { continue }
+        for i, verdict in align(expected, attempt) {
+          is_correct = i != first and i != last and i != slipped and places.has(i)
+          expect (verdict.mark is :right) == is_correct
+        }
+      }
+    }
+  })
+}
+
+test "a repeated word only sways a trade if it was traded, or puts more words in order" {
+  for expected in all_lists(6) {
+    for_each_trade(expected.size, (first, last, places) => {
+      typed = places.map(place => expected[place])
+      ends = [expected[first], expected[last]]
+      if ends.any(word => expected.count(it => it == word) > 1) { return }
+      if most_in_order(expected, typed) > typed.size - 2 { return }
+
+      // The mark may go to another copy of the word than the one that was meant.
+      rights = align(expected, typed).filter(verdict => verdict.mark is :right)
+      expect rights.filter_map(verdict => verdict.typed_at).map(j => typed[j])
+        == typed.filter(word => not ends.has(word))
+    })
+  }
+}
+
+test "neighbors that trade places are both swapped, whatever else moves" {
+  expect marked("un deux trois quatre", "quatre trois deux un")
+    == "un:swapped deux:swapped trois:swapped quatre:swapped"
+  expect marked("hier le chat noir dort ici", "le noir chat dort ici hier")
+    == "hier:swapped le chat:swapped noir:swapped dort ici"
+}
