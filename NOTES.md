@@ -21,6 +21,7 @@ There are none.
 15. I can always finish a sentence that I've answered, and `PLAN` and `TODAY` change no word's level or date.
 16. Once `EDIT` has got `OK`, no first attempt at that sentence is graded against an earlier text, even after a restart.
 17. `EDIT` changes no word's level or date, and no day's counts.
+18. If I trade two words, the correct words between them are still right, even if I leave out another.
 
 ## Other rules
 - Case and punctuation don't count. An apostrophe inside a word does ("l'eau" is one word), and a hyphen separates two. Each of ' ’ ʼ ‘ ´ and \` is an apostrophe.
@@ -31,7 +32,7 @@ There are none.
 - A misspelling has up to one typo from two letters on, two from five and three from eight. Anything further off is a missed word and an extra one.
 - An apostrophe or a digit counts as a letter in every rule about a word's length. So "j'a j'ai" hedges *j'ai*.
 - A word that's out of order, and wrongly accented or misspelled too, gets the mark for its accent or spelling. But if it's misspelled and has under four letters, it's missed.
-- Two neighbors that trade places are both swapped, unless a missed word is beside them. Then, as with a word that moved further, only one is.
+- Two neighbors that trade places are both swapped, unless a missed word is beside them. Then, as with a word that moved further, only one is. Two that trade places around a word that's left out are marked in that way too.
 - A `FIX` that's both stale and too long for the brackets gets `ERR stale`. One of over 100 words gets `ERR long` at any stage.
 - Extra words are reported and need no correction. One that hedges a word costs it a level even if it wasn't due or had just been shown. In a `FIX`, none costs anything.
 - If the right word is typed twice, only the copy that the marks took is checked for a hedge, and other words can sway which that is. For "Il pleut fort.", "il pleu pleut pleut fort" earns *pleut* a level, but with "euh" at the end it's hedged.

@@ -109,6 +109,8 @@ A right word is *hedged* if the word typed directly before or after it in an `AN
 
 The marks have a limit too: an exact match is always taken for the likelier story. So "il deja ete a paris" for "Il a déjà été à Paris" credits the omitted *a*, and marks *à* missed.
 
+When two words trade places, those two are wrong and the correct words between them are right, even if another is left out. A repeated word can allow a second reading, and then the one that keeps the most words in order wins. So that promise has a limit: it may not hold if the sentence repeats one of the two, or if a repeat puts more words in order than the trade does. "et chien le chat" for "Le chien et le chat" is read as a missed *le*, with *chien* out of place.
+
 A word that no sentence now in the course has is left out of `STATUS`, `WORDS` and `NONE`'s `due=`. It keeps its level and date, which count again once staff add or edit a sentence so that one has it.
 
 Sentences with a due word come first. Among them, each due word scores two and each new word costs one. With a plan, each due word scores two plus its *wait*, the whole 24-hour periods since its review date, and each new word costs one plus the longest wait in that sentence.
@@ -157,7 +159,7 @@ These limits apply to all of the rules below:
 **Marks**
 - A word is marked right or swapped only if the attempt has exactly that word.
 - Every correctly typed word is marked right, however many others were left out, misspelled or added. That's proved unless the attempt has one of the sentence's words out of order or too often, as with a swap, a doubled word, or "le" for "la" in a sentence that has both.
-- In any attempt at all, the correct words that end it are right, and at least as many words are right or swapped as were typed in order. Which words count as swapped is only tested.
+- In any attempt at all, the correct words that end it are right, and at least as many words are right or swapped as were typed in order. Which words count as swapped is only tested, and so is the rule for two words that trade places.
 - These rules are for `ANSWER`. A `FIX` is marked by the same code, but that a right one settles the part in brackets is only tested.
 
 **Copying**
@@ -204,7 +206,7 @@ One rule is only checked at run time: no change adds more words than the learner
 The rest is only tested. That includes telling the kinds of mistake apart, counting the tries at a gap, refusing a sentence with no spaces, picking the best sentence, with or without waits, staff's sign-in, two devices at once, that one learner's connections don't crowd out another learner, and that confirmed progress survives a crash.
 
 ## The code
-main.stet starts the server, talk.stet handles a connection, and protocol.stet and replies.stet read and write its lines. Every change that a learner makes goes through commands.stet. The commands are in study.stet, progress.stet, staff.stet and access.stet, and the stored tables in state.stet. They build on sentences.stet, old_sentences.stet, likeness.stet, alignment.stet, corrections.stet, cards.stet, plans.stet and picking.stet. copying.stet, privacy.stet and alignment_lemmas.stet hold only proofs.
+main.stet starts the server, talk.stet handles a connection, and protocol.stet and replies.stet read and write its lines. Every change that a learner makes goes through commands.stet. The commands are in study.stet, progress.stet, staff.stet and access.stet, and the stored tables in state.stet. They build on sentences.stet, old_sentences.stet, likeness.stet, alignment.stet, trades.stet, corrections.stet, cards.stet, plans.stet and picking.stet. copying.stet, privacy.stet and alignment_lemmas.stet hold only proofs.
 
 `NEXT` reads the whole course to pick a sentence, or to look for a review that could replace the open one when some word is due. A full course of the longest sentences takes it 80 to 200 ms, depending on the machine, and 500 MB of memory to hold, with the index of its words. `STATUS` looks each of the learner's words up in that index, which takes 35 ms for 50,000. `REST` doesn't read the course.
 

@@ -2,6 +2,7 @@
 part alignment_lemmas
 
 import ./likeness { Likeness }
+import ./trades
 
 pub type Mark = right | accent | misspelled | swapped | missed
 
@@ -305,9 +306,18 @@ fn mark_swapped_neighbors(edit verdicts: List<Verdict>) {
     // "b a" for "a b c" may also be an omitted a and a misheard c, which mustn't cost b its mark.
     // The same goes for "c b".
     if verdicts.get(i - 2)?.mark == :missed or verdicts.get(i + 1)?.mark == :missed { continue }
+    if is_between_trade(verdicts, if first.mark is :right { i - 1 } else { i }) { continue }
     verdicts[i - 1].mark = :swapped
     verdicts[i].mark = :swapped
   }
+}
+
+// Whether the words on either side of word i were each typed on the other side of it.
+fn is_between_trade(verdicts: [Verdict], i: Size) -> Bool {
+  verdicts.get(i - 1)?.typed_at is some(before)
+    and verdicts[i].typed_at is some(at)
+    and verdicts.get(i + 1)?.typed_at is some(after)
+    and after < at < before
 }
 
 type Slip = Likeness where it is :accent | :misspelled
@@ -338,8 +348,8 @@ fn mark_moved_slips(
   }
 }
 
-// Pairs words without changing their order. It finds as many right words as it can, and among the
-// ways to do that, the most near misses.
+// Pairs words without changing their order. It finds as many right words as it can. Among the ways
+// to do that, it prefers the words that others traded places around, and then near misses.
 fn align_in_order(expected: [Text], typed: [Text], pairs: [List<Likeness>]) -> List<Verdict> {
   proved require is_comparison(pairs, expected, typed)
   claim result.size == expected.size and caught_were_typed(result, expected, typed)
@@ -350,8 +360,9 @@ fn align_in_order(expected: [Text], typed: [Text], pairs: [List<Likeness>]) -> L
   claim count_rights(result) >= longest_match(expected, typed)
   claim keeps_order(result) and every verdict in result { verdict.mark is not :swapped }
 
-  best = best_scores(pairs, typed.size)
-  proof best_score_is_enough(expected, typed, pairs, best, 0, 0)
+  scores = score_all(expected, typed, pairs)
+  best = best_scores(scores, typed.size)
+  proof best_score_is_enough(expected, typed, scores, best, 0, 0)
   var verdicts = List<Verdict>(), next: Size = 0
   for i in 0..expected.size {
     invariant next <= typed.size and keeps_order(verdicts)
@@ -359,7 +370,7 @@ fn align_in_order(expected: [Text], typed: [Text], pairs: [List<Likeness>]) -> L
       if verdict.typed_at is some(j) { j < next }
     }
 
-    invariant best[0][0] <= (3 * expected.size + 1) * count_rights(verdicts) + 3 * i + best[i][next]
+    invariant best[0][0] <= (4 * expected.size + 1) * count_rights(verdicts) + 4 * i + best[i][next]
 
     // In a tie this word is the missed one, so that the words after it keep their marks.
     if best[i][next] == best[i + 1][next] {
@@ -368,7 +379,7 @@ fn align_in_order(expected: [Text], typed: [Text], pairs: [List<Likeness>]) -> L
     }
 
     spec rest = best[i][next]
-    while best[i][next] != score(pairs[i][next], expected.size) + best[i + 1][next + 1] {
+    while best[i][next] != scores[i][next] + best[i + 1][next + 1] {
       invariant next < typed.size and best[i][next] == rest and rest > best[i + 1][next]
 
       next += 1
@@ -382,14 +393,14 @@ fn align_in_order(expected: [Text], typed: [Text], pairs: [List<Likeness>]) -> L
 }
 
 // Entry [i][j] is the best score for the sentence from word i on and the attempt from word j on.
-fn best_scores(pairs: [List<Likeness>], typed_count: Size) -> List<List<Int>> {
-  proved require every row in pairs { row.size == typed_count }
-  claim is_score_table(result, pairs, typed_count)
+fn best_scores(scores: [List<Int>], typed_count: Size) -> List<List<Int>> {
+  proved require every row in scores { row.size == typed_count }
+  claim is_score_table(result, scores, typed_count)
 
-  var best = List.filled(pairs.size + 1, List.filled(typed_count + 1, 0))
-  for i in reverse 0..pairs.size {
+  var best = List.filled(scores.size + 1, List.filled(typed_count + 1, 0))
+  for i in reverse 0..scores.size {
     for j in reverse 0..typed_count {
-      paired = score(pairs[i][j], pairs.size) + best[i + 1][j + 1]
+      paired = scores[i][j] + best[i + 1][j + 1]
       best[i][j] = max(paired, max(best[i + 1][j], best[i][j + 1]))
     }
   }
@@ -397,12 +408,40 @@ fn best_scores(pairs: [List<Likeness>], typed_count: Size) -> List<List<Int>> {
   best
 }
 
-// One right word outweighs a near miss in every other word.
-table score(pair: Likeness, word_count: Size) -> Int {
-  :same       | _ => 3 * word_count + 1
-  :accent     | _ => 3
-  :misspelled | _ => 2
-  :unrelated  | _ => -1
+// Entry [i][j] is the score for pairing word i of the sentence with word j of the attempt.
+fn score_all(expected: [Text], typed: [Text], pairs: [List<Likeness>]) -> List<List<Int>> {
+  proved require is_comparison(pairs, expected, typed)
+  claim favors_rights(result, expected, typed)
+
+  places = trades.Places {
+    expected: List.filled_by(expected.size, i => expected[..i].find(expected[i]) else i),
+    typed: List.filled_by(typed.size, j => likeliest_place(expected, pairs, j)),
+  }
+
+  List.filled_by(expected.size, i => List.filled_by(typed.size, j => {
+    score(pairs[i][j], pairs[i][j] is :same and places.trade_around(i, j), expected.size)
+  }))
+}
+
+// The first word of the sentence that typed word j could stand for, if it were out of order.
+fn likeliest_place(expected: [Text], pairs: [List<Likeness>], j: Size) -> Size? {
+  for wanted in [Likeness.same, :accent, :misspelled] {
+    for i, word in expected {
+      if pairs[i][j] != wanted { continue }
+      if wanted is not :misspelled or word.char_count() >= min_letters_for_stray_typo { return i }
+    }
+  }
+
+  none
+}
+
+// One right word outweighs a near miss or a trade at every other word.
+table score(pair: Likeness, is_inside_trade: Bool, word_count: Size) -> Int {
+  :same       | true  | _ => 4 * word_count + 5
+  :same       | false | _ => 4 * word_count + 1
+  :accent     | _     | _ => 3
+  :misspelled | _     | _ => 2
+  :unrelated  | _     | _ => -1
 }
 
 table mark_for(pair: Likeness) -> Mark {

@@ -21,45 +21,52 @@ spec fn is_comparison(pairs: [List<Likeness>], expected: [Text], typed: [Text]) 
   }
 }
 
+// `scores` has an entry for any two words, with the same reward for all that are the same, and up
+// to 4 more for anything else.
+spec fn favors_rights(scores: [List<Int>], expected: [Text], typed: [Text]) -> Bool {
+  scores.size == expected.size and every i, row in scores {
+    row.size == typed.size and every j, score in row {
+      if expected[i] == typed[j] { 1 <= score - 4 * expected.size <= 5 } else { score <= 4 }
+    }
+  }
+}
+
 // Each entry of `best` is the best of pairing two words and passing over either.
-spec fn is_score_table(best: [List<Int>], pairs: [List<Likeness>], typed_count: Int) -> Bool {
-  best.size == pairs.size + 1
+spec fn is_score_table(best: [List<Int>], scores: [List<Int>], typed_count: Int) -> Bool {
+  best.size == scores.size + 1
     and (every row in best { row.size == typed_count + 1 and row[typed_count] == 0 })
-    and (every j in 0..=typed_count { best[pairs.size][j] == 0 })
-    and every i in 0..pairs.size {
-      every j in 0..typed_count { is_best_at(best, pairs, i, j) }
+    and (every j in 0..=typed_count { best[scores.size][j] == 0 })
+    and every i in 0..scores.size {
+      every j in 0..typed_count { is_best_at(best, scores, i, j) }
     }
 }
 
-spec fn is_best_at(best: [List<Int>], pairs: [List<Likeness>], i: Int, j: Int) -> Bool {
-  0 <= i < pairs.size <= 1 << 48
+spec fn is_best_at(best: [List<Int>], scores: [List<Int>], i: Int, j: Int) -> Bool {
+  0 <= i < scores.size
     and i + 1 < best.size
-    and 0 <= j < pairs[i].size
+    and 0 <= j < scores[i].size
     and j + 1 < best[i].size
     and j + 1 < best[i + 1].size
-    and best[i][j] == max(
-      score(pairs[i][j], pairs.size) + best[i + 1][j + 1],
-      max(best[i + 1][j], best[i][j + 1]),
-    )
+    and best[i][j] == max(scores[i][j] + best[i + 1][j + 1], max(best[i + 1][j], best[i][j + 1]))
 }
 
 proof fn best_score_is_enough(
   expected: [Text],
   typed: [Text],
-  pairs: [List<Likeness>],
+  scores: [List<Int>],
   best: [List<Int>],
   i: Int,
   j: Int,
 ) {
-  require is_comparison(pairs, expected, typed), is_score_table(best, pairs, typed.size)
+  require favors_rights(scores, expected, typed), is_score_table(best, scores, typed.size)
   require 0 <= i <= expected.size, 0 <= j <= typed.size
-  claim best[i][j] >= (3 * expected.size + 1) * longest_match(expected[i..], typed[j..])
+  claim best[i][j] >= (4 * expected.size + 1) * longest_match(expected[i..], typed[j..])
   decreases expected.size + typed.size - i - j
 
   if i < expected.size and j < typed.size {
-    best_score_is_enough(expected, typed, pairs, best, i + 1, j + 1)
-    best_score_is_enough(expected, typed, pairs, best, i + 1, j)
-    best_score_is_enough(expected, typed, pairs, best, i, j + 1)
+    best_score_is_enough(expected, typed, scores, best, i + 1, j + 1)
+    best_score_is_enough(expected, typed, scores, best, i + 1, j)
+    best_score_is_enough(expected, typed, scores, best, i, j + 1)
   }
 }
 
