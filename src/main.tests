@@ -1046,3 +1046,61 @@ test "the word between two that trade places is right after an omission too" {
     ]
   })
 }
+
+test "an abbreviation is one word, with or without its full stops" {
+  with_sentence("I live in the U.S.A.", _ => {
+    expect send("ann", "NEXT") == "LISTEN s1 words=5 due=0 new=5"
+    expect send("ann", "ANSWER s1 i live in the {each("USA", "u.s.a.")}")
+      .ends_with("\nWORD 5 right usa\nDONE s1 I live in the U.S.A.")
+    expect levels("ann") == "i:1 in:1 live:1 the:1 usa:1"
+  })
+}
+
+test "an abbreviation is one blank, and a FIX that spells it out is one word" {
+  with_sentence("I live in the U.S.A.", _ => {
+    expect send("ann", "ANSWER s1 i live in the")
+      .ends_with("\nGAP s1 at=5 words=1 tries=3 I live in the [___].")
+    expect send("ann", "FIX s1 {each("u s b", "uk u s a", "usa usa")}") == "ERR long"
+    expect send("ann", "FIX s1 {each("USA", "U.S.A.", "U. S. A.")}")
+      == "WORD 5 right usa\nDONE s1 I live in the U.S.A."
+  })
+}
+
+// A new learner is told that `text` has this many words, and is sent no mistake for `attempt`.
+fn expect_all_right(text: Str, words: Int, attempt: Str) {
+  with_sentence(text, _ => {
+    expect send("ann", "NEXT").starts_with("LISTEN s1 words={words} ")
+    reply = send("ann", "ANSWER s1 {attempt}")
+    expect reply.lines()[words..] == ["DONE s1 {text}"]
+  })
+}
+
+test "punctuation inside a word can be left out or put in" {
+  (text, words, attempt) = each(
+    ("I wake at 7 a.m.", 5, "i wake at 7 am"),
+    ("It costs 1,000 euros.", 4, "it costs 1000 euros"),
+    ("Vaig al col·legi.", 3, "vaig al collegi"),
+    ("Ինչպե՞ս ես։", 2, "ինչպես ես"),
+    ("I live in the USA.", 5, "i live in the U.S.A."),
+  )
+  expect_all_right(text, words, attempt)
+}
+
+test "punctuation between words can be typed with or without a space" {
+  (text, words, attempt) = each(
+    ("Il dort.", 2, "il,dort"),
+    ("Il dort.", 2, "il.dort"),
+    ("J. K. Rowling writes.", 4, "J.K. Rowling writes"),
+    ("J.K. Rowling writes.", 3, "J. K. Rowling writes"),
+    ("Il y en a. À demain.", 6, "il y en a.à demain"),
+    ("It costs 1 000 euros.", 5, "it costs 1,000 euros"),
+  )
+  expect_all_right(text, words, attempt)
+}
+
+test "a decimal comma still separates two words" {
+  with_sentence("Il pèse 3,5 kilos.", _ => {
+    expect send("ann", "NEXT").starts_with("LISTEN s1 words=5 ")
+    expect send("ann", "ANSWER s1 il pèse 35 kilos").contains("\nGAP s1 at=3 words=2 ")
+  })
+}

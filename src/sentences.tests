@@ -96,10 +96,18 @@ test "a sentence in a script that runs its words together needs a space between 
   }
 }
 
+// Splits a text as it was before any punctuation but an apostrophe could be inside a word, by
+// putting other punctuation of the same size in its place.
+fn split_at_every_mark(text: Str) -> List<Word> {
+  var plain = text.replace(".", ";").replace(",", ";")
+  for mark in ["·", "՞", "՜", "՛"] { plain = plain.replace(mark, "«") }
+  split(plain)
+}
+
 // The tests of old_sentences.stet are here, since no other module can build such a sentence. This
-// splits the text as if the last three apostrophes were other punctuation of the same size.
+// one is from before the last three apostrophes, too.
 fn old_sentence(text: Str) -> Sentence {
-  words = split(text.replace("‘", "“").replace("´", "«").replace("`", ","))
+  words = split_at_every_mark(text.replace("‘", "“").replace("´", "«").replace("`", ","))
   Sentence { text, words, vocabulary: Set.of(words.map(word => word.key)).keys() }
 }
 
@@ -170,4 +178,10 @@ test "any old sentence is right as it's written, and so is each of its parts" {
       }
     }
   }
+}
+
+test "an old sentence keeps the words of an abbreviation, which is right without its full stops" {
+  var state = listening_to_old("I live in the U.S.A.")
+  expect send(edit state, "ANSWER s1 i live in the {each("USA", "U.S.A.", "u s a")}").lines()[4..]
+    == ["WORD 5 right u", "WORD 6 right s", "WORD 7 right a", "DONE s1 I live in the U.S.A."]
 }
