@@ -1,3 +1,4 @@
+import ./alignment
 import ./commands
 import ./corrections { Part }
 import ./fixtures { ann, start, state_with }
@@ -71,6 +72,32 @@ test "the shape of an apostrophe never changes a text's words" {
   apostrophe = apostrophes[each(0..apostrophes.size)]
   for text in all_texts(["'", "’", "a", "Σ", " ", "\u{301}", "\u{ad}"], 5) {
     expect keys(text.replace("'", apostrophe)) == keys(text)
+  }
+}
+
+// README.md's list of the punctuation that's inside a word, for text whose accents are composed.
+fn is_listed_as_inner(chars: [Char], at: Size) -> Bool {
+  around = List.filled_by(7, i => chars.get(at + i - 2) else ' ')
+  shape = around.map(c => if unicode.is_letter(c) { 'L' } else if c.is_digit() { '9' } else { ' ' })
+  match (around[2], shape) {
+    ('.', [before, 'L', _, 'L', after, ..]) => before != 'L' and after != 'L'
+    ('.' | ',', [_, '9', _, '9', '9', '9', after]) => after != '9'
+    ('·' | '՞' | '՜' | '՛', [_, 'L', _, 'L', ..]) => true
+    else => false
+  }
+}
+
+test "just the listed punctuation is inside a word, and isn't part of its spelling" {
+  mark = each(",", "·", "՞", "՜", "՛", "-", "։")
+  for text in all_texts(["a", "e\u{301}", "1", "00", ".", mark, " "], 5) {
+    chars = unicode.nfc(text).char_list()
+    var plain = ""
+    for at, c in chars {
+      if is_listed_as_inner(chars, at) { continue }
+      plain.push_char(if unicode.is_letter(c) or c.is_digit() { c } else { ' ' })
+    }
+
+    expect keys(text) == plain.words().list().join("|")
   }
 }
 
@@ -165,16 +192,20 @@ test "an old sentence's brackets hold as many words as they say" {
   expect send(edit state, "FIX s1 l´eau").ends_with("\nDONE s1 Je bois de l´eau.")
 }
 
+// Returns the words that an attempt is graded as.
+fn fitted(attempt: Str, sentence: Sentence, part: Part? = none) -> List<Text> {
+  old_sentences.cut_to_fit(parse_attempt(attempt), sentence, part)
+}
+
 test "any old sentence is right as it's written, and so is each of its parts" {
   for text in all_texts(["a", "AΣ", "'", "´", "‘a", "`\u{301}", " a'a ", " a´a "], 4) {
     sentence = old_sentence(text)
     if sentence.words.is_empty() { continue }
-    expect old_sentences.cut_to_fit(parse_attempt(text), sentence, none) == sentence.keys()
+    expect fitted(text, sentence) == sentence.keys()
     for first in 0..sentence.words.size {
       for end in first + 1..=sentence.words.size {
-        typed = parse_attempt(text[sentence.words[first].start..sentence.words[end - 1].end])
-        expect old_sentences.cut_to_fit(typed, sentence, Part { first, end })
-          == sentence.keys()[first..end]
+        typed = text[sentence.words[first].start..sentence.words[end - 1].end]
+        expect fitted(typed, sentence, Part { first, end }) == sentence.keys()[first..end]
       }
     }
   }
@@ -184,4 +215,67 @@ test "an old sentence keeps the words of an abbreviation, which is right without
   var state = listening_to_old("I live in the U.S.A.")
   expect send(edit state, "ANSWER s1 i live in the {each("USA", "U.S.A.", "u s a")}").lines()[4..]
     == ["WORD 5 right u", "WORD 6 right s", "WORD 7 right a", "DONE s1 I live in the U.S.A."]
+}
+
+// Returns every way to write these words with one of the separators between each two.
+fn all_spacings(words: [Str], separators: [Str]) -> List<Text> {
+  if words.size == 1 { return [words[0]] }
+  all_spacings(words[1..], separators).flat_map(rest => separators.map(it => words[0] + it + rest))
+}
+
+test "the right letters and digits are right, wherever either text has a mark or a space" {
+  for line in all_texts(["a ", "Σ ", "aς ", "000 "], 4) {
+    if line.is_empty() { continue }
+    texts = all_spacings(line.words().list(), [" ", ".", "·"])
+    for text in texts {
+      for sentence in [Sentence.parse(text), old_sentence(text)] {
+        for attempt in texts + [keys(text).replace("|", " ")] {
+          expect fitted(attempt, sentence) == sentence.keys()
+        }
+      }
+    }
+  }
+}
+
+test "however its words are punctuated and whichever are left out, those that are typed are right" {
+  // Each has a sentence's text, and the ways to type it.
+  phrases: List<(Text, List<Text>)> = [
+    ("J. K.", ["j k", "J.K."]),
+    ("a", ["a"]),
+    ("l'U.R.S.S.", ["l'urss", "l'u.r.s.s.", "l'u. r.s. s."]),
+    ("1,000", ["1000", "1.000", "1 000"]),
+    ("am", ["am", "a.m."]),
+    ("l´col·legi", ["l'collegi", "l´col·legi", "l'col legi"]),
+  ]
+  var attempts: List<(Text, Text)> = [("", "")]
+  for (text, ways) in phrases {
+    attempts += attempts.flat_map(it => ways.map(way => ("{it.0} {text}", "{it.1} {way}")))
+  }
+
+  (text, is_old) = (phrases.map(it => it.0).join(" "), each(false, true))
+  sentence = if is_old { old_sentence(text) } else { Sentence.parse(text) }
+  for (kept, attempt) in attempts {
+    typed = fitted(attempt, sentence)
+    expect typed.size == (if is_old { old_sentence(kept).words } else { split(kept) }).size
+    expect alignment.align(sentence.keys(), typed).count(it => it.mark is :right) == typed.size
+  }
+}
+
+test "a mistake beside a mark costs no other word, and a longer word isn't right for its start" {
+  for (sentence, attempt, words) in [
+    (Sentence.parse("J. K. Rowling"), "J.X. Rowling", "j x rowling"),
+    (Sentence.parse("J. R. R. Tolkien"), "J.R. Tolkien", "j r tolkien"),
+    (Sentence.parse("J. K. writes good books"), "writes good books J.K.", "writes good books j k"),
+    (Sentence.parse("U.S.A. and Canada"), "Canada and U. S. A.", "canada and usa"),
+    (Sentence.parse("The U.S.A. is a state"), "the U.S.B. is state", "the usb is state"),
+    (Sentence.parse("It costs 1 euro"), "it costs 1,000 euro", "it costs 1000 euro"),
+    (Sentence.parse("It costs 1,000"), "it costs 1,000,000", "it costs 1000000"),
+    (Sentence.parse("J. K. Rowling"), "JK Rowling", "jk rowling"),
+    (Sentence.parse("The USA"), "the U. S. A.", "the u s a"),
+    (old_sentence("The U.S.A."), "the U.S.B.", "the u s b"),
+    (old_sentence("The U.S.A."), "the S.A.", "the s a"),
+    (old_sentence("De l'U.R.S.S."), "de l'U.R.S.", "de l'u r s"),
+  ] {
+    expect fitted(attempt, sentence).join(" ") == words
+  }
 }
