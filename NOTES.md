@@ -1,7 +1,9 @@
 # Notes
 
 ## Open questions
-There are none.
+SPEC.md is a brief. This was decided here, and the owner may want it otherwise.
+
+- **Is an attempt "right throughout" if it has an `EXTRA`?** The ticket keeps such attempts right, and that's taken to mean those with no mistake at all. So "1,000,000" for "1,000" and "U.S.A." for "U.S." are wrong, since each is one word and rule 2 applies, though they used to end in `DONE` with an `EXTRA`. An extra word that has a space before it is still free.
 
 ## Rules that must always hold
 1. If I leave out a word, the words that I got right after it are still marked right.
@@ -25,7 +27,9 @@ There are none.
 
 ## Other rules
 - Case and punctuation don't count. An apostrophe inside a word does ("l'eau" is one word), and a hyphen separates two. Each of ' ’ ʼ ‘ ´ and \` is an apostrophe.
-- A sentence that was stored before the last three were apostrophes keeps its words, so its "l´eau" is *l* and *eau*, whose cards and showings have nothing to do with *l'eau*'s. An attempt is cut to match, whichever apostrophe it has, and a `FIX` is counted after that. To join the words, staff send its text in an `EDIT`, or remove it and add it again.
+- Where an attempt has a space for the sentence's inner punctuation, or the other way round, it's read in whichever way makes the most words right, and a `FIX` is counted after that. So "J. K." is one word in a `FIX` for "J.K.". A typed word is only cut if each of its pieces is a word of the sentence or takes the place of one, as in "J.X." for "J. K.". "JK" for "J. K." is wrong, and so is "U. S. A." for "USA".
+- A word is known by its spelling without that punctuation, so "a.m." and "am" share a card.
+- A sentence that was stored under earlier rules keeps its words. So its "U.S.A." may be *u*, *s* and *a*, and its "l´eau" *l* and *eau*, whose cards and showings have nothing to do with *usa*'s or *l'eau*'s. An attempt is cut to match, however it's punctuated, and a `FIX` is counted after that. To join the words, staff send its text in an `EDIT`, or remove it and add it again.
 - Words are found by spaces and punctuation, so an attempt in Chinese, Japanese or Thai needs the sentence's spaces. One space between two words, of any width, is enough for `ADD` and `EDIT`. A sentence that was stored with none stays, but sending that text again gets `ERR bad`.
 - Case follows no one language, so a Turkish capital I is taken for i and not ı.
 - A plain spelling of œ, ß or ł is a wrong accent.

@@ -87,6 +87,13 @@ A request is one line of UTF-8, of up to 2,048 bytes. A reply is any number of `
 | `DONE id text` | The sentence is finished |
 | `ERR reason` | Nothing changed. src/rejection.stet explains each reason |
 
+Besides an apostrophe, this punctuation is inside a word, where it neither ends the word nor counts in its spelling:
+- a full stop directly between two letters that each touch no other letter, as in "U.S.A." and "a.m."
+- a comma or full stop directly between a digit and exactly three digits, as in "1,000"
+- a middle dot (·), or an Armenian ՞ ՜ or ՛, directly between two letters, as in "col·legi".
+
+An attempt may leave it out or put a space in its place, and "J.K." is right for "J. K." too. All other punctuation separates words, and that's the limit: "Ph.D.", "3,5" and "e-mail" are two words each, so "PhD", "35" and "email" are wrong for them. A sentence that was stored before these rules keeps its words until it's edited, and takes the same answers.
+
 `ADD` and `EDIT` give `ERR bad` for a sentence that has a Chinese, Japanese or Thai letter and no space between any two of its words, since its words couldn't be counted. That has two limits. A one-word sentence in those scripts is refused too. And the server trusts the spaces that staff put in, so words that they leave joined count as one against the allowance.
 
 `EDIT` also gives its text to anyone who has that sentence open and unanswered, with no notice. If that would take them over their allowance, or over the new words that their day has left, the sentence is withdrawn instead. Their `ANSWER` then gets `ERR stale`, and the app should send `NEXT`. Anyone who has answered it finishes with the text that they answered, and a sentence that's resting goes on resting. It's safe to send the same `EDIT` again.
@@ -151,7 +158,7 @@ Once a plan or an answer has been saved, a build from before plans won't start o
 
 ## What's proved
 These limits apply to all of the rules below:
-- Splitting text into words is only tested, and REVIEWS.md has text that it gets wrong. A *word* here is whatever that splitting found. Fitting an attempt to a sentence that was stored before ‘ ´ and \` were apostrophes is only tested too.
+- Splitting text into words is only tested, and REVIEWS.md has text that it gets wrong. A *word* here is whatever that splitting found. Fitting an attempt to the sentence's words is only tested too, where either has punctuation inside a word or the sentence was stored under earlier rules. An *attempt* here is what that fitting gave.
 - Reading requests, writing replies, drawing a sentence with its blanks, and the numbers in `LISTEN`, `NONE`, `REST`, `STATUS` and `TODAY` are only tested.
 - "No command" and "no other command" mean a learner's commands. All that's proved of `ADD` and `ENROLL` is under "Every change". That `ENROLL` keeps a learner's levels, allowance, plan and counts isn't proved.
 - The proofs trust the store to keep the data, and say nothing of a request that panics.
@@ -206,7 +213,7 @@ One rule is only checked at run time: no change adds more words than the learner
 The rest is only tested. That includes telling the kinds of mistake apart, counting the tries at a gap, refusing a sentence with no spaces, picking the best sentence, with or without waits, staff's sign-in, two devices at once, that one learner's connections don't crowd out another learner, and that confirmed progress survives a crash.
 
 ## The code
-main.stet starts the server, talk.stet handles a connection, and protocol.stet and replies.stet read and write its lines. Every change that a learner makes goes through commands.stet. The commands are in study.stet, progress.stet, staff.stet and access.stet, and the stored tables in state.stet. They build on sentences.stet, old_sentences.stet, likeness.stet, alignment.stet, trades.stet, corrections.stet, cards.stet, plans.stet and picking.stet. copying.stet, privacy.stet and alignment_lemmas.stet hold only proofs.
+main.stet starts the server, talk.stet handles a connection, and protocol.stet and replies.stet read and write its lines. attempts.stet fits what a learner typed to their sentence, with spacing.stet and old_sentences.stet, and every change that they make goes through commands.stet. The commands are in study.stet, progress.stet, staff.stet and access.stet, and the stored tables in state.stet. They build on sentences.stet, likeness.stet, alignment.stet, trades.stet, corrections.stet, cards.stet, plans.stet and picking.stet. copying.stet, privacy.stet and alignment_lemmas.stet hold only proofs.
 
 `NEXT` reads the whole course to pick a sentence, or to look for a review that could replace the open one when some word is due. A full course of the longest sentences takes it 80 to 200 ms, depending on the machine, and 500 MB of memory to hold, with the index of its words. `STATUS` looks each of the learner's words up in that index, which takes 35 ms for 50,000. `REST` doesn't read the course.
 

@@ -1,65 +1,51 @@
-// A sentence that was stored before ‘, ´ and ` were apostrophes keeps its words, along with their
-// cards and any correction. So its "l´eau" is l and eau, and an attempt has to be cut there too.
-import ./access { Student }
+// A sentence that was stored under earlier rules keeps its words, along with their cards and any
+// correction. So its "l´eau" may be l and eau, and its "U.S.A." three words, and an attempt has to
+// be cut there too.
 import ./alignment
-import ./commands { Command }
-import ./corrections { Part }
-import ./sentences { Sentence }
-import ./state { State }
+import ./sentences { Sentence, Spelling }
 
 // One word as an attempt has it, and the keys of the words that it's stored as.
-data Spelling { key: Text, stored: List<Text> }
+data Whole { key: Text, stored: List<Text> }
 
-fn Spelling.is_cut(self) -> Bool { @stored.size > 1 }
+fn Whole.is_cut(self) -> Bool { @stored.size > 1 }
 
-// Returns the command with its attempt, if it has one, in the words of the learner's open sentence.
-pub fn adapt(state: State, student: Student, command: Command) -> Command {
-  // The sentences that ADD stores now, and nearly all older ones, take an attempt as it is.
-  claim identical(result, command)
-    or (state.exercises.row((student.name, student.course)) is some(open)
-      and open.sentence.words != sentences.split(open.sentence.text))
-
-  :answer(id, typed) | :fix(id, typed) = command else return command
-  open = state.exercises.get((student.name, student.course)) else return command
-  if open.sentence.words == sentences.split(open.sentence.text) { return command }
-  words = cut_to_fit(typed, open.sentence, open.correction?.part())
-  if command is :answer(_, _) { :answer(id, words) } else { :fix(id, words) }
-}
-
-// Returns an attempt at `part`, or else at the whole sentence, in the sentence's own words.
-pub fn cut_to_fit(typed: [Text], sentence: Sentence, part: Part?) -> List<Text> {
+// Returns an attempt at these bytes of the sentence in the words that they're stored as.
+pub fn cut_to_fit(typed: [Spelling], sentence: Sentence, start: Size, end: Size) -> List<Text> {
   // A sentence may have both l'eau and l´eau, so only its place says which a word stands for.
-  spellings = spellings_in(sentence, part)
-  verdicts = alignment.align(spellings.map(spelling => spelling.key), typed)
-  var meant: List<Spelling?> = List.filled(typed.size, none), misses_cut_word = false
+  wholes = wholes_in(sentence, start, end)
+  verdicts = alignment.align(wholes.map(whole => whole.key), typed.map(word => word.key))
+  var meant: List<Whole?> = List.filled(typed.size, none), misses_cut_word = false
   for i, verdict in verdicts {
     if verdict.typed_at is some(j) {
-      meant[j] = spellings[i]
-    } else if spellings[i].is_cut() {
+      meant[j] = wholes[i]
+    } else if wholes[i].is_cut() {
       misses_cut_word = true
     }
   }
 
   var words = List<Text>()
   for j, word in typed {
-    if meant[j] is some(spelling) and spelling.key == word {
-      words.extend(spelling.stored)
-    } else if (meant[j]?.is_cut() else misses_cut_word) and not sentence.vocabulary.has(word) {
-      // A mistake on one side of the apostrophe mustn't cost the word on the other.
-      for piece in word.replace("'", " ").words() { words.push(piece) }
+    if meant[j] is some(whole) and whole.key == word.key {
+      words.extend(whole.stored)
+    } else if (meant[j]?.is_cut() else misses_cut_word) and not sentence.vocabulary.has(word.key) {
+      // A mistake on one side of the cut mustn't cost the word on the other.
+      words.append(word.pieces.flat_map(piece => cut_at_apostrophes(piece, sentence)))
     } else {
-      words.push(word)
+      words.push(word.key)
     }
   }
 
   words
 }
 
-fn spellings_in(sentence: Sentence, part: Part?) -> List<Spelling> {
-  start = part.map(it => sentence.words[it.first].start) else 0
-  end = part.map(it => sentence.words[it.end - 1].end) else sentence.text.size
+fn cut_at_apostrophes(piece: Text, sentence: Sentence) -> List<Text> {
+  if sentence.vocabulary.has(piece) { return [piece] }
+  piece.replace("'", " ").words().map(word => Text(word))
+}
+
+fn wholes_in(sentence: Sentence, start: Size, end: Size) -> List<Whole> {
   sentences.split(sentence.text[start..end]).map(whole => {
     inside = sentence.words.filter(word => whole.start <= word.start - start < whole.end)
-    Spelling { key: whole.key, stored: inside.map(word => word.key) }
+    Whole { key: whole.key, stored: inside.map(word => word.key) }
   })
 }

@@ -1,8 +1,8 @@
 // Proves that no learner can see or change another's progress. Nothing calls this code.
 import ./access { Student }
+import ./attempts { Request }
 import ./commands { Command }
 import ./names { Course, Name, SentenceId }
-import ./old_sentences
 import ./picking
 import ./progress { Cursor }
 import ./rejection { Rejection }
@@ -174,10 +174,10 @@ fn show_is_private(
   proof_only(identical(first, second) and agree_for(a, b, student.name))
 }
 
-pub proof fn adapting_is_private(a: State, b: State, student: Student, command: Command) {
+pub proof fn adapting_is_private(a: State, b: State, student: Student, request: Request) {
   require agree_for(a, b, student.name)
-  claim if old_sentences.adapt(a, student, command) returns x
-      and old_sentences.adapt(b, student, command) returns y {
+  claim if attempts.adapt(a, student, request) returns x
+      and attempts.adapt(b, student, request) returns y {
     identical(x, y)
   }
 }

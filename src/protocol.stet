@@ -1,5 +1,5 @@
 // Parses a line into a request. README.md lists the commands.
-import ./commands { Command }
+import ./attempts { Request }
 import ./names { Course, Name, SentenceId }
 import ./plans { NewWordLimit, Plan, SentenceLimit, StartTime }
 import ./rejection { Rejection }
@@ -16,7 +16,7 @@ pub type StaffRequest =
   | enroll(Name)
 
 // NEXT only becomes a command once a sentence has been proposed.
-pub type LearnerRequest = next | status | today | command(Command)
+pub type LearnerRequest = next | status | today | change(Request)
 
 pub fn parse_greeting(line: [u8]) -> Greeting {
   match as_text(line).words().list() {
@@ -52,14 +52,14 @@ pub fn parse_learner_request(line: [u8]) -> LearnerRequest {
     "NEXT" => if arguments.is_empty() { :next } else { fail Rejection.bad }
     "STATUS" => if arguments.is_empty() { :status } else { fail Rejection.bad }
     "TODAY" => if arguments.is_empty() { :today } else { fail Rejection.bad }
-    else => :command(parse_command(command, arguments))
+    else => :change(parse_change(command, arguments))
   }
 }
 
-fn parse_command(command: Str, arguments: Str) -> Command {
+fn parse_change(command: Str, arguments: Str) -> Request {
   match command {
-    "ALLOW" => :allow(parse_allowance(arguments))
-    "PLAN" => :plan(if arguments == "off" { none } else { parse_plan(arguments) })
+    "ALLOW" => :ready(:allow(parse_allowance(arguments)))
+    "PLAN" => :ready(:plan(if arguments == "off" { none } else { parse_plan(arguments) }))
     "ANSWER" => {
       (id, text) = first_word(arguments)
       :answer(parse_name(id), sentences.parse_attempt(text))
@@ -68,9 +68,9 @@ fn parse_command(command: Str, arguments: Str) -> Command {
       (id, text) = first_word(arguments)
       :fix(parse_name(id), sentences.parse_attempt(text))
     }
-    "SHOW" => :show(parse_name(arguments))
-    "SKIP" => :skip(parse_name(arguments))
-    "WORDS" => :words(arguments)
+    "SHOW" => :ready(:show(parse_name(arguments)))
+    "SKIP" => :ready(:skip(parse_name(arguments)))
+    "WORDS" => :ready(:words(arguments))
     else => fail Rejection.unknown
   }
 }

@@ -10,6 +10,10 @@ const max_attempt_words = 2 * max_words
 // Two words are the same if their keys are. `start` and `end` are its bytes in the text.
 pub data Word { key: Text, start: Size, end: Size }
 
+// A word's key, and the keys of the *pieces* between any punctuation that's inside it. So "U.S.A."
+// has three pieces, and "USA" and "l'eau" have one.
+pub data Spelling { key: Text, pieces: List<Text> }
+
 // `vocabulary` has each word's key once.
 pub type Sentence {
   pub readonly text: Text,
@@ -42,11 +46,18 @@ pub fn Sentence.parse(text: Str) -> Sentence fails Rejection {
 
 pub fn Sentence.keys(self) -> List<Text> { @words.map(word => word.key) }
 
-// Returns the keys of the words that a learner typed, of which there may be none.
-pub fn parse_attempt(text: Str) -> List<Text> fails Rejection {
-  words = split(text)
+// Returns the words that a learner typed, of which there may be none.
+pub fn parse_attempt(text: Str) -> List<Spelling> fails Rejection {
+  words = spell(text)
   if words.size > max_attempt_words { fail Rejection.long }
-  words.map(word => word.key)
+  words
+}
+
+pub fn spell(text: Str) -> List<Spelling> {
+  split(text).map(word => {
+    pieces = unicode.split_where(text[word.start..word.end], may_be_inner)
+    Spelling { key: word.key, pieces: pieces.map(key_of) }
+  })
 }
 
 // A sentence is sent within one line of a reply.
@@ -59,7 +70,8 @@ fn is_written_unspaced(c: Char) -> Bool {
   unicode.is_letter(c) and unicode.script(c) is :han | :bopomofo | :hiragana | :katakana | :thai
 }
 
-// A word is a run of letters and digits, along with any marks and inner apostrophes.
+// A word is a run of letters and digits, along with any marks, inner apostrophes and inner
+// punctuation.
 pub fn split(text: Str) -> List<Word> {
   var words = List<Word>(), start: Size? = none, end: Size = 0
   for (at, c) in unicode.char_indices(text) {
@@ -68,6 +80,7 @@ pub fn split(text: Str) -> List<Word> {
       end = at + c.utf8_size()
     } else if start is some(first) and not (is_apostrophe(c) and at == end) {
       if unicode.is_default_ignorable(c) { continue }
+      if at == end and is_inner(text[first..at], c, text[at + c.utf8_size()..]) { continue }
       words.push(word_at(text, first, end))
       start = none
     }
@@ -77,11 +90,36 @@ pub fn split(text: Str) -> List<Word> {
   words
 }
 
-fn begins_word(c: Char) -> Bool {
-  (unicode.is_letter(c) or unicode.is_digit(c))
-    and not is_apostrophe(c)
-    and not unicode.is_default_ignorable(c)
+fn begins_word(c: Char) -> Bool { is_letter(c) or unicode.is_digit(c) }
+
+fn is_letter(c: Char) -> Bool {
+  unicode.is_letter(c) and not is_apostrophe(c) and not unicode.is_default_ignorable(c)
 }
+
+// A full stop, a comma, a middle dot, and Armenian's emphasis, exclamation and question marks.
+fn may_be_inner(c: Char) -> Bool {
+  c is '.' | ',' | '\u{b7}' | '\u{55b}' | '\u{55c}' | '\u{55e}'
+}
+
+// Whether `c` is inside a word when it's between these two texts, as in U.S.A., 1,000 or col·legi.
+fn is_inner(before: Str, c: Char, after: Str) -> Bool {
+  if not may_be_inner(c) { return false }
+  if not unicode.split_suffix_where(before, unicode.is_digit).1.is_empty() {
+    return c is '.' | ','
+      and unicode.split_prefix_where(after, unicode.is_digit).0.char_count() == 3
+  }
+
+  if c == ',' or unicode.split_prefix_where(after, is_letter).0.is_empty() { return false }
+  left = count_letters(unicode.split_suffix_where(before, goes_with_letters).1)
+  right = count_letters(unicode.split_prefix_where(after, goes_with_letters).0)
+  if c == '.' { left == 1 and right == 1 } else { left > 0 }
+}
+
+fn goes_with_letters(c: Char) -> Bool {
+  is_letter(c) or is_mark(c) or unicode.is_default_ignorable(c)
+}
+
+fn count_letters(text: Str) -> Size { key_of(text).char_list().count(is_letter) }
 
 fn is_mark(c: Char) -> Bool { unicode.category(c) is :nonspacing_mark | :spacing_mark }
 
@@ -89,16 +127,20 @@ fn is_apostrophe(c: Char) -> Bool {
   c is '\'' | '\u{2019}' | '\u{2bc}' | '\u{2018}' | '\u{b4}' | '`'
 }
 
-// A key leaves out what can't be heard or depends on the keyboard: case, invisible characters, the
-// shape of an apostrophe, and whether an accent is a character of its own.
 fn word_at(text: Str, start: Size, end: Size) -> Word {
+  Word { key: key_of(text[start..end]), start, end }
+}
+
+// A key leaves out what can't be heard or depends on the keyboard: case, invisible characters,
+// inner punctuation, the shape of an apostrophe, and whether an accent is a character of its own.
+fn key_of(word: Str) -> Text {
   var plain = ""
-  for c in unicode.nfc(text[start..end]).chars {
-    if unicode.is_default_ignorable(c) { continue }
+  for c in unicode.nfc(word).chars {
+    if unicode.is_default_ignorable(c) or may_be_inner(c) { continue }
 
     // `lower` would turn the Turkish İ into an i with a second dot.
     plain.push_char(if is_apostrophe(c) { '\'' } else if c == '\u{130}' { 'i' } else { c })
   }
 
-  Word { key: unicode.nfc(unicode.lower(plain)), start, end }
+  unicode.nfc(unicode.lower(plain))
 }

@@ -1,8 +1,8 @@
 import ./alignment
+import ./attempts
 import ./commands
 import ./corrections { Part }
 import ./fixtures { ann, start, state_with }
-import ./old_sentences
 import ./protocol
 import ./state { State }
 import ./staff
@@ -131,8 +131,8 @@ fn split_at_every_mark(text: Str) -> List<Word> {
   split(plain)
 }
 
-// The tests of old_sentences.stet are here, since no other module can build such a sentence. This
-// one is from before the last three apostrophes, too.
+// The tests of attempts.stet are here, since no other module can build an old sentence. This one
+// is from before the last three apostrophes, too.
 fn old_sentence(text: Str) -> Sentence {
   words = split_at_every_mark(text.replace("‘", "“").replace("´", "«").replace("`", ","))
   Sentence { text, words, vocabulary: Set.of(words.map(word => word.key)).keys() }
@@ -148,8 +148,8 @@ fn listening_to_old(text: Str) -> State {
 }
 
 fn send(edit state: State, line: Str) -> Text {
-  :command(command) = protocol.parse_learner_request(line) else panic("that isn't a command")
-  adapted = old_sentences.adapt(state, ann(state), command)
+  :change(request) = protocol.parse_learner_request(line) else panic("that isn't a command")
+  adapted = attempts.adapt(state, ann(state), request)
   commands.run(edit state, ann(state), adapted, start).lines()
 }
 
@@ -194,7 +194,7 @@ test "an old sentence's brackets hold as many words as they say" {
 
 // Returns the words that an attempt is graded as.
 fn fitted(attempt: Str, sentence: Sentence, part: Part? = none) -> List<Text> {
-  old_sentences.cut_to_fit(parse_attempt(attempt), sentence, part)
+  attempts.fit(parse_attempt(attempt), sentence, part)
 }
 
 test "any old sentence is right as it's written, and so is each of its parts" {

@@ -9,8 +9,8 @@ import server/listener
 import server/rules
 import server/slots
 import ./access { Pass, Student }
-import ./commands { Command }
-import ./old_sentences
+import ./attempts { Request }
+import ./commands
 import ./progress
 import ./protocol
 import ./rejection { Rejection }
@@ -133,7 +133,7 @@ fn respond_to_learner(pass: Pass, request: protocol.LearnerRequest) -> Text {
     :next => next_prompt(pass)
     :status => read_as(pass, progress.status)
     :today => read_as(pass, progress.day_status)
-    :command(command) => change_as(pass, command)
+    :change(change) => change_as(pass, change)
   }
 }
 
@@ -142,7 +142,7 @@ fn next_prompt(pass: Pass) -> Text {
   for _ in 0..max_proposals {
     proposal = read_as(pass, study.propose)
     if proposal is :reply(prompt) { return prompt.line() }  // This needn't wait for other changes.
-    reply = change_as(pass, :next(proposal)) catch Rejection(:busy) { continue }
+    reply = change_as(pass, :ready(:next(proposal))) catch Rejection(:busy) { continue }
     return reply
   }
 
@@ -160,13 +160,13 @@ fn read_as<T: Copy + Owned>(
 }
 
 // Runs a learner's command as one change, and waits until its edits are on disk.
-fn change_as(pass: Pass, command: Command) -> Text {
-  // No attempt is graded until it's been cut to fit its sentence.
-  claim before commands.run(_, _, given, _) { old_sentences.adapt returned given }
+fn change_as(pass: Pass, request: Request) -> Text {
+  // No attempt is graded until it's been fitted to its sentence.
+  claim before commands.run(_, _, given, _) { attempts.adapt returned given }
 
   database.change(rules.no_caller(), (state, tx) => {
     student = pass.student(state)
-    adapted = old_sentences.adapt(state, student, command)
+    adapted = attempts.adapt(state, student, request)
     commands.run(edit state, student, adapted, tx.now).lines()
   })
 }

@@ -4,6 +4,7 @@ import sim
 import system { FakeDisk }
 import server/saved_state
 import ./cards { Card }
+import ./commands { Command }
 import ./fixtures { ann, start, state_with }
 import ./names { Course, Name }
 import ./sentences
@@ -125,8 +126,9 @@ fn Observer.reply_to(edit self, action: Action, typed: [Text]) -> Text {
       @here.limits = if is_off { none } else { limits }
       if @here.stage is :listening and not @has_room_for(@here.text) { @here.stage = :closed }
       form = "{limits.new_words} {limits.sentences} {limits.hour.zero_pad(2)}:00"
-      :command(command) = protocol.parse_learner_request("PLAN {if is_off { "off" } else { form }}")
-        else panic("PLAN is a command")
+      :change(:ready(command)) = protocol.parse_learner_request(
+        "PLAN {if is_off { "off" } else { form }}"
+      ) else panic("PLAN is a command")
       @run(command)
     }
     :list_words => @run(:words(""))
