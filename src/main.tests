@@ -1104,3 +1104,42 @@ test "a decimal comma still separates two words" {
     expect send("ann", "ANSWER s1 il pèse 35 kilos").contains("\nGAP s1 at=3 words=2 ")
   })
 }
+
+test "a reused id withdraws the old text if it's unanswered, at no cost, even after a restart" {
+  with_one_sentence("Il dort.", token => {
+    bo_token = enroll("bo")
+    log_in("bo", "bo", bo_token)
+    _ = (send("ann", "NEXT"), send("bo", "NEXT\nANSWER s1 il"))
+    expect send("staff", "REMOVE fr s1\nADD fr s1 Nous chantons.") == "OK\nOK"
+    if each(false, true) {
+      power_loss()
+      start([])
+    }
+
+    log_in("ann later", "ann", token)
+    expect send("ann later", "ANSWER s1 nous chantons\nTODAY") == "ERR stale\nOK new=0 sentences=0"
+    expect send("ann later", "NEXT") == "LISTEN s1 words=2 due=0 new=2"
+    expect send("ann later", "ANSWER s1 nous chantons").ends_with("\nDONE s1 Nous chantons.")
+    log_in("bo later", "bo", bo_token)
+    expect send("bo later", "FIX s1 dort").ends_with("\nDONE s1 Il dort.")
+  })
+}
+
+test "an open sentence outlasts its removal, its own text again, and another id or course" {
+  with_one_sentence("Il dort.", _ => {
+    _ = send("ann", "NEXT")
+    expect send("staff", "REMOVE fr s1") == "OK"
+    addition = each("", "fr s1 Il dort.", "fr s2 Nous chantons.", "fr-ca s1 Nous chantons.")
+    if addition != "" { expect send("staff", "ADD {addition}") == "OK" }
+    expect send("ann", "ANSWER s1 il dort").ends_with("\nDONE s1 Il dort.")
+  })
+}
+
+test "a text that a reused id withdrew stays withdrawn, whatever staff do next" {
+  with_one_sentence("Il dort.", _ => {
+    _ = send("ann", "NEXT")
+    _ = send("staff", "REMOVE fr s1\nADD fr s1 Nous chantons.\nREMOVE fr s1")
+    if each(false, true) { expect send("staff", "ADD fr s1 Il dort.") == "OK" }
+    expect send("ann", "ANSWER s1 il dort") == "ERR stale"
+  })
+}
