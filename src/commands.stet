@@ -182,6 +182,12 @@ pub fn run(edit state: State, student: Student, command: Command, now: Moment) -
     if is_up_to_date(old state, key.0, key.1) { is_up_to_date(state, key.0, key.1) }
   }
 
+  // Nor one that ADD has withdrawn, since a sentence is only opened as its course now has it.
+  claim if state.exercises.row(own) is some(open) and open.correction is none {
+    identical((old state).exercises.row(own), some(open))
+      or identical(state.sentences.row((student.course, open.id)), some(open.sentence))
+  }
+
   // No other open sentence changes.
   claim every key: (Name, Course) {
     key == own or identical(state.exercises.row(key), (old state).exercises.row(key))

@@ -1143,3 +1143,39 @@ test "a text that a reused id withdrew stays withdrawn, whatever staff do next" 
     expect send("ann", "ANSWER s1 il dort") == "ERR stale"
   })
 }
+
+test "each answer that races a reused id is finished with the old text, or refused" {
+  with_one_sentence("Il dort.", _ => {
+    log_in("bo", "bo", enroll("bo"))
+    names = ["ann", "bo"]
+    for name in names { _ = send(name, "NEXT") }
+    expect send("staff", "REMOVE fr s1") == "OK"
+    (_, replies) = simulate(only: [], () => {
+      tasks.all(
+        () => send("staff", "ADD fr s1 Nous chantons."),
+        () => tasks.map(names, name => send(name, "ANSWER s1 il")),
+      )
+    })
+
+    for i, name in names {
+      gap = "GAP s1 at=2 words=1 tries=3 Il [___]."
+      expect replies[i] == "ERR stale" or replies[i].ends_with("\n{gap}")
+      expect send(name, "NEXT")
+        == if replies[i] == "ERR stale" { "LISTEN s1 words=2 due=0 new=2" } else { gap }
+    }
+  })
+}
+
+test "whatever fails, a reused id is saved with its withdrawals or not at all, and OK means both" {
+  with_one_sentence("Il dort.", token => {
+    _ = send("ann", "NEXT")
+    expect send("staff", "REMOVE fr s1") == "OK"
+    reply = simulate(() => send("staff", "ADD fr s1 Nous chantons."))
+
+    expect send("editor", "STAFF {staff_token}") == "OK"
+    was_saved = send("editor", "ADD fr s1 Il dort.") == "ERR exists"
+    expect was_saved or reply != "OK"
+    log_in("after", "ann", token)
+    expect (send("after", "ANSWER s1 il dort") == "ERR stale") == was_saved
+  })
+}

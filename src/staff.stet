@@ -11,6 +11,34 @@ const max_sentences_per_course = 50_000
 
 // Adding the same sentence again does nothing, so an upload that was cut off can be repeated.
 pub fn add_sentence(edit state: State, course: Course, id: SentenceId, sentence: Sentence) {
+  spec is_added = (old state).sentences.row((course, id)) is none
+  claim if succeeds { state.sentences.row((course, id))?.text == sentence.text }
+  claim if fails or not is_added { identical(state, old state) }
+
+  // Everyone who has yet to answer this id has the text that was added.
+  claim if succeeds and is_added {
+    every name: Name {
+      not is_listening(state, name, course, id)
+        or state.exercises.row((name, course))?.sentence.text == sentence.text
+    }
+  }
+
+  // Nothing else changes but the withdrawal of another text that was unanswered under this id.
+  claim state.sentences.differs_only_at((old state).sentences, (course, id))
+  claim identical(state, State {
+    ..old state,
+    sentences: state.sentences,
+    exercises: state.exercises,
+  })
+
+  claim every key: (Name, Course) {
+    identical(state.exercises.row(key), (old state).exercises.row(key))
+      or (state.exercises.row(key) is none
+        and key.1 == course
+        and is_listening(old state, key.0, course, id)
+        and (old state).exercises.row(key)?.sentence.text != sentence.text)
+  }
+
   if state.sentences.get((course, id)) is some(existing) {
     if existing.text != sentence.text { fail Rejection.exists }
     return

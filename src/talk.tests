@@ -34,6 +34,7 @@ type Action =
   | list_words
   | add_or_remove
   | edit_text
+  | reuse_id
   | wait
   | switch_course
 
@@ -138,18 +139,17 @@ fn Observer.reply_to(edit self, action: Action, typed: [Text]) -> Text {
     }
     :add_or_remove => {
       number = Sim.below(texts.size)
-      own_id = fixtures.name("s{number}")
       if @is_in_course(number) {
-        staff.remove_sentence(edit @state, @here.course, own_id)
+        staff.remove_sentence(edit @state, @here.course, fixtures.name("s{number}"))
       } else {
-        staff.add_sentence(
-          edit @state,
-          @here.course,
-          own_id,
-          sentences.Sentence.parse(@here.texts[number]),
-        )
+        @add(number, copy @here.texts[number])
       }
 
+      "OK"
+    }
+    :reuse_id => {
+      if @is_in_course(@here.sentence) { staff.remove_sentence(edit @state, @here.course, id) }
+      @add(@here.sentence, texts[Sim.below(texts.size)])
       "OK"
     }
     :edit_text => {
@@ -160,6 +160,15 @@ fn Observer.reply_to(edit self, action: Action, typed: [Text]) -> Text {
       @now += [1m, 59m, 1h, 19h + 30m, 43h + 30m, 500h][Sim.below(6)]
       "OK"
     }
+  }
+}
+
+fn Observer.add(edit self, number: Size, text: Text) {
+  sentence = sentences.Sentence.parse(text)
+  staff.add_sentence(edit @state, @here.course, fixtures.name("s{number}"), sentence)
+  @here.texts[number] = text
+  if @here.stage is :listening and @here.sentence == number and @here.text != text {
+    @here.stage = :closed
   }
 }
 
@@ -401,7 +410,7 @@ fn Observer.act(edit self, action: Action) {
   in_place = typed.filter(word => not (is_backward and reply.contains(" swapped {word}\n")))
   @check_cards(before.state, action, in_place)
   for line in reply.lines() { @read_line(line) }
-  if action is :add_or_remove | :edit_text | :wait { @check_status() }
+  if action is :add_or_remove | :edit_text | :reuse_id | :wait { @check_status() }
 }
 
 fn hold_dialogue(actions: [Action], length: Int, check: fn(Observer)) {
@@ -417,16 +426,16 @@ fn hold_dialogue(actions: [Action], length: Int, check: fn(Observer)) {
 }
 
 test "no dialogue earns a level by copying, brings too many new words or hides a review" {
-  actions = Action.all.filter(action => action is not :plan | :edit_text)
+  actions = Action.all.filter(action => action is not :plan | :edit_text | :reuse_id)
   simulate(() => hold_dialogue(actions, 200, _ => {}))
 }
 
 test "no dialogue with plans goes past one, miscounts a day or hides a review that has room" {
-  actions = Action.all.filter(action => action is not :edit_text)
+  actions = Action.all.filter(action => action is not :edit_text | :reuse_id)
   simulate(() => hold_dialogue(actions, 150, observer => observer.check_today()))
 }
 
-test "no dialogue with edits is graded against an old text, or goes past an allowance or a plan" {
+test "no dialogue with edits or reused ids is graded against an old text, or goes past a limit" {
   simulate(() => hold_dialogue(Action.all, 120, observer => observer.check_today()))
 }
 
