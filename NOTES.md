@@ -24,6 +24,7 @@ SPEC.md is a brief. This was decided here, and the owner may want it otherwise.
 16. Once `EDIT` has got `OK`, no first attempt at that sentence is graded against an earlier text, even after a restart.
 17. `EDIT` changes no word's level or date, and no day's counts.
 18. If I trade two words, the correct words between them are still right, even if I leave out another.
+19. Once `ADD` has put a sentence in a course, no first attempt at its id is graded against an earlier text, even after a restart.
 
 ## Other rules
 - Case and punctuation don't count. An apostrophe inside a word does ("l'eau" is one word), and a hyphen separates two. Each of ' ’ ʼ ‘ ´ and \` is an apostrophe.
@@ -56,14 +57,15 @@ SPEC.md is a brief. This was decided here, and the owner may want it otherwise.
 - While a sentence is being corrected, each prompt puts off any of its words that's due within an hour, so that it can't be copied.
 - A word stops being new when a sentence that has it is answered. Skipping a sentence changes no level.
 - A sentence that was finished or skipped isn't picked again for an hour. Between equal scores, the one heard longest ago wins, and then the shortest.
-- A learner has one open sentence in each course, which all their devices share. It's withdrawn if it's unanswered and a lower allowance no longer fits it, if a `PLAN` leaves the day no room for it, if an `EDIT` takes it over the allowance or takes away its room, or if `NEXT` replaces it with a review.
+- A learner has one open sentence in each course, which all their devices share. It's withdrawn if it's unanswered and a lower allowance no longer fits it, if a `PLAN` leaves the day no room for it, if an `EDIT` takes it over the allowance or takes away its room, if `ADD` gives its id to another text, or if `NEXT` replaces it with a review.
 - A withdrawn sentence wasn't skipped: it doesn't rest, doesn't count as heard and changes no word's schedule. A command that names it gets `ERR stale` until it's picked again. Time alone withdraws nothing.
 - `NEXT` looks for a review when it starts. One that only becomes possible while it runs, by the clock or by staff, may wait for the following `NEXT`.
 - A learner can finish a sentence that staff have removed, even the last of its course, and keeps its words. Its `LISTEN` counts them all, whether or not another sentence has them.
-- `EDIT` gives its text to everyone who has that id open and unanswered in that course, whichever text they opened, and even if the course had that text already. They get no notice. Anyone who has answered it finishes with the text that they answered.
+- `EDIT` gives its text to everyone who has that id open and unanswered in that course, even if the course had that text already. They get no notice. Anyone who has answered it finishes with the text that they answered.
 - Rules 4 and 13 come before that. If the edited text is over a learner's allowance, or takes away the sentence's room in their day, it's withdrawn. That can happen for a one-letter correction, if they had met the typo and not the word in its place.
 - An edited sentence is still the same sentence, so it rests out its hour. A word that it loses is treated as after `REMOVE`, and the word in its place is new to anyone who hasn't met it.
 - `EDIT` checks its text before it looks for the sentence. One that's been removed gets `ERR missing`, even if a learner still has it open.
+- For `ADD`, a text is different if any byte is, even in case or punctuation. A reused id still rests out its hour for anyone who has just finished or skipped it.
 - Adding the same sentence under the same id again does nothing. A course exists while it has a sentence.
 - The app has the sound. The server names a sentence by an id that staff chose, so an id shouldn't give the text away.
 - Staff are trusted: they can get a new token for any learner.

@@ -98,6 +98,8 @@ An attempt may leave it out or put a space in its place, and "J.K." is right for
 
 `EDIT` also gives its text to anyone who has that sentence open and unanswered, with no notice. If that would take them over their allowance, or over the new words that their day has left, the sentence is withdrawn instead. Their `ANSWER` then gets `ERR stale`, and the app should send `NEXT`. Anyone who has answered it finishes with the text that they answered, and a sentence that's resting goes on resting. It's safe to send the same `EDIT` again.
 
+If `ADD` reuses the id of a sentence that was removed, any different text that's open and unanswered under that id is withdrawn, at no cost, since the learner may have heard either recording. Anyone who has answered finishes with their own text.
+
 A learner's requests run one at a time, however many connections they have. One that has waited 30 seconds for the others gets `ERR busy`.
 
 The server closes the connection after `ERR unknown`, `ERR denied`, a failed sign-in, a line that's too long, or 15 minutes of silence. When it's full or shutting down, it sends `ERR busy` and closes. It also closes after `ERR down`, which means that a change may or may not have been saved. Sign in again, and `NEXT` says where things stand.
@@ -160,7 +162,7 @@ Once a plan or an answer has been saved, a build from before plans won't start o
 These limits apply to all of the rules below:
 - Splitting text into words is only tested, and REVIEWS.md has text that it gets wrong. A *word* here is whatever that splitting found. Fitting an attempt to the sentence's words is only tested too, where either has punctuation inside a word or the sentence was stored under earlier rules. An *attempt* here is what that fitting gave.
 - Reading requests, writing replies, drawing a sentence with its blanks, and the numbers in `LISTEN`, `NONE`, `REST`, `STATUS` and `TODAY` are only tested.
-- "No command" and "no other command" mean a learner's commands. All that's proved of `ADD` and `ENROLL` is under "Every change". That `ENROLL` keeps a learner's levels, allowance, plan and counts isn't proved.
+- "No command" and "no other command" mean a learner's commands. All that's proved of `ENROLL` is under "Every change". That it keeps a learner's levels, allowance, plan and counts isn't proved.
 - The proofs trust the store to keep the data, and say nothing of a request that panics.
 
 **Marks**
@@ -201,6 +203,7 @@ These limits apply to all of the rules below:
 - An `EDIT` with a valid text is accepted exactly when the course has that id, and otherwise changes nothing. It changes only that sentence, in the course and for those who have it open and unanswered. So it changes no level, date or day's counts, and nothing that's been answered.
 - Each of those learners gets the new text, unless it's over their allowance or takes away the sentence's room in their day. Then their sentence is withdrawn.
 - After it, everyone who has yet to answer that sentence has the course's text, and no learner's command changes that. `ANSWER` is graded against the text that the learner has. That this survives a restart is only tested.
+- Once `ADD` has put a sentence in a course, everyone who has yet to answer that id there has its text, and no learner's command opens any text but the course's. `ADD` changes nothing else but to withdraw another text that was unanswered under that id. When it's accepted, and that this survives a restart, are only tested.
 
 **Other learners**
 - No learner's command changes another's progress or settings, and no reply or rejection of it depends on them. That includes `STATUS`, `TODAY` and the sentence that `NEXT` picks. It says nothing of how long a reply takes, or of `ERR busy` and `ERR down` from a server that's overloaded or full.
@@ -217,4 +220,4 @@ main.stet starts the server, talk.stet handles a connection, and protocol.stet a
 
 `NEXT` reads the whole course to pick a sentence, or to look for a review that could replace the open one when some word is due. A full course of the longest sentences takes it 80 to 200 ms, depending on the machine, and 500 MB of memory to hold, with the index of its words. `STATUS` looks each of the learner's words up in that index, which takes 35 ms for 50,000. `REST` doesn't read the course.
 
-`EDIT` looks through everyone's open sentences, and saves all of its copies as one change, which other changes wait for. With 30,000 of the longest sentences open, it takes 50 ms if none is the one being edited, and about a second and 500 MB more memory if all of them are.
+`ADD` and `EDIT` find a sentence's listeners by an index, so other open sentences don't slow them. `EDIT` saves all of its copies as one change, which other changes wait for. With 30,000 learners listening to the longest sentence, that takes about a second and 500 MB more memory.

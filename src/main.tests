@@ -551,14 +551,14 @@ test "whatever fails, a word that the learner was sent is noted as shown" {
   })
 }
 
-test "a learner finishes a sentence as it was, even if staff replace it" {
+test "a learner finishes a sentence that they've answered as it was, even if staff replace it" {
   with_server(() => {
     expect send("staff", "ADD fr s1 Oui.") == "OK"
     log_in("ann", "ann", enroll("ann"))
-    _ = send("ann", "NEXT")
+    _ = send("ann", "NEXT\nANSWER s1")
     expect send("staff", "REMOVE fr s1\nREMOVE fr s1") == "OK\nERR missing"
     expect send("staff", "ADD fr s1 Non merci.") == "OK"
-    expect send("ann", "ANSWER s1 oui") == "WORD 1 right oui\nDONE s1 Oui."
+    expect send("ann", "FIX s1 oui") == "WORD 1 right oui\nDONE s1 Oui."
   })
 }
 
@@ -915,14 +915,20 @@ test "each learner's LISTEN, and their day, count the edited text's words" {
   })
 }
 
-test "EDIT reaches whichever text was opened under that id, and only in that course" {
+test "EDIT reaches a sentence that was added again, unless that withdrew it, and only in its course" {
   with_one_sentence("Il mange bein.", _ => {
     expect send("staff", "ADD fr-ca s1 Il mange bein.") == "OK"
     log_in("bo", "bo", enroll("bo"), "fr-ca")
     for name in ["ann", "bo"] { expect send(name, "NEXT") == "LISTEN s1 words=3 due=0 new=3" }
     expect send("staff", "REMOVE fr s1\nEDIT fr s1 Il mange bien.") == "OK\nERR missing"
-    expect send("staff", "ADD fr s1 Il mange {each("bian", "bien")}.") == "OK"
+    word = each("bein", "bian", "bien")
+    expect send("staff", "ADD fr s1 Il mange {word}.") == "OK"
     expect send("staff", "EDIT fr s1 Il mange bien.") == "OK"
+    if word != "bein" {
+      expect send("ann", "ANSWER s1 il mange bien\nNEXT")
+        == "ERR stale\nLISTEN s1 words=3 due=0 new=3"
+    }
+
     expect send("ann", "ANSWER s1 il mange bien") == well_answered
     expect send("bo", "ANSWER s1 il mange bien").contains("\nWORD 3 misspelled bien\n")
   })

@@ -46,10 +46,17 @@ pub fn add_sentence(edit state: State, course: Course, id: SentenceId, sentence:
 
   if state.sentences.count_under(course) >= max_sentences_per_course { fail Rejection.full }
   state.sentences.insert((course, id), sentence)
+
+  // There's no telling whether they heard the old recording or the new one.
+  for name in listeners(state, course, id) {
+    if state.exercises.get((name, course))?.sentence.text != sentence.text {
+      state.exercises.remove((name, course))
+    }
+  }
 }
 
-// Replaces a sentence's text, in the course and for everyone who has yet to answer it. They may
-// have opened any earlier text, so there's work to do even if the course has this one already.
+// Replaces a sentence's text, in the course and for everyone who has yet to answer it. There's
+// work to do even if the course has this text already, since an old sentence's words may differ.
 pub fn edit_sentence(
   edit state: State,
   course: Course,
@@ -151,11 +158,11 @@ fn listeners(state: State, course: Course, id: SentenceId) -> Set<Name> {
   claim every name: Name { result.has(name) == is_listening(state, name, course, id) }
 
   var names = Set<Name>()
-  for row in state.exercises.all() {
-    open = row.value()
-    if open.id == id and open.correction is none and row.key().1 == course {
-      names.add(row.key().0)
-    }
+  for key in state.exercises.all_with_key(it => it.listening, (course, id)).keys() {
+    invariant every name in names { is_listening(state, name, course, id) }
+
+    prove key.1 == course and is_listening(state, key.0, course, id)
+    names.add(key.0)
   }
 
   names

@@ -81,6 +81,17 @@ pub SentenceIndexes is store.Indexes<(Course, SentenceId), Sentence> {
 
 pub type Sentences = store.Table<(Course, SentenceId), Sentence, store.InMemory, SentenceIndexes>
 
+// `listening` has the exercises that are unanswered.
+pub data ExerciseIndexes { listening: store.Index<(Course, SentenceId)> }
+
+pub ExerciseIndexes is store.Indexes<(Name, Course), Exercise> {
+  fn add_keys(edit self, key: (Name, Course), exercise: Exercise) {
+    if exercise.correction is none { @listening.add((key.1, exercise.id)) }
+  }
+}
+
+pub type Exercises = store.Table<(Name, Course), Exercise, store.InMemory, ExerciseIndexes>
+
 pub data State {
   sentences: Sentences = store.Table(),
   learners: store.Table<Name, Learner> = store.Table(),
@@ -88,7 +99,7 @@ pub data State {
   // A word is new to a learner until it has a card.
   cards: store.Table<CardKey, Card> = store.Table(),
   // The open exercise is stored, so that reconnecting doesn't start it afresh.
-  exercises: store.Table<(Name, Course), Exercise> = store.Table(),
+  exercises: Exercises = store.Table(),
   hearings: store.Table<HearingKey, Hearing> = store.Table(),
   // A word that's seen in one course can be copied in any, so this isn't kept by course.
   sightings: store.Table<(Name, Text), Sighting> = store.Table(),

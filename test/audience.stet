@@ -1,4 +1,5 @@
 // Edits the longest sentence while many learners have it open, and then kills the built server.
+// Then it adds sentences while they're still listening, and reuses that one's id.
 import exec
 import net
 import settings
@@ -28,7 +29,27 @@ fn main() {
     })
   }
 
+  timed("adding 5,000 sentences", () => add_sentences(port))
+  with_client(port, "STAFF {token}", staff => {
+    check(ask(edit staff, "REMOVE hit s"), "OK")
+    timed("the reused id", () => check(ask(edit staff, "ADD hit s {longest_sentence(2)}"), "OK"))
+  })
+
+  for number in 1..audience_size by 1_000 {
+    with_learner(port, "fan-{number}", "hit", learner => {
+      check(ask(edit learner, "ANSWER s {longest_sentence(2)}"), "ERR stale")
+    })
+  }
+
   if exec.stop(second, :term, 10s) is not :exited(0) { panic("the server didn't stop cleanly") }
+}
+
+fn add_sentences(port: net.Port) {
+  _ = tasks.map_index(enrollers, first => with_client(port, "STAFF {token}", staff => {
+    for number in first..5_000 by enrollers {
+      check(ask(edit staff, "ADD hit s{number} {longest_sentence(number)}"), "OK")
+    }
+  }))
 }
 
 fn gather_audience(port: net.Port) {
