@@ -66,6 +66,7 @@ SPEC.md is a brief. This was decided here, and the owner may want it otherwise.
 - An edited sentence is still the same sentence, so it rests out its hour. A word that it loses is treated as after `REMOVE`, and the word in its place is new to anyone who hasn't met it.
 - `EDIT` checks its text before it looks for the sentence. One that's been removed gets `ERR missing`, even if a learner still has it open.
 - For `ADD`, a text is different if any byte is, even in case or punctuation. A reused id still rests out its hour for anyone who has just finished or skipped it.
+- If an earlier build left a text open and unanswered under a reused id, it's withdrawn when the server starts.
 - Adding the same sentence under the same id again does nothing. A course exists while it has a sentence.
 - The app has the sound. The server names a sentence by an id that staff chose, so an id shouldn't give the text away.
 - Staff are trusted: they can get a new token for any learner.

@@ -4,6 +4,9 @@ import time
 import server/scenarios {
   checkpoint, move_clock, power_loss, send_sigterm, start, wait, write_bytes,
 }
+import ./sentences { Sentence }
+import ./state { Exercise }
+import ./corrections { Correction }
 
 with scenarios
 
@@ -1184,4 +1187,21 @@ test "whatever fails, a reused id is saved with its withdrawals or not at all, a
     log_in("after", "ann", token)
     expect (send("after", "ANSWER s1 il dort") == "ERR stale") == was_saved
   })
+}
+
+test "a text that an earlier build left unanswered under a reused id is withdrawn at the start" {
+  with saved_state.Store = database.open_in("data") {
+    database.change(rules.no_caller(), (state, _) => {
+      (was, is_now) = (Sentence.parse("Il dort."), Sentence.parse("Nous chantons."))
+      state.sentences.put(("fr", "s1"), is_now)
+      state.exercises.put(("ann", "fr"), Exercise { id: "s1", sentence: was })
+      state.exercises.put(("bo", "fr"), Exercise { id: "s1", sentence: is_now })
+      state.exercises.put(("cy", "fr"), Exercise { id: "s2", sentence: was })
+      answered = Exercise { id: "s1", sentence: was, correction: Correction([]) }
+      state.exercises.put(("di", "fr"), answered)
+    })
+
+    mend_old_data()
+    expect database.state().exercises.all().keys().map(key => key.0) == ["bo", "cy", "di"]
+  }
 }

@@ -55,6 +55,30 @@ pub fn add_sentence(edit state: State, course: Course, id: SentenceId, sentence:
   }
 }
 
+// Earlier builds let ADD reuse an id and leave its old text open. This withdraws each of those.
+pub fn withdraw_replaced_texts(edit state: State) {
+  claim identical(state, State { ..old state, exercises: state.exercises })
+  claim every key: (Name, Course) {
+    if has_replaced_text(old state, key) {
+      state.exercises.row(key) is none
+    } else {
+      identical(state.exercises.row(key), (old state).exercises.row(key))
+    }
+  }
+
+  for key in state.exercises.all().keys() {
+    if has_replaced_text(state, key) { state.exercises.remove(key) }
+  }
+}
+
+// The learner has yet to answer a sentence whose id now stands for another text.
+fn has_replaced_text(state: State, key: (Name, Course)) -> Bool {
+  state.exercises.get(key) is some(open)
+    and open.correction is none
+    and state.sentences.get((key.1, open.id)) is some(current)
+    and current.text != open.sentence.text
+}
+
 // Replaces a sentence's text, in the course and for everyone who has yet to answer it. There's
 // work to do even if the course has this text already, since an old sentence's words may differ.
 pub fn edit_sentence(
