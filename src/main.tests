@@ -1205,3 +1205,21 @@ test "a text that an earlier build left unanswered under a reused id is withdraw
     expect database.state().exercises.all().keys().map(key => key.0) == ["bo", "cy", "di"]
   }
 }
+
+test "a Lao, Khmer or Burmese sentence needs spaces, which a zero-width one isn't" {
+  with_sentence("ຂ້ອຍ ມັກ ແມວ ຫຼາຍ", _ => {
+    khmer = ["ខ្ញុំ", "ចូលចិត្ត", "ឆ្មា", "ណាស់"].join("\u{200b}")
+    for text in ["ຂ້ອຍມັກແມວຫຼາຍ", "ကျွန်တော်ကြောင်ကိုချစ်တယ်", khmer[..]] {
+      expect send("staff", "ADD fr s2 {text}\nEDIT fr s1 {text}") == "ERR bad\nERR bad"
+    }
+
+    expect send("ann", "NEXT\nANSWER s1 ມັກ ແມວ ຫຼາຍ").lines() == [
+      "LISTEN s1 words=4 due=0 new=4",
+      "WORD 1 missed",
+      "WORD 2 right ມັກ",
+      "WORD 3 right ແມວ",
+      "WORD 4 right ຫຼາຍ",
+      "GAP s1 at=1 words=1 tries=3 [___] ມັກ ແມວ ຫຼາຍ",
+    ]
+  })
+}
