@@ -123,6 +123,20 @@ test "a sentence in a script that runs its words together needs a space between 
   }
 }
 
+test "every letter of the scripts from Thai to Khmer is refused without a space, and not with one" {
+  // These are Unicode's blocks for Thai and Lao, for Myanmar and its extensions, and for Khmer.
+  (first, last) =
+    each((0xe00, 0xeff), (0x1000, 0x109f), (0xa9e0, 0xa9ff), (0xaa60, 0xaa7f), (0x1780, 0x17ff))
+  for code in first..=last {
+    c = Char.of(u32(code)) else panic("that isn't a character")
+    if not unicode.is_letter(c) { continue }
+    for gap in ["", "\u{200b}", "\u{2060}", "။", "។"] {
+      expect Sentence.parse("{c}{gap}{c}") fails :bad
+      expect Sentence.parse("{c}{gap} {c}").words.size == 2
+    }
+  }
+}
+
 // Splits a text as it was before any punctuation but an apostrophe could be inside a word, by
 // putting other punctuation of the same size in its place.
 fn split_at_every_mark(text: Str) -> List<Word> {
