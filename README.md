@@ -94,7 +94,7 @@ Besides an apostrophe, this punctuation is inside a word, where it neither ends 
 
 An attempt may leave it out or put a space in its place, and "J.K." is right for "J. K." too. All other punctuation separates words, and that's the limit: "Ph.D.", "3,5" and "e-mail" are two words each, so "PhD", "35" and "email" are wrong for them. A sentence that was stored before these rules keeps its words until it's edited, and takes the same answers.
 
-`ADD` and `EDIT` give `ERR bad` for a sentence that has a Chinese, Japanese or Thai letter and no space between any two of its words, since its words couldn't be counted. That has two limits. A one-word sentence in those scripts is refused too. And the server trusts the spaces that staff put in, so words that they leave joined count as one against the allowance.
+`ADD` and `EDIT` give `ERR bad` for a sentence that has a Chinese, Japanese, Thai, Lao, Khmer or Burmese letter and no space between any two of its words, since its words couldn't be counted. A zero-width space isn't a space. The rule has two limits. A one-word sentence in those scripts is refused too. And the server trusts the spaces that staff put in, so words that they leave joined count as one against the allowance.
 
 `EDIT` also gives its text to anyone who has that sentence open and unanswered, with no notice. If that would take them over their allowance, or over the new words that their day has left, the sentence is withdrawn instead. Their `ANSWER` then gets `ERR stale`, and the app should send `NEXT`. Anyone who has answered it finishes with the text that they answered, and a sentence that's resting goes on resting. It's safe to send the same `EDIT` again.
 

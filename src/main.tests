@@ -4,9 +4,9 @@ import time
 import server/scenarios {
   checkpoint, move_clock, power_loss, send_sigterm, start, wait, write_bytes,
 }
+import ./corrections { Correction }
 import ./sentences { Sentence }
 import ./state { Exercise }
-import ./corrections { Correction }
 
 with scenarios
 

@@ -67,7 +67,9 @@ fn breaks_line(c: Char) -> Bool {
 
 // Without spaces from staff, a whole sentence of these letters would count as one new word.
 fn is_written_unspaced(c: Char) -> Bool {
-  unicode.is_letter(c) and unicode.script(c) is :han | :bopomofo | :hiragana | :katakana | :thai
+  unicode.is_letter(c)
+    and unicode.script(c) is :han | :bopomofo | :hiragana | :katakana | :thai | :lao | :khmer
+      | :myanmar
 }
 
 // A word is a run of letters and digits, along with any marks, inner apostrophes and inner
