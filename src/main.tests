@@ -1223,3 +1223,18 @@ test "a Lao, Khmer or Burmese sentence needs spaces, which a zero-width one isn'
     ]
   })
 }
+
+test "a printer's ligature is its plain letters, in a sentence or an attempt" {
+  (text, attempt) = each(("La \u{fb01}n.", "la fin"), ("La fin.", "la \u{fb01}n"))
+  with_sentence(text, _ => {
+    expect send("ann", "ANSWER s1 {attempt}") == "WORD 1 right la\nWORD 2 right fin\nDONE s1 {text}"
+    expect levels("ann") == "fin:1 la:1"
+  })
+}
+
+test "a letter that only looks like a ligature still has to be typed" {
+  (text, attempt) = each(("Mon cœur.", "coeur"), ("Ex æquo.", "aequo"), ("Die Maße.", "masse"))
+  with_sentence(text, _ => {
+    expect send("ann", "ANSWER s1 {attempt}").contains("\nWORD 2 accent {attempt}\n")
+  })
+}
