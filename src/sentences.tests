@@ -137,18 +137,42 @@ test "every letter of the scripts from Thai to Khmer is refused without a space,
   }
 }
 
-// Splits a text as it was before any punctuation but an apostrophe could be inside a word, by
-// putting other punctuation of the same size in its place.
-fn split_at_every_mark(text: Str) -> List<Word> {
+// Each has a ligature, the letters that it prints, and a character that no test has otherwise.
+const ligatures: List<(Text, Text, Text)> = [
+  ("\u{fb00}", "ff", "一"),
+  ("\u{fb01}", "fi", "二"),
+  ("\u{fb02}", "fl", "三"),
+  ("\u{fb03}", "ffi", "四"),
+  ("\u{fb04}", "ffl", "五"),
+  ("\u{fb05}", "st", "六"),
+  ("\u{fb06}", "st", "七"),
+]
+
+test "a ligature never changes a text's words" {
+  (ligature, letters, _) = ligatures[each(0..ligatures.size)]
+  for text in all_texts([ligature, "A", ".", "·", "'", " ", "\u{301}"], 5) {
+    expect keys(text) == keys(text.replace(ligature, letters))
+  }
+}
+
+// Splits a text as it was when only an apostrophe could be inside a word, and a ligature was a
+// letter of its own, by putting other characters of the same size in their places.
+fn split_as_before(text: Str) -> List<Word> {
   var plain = text.replace(".", ";").replace(",", ";")
   for mark in ["·", "՞", "՜", "՛"] { plain = plain.replace(mark, "«") }
-  split(plain)
+  for (ligature, _, other) in ligatures { plain = plain.replace(ligature, other) }
+  var words = split(plain)
+  for edit word in words {
+    for (ligature, _, other) in ligatures { word.key = word.key.replace(other, ligature) }
+  }
+
+  words
 }
 
 // The tests of attempts.stet are here, since no other module can build an old sentence. This one
 // is from before the last three apostrophes, too.
 fn old_sentence(text: Str) -> Sentence {
-  words = split_at_every_mark(text.replace("‘", "“").replace("´", "«").replace("`", ","))
+  words = split_as_before(text.replace("‘", "“").replace("´", "«").replace("`", ","))
   Sentence { text, words, vocabulary: Set.of(words.map(word => word.key)).keys() }
 }
 
@@ -292,4 +316,23 @@ test "a mistake beside a mark costs no other word, and a longer word isn't right
   ] {
     expect fitted(attempt, sentence).join(" ") == words
   }
+}
+
+test "an old sentence with ligatures is right with them or without, in any spacing" {
+  (ligature, letters, _) = ligatures[each(0..ligatures.size)]
+  for text in all_texts([ligature, letters, "a", ".", "·", "´", " "], 4) {
+    sentence = old_sentence(text)
+    if sentence.words.is_empty() { continue }
+    for attempt in [text, text.replace(ligature, letters), sentence.keys().join(" ")] {
+      expect fitted(attempt, sentence) == sentence.keys()
+    }
+  }
+}
+
+test "an old sentence's ligature can be copied in plain letters, and typing it twice is no hedge" {
+  var state = listening_to_old("La \u{fb01}n.")
+  _ = send(edit state, "ANSWER s1 la")
+  expect send(edit state, "SHOW s1") == "COPY s1 at=2 words=1 La [\u{fb01}n]."
+  expect send(edit state, "FIX s1 fin").ends_with("\nDONE s1 La \u{fb01}n.")
+  expect fitted("la fin fin", old_sentence("La \u{fb01}n.")) == ["la", "\u{fb01}n", "\u{fb01}n"]
 }
