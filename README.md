@@ -92,7 +92,11 @@ Besides an apostrophe, this punctuation is inside a word, where it neither ends 
 - a comma or full stop directly between a digit and exactly three digits, as in "1,000"
 - a middle dot (·), or an Armenian ՞ ՜ or ՛, directly between two letters, as in "col·legi".
 
-An attempt may leave it out or put a space in its place, and "J.K." is right for "J. K." too. All other punctuation separates words, and that's the limit: "Ph.D.", "3,5" and "e-mail" are two words each, so "PhD", "35" and "email" are wrong for them. A sentence that was stored before these rules keeps its words until it's edited, and takes the same answers.
+An attempt may leave it out or put a space in its place, and "J.K." is right for "J. K." too. All other punctuation separates words, and that's the limit: "Ph.D.", "3,5" and "e-mail" are two words each, so "PhD", "35" and "email" are wrong for them.
+
+A printer's ligature, from U+FB00 to U+FB06, counts as the plain letters that it prints, so "fin" is right for "ﬁn". Prompts still show the text as staff sent it. œ, æ and ß are letters of their own.
+
+A sentence that was stored before these rules keeps its words until it's edited, and takes the same answers.
 
 `ADD` and `EDIT` give `ERR bad` for a sentence that has a Chinese, Japanese, Thai, Lao, Khmer or Burmese letter and no space between any two of its words, since its words couldn't be counted. A zero-width space isn't a space. The rule has two limits. A one-word sentence in those scripts is refused too. And the server trusts the spaces that staff put in, so words that they leave joined count as one against the allowance.
 

@@ -134,11 +134,16 @@ fn word_at(text: Str, start: Size, end: Size) -> Word {
 }
 
 // A key leaves out what can't be heard or depends on the keyboard: case, invisible characters,
-// inner punctuation, the shape of an apostrophe, and whether an accent is a character of its own.
-fn key_of(word: Str) -> Text {
+// inner punctuation, a printer's ligatures, the shape of an apostrophe, and whether an accent is a
+// character of its own.
+pub fn key_of(word: Str) -> Text {
   var plain = ""
   for c in unicode.nfc(word).chars {
     if unicode.is_default_ignorable(c) or may_be_inner(c) { continue }
+    if c is '\u{fb00}'..='\u{fb06}' {
+      plain.add(unicode.nfkc("{c}"))
+      continue
+    }
 
     // `lower` would turn the Turkish İ into an i with a second dot.
     plain.push_char(if is_apostrophe(c) { '\'' } else if c == '\u{130}' { 'i' } else { c })
