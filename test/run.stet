@@ -65,6 +65,17 @@ fn answer_largest(port: net.Port) {
     check(ask(edit learner, "ANSWER s {"b".repeat(1_000)} {"c".repeat(1_000)}"), "GAP s at=1 ")
   })
 
+  // This is one word of 1,015 pieces, each of which could be almost any word of the sentence.
+  with_client(port, "STAFF {token}", staff => {
+    check(ask(edit staff, "ADD dots s b {"a ".repeat(48)}c"), "OK")
+  })
+
+  with_learner(port, "ann", "dots", learner => {
+    check(ask(edit learner, "NEXT"), "LISTEN s words=50 ")
+    check(ask(edit learner, "ANSWER s {"a.".repeat(1_015)}"), "GAP s at=1 words=1 ")
+    check(ask(edit learner, "FIX s {"a.".repeat(1_015)}"), "GAP s at=1 words=1 ")
+  })
+
   with_learner(port, "ann", "big", learner => {
     check(ask(edit learner, "NEXT"), "NONE due=0 needs=50")
     check(ask(edit learner, "ALLOW 50"), "OK")
