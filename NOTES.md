@@ -23,13 +23,13 @@ SPEC.md is a brief. This was decided here, and the owner may want it otherwise.
 15. I can always finish a sentence that I've answered, and `PLAN` and `TODAY` change no word's level or date.
 16. Once `EDIT` has got `OK`, no first attempt at that sentence is graded against an earlier text, even after a restart.
 17. `EDIT` changes no word's level or date, and no day's counts.
-18. If I trade two words, the correct words between them are still right, even if I leave out another.
+18. If I trade two words, the correct words between them are still right, even if I leave out another. README.md has the limit for a repeated word.
 19. Once `ADD` has put a sentence in a course, no first attempt at its id is graded against an earlier text, even after a restart.
 
 ## Other rules
 - Case and punctuation don't count. An apostrophe inside a word does ("l'eau" is one word), and a hyphen separates two. Each of ' ’ ʼ ‘ ´ and \` is an apostrophe.
 - Where an attempt has a space for the sentence's inner punctuation, or the other way round, it's read in whichever way makes the most words right, and a `FIX` is counted after that. So "J. K." is one word in a `FIX` for "J.K.". A typed word is only cut if each of its pieces is a word of the sentence or takes the place of one, as in "J.X." for "J. K.". "JK" for "J. K." is wrong, and so is "U. S. A." for "USA".
-- A word is known by its spelling without that punctuation, so "a.m." and "am" share a card.
+- A word is known by its spelling without inner punctuation, so "a.m." and "am" share a card.
 - A sentence that was stored under earlier rules keeps its words. So its "U.S.A." may be *u*, *s* and *a*, its "l´eau" *l* and *eau*, and its "ﬁn" a word with a ligature, whose cards and showings have nothing to do with those of *usa*, *l'eau* or *fin*. An attempt is fitted to those words, however it's typed, and a `FIX` is counted after that. To get today's words, staff send its text in an `EDIT`, or remove it and add it again.
 - Words are found by spaces and punctuation, so an attempt in Chinese, Japanese, Thai, Lao, Khmer or Burmese needs the sentence's spaces. One space between two words, of any width but zero, is enough for `ADD` and `EDIT`. A sentence that was stored with none stays, but sending that text again gets `ERR bad`.
 - Case follows no one language, so a Turkish capital I is taken for i and not ı.

@@ -365,6 +365,7 @@ fn align_in_order(expected: [Text], typed: [Text], pairs: [List<Likeness>]) -> L
   proof best_score_is_enough(expected, typed, scores, best, 0, 0)
   var verdicts = List<Verdict>(), next: Size = 0
   for i in 0..expected.size {
+    // The typed words are taken from left to right, and none from `next` on is taken yet.
     invariant next <= typed.size and keeps_order(verdicts)
     invariant every verdict in verdicts {
       if verdict.typed_at is some(j) { j < next }
