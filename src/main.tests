@@ -1,8 +1,13 @@
 // These tests run the real main on a simulated network, disk and clock.
 import tasks
-import time
-import server/scenarios {
-  checkpoint, move_clock, power_loss, send_sigterm, start, wait, write_bytes,
+import server/scenarios { checkpoint, move_clock, send_sigterm, wait, write_bytes }
+import ./scenes/client {
+  enroll, go_to, levels, log_in, restart_after_power_loss, send, send_last, staff_token, status_of,
+  study,
+}
+import ./scenes/setups {
+  three_sentences, with_ann_listening_to, with_ann_new_to, with_s2_left_open, with_server,
+  with_two_courses,
 }
 import ./corrections { Correction }
 import ./sentences { Sentence }
@@ -10,47 +15,13 @@ import ./state { Exercise }
 
 with scenarios
 
-const staff_token = "0123456789abcdef0123456789abcdef"
-
-// Starts the server, and signs in on a connection named "staff".
-fn with_server(scenario: fn()) {
-  settings: List<Text> = ["--listen", "127.0.0.1:8090", "STAFF_TOKENS=eve:{staff_token}"]
-  scenarios.run(main, settings: settings.map(setting => setting[..]), () => {
-    expect send("staff", "STAFF {staff_token}") == "OK"
-    scenario()
-  })
-}
-
-// Sends a request on the named connection, which stays open. Returns the reply, which is empty if
-// there wasn't one.
-fn send(connection: Str, request: Str) -> Text {
-  write_bytes(connection, "{request}\n", 10s).bytes().utf8_lossy().trim_end()
-}
-
-// Sends lines, and returns the reply, after which the server must have closed the connection.
-fn send_last(connection: Str, requests: Str) -> Text {
-  reply = write_bytes(connection, "{requests}\n", 10s)
-  expect reply.is_closed()
-  reply.bytes().utf8_lossy().trim_end()
-}
-
-// Returns the learner's token.
-fn enroll(name: Str) -> Text {
-  send("staff", "ENROLL {name}").strip_prefix("OK ") else panic("the learner wasn't enrolled")
-}
-
-fn log_in(connection: Str, name: Str, token: Str, course: Str = "fr") {
-  expect send(connection, "LOGIN {name} {token} {course}") == "OK"
-}
-
 test "staff add sentences, which survive a power failure" {
   with_server(() => {
     expect send("staff", "ADD fr s1 Le chat dort.") == "OK"
     expect send("staff", "ADD fr S2 Le chien dort.") == "ERR bad"
     expect send("staff", "ADD fr s2") == "ERR bad"
 
-    power_loss()
-    start([])
+    restart_after_power_loss()
     expect send("again", "STAFF {staff_token}") == "OK"
     expect send("again", "ADD fr s1 Le chien dort.") == "ERR exists"
     expect send("again", "ADD fr s1 Le chat dort.") == "OK"
@@ -151,36 +122,12 @@ test "reconnecting after an answer was shown gives no second first attempt" {
     _ = send("before", "NEXT\nANSWER s1 il")
     expect send("before", "SHOW s1") == "COPY s1 at=2 words=1 Il [pleut]."
 
-    power_loss()
-    start([])
+    restart_after_power_loss()
     log_in("after", "ann", token)
     expect send("after", "NEXT") == "COPY s1 at=2 words=1 Il [pleut]."
     expect send("after", "ANSWER s1 il pleut") == "ERR stale"
     expect send("after", "FIX s1 pleut") == "WORD 2 right pleut\nDONE s1 Il pleut."
   })
-}
-
-// Courses a and b both have `text` as s1. Ann studies each on a connection with the course's name.
-fn with_two_courses(text: Str, scenario: fn(Str)) {
-  with_server(() => {
-    token = enroll("ann")
-    for course in ["a", "b"] {
-      expect send("staff", "ADD {course} s1 {text}") == "OK"
-      log_in(course, "ann", token, course)
-    }
-
-    scenario(token)
-  })
-}
-
-// Sends WORDS, and returns each word with its level.
-fn levels(connection: Str) -> Text {
-  cards = send(connection, "WORDS").lines().filter_map(line => {
-    ["CARD", word, level, _] = line.words().list() else return none
-    "{word}:{level.trim_prefix("level=")}"
-  })
-
-  cards.join(" ")
 }
 
 test "a word isn't listed while a gap hides it" {
@@ -205,8 +152,7 @@ test "a word isn't listed while a gap in another course hides it" {
 test "a word that was shown in one course earns nothing in another, even after a restart" {
   with_two_courses("Il pleut.", token => {
     expect send("a", "NEXT\nANSWER s1 il\nSHOW s1").ends_with(" Il [pleut].")
-    power_loss()
-    start([])
+    restart_after_power_loss()
     log_in("after", "ann", token, "b")
     move_clock(each(0s, 58m))
     expect send("after", "NEXT\nANSWER s1 il pleut").ends_with("\nDONE s1 Il pleut.")
@@ -314,19 +260,8 @@ test "a learner gets the same replies whatever another does at the same time" {
   })
 }
 
-// Ann is listening to `text`, which is s1, and allows any number of new words.
-fn with_sentence(text: Str, scenario: fn(Str)) {
-  with_server(() => {
-    expect send("staff", "ADD fr s1 {text}") == "OK"
-    token = enroll("ann")
-    log_in("ann", "ann", token)
-    expect send("ann", "ALLOW 50\nNEXT").starts_with("OK\nLISTEN s1 ")
-    scenario(token)
-  })
-}
-
 test "a FIX with more words than the brackets hold is refused, and uses no try" {
-  with_sentence("Le chat voit le chien.", _ => {
+  with_ann_listening_to("Le chat voit le chien.", _ => {
     gap = "GAP s1 at=4 words=1 tries=3 Le chat voit [___] chien."
     expect send("ann", "ANSWER s1 le chat voit la chien").ends_with("\n{gap}")
     for text in ["le chat voit la chien", "le chat voit le chien", "le la", "le la les un une"] {
@@ -343,22 +278,12 @@ test "a FIX with more words than the brackets hold is refused, and uses no try" 
   })
 }
 
-// Sends STATUS. Returns its counts, and how many hours away the next review is, to the nearest.
-fn status_of(connection: Str) -> Text {
-  (counts, date) = send(connection, "STATUS").replace(" allowance=50", "").cut_text(" next=")
-  next = time.parse(date else return counts) else panic("that isn't a date")
-  "{counts} next={(next - Clock.now() + 30m).ms().floor_div(1h.ms())}h"
-}
-
 test "a word doesn't count while no sentence has it, and then goes on from where it was" {
-  with_sentence("Le chatt dort.", token => {
+  with_ann_listening_to("Le chatt dort.", token => {
     expect send("ann", "ANSWER s1 le chatt dort").ends_with("\nDONE s1 Le chatt dort.")
     expect send("staff", "ADD fr s2 Le chat dort.\nREMOVE fr s1") == "OK\nOK"
     expect send("staff", "ADD fr-ca s1 Un chatt.") == "OK"
-    if each(false, true) {
-      power_loss()
-      start([])
-    }
+    if each(false, true) { restart_after_power_loss() }
 
     log_in("later", "ann", token)
     expect status_of("later") == "OK words=2 due=0 next=44h"
@@ -379,7 +304,7 @@ test "a word doesn't count while no sentence has it, and then goes on from where
 }
 
 test "the words of a removed sentence that's finished are kept, but don't count" {
-  with_sentence("Il pleut.", _ => {
+  with_ann_listening_to("Il pleut.", _ => {
     expect send("staff", "REMOVE fr s1") == "OK"
     expect send("ann", "ANSWER s1 il\nFIX s1 pleut").ends_with("\nDONE s1 Il pleut.")
     expect send("ann", "STATUS\nWORDS") == "OK words=0 due=0 allowance=50\nOK"
@@ -389,7 +314,7 @@ test "the words of a removed sentence that's finished are kept, but don't count"
 }
 
 test "an attempt may use any keyboard's apostrophe" {
-  with_sentence("Je bois de l'eau.", _ => {
+  with_ann_listening_to("Je bois de l'eau.", _ => {
     expect send("ann", "ANSWER s1 je bois de l{each("´", "‘", "`")}eau").lines() == [
       "WORD 1 right je",
       "WORD 2 right bois",
@@ -401,7 +326,7 @@ test "an attempt may use any keyboard's apostrophe" {
 }
 
 test "a sentence may use any keyboard's apostrophe, which is a quote outside a word" {
-  with_sentence("Il dit ‘non’ à l´eau.", _ => {
+  with_ann_listening_to("Il dit ‘non’ à l´eau.", _ => {
     expect send("ann", "NEXT") == "LISTEN s1 words=5 due=0 new=5"
     expect send("ann", "ANSWER s1 il dit non à l'eau")
       .ends_with("\nWORD 5 right l'eau\nDONE s1 Il dit ‘non’ à l´eau.")
@@ -421,20 +346,8 @@ test "a Chinese, Japanese or Thai sentence needs spaces, and so can't get past t
   })
 }
 
-// Ann finishes s1 and leaves s2 unanswered, as an app does when it's told that nothing is due.
-fn with_sentence_left_open(scenario: fn(Str)) {
-  with_server(() => {
-    expect send("staff", "ADD fr s1 Il pleut.\nADD fr s2 Bonjour Marie.") == "OK\nOK"
-    token = enroll("ann")
-    log_in("ann", "ann", token)
-    expect send("ann", "NEXT\nANSWER s1 il pleut").ends_with("\nDONE s1 Il pleut.")
-    expect send("ann", "NEXT") == "LISTEN s2 words=2 due=0 new=2"
-    scenario(token)
-  })
-}
-
 test "an unanswered sentence with no due word gives way to a review, and doesn't rest" {
-  with_sentence_left_open(_ => {
+  with_s2_left_open(_ => {
     move_clock(48h)
     expect send("ann", "STATUS").starts_with("OK words=2 due=2 ")
     expect send("ann", "NEXT") == "LISTEN s1 words=2 due=2 new=0"
@@ -448,7 +361,7 @@ test "an unanswered sentence with no due word gives way to a review, and doesn't
 }
 
 test "an unanswered sentence is repeated until a word falls due" {
-  with_sentence_left_open(_ => {
+  with_s2_left_open(_ => {
     move_clock(43h)
     expect send("ann", "NEXT") == "LISTEN s2 words=2 due=0 new=2"
     move_clock(1h)
@@ -457,14 +370,14 @@ test "an unanswered sentence is repeated until a word falls due" {
 }
 
 test "time alone withdraws no sentence" {
-  with_sentence_left_open(_ => {
+  with_s2_left_open(_ => {
     move_clock(48h)
     expect send("ann", "ANSWER s2 bonjour marie").ends_with("\nDONE s2 Bonjour Marie.")
   })
 }
 
 test "an answered sentence stays open though a review is waiting" {
-  with_sentence_left_open(_ => {
+  with_s2_left_open(_ => {
     _ = send("ann", "ANSWER s2 bonjour")
     move_clock(48h)
     expect send("ann", "NEXT") == "GAP s2 at=2 words=1 tries=3 Bonjour [___]."
@@ -483,7 +396,7 @@ test "an unanswered sentence with a due word stays open though another would sco
 }
 
 test "an unanswered sentence gives way only to a review that's within the allowance" {
-  with_sentence_left_open(_ => {
+  with_s2_left_open(_ => {
     expect send("staff", "ADD fr s3 Il pleut sur toute la ville.") == "OK"
     expect send("staff", "ADD fr s4 Oui.\nREMOVE fr s1") == "OK\nOK"
     move_clock(48h)
@@ -493,7 +406,7 @@ test "an unanswered sentence gives way only to a review that's within the allowa
 }
 
 test "an unanswered sentence gives way to a review that staff have put under its id" {
-  with_sentence_left_open(_ => {
+  with_s2_left_open(_ => {
     expect send("staff", "REMOVE fr s1\nREMOVE fr s2") == "OK\nOK"
     move_clock(48h)
     expect send("ann", "NEXT") == "LISTEN s2 words=2 due=0 new=2"
@@ -503,7 +416,7 @@ test "an unanswered sentence gives way to a review that staff have put under its
 }
 
 test "a sentence that one device answers as another asks for a review is graded or withdrawn" {
-  with_sentence_left_open(token => {
+  with_s2_left_open(token => {
     log_in("tablet", "ann", token)
     move_clock(48h)
     (prompt, feedback) = simulate(
@@ -598,34 +511,8 @@ test "a shutdown doesn't wait for an idle client" {
   })
 }
 
-// Sets the server's clock to a time in March 2027, such as "02T03:00:00".
-fn go_to(day_and_time: Str) {
-  target = time.parse("2027-03-{day_and_time}Z") else panic("that isn't a date")
-  move_clock(target - Clock.now())
-}
-
-// Ann is new to a course of three sentences, on 1 March at 10:00.
-fn with_three_sentences(scenario: fn(Str)) {
-  with_server(() => {
-    for i, text in ["Il dort.", "Il mange bien.", "Le chat noir dort."] {
-      expect send("staff", "ADD fr s{i + 1} {text}") == "OK"
-    }
-
-    token = enroll("ann")
-    log_in("ann", "ann", token)
-    go_to("01T10:00:00")
-    scenario(token)
-  })
-}
-
-// Ann is given this sentence, and gets it right.
-fn study(id: Str, text: Str) {
-  expect send("ann", "NEXT").starts_with("LISTEN {id} ")
-  expect send("ann", "ANSWER {id} {text}").contains("\nDONE {id} ")
-}
-
 test "a day counts each accepted answer and its new words, and nothing else, until midnight" {
-  with_three_sentences(_ => {
+  with_ann_new_to(three_sentences, _ => {
     expect send("ann", "TODAY x") == "ERR bad"
     expect send("ann", "ANSWER s1 il dort") == "ERR stale"
     _ = send("ann", "NEXT")
@@ -645,7 +532,7 @@ test "a day counts each accepted answer and its new words, and nothing else, unt
 }
 
 test "PLAN takes only its two forms, and is for one learner in one course" {
-  with_three_sentences(token => {
+  with_ann_new_to(three_sentences, token => {
     expect send("ann", "PLAN off") == "OK"
     expect send("ann", "PLAN 1000 1 00:00\nPLAN 0 1000 23:59") == "OK\nOK"
     for limits in ["", "5 5", "5 0 03:00", "1001 5 03:00", "5 1001 03:00", "-1 5 03:00", "off 5"] {
@@ -670,7 +557,7 @@ test "PLAN takes only its two forms, and is for one learner in one course" {
 }
 
 test "a sentence counts on the day when it's answered, and a skipped one doesn't count" {
-  with_three_sentences(_ => {
+  with_ann_new_to(three_sentences, _ => {
     _ = send("ann", "PLAN 10 1 10:00\nNEXT\nSKIP s1")
     expect send("ann", "TODAY") == "OK new=0/10 sentences=0/1 starts=10:00"
     expect send("ann", "NEXT") == "LISTEN s2 words=3 due=0 new=3"
@@ -682,7 +569,7 @@ test "a sentence counts on the day when it's answered, and a skipped one doesn't
 }
 
 test "a plan's new words run out, even across a restart, until the next day starts" {
-  with_three_sentences(token => {
+  with_ann_new_to(three_sentences, token => {
     unused = "OK new=0/5 sentences=0/20 starts=03:00"
     expect send("ann", "PLAN 5 20 03:00\nTODAY") == "OK\n{unused}"
     study("s1", "il dort")
@@ -691,8 +578,7 @@ test "a plan's new words run out, even across a restart, until the next day star
       + "OK new=4/5 sentences=2/20 starts=03:00 until=2027-03-02T03:00:00.000Z"
     expect send("ann", "NEXT\nTODAY") == used
 
-    power_loss()
-    start([])
+    restart_after_power_loss()
     log_in("after", "ann", token)
     expect send("after", "NEXT\nTODAY") == used
     go_to("02T02:59:59")
@@ -703,7 +589,7 @@ test "a plan's new words run out, even across a restart, until the next day star
 }
 
 test "the day's last sentence can be finished, and then every device rests" {
-  with_three_sentences(token => {
+  with_ann_new_to(three_sentences, token => {
     gap = "GAP s1 at=2 words=1 tries=3 Il [___]."
     expect send("ann", "PLAN 10 1 03:00\nNEXT\nANSWER s1 il").ends_with("\n{gap}")
     expect send("ann", "NEXT") == gap
@@ -724,7 +610,7 @@ test "the day's last sentence can be finished, and then every device rests" {
 }
 
 test "a plan withdraws the unanswered sentence if it leaves too few new words" {
-  with_three_sentences(_ => {
+  with_ann_new_to(three_sentences, _ => {
     study("s1", "il dort")
     expect send("ann", "NEXT") == "LISTEN s2 words=3 due=0 new=2"
     expect send("ann", "PLAN 4 2 03:00\nNEXT") == "OK\nLISTEN s2 words=3 due=0 new=2"
@@ -737,7 +623,7 @@ test "a plan withdraws the unanswered sentence if it leaves too few new words" {
 }
 
 test "a sentence stays open if a plan has room for it, and otherwise doesn't come back or rest" {
-  with_three_sentences(_ => {
+  with_ann_new_to(three_sentences, _ => {
     study("s1", "il dort")
     _ = send("ann", "NEXT")
     (limits, reply) = each(("4 2", "OK"), ("3 2", "ERR stale"), ("4 1", "ERR stale"))
@@ -747,7 +633,7 @@ test "a sentence stays open if a plan has room for it, and otherwise doesn't com
 }
 
 test "a plan with no new words still gives reviews, as far as its sentences go" {
-  with_three_sentences(_ => {
+  with_ann_new_to(three_sentences, _ => {
     study("s1", "il dort")
     study("s2", "il mange bien")
     go_to("03T10:00:00")
@@ -762,7 +648,7 @@ test "a plan with no new words still gives reviews, as far as its sentences go" 
 }
 
 test "a plan holds while several devices study at once" {
-  with_three_sentences(token => {
+  with_ann_new_to(three_sentences, token => {
     devices = ["phone", "tablet", "laptop"]
     for device in devices { log_in(device, "ann", token) }
     limits = each("10 2", "4 20")
@@ -775,7 +661,7 @@ test "a plan holds while several devices study at once" {
 }
 
 test "an answer that races a lower plan is either counted first or refused" {
-  with_three_sentences(token => {
+  with_ann_new_to(three_sentences, token => {
     log_in("tablet", "ann", token)
     _ = send("ann", "NEXT")
     (feedback, _) = simulate(
@@ -795,7 +681,7 @@ test "an answer that races a lower plan is either counted first or refused" {
 }
 
 test "a clock that's set back into a spent day lets no answer past the plan" {
-  with_three_sentences(_ => {
+  with_ann_new_to(three_sentences, _ => {
     (limits, prompt) = each(
       ("10 1", "REST due=0 until=2027-03-02T03:00:00.000Z"),
       ("3 20", "NONE due=0 needs=2 left=1"),
@@ -830,19 +716,8 @@ test "a plan catches up on the word that has waited longest, and brings no new w
   })
 }
 
-// Ann is new to a course whose only sentence is s1, on 1 March at 10:00.
-fn with_one_sentence(text: Str, scenario: fn(Str)) {
-  with_server(() => {
-    expect send("staff", "ADD fr s1 {text}") == "OK"
-    token = enroll("ann")
-    log_in("ann", "ann", token)
-    go_to("01T10:00:00")
-    scenario(token)
-  })
-}
-
 test "EDIT takes the texts that ADD does, for a sentence that exists, and only from staff" {
-  with_one_sentence("Il dort.", _ => {
+  with_ann_new_to(["Il dort."], _ => {
     expect send("staff", "EDIT fr s9 Il dort.\nEDIT de s1 Il dort.") == "ERR missing\nERR missing"
     for place in ["fr s1", "fr s9"] {
       for text in ["", " ...", " 我喜欢猫"] {
@@ -862,7 +737,7 @@ test "EDIT takes the texts that ADD does, for a sentence that exists, and only f
 }
 
 test "a sentence that's edited after its answer is finished as it was, and rests out its hour" {
-  with_one_sentence("Il mange bein.", _ => {
+  with_ann_new_to(["Il mange bein."], _ => {
     gap = "GAP s1 at=3 words=1 tries=3 Il mange [___]."
     expect send("ann", "NEXT\nANSWER s1 il mange").ends_with("\n{gap}")
     expect send("staff", "EDIT fr s1 Il mange bien.") == "OK"
@@ -876,7 +751,7 @@ test "a sentence that's edited after its answer is finished as it was, and rests
 }
 
 test "a word that's edited out doesn't count, and keeps its level and date for when it's back" {
-  with_one_sentence("Il dort.", _ => {
+  with_ann_new_to(["Il dort."], _ => {
     study("s1", "il dort")
     (cards, today) = (send("ann", "WORDS").lines().map(line => Text(line)), send("ann", "TODAY"))
     expect cards[0].starts_with("CARD dort level=1 due=2027-03-03T06:00:")
@@ -893,13 +768,12 @@ const well_answered =
   "WORD 1 right il\nWORD 2 right mange\nWORD 3 right bien\nDONE s1 Il mange bien."
 
 test "an open sentence is graded against its edited text, even after a restart" {
-  with_one_sentence("Il mange bein.", token => {
+  with_ann_new_to(["Il mange bein."], token => {
     expect send("ann", "NEXT") == "LISTEN s1 words=3 due=0 new=3"
     for _ in 0..2 { expect send("staff", "EDIT fr s1 Il mange bien.") == "OK" }
     device = each("ann", "after")
     if device == "after" {
-      power_loss()
-      start([])
+      restart_after_power_loss()
       log_in(device, "ann", token)
     }
 
@@ -908,7 +782,7 @@ test "an open sentence is graded against its edited text, even after a restart" 
 }
 
 test "each learner's LISTEN, and their day, count the edited text's words" {
-  with_one_sentence("Il dort dort bien.", _ => {
+  with_ann_new_to(["Il dort dort bien."], _ => {
     log_in("bo", "bo", enroll("bo"))
     for name in ["ann", "bo"] { expect send(name, "NEXT") == "LISTEN s1 words=4 due=0 new=3" }
     expect send("staff", "EDIT fr s1 Il dort.") == "OK"
@@ -919,7 +793,7 @@ test "each learner's LISTEN, and their day, count the edited text's words" {
 }
 
 test "EDIT reaches a sentence that was added again, unless that withdrew it, and only in its course" {
-  with_one_sentence("Il mange bein.", _ => {
+  with_ann_new_to(["Il mange bein."], _ => {
     expect send("staff", "ADD fr-ca s1 Il mange bein.") == "OK"
     log_in("bo", "bo", enroll("bo"), "fr-ca")
     for name in ["ann", "bo"] { expect send(name, "NEXT") == "LISTEN s1 words=3 due=0 new=3" }
@@ -938,7 +812,7 @@ test "EDIT reaches a sentence that was added again, unless that withdrew it, and
 }
 
 test "an edit that's over a learner's allowance withdraws their sentence, which doesn't rest" {
-  with_one_sentence("Il mange bein.", _ => {
+  with_ann_new_to(["Il mange bein."], _ => {
     log_in("bo", "bo", enroll("bo"))
     _ = (send("ann", "NEXT"), send("bo", "ALLOW 4\nNEXT"))
     expect send("staff", "EDIT fr s1 Il mange très bien.") == "OK"
@@ -949,7 +823,7 @@ test "an edit that's over a learner's allowance withdraws their sentence, which 
 }
 
 test "an edit withdraws a sentence if the day has too few new words left for it" {
-  with_three_sentences(_ => {
+  with_ann_new_to(three_sentences, _ => {
     study("s1", "il dort")
     expect send("ann", "PLAN 4 20 03:00\nNEXT") == "OK\nLISTEN s2 words=3 due=0 new=2"
     expect send("staff", "EDIT fr s2 Il dort très bien.") == "OK"
@@ -962,7 +836,7 @@ test "an edit withdraws a sentence if the day has too few new words left for it"
 }
 
 test "a sentence that a clock left with no room takes its edit, and is answered once there's room" {
-  with_three_sentences(_ => {
+  with_ann_new_to(three_sentences, _ => {
     _ = send("ann", "PLAN 10 1 03:00")
     study("s1", "il dort")
     go_to("02T03:00:00")
@@ -976,7 +850,7 @@ test "a sentence that a clock left with no room takes its edit, and is answered 
 }
 
 test "an open sentence whose due words are edited out gives way to a review" {
-  with_three_sentences(_ => {
+  with_ann_new_to(three_sentences, _ => {
     study("s1", "il dort")
     study("s2", "il mange bien")
     move_clock(48h)
@@ -987,7 +861,7 @@ test "an open sentence whose due words are edited out gives way to a review" {
 }
 
 test "each answer that races an edit is graded against one text, which it's finished with" {
-  with_one_sentence("Il mange bein.", _ => {
+  with_ann_new_to(["Il mange bein."], _ => {
     log_in("bo", "bo", enroll("bo"))
     names = ["ann", "bo"]
     for name in names { _ = send(name, "NEXT") }
@@ -1007,7 +881,7 @@ test "each answer that races an edit is graded against one text, which it's fini
 }
 
 test "a sentence that's picked as it's edited has the new text, if that's within the allowance" {
-  with_one_sentence("Il mange bein.", _ => {
+  with_ann_new_to(["Il mange bein."], _ => {
     (text, reply) = each(("Il mange bien.", well_answered), ("Il mange très bien.", "ERR stale"))
     _ = simulate(
       only: [],
@@ -1018,7 +892,7 @@ test "a sentence that's picked as it's edited has the new text, if that's within
 }
 
 test "whatever fails, an edit reaches the course and its listener or neither, and OK means both" {
-  with_one_sentence("Il mange bein.", token => {
+  with_ann_new_to(["Il mange bein."], token => {
     _ = send("ann", "NEXT")
     reply = simulate(() => send("staff", "EDIT fr s1 Il mange bien."))
 
@@ -1032,7 +906,7 @@ test "whatever fails, an edit reaches the course and its listener or neither, an
 }
 
 test "the word between two that trade places is right, in an ANSWER or a FIX" {
-  with_sentence("Un film noir et blanc.", _ => {
+  with_ann_listening_to("Un film noir et blanc.", _ => {
     attempt = each("ANSWER s1 un film blanc et noir", "ANSWER s1 un film\nFIX s1 blanc et noir")
     expect send("ann", attempt).lines().last_items(4) == [
       "WORD 3 swapped noir",
@@ -1045,7 +919,7 @@ test "the word between two that trade places is right, in an ANSWER or a FIX" {
 }
 
 test "the word between two that trade places is right after an omission too" {
-  with_sentence("Paul a vu Marie.", _ => {
+  with_ann_listening_to("Paul a vu Marie.", _ => {
     expect send("ann", "ANSWER s1 marie vu paul").lines() == [
       "WORD 1 swapped paul",
       "WORD 2 missed",
@@ -1057,7 +931,7 @@ test "the word between two that trade places is right after an omission too" {
 }
 
 test "an abbreviation is one word, with or without its full stops" {
-  with_sentence("I live in the U.S.A.", _ => {
+  with_ann_listening_to("I live in the U.S.A.", _ => {
     expect send("ann", "NEXT") == "LISTEN s1 words=5 due=0 new=5"
     expect send("ann", "ANSWER s1 i live in the {each("USA", "u.s.a.")}")
       .ends_with("\nWORD 5 right usa\nDONE s1 I live in the U.S.A.")
@@ -1066,7 +940,7 @@ test "an abbreviation is one word, with or without its full stops" {
 }
 
 test "an abbreviation is one blank, and a FIX that spells it out is one word" {
-  with_sentence("I live in the U.S.A.", _ => {
+  with_ann_listening_to("I live in the U.S.A.", _ => {
     expect send("ann", "ANSWER s1 i live in the")
       .ends_with("\nGAP s1 at=5 words=1 tries=3 I live in the [___].")
     expect send("ann", "FIX s1 {each("u s b", "uk u s a", "usa usa")}") == "ERR long"
@@ -1077,7 +951,7 @@ test "an abbreviation is one blank, and a FIX that spells it out is one word" {
 
 // A new learner is told that `text` has this many words, and is sent no mistake for `attempt`.
 fn expect_all_right(text: Str, words: Int, attempt: Str) {
-  with_sentence(text, _ => {
+  with_ann_listening_to(text, _ => {
     expect send("ann", "NEXT").starts_with("LISTEN s1 words={words} ")
     reply = send("ann", "ANSWER s1 {attempt}")
     expect reply.lines()[words..] == ["DONE s1 {text}"]
@@ -1108,22 +982,19 @@ test "punctuation between words can be typed with or without a space" {
 }
 
 test "a decimal comma still separates two words" {
-  with_sentence("Il pèse 3,5 kilos.", _ => {
+  with_ann_listening_to("Il pèse 3,5 kilos.", _ => {
     expect send("ann", "NEXT").starts_with("LISTEN s1 words=5 ")
     expect send("ann", "ANSWER s1 il pèse 35 kilos").contains("\nGAP s1 at=3 words=2 ")
   })
 }
 
 test "a reused id withdraws the old text if it's unanswered, at no cost, even after a restart" {
-  with_one_sentence("Il dort.", token => {
+  with_ann_new_to(["Il dort."], token => {
     bo_token = enroll("bo")
     log_in("bo", "bo", bo_token)
     _ = (send("ann", "NEXT"), send("bo", "NEXT\nANSWER s1 il"))
     expect send("staff", "REMOVE fr s1\nADD fr s1 Nous chantons.") == "OK\nOK"
-    if each(false, true) {
-      power_loss()
-      start([])
-    }
+    if each(false, true) { restart_after_power_loss() }
 
     log_in("ann later", "ann", token)
     expect send("ann later", "ANSWER s1 nous chantons\nTODAY") == "ERR stale\nOK new=0 sentences=0"
@@ -1135,7 +1006,7 @@ test "a reused id withdraws the old text if it's unanswered, at no cost, even af
 }
 
 test "an open sentence outlasts its removal, its own text again, and another id or course" {
-  with_one_sentence("Il dort.", _ => {
+  with_ann_new_to(["Il dort."], _ => {
     _ = send("ann", "NEXT")
     expect send("staff", "REMOVE fr s1") == "OK"
     addition = each("", "fr s1 Il dort.", "fr s2 Nous chantons.", "fr-ca s1 Nous chantons.")
@@ -1145,7 +1016,7 @@ test "an open sentence outlasts its removal, its own text again, and another id 
 }
 
 test "a text that a reused id withdrew stays withdrawn, whatever staff do next" {
-  with_one_sentence("Il dort.", _ => {
+  with_ann_new_to(["Il dort."], _ => {
     _ = send("ann", "NEXT")
     _ = send("staff", "REMOVE fr s1\nADD fr s1 Nous chantons.\nREMOVE fr s1")
     if each(false, true) { expect send("staff", "ADD fr s1 Il dort.") == "OK" }
@@ -1154,7 +1025,7 @@ test "a text that a reused id withdrew stays withdrawn, whatever staff do next" 
 }
 
 test "each answer that races a reused id is finished with the old text, or refused" {
-  with_one_sentence("Il dort.", _ => {
+  with_ann_new_to(["Il dort."], _ => {
     log_in("bo", "bo", enroll("bo"))
     names = ["ann", "bo"]
     for name in names { _ = send(name, "NEXT") }
@@ -1176,7 +1047,7 @@ test "each answer that races a reused id is finished with the old text, or refus
 }
 
 test "whatever fails, a reused id is saved with its withdrawals or not at all, and OK means both" {
-  with_one_sentence("Il dort.", token => {
+  with_ann_new_to(["Il dort."], token => {
     _ = send("ann", "NEXT")
     expect send("staff", "REMOVE fr s1") == "OK"
     reply = simulate(() => send("staff", "ADD fr s1 Nous chantons."))
@@ -1207,7 +1078,7 @@ test "a text that an earlier build left unanswered under a reused id is withdraw
 }
 
 test "a Lao, Khmer or Burmese sentence needs spaces, which a zero-width one isn't" {
-  with_sentence("ຂ້ອຍ ມັກ ແມວ ຫຼາຍ", _ => {
+  with_ann_listening_to("ຂ້ອຍ ມັກ ແມວ ຫຼາຍ", _ => {
     khmer = ["ខ្ញុំ", "ចូលចិត្ត", "ឆ្មា", "ណាស់"].join("\u{200b}")
     for text in ["ຂ້ອຍມັກແມວຫຼາຍ", "ကျွန်တော်ကြောင်ကိုချစ်တယ်", khmer[..]] {
       expect send("staff", "ADD fr s2 {text}\nEDIT fr s1 {text}") == "ERR bad\nERR bad"
@@ -1226,7 +1097,7 @@ test "a Lao, Khmer or Burmese sentence needs spaces, which a zero-width one isn'
 
 test "a printer's ligature is its plain letters, in a sentence or an attempt" {
   (text, attempt) = each(("La \u{fb01}n.", "la fin"), ("La fin.", "la \u{fb01}n"))
-  with_sentence(text, _ => {
+  with_ann_listening_to(text, _ => {
     expect send("ann", "ANSWER s1 {attempt}") == "WORD 1 right la\nWORD 2 right fin\nDONE s1 {text}"
     expect levels("ann") == "fin:1 la:1"
   })
@@ -1234,7 +1105,7 @@ test "a printer's ligature is its plain letters, in a sentence or an attempt" {
 
 test "a letter that only looks like a ligature still has to be typed" {
   (text, attempt) = each(("Mon cœur.", "coeur"), ("Ex æquo.", "aequo"), ("Die Maße.", "masse"))
-  with_sentence(text, _ => {
+  with_ann_listening_to(text, _ => {
     expect send("ann", "ANSWER s1 {attempt}").contains("\nWORD 2 accent {attempt}\n")
   })
 }
