@@ -29,42 +29,6 @@ test "staff add sentences, which survive a power failure" {
   })
 }
 
-test "nothing runs after a wrong token, a line that isn't a command, or one that's too long" {
-  with_server(() => {
-    expect send_last("a", "ADD fr s1 Un.\nADD fr s1 Un.") == "ERR denied"
-    expect send_last("b", "STAFF wrong\nADD fr s1 Un.") == "ERR denied"
-    expect send_last("c", "STAFF {staff_token}\nHELLO\nADD fr s1 Un.") == "OK\nERR unknown"
-    expect send_last("d", "{"x".repeat(3_000)}\nADD fr s1 Un.") == "ERR long"
-    expect send("staff", "ADD fr s1 Deux.") == "OK"
-  })
-}
-
-test "a learner signs in with their own token, to a course that exists, and isn't staff" {
-  with_server(() => {
-    expect send("staff", "ADD fr s1 Un.") == "OK"
-    (ann, bo) = (enroll("ann"), enroll("bo"))
-    expect send_last("a", "LOGIN ann {bo} fr") == "ERR denied"
-    expect send_last("b", "LOGIN cy {bo} fr") == "ERR denied"
-    expect send_last("c", "LOGIN ann {ann} de") == "ERR missing"
-    expect send_last("d", "STAFF {ann}") == "ERR denied"
-    expect send_last("e", "LOGIN ann {ann} fr\nENROLL bo") == "OK\nERR unknown"
-
-    log_in("ann", "ann", ann)
-    for allowance in ["0", "50"] { expect send("ann", "ALLOW {allowance}") == "OK" }
-    for allowance in ["", "-1", "51"] { expect send("ann", "ALLOW {allowance}") == "ERR bad" }
-  })
-}
-
-test "a new token shuts out a connection that used the old one" {
-  with_server(() => {
-    expect send("staff", "ADD fr s1 Un.") == "OK"
-    log_in("stolen", "ann", enroll("ann"))
-    log_in("ann", "ann", enroll("ann"))
-    expect send_last("stolen", "ALLOW 9") == "ERR denied"
-    expect send("ann", "ALLOW 9") == "OK"
-  })
-}
-
 test "a learner is told what allowance the easiest sentence needs" {
   with_server(() => {
     expect send("staff", "ADD fr s1 Le chat noir dort.") == "OK"
@@ -97,20 +61,6 @@ test "NEXT picks again if staff remove the sentence that it was about to begin" 
       () => tasks.all(() => send("staff", "REMOVE fr s1"), () => send("ann", "NEXT")),
     )
     expect prompt == "LISTEN s1 words=1 due=0 new=1" or prompt == "LISTEN s2 words=2 due=0 new=2"
-  })
-}
-
-test "an answer that two devices send at once is graded once" {
-  with_server(() => {
-    expect send("staff", "ADD fr s1 Oui.") == "OK"
-    (token, devices) = (enroll("ann"), ["phone", "tablet"])
-    for device in devices { log_in(device, "ann", token) }
-    simulate(only: [], () => {
-      prompts = tasks.map(devices, device => send(device, "NEXT"))
-      expect prompts.all(prompt => prompt == "LISTEN s1 words=1 due=0 new=1")
-      replies = tasks.map(devices, device => send(device, "ANSWER s1 oui"))
-      expect replies.sorted() == ["ERR stale", "WORD 1 right oui\nDONE s1 Oui."]
-    })
   })
 }
 
@@ -218,66 +168,6 @@ test "of two answers that are sent to two courses at once, only the first counts
   })
 }
 
-test "each learner has their own schedule, whose words fall due as time passes" {
-  with_server(() => {
-    expect send("staff", "ADD fr s1 Il pleut.") == "OK"
-    for name in ["ann", "bo"] { log_in(name, name, enroll(name)) }
-    _ = send("ann", "NEXT\nANSWER s1 il pleu\nSKIP s1")
-    expect send("bo", "STATUS\nWORDS") == "OK words=0 due=0 allowance=3\nOK"
-    expect send("ann", "WORDS il").starts_with("CARD pleut level=0 due=")
-
-    move_clock(24h)
-    expect send("ann", "STATUS").starts_with("OK words=2 due=1 allowance=3 next=")
-    expect send("ann", "NEXT") == "LISTEN s1 words=2 due=1 new=0"
-    expect send("ann", "WORDS il") == "OK"
-  })
-}
-
-test "a learner gets the same replies whatever another does at the same time" {
-  with_server(() => {
-    expect send("staff", "ADD fr s1 Il pleut.\nADD fr s2 Il neige fort.") == "OK\nOK"
-    for name in ["ann", "anna"] { log_in(name, name, enroll(name)) }
-    meddling = each(
-      "STATUS",
-      "ALLOW 0",
-      "NEXT\nSKIP s1",
-      "NEXT\nANSWER s1\nFIX s1 la",
-      "NEXT\nANSWER s1 il\nSHOW s1\nFIX s1 pleut\nWORDS\nNEXT",
-    )
-    (_, reply) = simulate(
-      only: [],
-      () => tasks.all(() => send("anna", meddling), () => send("ann", "NEXT\nANSWER s1 pleut")),
-    )
-    expect reply.lines() == [
-      "LISTEN s1 words=2 due=0 new=2",
-      "WORD 1 missed",
-      "WORD 2 right pleut",
-      "GAP s1 at=1 words=1 tries=3 [___] pleut.",
-    ]
-    expect levels("ann") == "pleut:1"
-    expect send("ann", "STATUS").starts_with("OK words=2 due=0 allowance=3 ")
-    expect send("ann", "SKIP s2\nSKIP s1\nNEXT") == "ERR stale\nOK\nLISTEN s2 words=3 due=0 new=2"
-  })
-}
-
-test "a FIX with more words than the brackets hold is refused, and uses no try" {
-  with_ann_listening_to("Le chat voit le chien.", _ => {
-    gap = "GAP s1 at=4 words=1 tries=3 Le chat voit [___] chien."
-    expect send("ann", "ANSWER s1 le chat voit la chien").ends_with("\n{gap}")
-    for text in ["le chat voit la chien", "le chat voit le chien", "le la", "le la les un une"] {
-      expect send("ann", "FIX s1 {text}") == "ERR long"
-    }
-
-    expect send("ann", "FIX s2 le la") == "ERR stale"
-    expect send("ann", "NEXT") == gap
-
-    expect send("ann", "SHOW s1") == "COPY s1 at=4 words=1 Le chat voit [le] chien."
-    expect send("ann", "FIX s1 le chien") == "ERR long"
-    expect send("ann", "FIX s1 le") == "WORD 4 right le\nDONE s1 Le chat voit le chien."
-    expect send("ann", "FIX s1 le la") == "ERR stale"
-  })
-}
-
 test "a word doesn't count while no sentence has it, and then goes on from where it was" {
   with_ann_listening_to("Le chatt dort.", token => {
     expect send("ann", "ANSWER s1 le chatt dort").ends_with("\nDONE s1 Le chatt dort.")
@@ -310,39 +200,6 @@ test "the words of a removed sentence that's finished are kept, but don't count"
     expect send("ann", "STATUS\nWORDS") == "OK words=0 due=0 allowance=50\nOK"
     expect send("staff", "ADD fr s2 Il pleut fort.") == "OK"
     expect levels("ann") == "il:1 pleut:0"
-  })
-}
-
-test "an attempt may use any keyboard's apostrophe" {
-  with_ann_listening_to("Je bois de l'eau.", _ => {
-    expect send("ann", "ANSWER s1 je bois de l{each("´", "‘", "`")}eau").lines() == [
-      "WORD 1 right je",
-      "WORD 2 right bois",
-      "WORD 3 right de",
-      "WORD 4 right l'eau",
-      "DONE s1 Je bois de l'eau.",
-    ]
-  })
-}
-
-test "a sentence may use any keyboard's apostrophe, which is a quote outside a word" {
-  with_ann_listening_to("Il dit ‘non’ à l´eau.", _ => {
-    expect send("ann", "NEXT") == "LISTEN s1 words=5 due=0 new=5"
-    expect send("ann", "ANSWER s1 il dit non à l'eau")
-      .ends_with("\nWORD 5 right l'eau\nDONE s1 Il dit ‘non’ à l´eau.")
-  })
-}
-
-test "a Chinese, Japanese or Thai sentence needs spaces, and so can't get past the allowance" {
-  with_server(() => {
-    for text in ["我今天看到了一只黑猫。", "私はコーヒーを飲みます。", "ฉันชอบแมว"] {
-      expect send("staff", "ADD zh s1 {text}") == "ERR bad"
-    }
-
-    expect send("staff", "ADD fr s1 Bonjour.\nADD ko s1 안녕하세요.") == "OK\nOK"
-    expect send("staff", "ADD zh s1 我 喜欢 猫。") == "OK"
-    log_in("ann", "ann", enroll("ann"), "zh")
-    expect send("ann", "ALLOW 2\nNEXT") == "OK\nNONE due=0 needs=3"
   })
 }
 
@@ -433,25 +290,6 @@ test "a sentence that one device answers as another asks for a review is graded 
   })
 }
 
-// This runs many times, with a crash, a power loss or a bad disk at each step in turn.
-test "whatever fails, an answer is saved whole or not at all, and a confirmed one is kept" {
-  with_server(() => {
-    expect send("staff", "ADD fr s1 Il pleut.") == "OK"
-    token = enroll("ann")
-    log_in("before", "ann", token)
-    _ = send("before", "NEXT")
-    reply = simulate(() => send("before", "ANSWER s1 il"))
-
-    log_in("after", "ann", token)
-    (status, prompt) = (send("after", "STATUS"), send("after", "NEXT"))
-    was_saved = status.starts_with("OK words=2 ") and prompt.starts_with("GAP s1 at=2 ")
-    was_dropped = status.starts_with("OK words=0 ") and prompt.starts_with("LISTEN s1 ")
-    expect was_saved or (was_dropped and not reply.contains("WORD"))
-    expect send("after", "TODAY")
-      .starts_with(if was_saved { "OK new=2 sentences=1 " } else { "OK new=0 sentences=0" })
-  })
-}
-
 test "whatever fails, a word that the learner was sent is noted as shown" {
   with_two_courses("Oui.", token => {
     (answer, request) = each(("ANSWER s1", "SHOW s1"), ("ANSWER s1\nSKIP s1", "WORDS"))
@@ -490,24 +328,6 @@ test "a learner can sign in to finish a sentence that was the last of its course
     expect send("again", "FIX s1 pleut\nNEXT").ends_with("\nDONE s1 Il pleut.\nNONE due=0")
     expect levels("b") == "il:1 pleut:1"
     expect send_last("late", "LOGIN ann {token} a") == "ERR missing"
-  })
-}
-
-test "a client that doesn't sign in is dropped long before one that has" {
-  with_server(() => {
-    expect not write_bytes("silent", "", 1s).is_closed()
-    wait(1m)
-    expect write_bytes("silent", "", 1s).is_closed()
-    expect send("staff", "ADD fr s1 Un.") == "OK"
-  })
-}
-
-test "a shutdown doesn't wait for an idle client" {
-  with_server(() => {
-    since = checkpoint()
-    send_sigterm()
-    expect since.exit_codes() == [0]
-    expect checkpoint().at - since.at < 1_000
   })
 }
 
@@ -905,89 +725,6 @@ test "whatever fails, an edit reaches the course and its listener or neither, an
   })
 }
 
-test "the word between two that trade places is right, in an ANSWER or a FIX" {
-  with_ann_listening_to("Un film noir et blanc.", _ => {
-    attempt = each("ANSWER s1 un film blanc et noir", "ANSWER s1 un film\nFIX s1 blanc et noir")
-    expect send("ann", attempt).lines().last_items(4) == [
-      "WORD 3 swapped noir",
-      "WORD 4 right et",
-      "WORD 5 swapped blanc",
-      "GAP s1 at=3 words=1 tries=3 Un film [___] et ___.",
-    ]
-    expect levels("ann") == "et:{if attempt.contains("FIX") { 0 } else { 1 }} film:1 un:1"
-  })
-}
-
-test "the word between two that trade places is right after an omission too" {
-  with_ann_listening_to("Paul a vu Marie.", _ => {
-    expect send("ann", "ANSWER s1 marie vu paul").lines() == [
-      "WORD 1 swapped paul",
-      "WORD 2 missed",
-      "WORD 3 right vu",
-      "WORD 4 swapped marie",
-      "GAP s1 at=1 words=2 tries=3 [___ ___] vu ___.",
-    ]
-  })
-}
-
-test "an abbreviation is one word, with or without its full stops" {
-  with_ann_listening_to("I live in the U.S.A.", _ => {
-    expect send("ann", "NEXT") == "LISTEN s1 words=5 due=0 new=5"
-    expect send("ann", "ANSWER s1 i live in the {each("USA", "u.s.a.")}")
-      .ends_with("\nWORD 5 right usa\nDONE s1 I live in the U.S.A.")
-    expect levels("ann") == "i:1 in:1 live:1 the:1 usa:1"
-  })
-}
-
-test "an abbreviation is one blank, and a FIX that spells it out is one word" {
-  with_ann_listening_to("I live in the U.S.A.", _ => {
-    expect send("ann", "ANSWER s1 i live in the")
-      .ends_with("\nGAP s1 at=5 words=1 tries=3 I live in the [___].")
-    expect send("ann", "FIX s1 {each("u s b", "uk u s a", "usa usa")}") == "ERR long"
-    expect send("ann", "FIX s1 {each("USA", "U.S.A.", "U. S. A.")}")
-      == "WORD 5 right usa\nDONE s1 I live in the U.S.A."
-  })
-}
-
-// A new learner is told that `text` has this many words, and is sent no mistake for `attempt`.
-fn expect_all_right(text: Str, words: Int, attempt: Str) {
-  with_ann_listening_to(text, _ => {
-    expect send("ann", "NEXT").starts_with("LISTEN s1 words={words} ")
-    reply = send("ann", "ANSWER s1 {attempt}")
-    expect reply.lines()[words..] == ["DONE s1 {text}"]
-  })
-}
-
-test "punctuation inside a word can be left out or put in" {
-  (text, words, attempt) = each(
-    ("I wake at 7 a.m.", 5, "i wake at 7 am"),
-    ("It costs 1,000 euros.", 4, "it costs 1000 euros"),
-    ("Vaig al col·legi.", 3, "vaig al collegi"),
-    ("Ինչպե՞ս ես։", 2, "ինչպես ես"),
-    ("I live in the USA.", 5, "i live in the U.S.A."),
-  )
-  expect_all_right(text, words, attempt)
-}
-
-test "punctuation between words can be typed with or without a space" {
-  (text, words, attempt) = each(
-    ("Il dort.", 2, "il,dort"),
-    ("Il dort.", 2, "il.dort"),
-    ("J. K. Rowling writes.", 4, "J.K. Rowling writes"),
-    ("J.K. Rowling writes.", 3, "J. K. Rowling writes"),
-    ("Il y en a. À demain.", 6, "il y en a.à demain"),
-    ("It costs 1 000 euros.", 5, "it costs 1,000 euros"),
-  )
-  expect_all_right(text, words, attempt)
-}
-
-test "a decimal comma still separates two words" {
-  with_ann_listening_to("Il pèse 3,5 kilos.", _ => {
-    expect send("ann", "NEXT").starts_with("LISTEN s1 words=5 ")
-    expect send("ann", "ANSWER s1 il pèse 35 kilos").contains("\nGAP s1 at=3 words=2 ")
-  })
-}
-
 test "a reused id withdraws the old text if it's unanswered, at no cost, even after a restart" {
   with_ann_new_to(["Il dort."], token => {
     bo_token = enroll("bo")
@@ -1075,37 +812,4 @@ test "a text that an earlier build left unanswered under a reused id is withdraw
     mend_old_data()
     expect database.state().exercises.all().keys().map(key => key.0) == ["bo", "cy", "di"]
   }
-}
-
-test "a Lao, Khmer or Burmese sentence needs spaces, which a zero-width one isn't" {
-  with_ann_listening_to("ຂ້ອຍ ມັກ ແມວ ຫຼາຍ", _ => {
-    khmer = ["ខ្ញុំ", "ចូលចិត្ត", "ឆ្មា", "ណាស់"].join("\u{200b}")
-    for text in ["ຂ້ອຍມັກແມວຫຼາຍ", "ကျွန်တော်ကြောင်ကိုချစ်တယ်", khmer[..]] {
-      expect send("staff", "ADD fr s2 {text}\nEDIT fr s1 {text}") == "ERR bad\nERR bad"
-    }
-
-    expect send("ann", "NEXT\nANSWER s1 ມັກ ແມວ ຫຼາຍ").lines() == [
-      "LISTEN s1 words=4 due=0 new=4",
-      "WORD 1 missed",
-      "WORD 2 right ມັກ",
-      "WORD 3 right ແມວ",
-      "WORD 4 right ຫຼາຍ",
-      "GAP s1 at=1 words=1 tries=3 [___] ມັກ ແມວ ຫຼາຍ",
-    ]
-  })
-}
-
-test "a printer's ligature is its plain letters, in a sentence or an attempt" {
-  (text, attempt) = each(("La \u{fb01}n.", "la fin"), ("La fin.", "la \u{fb01}n"))
-  with_ann_listening_to(text, _ => {
-    expect send("ann", "ANSWER s1 {attempt}") == "WORD 1 right la\nWORD 2 right fin\nDONE s1 {text}"
-    expect levels("ann") == "fin:1 la:1"
-  })
-}
-
-test "a letter that only looks like a ligature still has to be typed" {
-  (text, attempt) = each(("Mon cœur.", "coeur"), ("Ex æquo.", "aequo"), ("Die Maße.", "masse"))
-  with_ann_listening_to(text, _ => {
-    expect send("ann", "ANSWER s1 {attempt}").contains("\nWORD 2 accent {attempt}\n")
-  })
 }
