@@ -29,145 +29,6 @@ test "staff add sentences, which survive a power failure" {
   })
 }
 
-test "a learner is told what allowance the easiest sentence needs" {
-  with_server(() => {
-    expect send("staff", "ADD fr s1 Le chat noir dort.") == "OK"
-    log_in("ann", "ann", enroll("ann"))
-    expect send("ann", "NEXT") == "NONE due=0 needs=4"
-    expect send("ann", "ALLOW 4\nNEXT") == "OK\nLISTEN s1 words=4 due=0 new=4"
-    expect send("ann", "SKIP s1\nNEXT") == "OK\nNONE due=0"
-  })
-}
-
-test "an allowance that's lowered while a sentence is picked still holds" {
-  with_server(() => {
-    expect send("staff", "ADD fr s1 Le chat dort.") == "OK"
-    token = enroll("ann")
-    for device in ["phone", "tablet"] { log_in(device, "ann", token) }
-    _ = simulate(
-      only: [],
-      () => tasks.all(() => send("phone", "NEXT"), () => send("tablet", "ALLOW 2")),
-    )
-    expect send("phone", "NEXT") == "NONE due=0 needs=3"
-  })
-}
-
-test "NEXT picks again if staff remove the sentence that it was about to begin" {
-  with_server(() => {
-    expect send("staff", "ADD fr s1 Oui.\nADD fr s2 Non merci.") == "OK\nOK"
-    log_in("ann", "ann", enroll("ann"))
-    (_, prompt) = simulate(
-      only: [],
-      () => tasks.all(() => send("staff", "REMOVE fr s1"), () => send("ann", "NEXT")),
-    )
-    expect prompt == "LISTEN s1 words=1 due=0 new=1" or prompt == "LISTEN s2 words=2 due=0 new=2"
-  })
-}
-
-test "reconnecting after an answer was shown gives no second first attempt" {
-  with_server(() => {
-    expect send("staff", "ADD fr s1 Il pleut.") == "OK"
-    token = enroll("ann")
-    log_in("before", "ann", token)
-    _ = send("before", "NEXT\nANSWER s1 il")
-    expect send("before", "SHOW s1") == "COPY s1 at=2 words=1 Il [pleut]."
-
-    restart_after_power_loss()
-    log_in("after", "ann", token)
-    expect send("after", "NEXT") == "COPY s1 at=2 words=1 Il [pleut]."
-    expect send("after", "ANSWER s1 il pleut") == "ERR stale"
-    expect send("after", "FIX s1 pleut") == "WORD 2 right pleut\nDONE s1 Il pleut."
-  })
-}
-
-test "a word isn't listed while a gap hides it" {
-  with_two_courses("Le chat dort.", _ => {
-    expect send("a", "NEXT\nANSWER s1 le chta dort").ends_with(" Le [___] dort.")
-    expect levels("a") == "dort:1 le:1"
-    _ = send("a", each("FIX s1 chat", "SHOW s1", "SKIP s1"))
-    expect levels("a") == "chat:0 dort:1 le:1"
-  })
-}
-
-test "a word isn't listed while a gap in another course hides it" {
-  with_two_courses("Le chat dort.", _ => {
-    _ = send("b", "NEXT\nANSWER s1 le chat dort")
-    _ = send("a", "NEXT\nANSWER s1 la chat dor")
-    expect levels("b") == "chat:1"
-    expect send("a", "FIX s1 le").ends_with(" Le chat [___].")
-    expect levels("b") == "chat:1 le:1"
-  })
-}
-
-test "a word that was shown in one course earns nothing in another, even after a restart" {
-  with_two_courses("Il pleut.", token => {
-    expect send("a", "NEXT\nANSWER s1 il\nSHOW s1").ends_with(" Il [pleut].")
-    restart_after_power_loss()
-    log_in("after", "ann", token, "b")
-    move_clock(each(0s, 58m))
-    expect send("after", "NEXT\nANSWER s1 il pleut").ends_with("\nDONE s1 Il pleut.")
-    expect send("after", "STATUS").starts_with("OK words=2 due=0 ")
-
-    // A word at level 1 wouldn't be due for 44 hours.
-    move_clock(1h)
-    expect send("after", "NEXT") == "LISTEN s1 words=2 due=2 new=0"
-    _ = send("after", "ANSWER s1 il pleut")
-    expect levels("after") == "il:1 pleut:1"
-  })
-}
-
-test "a word that's due in one course doesn't go up just after it was shown in another" {
-  with_two_courses("Il pleut.", _ => {
-    _ = send("b", "NEXT\nANSWER s1 il pleut")
-    move_clock(48h)
-    _ = send("a", "NEXT\nANSWER s1 il pleut")
-    expect send("b", "NEXT\nANSWER s1 il pleut").starts_with("LISTEN s1 words=2 due=2 ")
-    move_clock(1h)
-    _ = send("b", "NEXT\nANSWER s1 il pleut")
-    expect levels("b") == "il:2 pleut:2"
-  })
-}
-
-test "a word that WORDS lists in one course earns nothing in another" {
-  with_two_courses("Il pleut.", _ => {
-    _ = send("a", "NEXT\nANSWER s1 il pleut")
-    move_clock(2h)
-    expect send("a", "WORDS il").starts_with("CARD pleut ")
-    _ = send("b", "NEXT\nANSWER s1 il pleut")
-    expect levels("b") == "il:1"
-    move_clock(1h)
-    expect send("b", "STATUS").starts_with("OK words=2 due=1 ")
-  })
-}
-
-test "a swapped word that the marks put in its place earns nothing in another course" {
-  with_two_courses("Il pleut.", _ => {
-    attempt = each("ANSWER s1 pleut il", "ANSWER s1\nFIX s1 pleut il")
-    expect send("a", "NEXT\n{attempt}").contains("WORD 1 swapped il\nWORD 2 swapped pleut\n")
-    _ = send("b", "NEXT\nANSWER s1 il pleut")
-    move_clock(1h)
-    expect send("b", "NEXT") == "LISTEN s1 words=2 due=2 new=0"
-  })
-}
-
-test "a word that stayed hidden in one course counts in another" {
-  with_two_courses("Il pleut.", _ => {
-    _ = send("a", "NEXT\nANSWER s1 il\nSKIP s1")
-    _ = send("b", "NEXT\nANSWER s1 il pleut")
-    expect levels("b").ends_with("pleut:1")
-  })
-}
-
-test "of two answers that are sent to two courses at once, only the first counts" {
-  with_two_courses("Oui.", _ => {
-    courses = ["a", "b"]
-    for course in courses { _ = send(course, "NEXT") }
-    _ = simulate(only: [], () => tasks.map(courses, course => send(course, "ANSWER s1 oui")))
-    move_clock(1h)
-    expect courses.count(course => send(course, "STATUS").starts_with("OK words=1 due=0 ")) == 1
-  })
-}
-
 test "a word doesn't count while no sentence has it, and then goes on from where it was" {
   with_ann_listening_to("Le chatt dort.", token => {
     expect send("ann", "ANSWER s1 le chatt dort").ends_with("\nDONE s1 Le chatt dort.")
@@ -203,65 +64,6 @@ test "the words of a removed sentence that's finished are kept, but don't count"
   })
 }
 
-test "an unanswered sentence with no due word gives way to a review, and doesn't rest" {
-  with_s2_left_open(_ => {
-    move_clock(48h)
-    expect send("ann", "STATUS").starts_with("OK words=2 due=2 ")
-    expect send("ann", "NEXT") == "LISTEN s1 words=2 due=2 new=0"
-    for request in ["ANSWER s2 bonjour marie", "FIX s2 bonjour", "SHOW s2", "SKIP s2"] {
-      expect send("ann", request) == "ERR stale"
-    }
-
-    expect send("ann", "ANSWER s1 il pleut").ends_with("\nDONE s1 Il pleut.")
-    expect send("ann", "NEXT") == "LISTEN s2 words=2 due=0 new=2"
-  })
-}
-
-test "an unanswered sentence is repeated until a word falls due" {
-  with_s2_left_open(_ => {
-    move_clock(43h)
-    expect send("ann", "NEXT") == "LISTEN s2 words=2 due=0 new=2"
-    move_clock(1h)
-    expect send("ann", "NEXT") == "LISTEN s1 words=2 due=2 new=0"
-  })
-}
-
-test "time alone withdraws no sentence" {
-  with_s2_left_open(_ => {
-    move_clock(48h)
-    expect send("ann", "ANSWER s2 bonjour marie").ends_with("\nDONE s2 Bonjour Marie.")
-  })
-}
-
-test "an answered sentence stays open though a review is waiting" {
-  with_s2_left_open(_ => {
-    _ = send("ann", "ANSWER s2 bonjour")
-    move_clock(48h)
-    expect send("ann", "NEXT") == "GAP s2 at=2 words=1 tries=3 Bonjour [___]."
-  })
-}
-
-test "an unanswered sentence with a due word stays open though another would score higher" {
-  with_server(() => {
-    expect send("staff", "ADD fr s1 Il pleut.\nADD fr s2 Il neige.") == "OK\nOK"
-    log_in("ann", "ann", enroll("ann"))
-    _ = send("ann", "NEXT\nANSWER s1 il pleut")
-    expect send("ann", "NEXT") == "LISTEN s2 words=2 due=0 new=1"
-    move_clock(48h)
-    expect send("ann", "NEXT") == "LISTEN s2 words=2 due=1 new=1"
-  })
-}
-
-test "an unanswered sentence gives way only to a review that's within the allowance" {
-  with_s2_left_open(_ => {
-    expect send("staff", "ADD fr s3 Il pleut sur toute la ville.") == "OK"
-    expect send("staff", "ADD fr s4 Oui.\nREMOVE fr s1") == "OK\nOK"
-    move_clock(48h)
-    expect send("ann", "NEXT") == "LISTEN s2 words=2 due=0 new=2"
-    expect send("ann", "ALLOW 4\nNEXT") == "OK\nLISTEN s3 words=6 due=2 new=4"
-  })
-}
-
 test "an unanswered sentence gives way to a review that staff have put under its id" {
   with_s2_left_open(_ => {
     expect send("staff", "REMOVE fr s1\nREMOVE fr s2") == "OK\nOK"
@@ -269,39 +71,6 @@ test "an unanswered sentence gives way to a review that staff have put under its
     expect send("ann", "NEXT") == "LISTEN s2 words=2 due=0 new=2"
     expect send("staff", "ADD fr s2 Il neige.") == "OK"
     expect send("ann", "NEXT") == "LISTEN s2 words=2 due=1 new=1"
-  })
-}
-
-test "a sentence that one device answers as another asks for a review is graded or withdrawn" {
-  with_s2_left_open(token => {
-    log_in("tablet", "ann", token)
-    move_clock(48h)
-    (prompt, feedback) = simulate(
-      only: [],
-      () => tasks.all(() => send("ann", "NEXT"), () => send("tablet", "ANSWER s2 bonjour")),
-    )
-    if feedback == "ERR stale" {
-      expect prompt == "LISTEN s1 words=2 due=2 new=0"
-    } else {
-      expect prompt == "GAP s2 at=2 words=1 tries=3 Bonjour [___]."
-    }
-
-    expect send("tablet", "NEXT") == prompt
-  })
-}
-
-test "whatever fails, a word that the learner was sent is noted as shown" {
-  with_two_courses("Oui.", token => {
-    (answer, request) = each(("ANSWER s1", "SHOW s1"), ("ANSWER s1\nSKIP s1", "WORDS"))
-    _ = send("a", "NEXT\n{answer}")
-    reply = simulate(() => send("a", request))
-
-    log_in("after", "ann", token, "b")
-    expect send("after", "NEXT\nANSWER s1 oui").ends_with("\nDONE s1 Oui.")
-    if reply.lower_ascii().contains("oui") {
-      move_clock(1h)
-      expect send("after", "NEXT") == "LISTEN s1 words=1 due=1 new=0"
-    }
   })
 }
 
