@@ -49,6 +49,14 @@ test "a FIX with more words than the brackets hold is refused, and uses no try" 
   })
 }
 
+test "a FIX that's sent again lands on the next gap, and uses a try there" {
+  with_ann_listening_to("Le chat noir dort.", _ => {
+    _ = send("ann", "ANSWER s1 le cha noir dor\nFIX s1 chat")
+    expect send("ann", "FIX s1 chat").lines()
+      == ["WORD 4 missed", "EXTRA chat", "GAP s1 at=4 words=1 tries=2 Le chat noir [___]."]
+  })
+}
+
 test "an answer that two devices send at once is graded once" {
   with_server(() => {
     expect send("staff", "ADD fr s1 Oui.") == "OK"

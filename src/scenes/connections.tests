@@ -2,7 +2,7 @@
 import tasks
 import server/scenarios { checkpoint, move_clock, send_sigterm, wait, write_bytes }
 import ./client { enroll, levels, log_in, send, send_last, staff_token }
-import ./setups { with_server }
+import ./setups { with_ann_listening_to, with_server }
 
 with scenarios
 
@@ -32,6 +32,17 @@ test "a new token shuts out a connection that used the old one" {
   })
 }
 
+test "a learner who is enrolled again keeps their settings, counts, levels and open sentence" {
+  with_ann_listening_to("Il dort.", _ => {
+    _ = send("ann", "ALLOW 7\nPLAN 5 2 03:00\nANSWER s1 il")
+    log_in("again", "ann", enroll("ann"))
+    expect send("again", "STATUS").starts_with("OK words=2 due=0 allowance=7 ")
+    expect send("again", "TODAY").starts_with("OK new=2/5 sentences=1/2 starts=03:00 ")
+    expect send("again", "NEXT") == "GAP s1 at=2 words=1 tries=3 Il [___]."
+    expect levels("again") == "il:1"
+  })
+}
+
 test "nothing runs after a wrong token, a line that isn't a command, or one that's too long" {
   with_server(() => {
     expect send_last("a", "ADD fr s1 Un.\nADD fr s1 Un.") == "ERR denied"
@@ -39,6 +50,15 @@ test "nothing runs after a wrong token, a line that isn't a command, or one that
     expect send_last("c", "STAFF {staff_token}\nHELLO\nADD fr s1 Un.") == "OK\nERR unknown"
     expect send_last("d", "{"x".repeat(3_000)}\nADD fr s1 Un.") == "ERR long"
     expect send("staff", "ADD fr s1 Deux.") == "OK"
+  })
+}
+
+test "a request may end in CR LF, but takes no stray argument and has to be UTF-8" {
+  with_ann_listening_to("Il dort.", _ => {
+    expect send("ann", "NEXT x\nSTATUS x") == "ERR bad\nERR bad"
+    expect send("ann", "NEXT\r") == "LISTEN s1 words=2 due=0 new=2"
+    reply = write_bytes("ann", concat(["ANSWER s1 il ", [0xff], "\n"]), 10s)
+    expect reply.bytes().utf8_lossy() == "ERR unknown\n" and reply.is_closed()
   })
 }
 

@@ -1,8 +1,8 @@
 // PLAN and TODAY, and how a day's limits bear on NEXT and ANSWER.
 import tasks
-import server/scenarios
+import server/scenarios { move_clock }
 import ./client { enroll, go_to, log_in, restart_after_power_loss, send, study }
-import ./setups { three_sentences, with_ann_new_to, with_server }
+import ./setups { three_sentences, with_ann_listening_to, with_ann_new_to, with_server }
 
 with scenarios
 
@@ -157,6 +157,21 @@ test "a plan catches up on the word that has waited longest, and brings no new w
     go_to("08T10:00:00")
     (plan, prompt) =
       each(("off", "c words=4 due=3 new=1"), ("10 20 03:00", "a words=1 due=1 new=0"))
+    expect send("ann", "PLAN {plan}\nNEXT") == "OK\nLISTEN {prompt}"
+  })
+}
+
+test "with a plan, waiting lowers the score of a sentence that has more new words than due ones" {
+  with_ann_listening_to("Le chat dort.", _ => {
+    study("s1", "le chat dort")
+    expect send("staff", "ADD fr s2 Le chat dort sur un vieux lit.") == "OK"
+    expect send("staff", "ADD fr s3 Le chien.\nREMOVE fr s1") == "OK\nOK"
+    (plan, wait, prompt) = each(
+      ("50 20 00:00", 0s, "s2 words=7 due=3 new=4"),
+      ("50 20 00:00", 72h, "s3 words=2 due=1 new=1"),
+      ("off", 72h, "s2 words=7 due=3 new=4"),
+    )
+    move_clock(44h + wait)
     expect send("ann", "PLAN {plan}\nNEXT") == "OK\nLISTEN {prompt}"
   })
 }

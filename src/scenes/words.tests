@@ -76,11 +76,45 @@ test "punctuation between words can be typed with or without a space" {
   expect_all_right(text, words, attempt)
 }
 
+test "a longer abbreviation is only cut if each of its pieces is a word of the sentence" {
+  (text, attempt, ending) = each(
+    (
+      "It is the U.S. flag.",
+      "it is the U.S.A. flag",
+      "WORD 4 misspelled usa\nWORD 5 right flag\nGAP ",
+    ),
+    (
+      "It is a U.S. state.",
+      "it is a U.S.A. state",
+      "WORD 4 right us\nWORD 5 right state\nEXTRA a\nDONE ",
+    ),
+  )
+  with_ann_listening_to(text, _ => {
+    reply = send("ann", "ANSWER s1 {attempt}")
+    expect reply.lines()[..3].all(line => line.contains(" right ")) and reply.contains(ending)
+  })
+}
+
 test "a decimal comma still separates two words" {
   with_ann_listening_to("Il pèse 3,5 kilos.", _ => {
     expect send("ann", "NEXT").starts_with("LISTEN s1 words=5 ")
     expect send("ann", "ANSWER s1 il pèse 35 kilos").contains("\nGAP s1 at=3 words=2 ")
   })
+}
+
+test "stress marks, numbers and elided words have to be typed as they're written" {
+  (text, attempt, mistakes) = each(
+    ("Она́ до́ма.", "она дома", "WORD 1 accent она\nWORD 2 accent дома\n"),
+    ("Il a 5 ans.", "il a cinq ans", "WORD 3 missed\nWORD 4 right ans\nEXTRA cinq\n"),
+    ("Je pense qu'il dort.", "je pense il dort", "WORD 3 missed\nWORD 4 right dort\nEXTRA il\n"),
+  )
+  with_ann_listening_to(text, _ => { expect send("ann", "ANSWER s1 {attempt}").contains(mistakes) })
+}
+
+test "a fraction sign and a minus sign aren't graded" {
+  (text, words, attempt) =
+    each(("Add ½ cup.", 2, "add cup"), ("Il fait -5 degrés.", 4, "il fait 5 degrés"))
+  expect_all_right(text, words, attempt)
 }
 
 test "a printer's ligature is its plain letters, in a sentence or an attempt" {
