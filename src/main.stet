@@ -20,7 +20,7 @@ import ./talk
 claim never uses saved_state.Database.change except [
   talk.change_as,
   talk.respond_to_staff,
-  mend_old_data,
+  withdraw_texts_under_reused_ids,
 ]
 
 // A learner's requests wait in line, so that more connections don't get them more of the server.
@@ -44,7 +44,8 @@ fn run_listener(address: net.Address, staff_tokens: config.Tokens) {
   if not has_listened { tasks.quit(1) }
 }
 
-fn mend_old_data() {
+// ADD does this itself now, so only data from an earlier build has any.
+fn withdraw_texts_under_reused_ids() {
   database.change(rules.no_caller(), (state, _) => staff.withdraw_replaced_texts(edit state))
 }
 
@@ -57,7 +58,7 @@ fn main() {
   // An EDIT is one change, with a row for each of however many learners have its sentence open.
   store_options = saved_state.Options { max_change_bytes: system.no_limit }
   with saved_state.Store = database.open_in(folder, store_options) {
-    mend_old_data()
+    withdraw_texts_under_reused_ids()
     database.upkeep().run(() => run_listener(options.listen, staff_tokens))
   }
 }
