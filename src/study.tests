@@ -11,16 +11,16 @@ fn open_id(state: State) -> SentenceId {
   state.exercises.get(("ann", "fr"))?.id else panic("no sentence is open")
 }
 
-fn keys(text: Str) -> List<Text> { sentences.parse_attempt(text).map(word => word.key) }
+fn typed_words(text: Str) -> List<Text> { sentences.parse_attempt(text).map(word => word.key) }
 
 // Answers the open sentence, and returns the reply.
 fn attempt(edit state: State, text: Str, now: Moment = start) -> Text {
-  answer(edit state, ann(state), open_id(state), keys(text), now).lines()
+  answer(edit state, ann(state), open_id(state), typed_words(text), now).lines()
 }
 
 // Retypes the current part, and returns the reply.
 fn retype(edit state: State, text: Str, now: Moment = start) -> Text {
-  fix(edit state, ann(state), open_id(state), keys(text), now).lines()
+  fix(edit state, ann(state), open_id(state), typed_words(text), now).lines()
 }
 
 // Shows each word's level, and how many hours after `start` it's due.
