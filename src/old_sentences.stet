@@ -4,13 +4,21 @@
 import ./alignment
 import ./sentences { Sentence, Spelling }
 
+// A sentence is *old* if today's rules would split its text into other words than it has.
+pub fn is_old(sentence: Sentence) -> Bool { sentence.words != sentences.split(sentence.text) }
+
 // One word as an attempt has it, and the keys of the words that it's stored as, in plain letters.
 data Whole { key: Text, stored: List<Text> }
 
 fn Whole.is_cut(self) -> Bool { @stored.size > 1 }
 
 // Returns an attempt at these bytes of the sentence in the words that they're stored as.
-pub fn cut_to_fit(typed: [Spelling], sentence: Sentence, start: Size, end: Size) -> List<Text> {
+pub fn to_stored_words(
+  typed: [Spelling],
+  sentence: Sentence,
+  start: Size,
+  end: Size,
+) -> List<Text> {
   // A sentence may have both l'eau and l´eau, so only its place says which a word stands for.
   wholes = wholes_in(sentence, start, end)
   vocabulary = sentence.vocabulary.map(key => sentences.key_of(key))

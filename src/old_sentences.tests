@@ -18,9 +18,13 @@ fn listening_to_old(text: Str) -> State {
 
 // Runs a command of Ann's as the server would, and returns the reply.
 fn reply_to(edit state: State, line: Str) -> Text {
-  :change(request) = protocol.parse_learner_request(line) else panic("that isn't a command")
-  adapted = attempts.adapt(state, ann(state), request)
-  commands.run(edit state, ann(state), adapted, start).lines()
+  command = match protocol.parse_learner_request(line) {
+    :attempt(attempt) => attempt.to_command(state, ann(state))
+    :command(plain) => plain
+    :next | :status | :today => panic("that isn't a command")
+  }
+
+  commands.run(edit state, ann(state), command, start).lines()
 }
 
 test "an old sentence keeps its words, and takes any apostrophe between them" {

@@ -1,6 +1,6 @@
 // Proves that no learner can see or change another's progress. Nothing calls this code.
 import ./access { Student }
-import ./attempts { Request }
+import ./attempts { Attempt }
 import ./commands { Command }
 import ./names { Course, Name, SentenceId }
 import ./picking
@@ -174,10 +174,9 @@ fn show_is_private(
   proof_only(identical(first, second) and agree_for(a, b, student.name))
 }
 
-pub proof fn adapting_is_private(a: State, b: State, student: Student, request: Request) {
+pub proof fn fitting_is_private(a: State, b: State, student: Student, attempt: Attempt) {
   require agree_for(a, b, student.name)
-  claim if attempts.adapt(a, student, request) returns x
-      and attempts.adapt(b, student, request) returns y {
+  claim if attempt.to_command(a, student) returns x and attempt.to_command(b, student) returns y {
     identical(x, y)
   }
 }

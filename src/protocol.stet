@@ -1,5 +1,6 @@
 // Parses a line into a request. README.md lists the commands.
-import ./attempts { Request }
+import ./attempts { Attempt }
+import ./commands { Command }
 import ./names { Course, Name, SentenceId }
 import ./plans { NewWordLimit, Plan, SentenceLimit, StartTime }
 import ./rejection { Rejection }
@@ -15,8 +16,8 @@ pub type StaffRequest =
   | remove(course: Course, id: SentenceId)
   | enroll(Name)
 
-// NEXT only becomes a command once a sentence has been proposed.
-pub type LearnerRequest = next | status | today | change(Request)
+// NEXT only becomes a command once a sentence has been proposed, and an attempt once it's fitted.
+pub type LearnerRequest = next | status | today | attempt(Attempt) | command(Command)
 
 pub fn parse_greeting(line: [u8]) -> Greeting {
   match as_text(line).words().list() {
@@ -52,25 +53,13 @@ pub fn parse_learner_request(line: [u8]) -> LearnerRequest {
     "NEXT" => if arguments.is_empty() { :next } else { fail Rejection.bad }
     "STATUS" => if arguments.is_empty() { :status } else { fail Rejection.bad }
     "TODAY" => if arguments.is_empty() { :today } else { fail Rejection.bad }
-    else => :change(parse_change(command, arguments))
-  }
-}
-
-fn parse_change(command: Str, arguments: Str) -> Request {
-  match command {
-    "ALLOW" => :ready(:allow(parse_allowance(arguments)))
-    "PLAN" => :ready(:plan(if arguments == "off" { none } else { parse_plan(arguments) }))
-    "ANSWER" => {
-      (id, text) = first_word(arguments)
-      :answer(parse_name(id), sentences.parse_attempt(text))
-    }
-    "FIX" => {
-      (id, text) = first_word(arguments)
-      :fix(parse_name(id), sentences.parse_attempt(text))
-    }
-    "SHOW" => :ready(:show(parse_name(arguments)))
-    "SKIP" => :ready(:skip(parse_name(arguments)))
-    "WORDS" => :ready(:words(arguments))
+    "ANSWER" => :attempt(parse_attempt(:answer, arguments))
+    "FIX" => :attempt(parse_attempt(:fix, arguments))
+    "ALLOW" => :command(:allow(parse_allowance(arguments)))
+    "PLAN" => :command(:plan(if arguments == "off" { none } else { parse_plan(arguments) }))
+    "SHOW" => :command(:show(parse_name(arguments)))
+    "SKIP" => :command(:skip(parse_name(arguments)))
+    "WORDS" => :command(:words(arguments))
     else => fail Rejection.unknown
   }
 }
@@ -89,6 +78,11 @@ fn parse_sentence(arguments: Str) -> (Course, SentenceId, Sentence) {
   (course, rest) = first_word(arguments)
   (id, text) = first_word(rest)
   (parse_name(course), parse_name(id), Sentence.parse(text))
+}
+
+fn parse_attempt(kind: attempts.Kind, arguments: Str) -> Attempt {
+  (id, text) = first_word(arguments)
+  Attempt { kind, id: parse_name(id), typed: sentences.parse_attempt(text) }
 }
 
 fn parse_allowance(word: Str) -> Allowance {

@@ -47,9 +47,10 @@ pub fn regroup(typed: [Spelling], expected: [Spelling]) -> List<Spelling> {
 // Returns the readings that begin at each piece, starting with the word as it was typed.
 fn all_readings(typed: [Spelling], expected: [Spelling]) -> List<List<Reading>> {
   pieces = typed.flat_map(word => word.pieces)
-  var all = List<List<Reading>>()
+  var readings = List<List<Reading>>()
   for word in typed {
     for k, piece in word.pieces {
+      at = readings.size  // This piece's place in `pieces`, since each before it has one entry.
       var here = List<Reading>()
       is_known = expected.any(own => own.key == word.key)
       if k == 0 {
@@ -57,17 +58,17 @@ fn all_readings(typed: [Spelling], expected: [Spelling]) -> List<List<Reading>> 
       }
 
       for own in expected {
-        if pieces[all.size..].first_items(own.pieces.size) == own.pieces {
+        if pieces[at..].first_items(own.pieces.size) == own.pieces {
           here.push_unique(Reading { word: own, kind: :known })
         }
       }
 
       here.push(Reading { word: Spelling { key: piece, pieces: [piece] }, kind: :leftover })
-      all.push(here)
+      readings.push(here)
     }
   }
 
-  all
+  readings
 }
 
 // Returns none if the sentence has too few words left for the leftovers.

@@ -9,7 +9,7 @@ import server/listener
 import server/rules
 import server/slots
 import ./access { Pass, Student }
-import ./attempts { Request }
+import ./attempts { Attempt }
 import ./commands
 import ./progress
 import ./protocol
@@ -31,6 +31,8 @@ pub const options: listener.Options = listener.Options {
 }
 
 type Client = staff | learner(Pass)
+
+type ChangeRequest = protocol.LearnerRequest where it is :attempt(_) | :command(_)
 
 pub fn handle_connection(edit connection: listener.Connection, staff_tokens: config.Tokens) {
   connection.idle_timeout = greeting_timeout
@@ -133,7 +135,7 @@ fn respond_to_learner(pass: Pass, request: protocol.LearnerRequest) -> Text {
     :next => next_prompt(pass)
     :status => read_as(pass, progress.status)
     :today => read_as(pass, progress.day_status)
-    :change(change) => change_as(pass, change)
+    :attempt(_) | :command(_) => change_as(pass, request)
   }
 }
 
@@ -142,7 +144,7 @@ fn next_prompt(pass: Pass) -> Text {
   for _ in 0..max_proposals {
     proposal = read_as(pass, study.propose)
     if proposal is :reply(prompt) { return prompt.line() }  // This needn't wait for other changes.
-    reply = change_as(pass, :ready(:next(proposal))) catch Rejection(:busy) { continue }
+    reply = change_as(pass, :command(:next(proposal))) catch Rejection(:busy) { continue }
     return reply
   }
 
@@ -160,13 +162,24 @@ fn read_as<T: Copy + Owned>(
 }
 
 // Runs a learner's command as one change, and waits until its edits are on disk.
-fn change_as(pass: Pass, request: Request) -> Text {
-  // No attempt is graded until it's been fitted to its sentence.
-  claim before commands.run(_, _, given, _) { attempts.adapt returned given }
+fn change_as(pass: Pass, request: ChangeRequest) -> Text {
+  // A command runs as it was sent, and no attempt is graded until it's been fitted to its sentence.
+  claim before commands.run(_, _, given, _) {
+    if request is :command(sent) {
+      identical(given, sent)
+    } else {
+      Attempt.to_command returned given
+    }
+  }
 
   database.change(rules.no_caller(), (state, tx) => {
     student = pass.student(state)
-    adapted = attempts.adapt(state, student, request)
-    commands.run(edit state, student, adapted, tx.now).lines()
+    command = match request {
+      :attempt(attempt) => attempt.to_command(state, student)
+      :command(plain) => plain
+      :next | :status | :today => never
+    }
+
+    commands.run(edit state, student, command, tx.now).lines()
   })
 }

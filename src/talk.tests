@@ -127,9 +127,8 @@ fn Observer.reply_to(edit self, action: Action, typed: [Text]) -> Text {
       @here.limits = if is_off { none } else { limits }
       if @here.stage is :listening and not @has_room_for(@here.text) { @here.stage = :closed }
       form = "{limits.new_words} {limits.sentences} {limits.hour.zero_pad(2)}:00"
-      :change(:ready(command)) = protocol.parse_learner_request(
-        "PLAN {if is_off { "off" } else { form }}"
-      ) else panic("PLAN is a command")
+      :command(command) = protocol.parse_learner_request("PLAN {if is_off { "off" } else { form }}")
+        else panic("PLAN is a command")
       @run(command)
     }
     :list_words => @run(:words(""))
