@@ -1,4 +1,5 @@
 import ./attempts { fitted }
+import ./cards
 import ./commands
 import ./corrections { Part }
 import ./fixtures { ann, start, state_with }
@@ -6,6 +7,7 @@ import ./protocol
 import ./sentences { all_texts, ligatures, old_sentence }
 import ./staff
 import ./state { State }
+import ./study
 
 // Returns a state in which Ann is listening to an old sentence.
 fn listening_to_old(text: Str) -> State {
@@ -45,6 +47,20 @@ test "editing an old sentence to its own text joins its words" {
   staff.edit_sentence(edit state, "fr", "s1", Sentence.parse("Je bois de l´eau."), start)
   expect reply_to(edit state, "ANSWER s1 je bois de l'eau").lines()[3..]
     == ["WORD 4 right l'eau", "DONE s1 Je bois de l´eau."]
+}
+
+// ADD withdraws any other text, so only an old sentence can be open with other words than its id's.
+test "an unanswered sentence gives way to a review that staff have put under its id" {
+  var state = listening_to_old("Je bois de l´eau.")
+  state.cards.put(("ann", "fr", "l'eau"), cards.review(none, :remembered, start - 100h))
+  staff.remove_sentence(edit state, "fr", "s1")
+  staff.add_sentence(edit state, "fr", "s1", Sentence.parse("Je bois de l´eau."))
+  expect state.exercises.get(("ann", "fr"))?.sentence.words.size == 5
+
+  proposal = study.propose(state, ann(state), start)
+  expect commands.run(edit state, ann(state), :next(proposal), start).lines()
+    == "LISTEN s1 words=4 due=1 new=3"
+  expect reply_to(edit state, "ANSWER s1 je bois de l'eau").contains("\nWORD 4 right l'eau\nDONE ")
 }
 
 test "a mistake in an old sentence costs no word across an apostrophe" {

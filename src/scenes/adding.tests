@@ -112,12 +112,13 @@ test "a reused id withdraws the old text if it's unanswered, at no cost, even af
   })
 }
 
-test "an unanswered sentence gives way to a review that staff have put under its id" {
+test "a review that staff put under an open sentence's id is offered in place of the old text" {
   with_s2_left_open(_ => {
     expect send("staff", "REMOVE fr s1\nREMOVE fr s2") == "OK\nOK"
     move_clock(48h)
     expect send("ann", "NEXT") == "LISTEN s2 words=2 due=0 new=2"
     expect send("staff", "ADD fr s2 Il neige.") == "OK"
+    expect send("ann", "SKIP s2") == "ERR stale"
     expect send("ann", "NEXT") == "LISTEN s2 words=2 due=1 new=1"
   })
 }
