@@ -7,7 +7,8 @@ import ./plans { Plan }
 import ./progress
 import ./rejection { Rejection }
 import ./replies { Reply }
-import ./state { agree_for, Allowance, CardKey, is_up_to_date, State }
+import ./specs
+import ./state { agree_for, Allowance, CardKey, State }
 import ./study { Proposal }
 
 pub type Command =
@@ -55,9 +56,9 @@ pub fn run(edit state: State, student: Student, command: Command, now: Moment) -
   // An answer is accepted exactly when its sentence awaits one, which it then no longer does. That
   // needs room in the day, which a claim below shows it has unless the clock is set back.
   claim if command is :answer(id, _) {
-    if study.open_sentence_has_room(old state, student, now) {
-      succeeds == study.awaits_answer(old state, student, id)
-        and not study.awaits_answer(state, student, id)
+    if specs.open_sentence_has_room(old state, student, now) {
+      succeeds == specs.is_listening(old state, student.name, student.course, id)
+        and not specs.is_listening(state, student.name, student.course, id)
     } else {
       fails Rejection(:stale) and identical(state, old state)
     }
@@ -75,35 +76,35 @@ pub fn run(edit state: State, student: Student, command: Command, now: Moment) -
   // Only ANSWER raises a level, and only one that's earned.
   claim if command is :answer(_, typed) {
     every key: CardKey {
-      study.rise_is_earned(old state, state, key, student, typed, now)
+      specs.rise_is_earned(old state, state, key, student, typed, now)
     }
   } else {
-    study.no_level_rises(old state, state)
+    specs.no_level_rises(old state, state)
   }
 
   // A word that's spelled out is noted as shown, and isn't due here for an hour.
   claim every word: Text {
     if succeeds and spells_out(old state, state, student, result, word) {
-      study.was_shown_since(state, student.name, word, now)
+      specs.was_shown_since(state, student.name, word, now)
         and state.cards.row((student.name, student.course, word)) is some(card)
         and card.due >= now + 1h
     }
   }
 
   // No later command undoes either.
-  claim study.no_review_comes_near(old state, state, now)
+  claim specs.no_review_comes_near(old state, state, now)
   claim every key: (Name, Text) {
     state.sightings.row(key) == (old state).sightings.row(key)
       or state.sightings.row(key)?.at == now
   }
 
   // No command leaves an unanswered sentence open that has too many new words.
-  claim if study.open_sentence_fits(old state, student) { study.open_sentence_fits(state, student) }
+  claim if specs.open_sentence_fits(old state, student) { specs.open_sentence_fits(state, student) }
 
   // LISTEN names that sentence. `study.propose` claims the same of a reply that it makes itself.
   spec own = (student.name, student.course)
   claim if succeeds and command is not :next(:reply(_)) and result is :prompt(prompt) {
-    study.names_open_sentence(state, student, prompt)
+    specs.names_open_sentence(state, student, prompt)
   }
 
   // The allowance is what the learner last asked for.
@@ -141,9 +142,9 @@ pub fn run(edit state: State, student: Student, command: Command, now: Moment) -
   }
 
   // No command leaves an unanswered sentence open that has no room, now or at any later time.
-  claim if command is :plan(_) or study.open_sentence_has_room(old state, student, now) {
+  claim if command is :plan(_) or specs.open_sentence_has_room(old state, student, now) {
     every later: Moment {
-      later < now or study.open_sentence_has_room(state, student, later)
+      later < now or specs.open_sentence_has_room(state, student, later)
     }
   }
 
@@ -151,7 +152,7 @@ pub fn run(edit state: State, student: Student, command: Command, now: Moment) -
   claim every key: CardKey {
     state.cards.row(key) == (old state).cards.row(key)
       or ((old state).exercises.row(own) is some(open)
-        and study.is_among(key, student, open.sentence.vocabulary))
+        and specs.is_among(key, student, open.sentence.vocabulary))
   }
 
   claim if command is :allow(_) | :plan(_) | :skip(_) | :words(_) {
@@ -162,16 +163,16 @@ pub fn run(edit state: State, student: Student, command: Command, now: Moment) -
   claim if succeeds
       and (old state).exercises.row(own) is some(exercise)
       and (exercise.correction is not none or command is :answer(_, _)) {
-    study.is_being_corrected(state, student, exercise) or match command {
+    specs.is_being_corrected(state, student, exercise) or match command {
       :skip(id) => id == exercise.id
-      :answer(_, typed) | :fix(_, typed) => study.finishes(exercise, typed)
-      else => study.finishes(exercise, [])
+      :answer(_, typed) | :fix(_, typed) => specs.finishes(exercise, typed)
+      else => specs.finishes(exercise, [])
     }
   }
 
   // Closing it leaves a hearing, which is how the store's rules tell that from a withdrawal.
   claim if (old state).exercises.row(own) is some(exercise) and exercise.correction is not none {
-    study.is_being_corrected(state, student, exercise)
+    specs.is_being_corrected(state, student, exercise)
       or (state.exercises.row(own) is none
         and state.hearings.row((student.name, student.course, exercise.id))?.at == now)
   }
@@ -179,7 +180,7 @@ pub fn run(edit state: State, student: Student, command: Command, now: Moment) -
   // No command brings back a text that EDIT has replaced.
   claim identical(state.sentences, (old state).sentences)
   claim every key: (Course, SentenceId) {
-    if is_up_to_date(old state, key.0, key.1) { is_up_to_date(state, key.0, key.1) }
+    if specs.is_up_to_date(old state, key.0, key.1) { specs.is_up_to_date(state, key.0, key.1) }
   }
 
   // Nor one that ADD has withdrawn, since a sentence is only opened as its course now has it.

@@ -3,6 +3,7 @@
 import ./access { Pass, Student }
 import ./commands { Command }
 import ./names { Course }
+import ./specs
 import ./state { State }
 import ./study
 
@@ -28,7 +29,7 @@ pub fn shown_word_earns_nothing(
   spec is_shown = commands.spells_out(before, shown, student, reply, word)
   for step in later {
     invariant if is_shown {
-      study.was_shown_since(state, student.name, word, shown_at)
+      specs.was_shown_since(state, student.name, word, shown_at)
         and has_earned_nothing(shown, state, student, word, shown_at)
     }
 
@@ -49,7 +50,7 @@ spec fn has_earned_nothing(
     and card.due >= shown_at + 1h
     and every course: Course {
       key = (student.name, course, word)
-      study.level(state, key) <= study.level(shown, key)
+      specs.level(state, key) <= specs.level(shown, key)
     }
 }
 

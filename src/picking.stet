@@ -4,7 +4,7 @@ import ./access { Student }
 import ./cards { Card }
 import ./names { Course, SentenceId }
 import ./plans { Day, Today }
-import ./sentences { Sentence }
+import ./specs { fits_allowance, has_due_word, has_room, is_day_spent, running_day }
 import ./state { Allowance, CardKey, Hearing, HearingKey, is_taught, Sentences, State, teaches }
 
 // A review is a sentence with a due word, and an introduction is picked only if there's no review.
@@ -38,39 +38,13 @@ fn rank(tally: Tally, has_plan: Bool, since_heard: Duration, length: Size) -> Ra
   (tally.due > 0, tally.score(has_plan), since_heard, -length)
 }
 
-pub spec fn has_due_word(state: State, student: Student, sentence: Sentence, now: Moment) -> Bool {
-  any word in sentence.vocabulary {
-    state.cards.row((student.name, student.course, word)) is some(card) and card.due <= now
-  }
-}
-
-pub spec fn running_day(state: State, student: Student, now: Moment) -> Day? {
-  day = try state.days.row((student.name, student.course))
-  if now < day.until { day } else { none }
-}
-
-pub spec fn is_day_spent(state: State, student: Student, now: Moment) -> Bool {
-  state.plans.row((student.name, student.course)) is some(plan)
-    and (running_day(state, student, now)?.sentences else 0) >= plan.sentences
-}
-
-// The learner's plan, if they have one, lets them answer this sentence now.
-pub spec fn has_room(state: State, student: Student, sentence: Sentence, now: Moment) -> Bool {
-  (name, course) = (student.name, student.course)
-  plan = state.plans.row((name, course)) else return true
-  new = sentence.vocabulary.count(word => state.cards.row((name, course, word)) is none)
-  used = running_day(state, student, now)?.new_words else 0
-  not is_day_spent(state, student, now) and (new == 0 or used + new <= plan.new_words)
-}
-
 // The course has this sentence, which has a due word, is within the allowance and the day's plan,
 // and isn't resting.
 pub spec fn is_review(state: State, student: Student, id: SentenceId, now: Moment) -> Bool {
   (name, course) = (student.name, student.course)
   sentence = state.sentences.row((course, id)) else return false
   has_due_word(state, student, sentence, now)
-    and sentence.vocabulary.count(word => state.cards.row((name, course, word)) is none)
-      <= (state.preferences.row((name, course))?.allowance else 3)
+    and fits_allowance(state, name, course, sentence)
     and has_room(state, student, sentence, now)
     and not (state.hearings.row((name, course, id)) is some(hearing) and now - hearing.at < 1h)
 }
@@ -98,9 +72,10 @@ spec fn Profile.can_review(
   now: Moment,
 ) -> Bool {
   sentence = sentences.row((course, id)) else return false
+  new = sentence.vocabulary.count(word => not @reviews.has(word))
   (any word in sentence.vocabulary { @reviews.get(word) is some(:due(_)) })
-    and sentence.vocabulary.count(word => not @reviews.has(word)) <= @allowance
-    and @today.has_room_for(sentence.vocabulary.count(word => not @reviews.has(word)))
+    and new <= @allowance
+    and @today.has_room_for(new)
     and not (@heard_at.get(id) is some(at) and now - at < 1h)
 }
 

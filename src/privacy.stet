@@ -46,8 +46,10 @@ pub fn command_is_private(
 
   if command is :show(id) { return show_is_private(edit a, edit b, student, id, now) }
   prove every sentence: Sentence {
-    study.count_new(a, student, sentence) == study.count_new(b, student, sentence)
-      and study.count_due(a, student, sentence, now) == study.count_due(b, student, sentence, now)
+    a.count_new(student.name, student.course, sentence)
+        == b.count_new(student.name, student.course, sentence)
+      and a.count_due(student.name, student.course, sentence, now)
+        == b.count_due(student.name, student.course, sentence, now)
   }
 
   first = outcome_of(edit a, student, command, now)
@@ -75,8 +77,10 @@ fn next_is_private(
   claim result
 
   prove every sentence: Sentence {
-    study.count_new(a, student, sentence) == study.count_new(b, student, sentence)
-      and study.count_due(a, student, sentence, now) == study.count_due(b, student, sentence, now)
+    a.count_new(student.name, student.course, sentence)
+        == b.count_new(student.name, student.course, sentence)
+      and a.count_due(student.name, student.course, sentence, now)
+        == b.count_due(student.name, student.course, sentence, now)
   }
 
   first = outcome_of(edit a, student, :next(proposal), now)
@@ -98,8 +102,10 @@ fn answer_is_private(
   claim result
 
   prove every sentence: Sentence {
-    study.count_new(a, student, sentence) == study.count_new(b, student, sentence)
-      and study.count_due(a, student, sentence, now) == study.count_due(b, student, sentence, now)
+    a.count_new(student.name, student.course, sentence)
+        == b.count_new(student.name, student.course, sentence)
+      and a.count_due(student.name, student.course, sentence, now)
+        == b.count_due(student.name, student.course, sentence, now)
   }
 
   first = outcome_of(edit a, student, :answer(id, typed), now)

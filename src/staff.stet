@@ -3,7 +3,8 @@ import ./access { Student }
 import ./names { Course, Name, SentenceId }
 import ./rejection { Rejection }
 import ./sentences { Sentence }
-import ./state { Exercise, is_up_to_date, State }
+import ./specs { is_listening }
+import ./state { Exercise, State }
 import ./study
 
 // Picking a sentence looks at the whole course, so this bounds that work.
@@ -93,7 +94,7 @@ pub fn edit_sentence(
   } else {
     succeeds
       and identical(state.sentences.row((course, id)), some(sentence))
-      and is_up_to_date(state, course, id)
+      and specs.is_up_to_date(state, course, id)
   }
 
   // No other sentence changes, and nor does any card, day, hearing or setting.
@@ -120,13 +121,13 @@ pub fn edit_sentence(
 
   // Nobody is left listening to more new words than they allow, or than their day has room for.
   claim every student: Student {
-    if study.open_sentence_fits(old state, student) { study.open_sentence_fits(state, student) }
+    if specs.open_sentence_fits(old state, student) { specs.open_sentence_fits(state, student) }
   }
 
   claim every student: Student {
-    if study.open_sentence_has_room(old state, student, now) {
+    if specs.open_sentence_has_room(old state, student, now) {
       every later: Moment {
-        later < now or study.open_sentence_has_room(state, student, later)
+        later < now or specs.open_sentence_has_room(state, student, later)
       }
     }
   }
@@ -155,10 +156,6 @@ pub fn edit_sentence(
   }
 }
 
-spec fn is_listening(state: State, name: Name, course: Course, id: SentenceId) -> Bool {
-  state.exercises.row((name, course)) is some(open) and open.id == id and open.correction is none
-}
-
 // This text is over the learner's allowance, or their day has room for the open one and not for it.
 spec fn outgrows_limits(
   state: State,
@@ -168,9 +165,9 @@ spec fn outgrows_limits(
   now: Moment,
 ) -> Bool {
   open = state.exercises.row((name, course)) else return false
-  had = open.sentence.vocabulary.count(word => state.cards.row((name, course, word)) is none)
-  new = sentence.vocabulary.count(word => state.cards.row((name, course, word)) is none)
-  if new > (state.preferences.row((name, course))?.allowance else 3) { return true }
+  if not specs.fits_allowance(state, name, course, sentence) { return true }
+  had = specs.count_new(state, name, course, open.sentence)
+  new = specs.count_new(state, name, course, sentence)
   plan = state.plans.row((name, course)) else return false
   day = state.days.row((name, course)) else return had <= plan.new_words < new
   if day.until <= now { return had <= plan.new_words < new }

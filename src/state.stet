@@ -213,17 +213,6 @@ pub fn teaches(sentences: Sentences, course: Course, word: Text) -> Bool {
   sentences.count_by(it => it.word, (course, word)) > 0
 }
 
-// Everyone who has yet to answer this sentence has the text that's now in the course.
-pub spec fn is_up_to_date(state: State, course: Course, id: SentenceId) -> Bool {
-  every name: Name {
-    if state.exercises.row((name, course)) is some(open)
-        and open.id == id
-        and open.correction is none {
-      identical(state.sentences.row((course, id)), some(open.sentence))
-    }
-  }
-}
-
 pub fn State.has_course(self, course: Course) -> Bool { @sentences.count_under(course) > 0 }
 
 pub fn State.allowance(self, name: Name, course: Course) -> Allowance {
@@ -236,6 +225,12 @@ pub fn State.today(self, name: Name, course: Course, now: Moment) -> Today {
 
 pub fn State.count_new(self, name: Name, course: Course, sentence: Sentence) -> Size {
   sentence.vocabulary.count(word => not @cards.has((name, course, word)))
+}
+
+pub fn State.count_due(self, name: Name, course: Course, sentence: Sentence, now: Moment) -> Size {
+  sentence.vocabulary.count(
+    word => @cards.get((name, course, word)) is some(card) and card.is_due(now)
+  )
 }
 
 pub fn State.cards_of(self, name: Name, course: Course) -> List<(CardKey, Card)> {

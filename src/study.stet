@@ -9,30 +9,20 @@ import ./plans { Plan }
 import ./rejection { Rejection }
 import ./replies { Feedback, Prompt }
 import ./sentences { Sentence }
+import ./specs {
+  can_earn, finishes, has_due_word, has_room, is_among, is_being_corrected, is_day_spent,
+  is_put_off, level, names_open_sentence, no_level_rises, no_review_comes_near, open_sentence_fits,
+  open_sentence_has_room, rise_is_earned, running_day, was_just_shown,
+}
 import ./state { Allowance, CardKey, Exercise, Hearing, HearingKey, Preferences, State }
-
-// The sentence that the learner is listening to, if any, is within their allowance.
-pub spec fn open_sentence_fits(state: State, student: Student) -> Bool {
-  (name, course) = (student.name, student.course)
-  exercise = state.exercises.row((name, course)) else return true
-  exercise.correction is not none
-    or exercise.sentence.vocabulary.count(word => state.cards.row((name, course, word)) is none)
-      <= (state.preferences.row((name, course))?.allowance else 3)
-}
-
-// The day has room for the sentence that the learner is listening to, if any.
-pub spec fn open_sentence_has_room(state: State, student: Student, now: Moment) -> Bool {
-  exercise = state.exercises.row((student.name, student.course)) else return true
-  exercise.correction is not none or picking.has_room(state, student, exercise.sentence, now)
-}
 
 // The day has one more sentence and that sentence's new words. If none was running, it's a new one.
 pub spec fn counts_answer(before: State, after: State, student: Student, now: Moment) -> Bool {
   (name, course) = (student.name, student.course)
   open = before.exercises.row((name, course)) else return false
   day = after.days.row((name, course)) else return false
-  new = open.sentence.vocabulary.count(word => before.cards.row((name, course, word)) is none)
-  if picking.running_day(before, student, now) is some(was) {
+  new = specs.count_new(before, name, course, open.sentence)
+  if running_day(before, student, now) is some(was) {
     return day.until == was.until
       and day.sentences == was.sentences + 1
       and day.new_words == was.new_words + new
@@ -44,46 +34,11 @@ pub spec fn counts_answer(before: State, after: State, student: Student, now: Mo
     and (not plans.is_in_calendar(now) or plans.is_first_after(starts, now, day.until))
 }
 
-// A LISTEN is for the open sentence, which is unanswered, so `open_sentence_fits` covers it.
-pub spec fn names_open_sentence(state: State, student: Student, prompt: Prompt) -> Bool {
-  :listen(id, _, _, _) = prompt else return true
-  awaits_answer(state, student, id)
-}
-
-pub spec fn awaits_answer(state: State, student: Student, id: SentenceId) -> Bool {
-  state.exercises.row((student.name, student.course)) is some(open)
-    and open.id == id
-    and open.correction is none
-}
-
 // How many words are in brackets, if this sentence is being corrected.
 pub spec fn words_in_brackets(state: State, student: Student, id: SentenceId) -> Int? {
   open = try state.exercises.row((student.name, student.course))
   part = try open.correction?.part()
   if open.id == id { part.end - part.first } else { none }
-}
-
-pub spec fn level(state: State, key: CardKey) -> Int { state.cards.row(key)?.level else 0 }
-
-spec fn is_due_or_new(state: State, key: CardKey, now: Moment) -> Bool {
-  (state.cards.row(key)?.due else now) <= now
-}
-
-pub spec fn was_shown_since(state: State, name: Name, word: Text, since: Moment) -> Bool {
-  state.sightings.row((name, word)) is some(sighting) and sighting.at >= since
-}
-
-spec fn was_just_shown(state: State, key: CardKey, now: Moment) -> Bool {
-  state.sightings.row((key.0, key.2)) is some(sighting) and now - sighting.at < 1h
-}
-
-// Typing the word correctly would count as remembering it.
-pub spec fn can_earn(state: State, key: CardKey, now: Moment) -> Bool {
-  is_due_or_new(state, key, now) and not was_just_shown(state, key, now)
-}
-
-pub spec fn is_among(key: CardKey, student: Student, words: [Text]) -> Bool {
-  key.0 == student.name and key.1 == student.course and words.has(key.2)
 }
 
 spec fn was_hedged(word: Text, expected: [Text], verdicts: [Verdict], typed: [Text]) -> Bool {
@@ -177,44 +132,6 @@ spec fn is_right_and_alone(
   }
 }
 
-// The card keeps its level, and its review is moved to an hour from now if it was any sooner.
-pub spec fn is_put_off(before: State, after: State, key: CardKey, now: Moment) -> Bool {
-  before.cards.row(key) is some(was)
-    and after.cards.row(key) is some(card)
-    and card.level == was.level
-    and card.due == max(was.due, now + 1h)
-}
-
-pub spec fn no_level_rises(before: State, after: State) -> Bool {
-  every key: CardKey { level(after, key) <= level(before, key) }
-}
-
-// A level only rises for a word of this learner's that was typed exactly, was due or new, and
-// hadn't just been shown.
-pub spec fn rise_is_earned(
-  before: State,
-  after: State,
-  key: CardKey,
-  student: Student,
-  typed: [Text],
-  now: Moment,
-) -> Bool {
-  (name, course, word) = key
-  level(after, key) <= level(before, key)
-    or (name == student.name
-      and course == student.course
-      and typed.has(word)
-      and can_earn(before, key, now))
-}
-
-// No card is removed, and a review that's moved ends up at least an hour away.
-pub spec fn no_review_comes_near(before: State, after: State, now: Moment) -> Bool {
-  every key: CardKey {
-    after.cards.row(key) == before.cards.row(key)
-      or (after.cards.row(key) is some(card) and card.due >= now + 1h)
-  }
-}
-
 spec fn none_is_due_within_an_hour(
   state: State,
   student: Student,
@@ -223,22 +140,6 @@ spec fn none_is_due_within_an_hour(
 ) -> Bool {
   every word in words {
     state.cards.row((student.name, student.course, word)) is some(card) and card.due >= now + 1h
-  }
-}
-
-pub spec fn is_being_corrected(state: State, student: Student, exercise: Exercise) -> Bool {
-  state.exercises.row((student.name, student.course)) is some(open)
-    and open.id == exercise.id
-    and identical(open.sentence, exercise.sentence)
-    and open.correction is not none
-}
-
-// Whether `typed` has every word of the exercise that's still to be got right.
-pub spec fn finishes(exercise: Exercise, typed: [Text]) -> Bool {
-  words = exercise.sentence.words
-  correction = exercise.correction else return every word in words { typed.has(word.key) }
-  every i, slot in correction.slots {
-    slot is :settled or (i < words.size and typed.has(words[i].key))
   }
 }
 
@@ -326,7 +227,7 @@ pub fn propose(state: State, student: Student, now: Moment) -> Proposal {
   claim if state.exercises.row((student.name, student.course))?.correction is not none {
     result is :resume
   } else {
-    (result is :reply(:rest(_, _))) == picking.is_day_spent(state, student, now)
+    (result is :reply(:rest(_, _))) == is_day_spent(state, student, now)
   }
 
   if state.exercises.get((student.name, student.course)) is some(exercise)
@@ -376,7 +277,7 @@ pub fn next(edit state: State, student: Student, proposal: Proposal, now: Moment
     identical(state, State { ..old state, exercises: state.exercises })
       and (identical(state.exercises.row(key), before)
         or not open_sentence_has_room(old state, student, now)
-        or (not picking.has_due_word(old state, student, open.sentence, now)
+        or (not has_due_word(old state, student, open.sentence, now)
           and result is some(:listen(_, _, due, _))
           and due > 0))
   }
@@ -395,7 +296,10 @@ pub fn next(edit state: State, student: Student, proposal: Proposal, now: Moment
   }
 
   if picking.was_just_heard(state, student, id, now) { return none }
-  if proposal is :review(_) and count_due(state, student, sentence, now) == 0 { return none }
+  if proposal is :review(_) and state.count_due(student.name, student.course, sentence, now) == 0 {
+    return none
+  }
+
   carry_on(edit state, student, Exercise { id, sentence }, now)
 }
 
@@ -407,7 +311,8 @@ fn can_go_on(state: State, student: Student, exercise: Exercise, now: Moment) ->
 
 // An open exercise gives way to a review, unless it's been answered or is a review itself.
 fn holds_its_place(state: State, student: Student, exercise: Exercise, now: Moment) -> Bool {
-  exercise.correction is not none or count_due(state, student, exercise.sentence, now) > 0
+  exercise.correction is not none
+    or state.count_due(student.name, student.course, exercise.sentence, now) > 0
 }
 
 // Grades the first attempt at a sentence, counts it on the day, and reschedules each of its words.
@@ -472,7 +377,7 @@ pub fn answer(
 // This comes before grading, after which none of the sentence's words is new.
 fn count_answer(edit state: State, student: Student, sentence: Sentence, now: Moment) {
   today = state.today(student.name, student.course, now)
-  day = today.after_answer(count_new(state, student, sentence), now)
+  day = today.after_answer(state.count_new(student.name, student.course, sentence), now)
   state.days.put((student.name, student.course), day)
 }
 
@@ -628,29 +533,26 @@ fn open_correction(state: State, student: Student, id: SentenceId) -> (Sentence,
 }
 
 fn fits(state: State, student: Student, sentence: Sentence) -> Bool {
-  count_new(state, student, sentence) <= state.allowance(student.name, student.course)
+  state.count_new(student.name, student.course, sentence)
+    <= state.allowance(student.name, student.course)
 }
 
 fn fits_day(state: State, student: Student, sentence: Sentence, now: Moment) -> Bool {
-  claim result == picking.has_room(state, student, sentence, now)
+  claim result == has_room(state, student, sentence, now)
 
-  state.today(student.name, student.course, now).has_room_for(count_new(state, student, sentence))
-}
-
-pub fn count_new(state: State, student: Student, sentence: Sentence) -> Size {
-  state.count_new(student.name, student.course, sentence)
-}
-
-pub fn count_due(state: State, student: Student, sentence: Sentence, now: Moment) -> Size {
-  sentence.vocabulary.count(word => {
-    state.cards.get((student.name, student.course, word)) is some(card) and card.is_due(now)
-  })
+  state.today(student.name, student.course, now)
+    .has_room_for(state.count_new(student.name, student.course, sentence))
 }
 
 fn listen_prompt(state: State, student: Student, exercise: Exercise, now: Moment) -> Prompt {
   sentence = exercise.sentence
-  due = count_due(state, student, sentence, now)
-  :listen(exercise.id, sentence.words.size, due, count_new(state, student, sentence))
+  due = state.count_due(student.name, student.course, sentence, now)
+  :listen(
+    exercise.id,
+    sentence.words.size,
+    due,
+    state.count_new(student.name, student.course, sentence),
+  )
 }
 
 // Saves the exercise, or closes it if nothing is left to correct, and says what comes next. Every
