@@ -9,7 +9,11 @@ import ./rejection { Rejection }
 import ./replies { Reply }
 import ./specs
 import ./state { agree_for, Allowance, CardKey, State }
-import ./study { Proposal }
+import ./study/correcting
+import ./study/exercises
+import ./study/grading
+import ./study/offers { Proposal }
+import ./study/settings
 
 pub type Command =
   | allow(Allowance)
@@ -66,7 +70,7 @@ pub fn run(edit state: State, student: Student, command: Command, now: Moment) -
 
   // A FIX is graded exactly when it has no more words than the brackets. Any other changes nothing.
   claim if command is :fix(id, typed) {
-    match study.words_in_brackets(old state, student, id) {
+    match correcting.words_in_brackets(old state, student, id) {
       some(room) if typed.size <= room => succeeds
       some(_) => fails Rejection(:long) and identical(state, old state)
       none => fails Rejection(:stale) and identical(state, old state)
@@ -101,7 +105,7 @@ pub fn run(edit state: State, student: Student, command: Command, now: Moment) -
   // No command leaves an unanswered sentence open that has too many new words.
   claim if specs.open_sentence_fits(old state, student) { specs.open_sentence_fits(state, student) }
 
-  // LISTEN names that sentence. `study.propose` claims the same of a reply that it makes itself.
+  // LISTEN names that sentence. `offers.propose` claims the same of a reply that it makes itself.
   spec own = (student.name, student.course)
   claim if succeeds and command is not :next(:reply(_)) and result is :prompt(prompt) {
     specs.names_open_sentence(state, student, prompt)
@@ -126,7 +130,7 @@ pub fn run(edit state: State, student: Student, command: Command, now: Moment) -
   // An accepted answer is counted, and nothing else changes a day.
   claim every key: (Name, Course) {
     if key == own and succeeds and command is :answer(_, _) {
-      study.counts_answer(old state, state, student, now)
+      grading.counts_answer(old state, state, student, now)
     } else {
       state.days.row(key) == (old state).days.row(key)
     }
@@ -196,22 +200,22 @@ pub fn run(edit state: State, student: Student, command: Command, now: Moment) -
 
   match command {
     :allow(allowance) => {
-      study.set_allowance(edit state, student, allowance)
+      settings.set_allowance(edit state, student, allowance)
       :ok
     }
     :plan(plan) => {
-      study.set_plan(edit state, student, plan, now)
+      settings.set_plan(edit state, student, plan, now)
       :ok
     }
     :next(proposal) => {
-      prompt = study.next(edit state, student, proposal, now) else fail Rejection.busy
+      prompt = offers.next(edit state, student, proposal, now) else fail Rejection.busy
       :prompt(prompt)
     }
-    :answer(id, typed) => :feedback(study.answer(edit state, student, id, typed, now))
-    :fix(id, typed) => :feedback(study.fix(edit state, student, id, typed, now))
-    :show(id) => :prompt(study.show(edit state, student, id, now))
+    :answer(id, typed) => :feedback(grading.answer(edit state, student, id, typed, now))
+    :fix(id, typed) => :feedback(correcting.fix(edit state, student, id, typed, now))
+    :show(id) => :prompt(correcting.show(edit state, student, id, now))
     :skip(id) => {
-      study.skip(edit state, student, id, now)
+      exercises.skip(edit state, student, id, now)
       :ok
     }
     :words(after) => :listing(progress.words(edit state, student, after, now))

@@ -5,7 +5,6 @@ import ./commands { Command }
 import ./names { Course }
 import ./specs
 import ./state { State }
-import ./study
 
 // A command from any learner, in any course, on any connection.
 pub data Step { pass: Pass, command: Command, at: Moment }

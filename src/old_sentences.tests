@@ -7,7 +7,7 @@ import ./protocol
 import ./sentences { all_texts, ligatures, old_sentence }
 import ./staff
 import ./state { State }
-import ./study
+import ./study/offers
 
 // Returns a state in which Ann is listening to an old sentence.
 fn listening_to_old(text: Str) -> State {
@@ -57,7 +57,7 @@ test "an unanswered sentence gives way to a review that staff have put under its
   staff.add_sentence(edit state, "fr", "s1", Sentence.parse("Je bois de l´eau."))
   expect state.exercises.get(("ann", "fr"))?.sentence.words.size == 5
 
-  proposal = study.propose(state, ann(state), start)
+  proposal = offers.propose(state, ann(state), start)
   expect commands.run(edit state, ann(state), :next(proposal), start).lines()
     == "LISTEN s1 words=4 due=1 new=3"
   expect reply_to(edit state, "ANSWER s1 je bois de l'eau").contains("\nWORD 4 right l'eau\nDONE ")

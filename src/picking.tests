@@ -2,12 +2,12 @@ import ./cards
 import ./fixtures { ann, name, start, state_with }
 import ./plans { Day, Plan }
 import ./state { Allowance, Hearing }
-import ./study
+import ./study/settings
 
 // Ann has met every word that begins with d, which is due, or with k, which isn't.
 fn course(texts: [Str], allowance: Allowance = 3) -> State {
   var state = state_with(texts)
-  study.set_allowance(edit state, ann(state), allowance)
+  settings.set_allowance(edit state, ann(state), allowance)
   for text in texts {
     for word in text.words() {
       if word.starts_with("n") { continue }
@@ -92,7 +92,7 @@ fn set_overdue(edit state: State, word: Str, by: Duration) {
 }
 
 fn set_plan(edit state: State, new_words: plans.NewWordLimit = 10) {
-  study.set_plan(edit state, ann(state), Plan { new_words, sentences: 20, starts: 0 }, start)
+  settings.set_plan(edit state, ann(state), Plan { new_words, sentences: 20, starts: 0 }, start)
 }
 
 test "a wait counts in whole days, and only with a plan" {

@@ -9,7 +9,7 @@ import ./rejection { Rejection }
 import ./replies { Listing, Reply }
 import ./sentences { Sentence }
 import ./state { agree_for, CardKey, HearingKey, State }
-import ./study { Proposal }
+import ./study/offers { Proposal }
 
 type Outcome = replied(Reply) | rejected(Rejection)
 
@@ -211,7 +211,7 @@ pub proof fn day_status_is_private(a: State, b: State, student: Student, now: Mo
 
 pub proof fn proposal_is_private(a: State, b: State, student: Student, now: Moment) {
   require agree_for(a, b, student.name)
-  claim if study.propose(a, student, now) returns x and study.propose(b, student, now) returns y {
+  claim if offers.propose(a, student, now) returns x and offers.propose(b, student, now) returns y {
     identical(x, y)
   }
 

@@ -5,7 +5,6 @@ import ./rejection { Rejection }
 import ./sentences { Sentence }
 import ./specs { is_listening }
 import ./state { Exercise, State }
-import ./study
 
 // Picking a sentence looks at the whole course, so this bounds that work.
 const max_sentences_per_course = 50_000

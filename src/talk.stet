@@ -16,7 +16,7 @@ import ./protocol
 import ./rejection { Rejection }
 import ./staff
 import ./state { database, State }
-import ./study
+import ./study/offers
 
 const max_line_size = 2_048
 const greeting_timeout = 10s
@@ -142,7 +142,7 @@ fn respond_to_learner(pass: Pass, request: protocol.LearnerRequest) -> Text {
 // A proposal can go out of date if staff change the course while it's made.
 fn next_prompt(pass: Pass) -> Text {
   for _ in 0..max_proposals {
-    proposal = read_as(pass, study.propose)
+    proposal = read_as(pass, offers.propose)
     if proposal is :reply(prompt) { return prompt.line() }  // This needn't wait for other changes.
     reply = change_as(pass, :command(:next(proposal))) catch Rejection(:busy) { continue }
     return reply

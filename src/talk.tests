@@ -41,7 +41,7 @@ type Action =
 type Stage = closed | listening | correcting
 
 // A NEXT that's under way, and whether a review could be picked when it began.
-type Pending { proposal: study.Proposal, could_review: Bool }
+type Pending { proposal: offers.Proposal, could_review: Bool }
 
 // A plan, whose days start on the hour.
 type Limits { new_words: Int, sentences: Int, hour: Int }
@@ -93,10 +93,10 @@ fn Observer.run(edit self, command: Command) -> Text {
 fn Observer.reply_to(edit self, action: Action, typed: [Text]) -> Text {
   (student, id) = (ann(@state, @here.course), fixtures.name("s{@here.sentence}"))
   match action {
-    :next => @run(:next(study.propose(@state, student, @now)))
+    :next => @run(:next(offers.propose(@state, student, @now)))
     :propose => {
       // A reply that changes nothing is sent at once, which makes it a plain NEXT.
-      proposal = study.propose(@state, student, @now)
+      proposal = offers.propose(@state, student, @now)
       if proposal is not :reply(_) {
         @here.pending = Pending { proposal, could_review: @can_review() }
       }
