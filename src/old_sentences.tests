@@ -14,7 +14,7 @@ fn listening_to_old(text: Str) -> State {
   var state = state_with([])
   state.sentences.put(("fr", "s1"), old_sentence(text))
   _ = reply_to(edit state, "ALLOW 50")
-  _ = commands.run(edit state, ann(state), :next(:introduce("s1")), start)
+  _ = commands.run(edit state, ann(state), :next(:introduction("s1")), start)
   state
 }
 

@@ -6,7 +6,7 @@ pub type Rejection =
   | bad      // An argument is missing, malformed or out of range.
   | long     // A sentence or an attempt is over its limit, or a FIX outgrows its brackets.
   | missing  // There's no such course or sentence.
-  | stale    // That sentence isn't open, or isn't at the stage for this command.
+  | stale    // That sentence isn't open, is at another stage, or has no room in the learner's day.
   | exists   // The course has another sentence with that id.
   | full     // The course has no room for another sentence.
 

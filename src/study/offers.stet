@@ -18,10 +18,10 @@ pub type Proposal =
   | reply(WordlessPrompt)  // There's no review to offer, and nothing has to change.
   | resume                 // The open exercise comes before any review.
   | review(SentenceId)
-  | introduce(SentenceId)  // There's no review to offer, and no exercise is open.
+  | introduction(SentenceId)  // There's no review to offer, and no exercise is open.
 
 pub fn propose(state: State, student: Student, now: Moment) -> Proposal {
-  claim if result is :reply(_) | :introduce(_) { not picking.has_review(state, student, now) }
+  claim if result is :reply(_) | :introduction(_) { not picking.has_review(state, student, now) }
   claim if result is :review(id) { picking.is_review(state, student, id, now) }
   claim if result is :reply(prompt) { names_open_sentence(state, student, prompt) }
 
@@ -41,7 +41,7 @@ pub fn propose(state: State, student: Student, now: Moment) -> Proposal {
 
   match picking.pick(state, student, now) {
     :review(id) => :review(id)
-    :introduction(id) => :introduce(id)
+    :introduction(id) => :introduction(id)
     :nothing(due, allowance_needed, left) => :reply(:nothing(due, allowance_needed, left))
     :rest(due, until) => :reply(:rest(due, until))
   }
@@ -87,11 +87,11 @@ pub fn next(edit state: State, student: Student, proposal: Proposal, now: Moment
   if proposal is :reply(prompt) { return prompt }
   if state.exercises.get((student.name, student.course)) is some(exercise)
       and can_go_on(state, student, exercise, now)
-      and (proposal is :introduce(_) or holds_its_place(state, student, exercise, now)) {
+      and (proposal is :introduction(_) or holds_its_place(state, student, exercise, now)) {
     return carry_on(edit state, student, exercise, now)
   }
 
-  :review(id) | :introduce(id) = proposal else return none
+  :review(id) | :introduction(id) = proposal else return none
   sentence = try state.sentences.get((student.course, id))
   if not (fits(state, student, sentence) and fits_day(state, student, sentence, now)) {
     return none

@@ -8,7 +8,7 @@ test "a proposal that's out of date is refused" {
   _ = ask(edit state)
   exercises.skip(edit state, ann(state), "s1", start)
   for id in ["s0", "s1", "gone"] {
-    expect next(edit state, ann(state), :introduce(fixtures.name(id)), start) is none
+    expect next(edit state, ann(state), :introduction(fixtures.name(id)), start) is none
   }
 }
 
