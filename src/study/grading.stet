@@ -3,6 +3,7 @@ import ../access { Student }
 import ../alignment { Verdict }
 import ../cards { Recall }
 import ../corrections { Correction }
+import ../hedging
 import ../names { SentenceId }
 import ../plans
 import ../rejection { Rejection }
@@ -137,7 +138,7 @@ fn recall(
   for i, key in expected {
     if key != word { continue }
     match verdicts[i].mark {
-      :right => if alignment.is_hedged(verdicts, typed, word, verdicts[i]) { worst = :slipped }
+      :right => if hedging.is_hedged(verdicts, typed, word, verdicts[i]) { worst = :slipped }
       :accent | :misspelled | :swapped => worst = :slipped
       :missed => return :forgotten
     }
@@ -209,7 +210,7 @@ spec fn worst_recall(
 spec fn was_hedged(word: Text, expected: [Text], verdicts: [Verdict], typed: [Text]) -> Bool {
   opaque
   any i, verdict in verdicts {
-    expected.get(i) == word and alignment.hedges(verdicts, typed, word, verdict)
+    expected.get(i) == word and hedging.hedges(verdicts, typed, word, verdict)
   }
 }
 
@@ -250,7 +251,7 @@ spec fn is_right_and_alone(
   every i, verdict in verdicts {
     if sentence.words.get(i)?.key == word {
       verdict.mark is :right
-        and every j in 0..typed.size { not alignment.is_extra_beside(verdicts, verdict, j) }
+        and every j in 0..typed.size { not hedging.is_extra_beside(verdicts, verdict, j) }
     }
   }
 }
