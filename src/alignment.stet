@@ -11,9 +11,6 @@ pub data Verdict { mark: Mark, typed_at: Size? }
 
 const missed = Verdict { mark: :missed, typed_at: none }
 
-// Too many shorter words are one typo apart, so a stray "de" says nothing about "le".
-const min_letters_for_stray_typo = 4
-
 // Returns a verdict for each word of `expected`.
 pub fn align(expected: [Text], typed: [Text]) -> List<Verdict> {
   claim result.size == expected.size
@@ -273,18 +270,10 @@ fn mark_swapped_neighbors(edit verdicts: List<Verdict>) {
     // "b a" for "a b c" may also be an omitted a and a misheard c, which mustn't cost b its mark.
     // The same goes for "c b".
     if verdicts.get(i - 2)?.mark == :missed or verdicts.get(i + 1)?.mark == :missed { continue }
-    if is_between_trade(verdicts, if first.mark is :right { i - 1 } else { i }) { continue }
+    if trades.is_between(verdicts, if first.mark is :right { i - 1 } else { i }) { continue }
     verdicts[i - 1].mark = :swapped
     verdicts[i].mark = :swapped
   }
-}
-
-// Whether the words on either side of word i were each typed on the other side of it.
-fn is_between_trade(verdicts: [Verdict], i: Size) -> Bool {
-  verdicts.get(i - 1)?.typed_at is some(before)
-    and verdicts[i].typed_at is some(at)
-    and verdicts.get(i + 1)?.typed_at is some(after)
-    and after < at < before
 }
 
 type Slip = Likeness where it is :accent | :misspelled
@@ -305,7 +294,7 @@ fn mark_moved_slips(
 
   for i, word in expected {
     if verdicts[i].mark is not :missed { continue }
-    if slip is :misspelled and word.char_count() < min_letters_for_stray_typo { continue }
+    if not likeness.counts_out_of_order(word, slip) { continue }
     for j, pair in pairs[i] {
       if pair == slip and is_extra(verdicts, j) {
         verdicts[i] = Verdict { mark: mark_for(slip), typed_at: j }
@@ -381,26 +370,10 @@ fn score_all(expected: [Text], typed: [Text], pairs: [List<Likeness>]) -> List<L
   proved require is_comparison(pairs, expected, typed)
   claim favors_rights(result, expected, typed)
 
-  places = trades.Places {
-    expected: List.filled_by(expected.size, i => expected[..i].find(expected[i]) else i),
-    typed: List.filled_by(typed.size, j => likeliest_place(expected, pairs, j)),
-  }
-
+  places = trades.Places(expected, typed.size, pairs)
   List.filled_by(expected.size, i => List.filled_by(typed.size, j => {
     score(pairs[i][j], pairs[i][j] is :same and places.trade_around(i, j), expected.size)
   }))
-}
-
-// The first word of the sentence that typed word j could stand for, if it were out of order.
-fn likeliest_place(expected: [Text], pairs: [List<Likeness>], j: Size) -> Size? {
-  for wanted in [Likeness.same, :accent, :misspelled] {
-    for i, word in expected {
-      if pairs[i][j] != wanted { continue }
-      if wanted is not :misspelled or word.char_count() >= min_letters_for_stray_typo { return i }
-    }
-  }
-
-  none
 }
 
 // One right word outweighs a near miss or a trade at every other word.

@@ -5,6 +5,9 @@ pub type Likeness = same | accent | misspelled | unrelated
 
 const max_typos = 3
 
+// Too many shorter words are one typo apart, so a stray "de" says nothing about "le".
+const min_letters_for_stray_typo = 4
+
 // Both are keys (see sentences.Word). A word with both a typo and a wrong accent is misspelled.
 pub fn compare(expected: Str, typed: Str) -> Likeness {
   claim (result is :same) == (expected == typed)
@@ -14,6 +17,15 @@ pub fn compare(expected: Str, typed: Str) -> Likeness {
   typed_letters = text_search.fold(typed).char_list()
   if expected_letters == typed_letters { return :accent }
   if is_misspelling(expected_letters, typed_letters) { :misspelled } else { :unrelated }
+}
+
+// Whether a typed word that's this close can stand for `expected`, though it's in another place.
+pub fn counts_out_of_order(expected: Str, pair: Likeness) -> Bool {
+  match pair {
+    :same | :accent => true
+    :misspelled => expected.char_count() >= min_letters_for_stray_typo
+    :unrelated => false
+  }
 }
 
 // A word may have one typo from two letters on, two from five, and three from eight.
