@@ -33,7 +33,7 @@ These are the ones that neither SPEC.md nor README.md gives.
 - A misspelling has up to one typo from two letters on, two from five and three from eight. Anything further off is a missed word and an extra one.
 - An apostrophe or a digit counts as a letter in every rule about a word's length. So "j'a j'ai" hedges *j'ai*.
 - A word that's out of order, and wrongly accented or misspelled too, gets the mark for its accent or spelling. But if it's misspelled and has under four letters, it's missed.
-- Two neighbors that trade places are both swapped, unless a missed word is beside them. Then, as with a word that moved further, only one is. Two that trade places around a word that's left out are marked in that way too.
+- Two neighbors that trade places are both swapped, unless a word beside them is missed, or is both out of order and wrongly accented or misspelled. Then, as with a word that moved further, only one is. Two that trade places around a word that's left out are marked in that way too.
 - Extra words need no correction, and in a `FIX` none costs anything.
 - A `FIX` that's both stale and too long for the brackets gets `ERR stale`. One of over 100 words gets `ERR long` at any stage.
 

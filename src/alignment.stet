@@ -201,6 +201,12 @@ fn align_middle(expected: [Text], typed: [Text]) -> List<Verdict> {
     }
   }
 
+  // The order of these matters:
+  // - An exact copy is a likelier story than a wrong accent, and that than a misspelling, so the
+  //   three passes that look for a moved word take the typed words that are left in that order.
+  // - Neighbors come after moved words, since one of the two has to be marked swapped already.
+  // - Neighbors come before slips, so that a word that only a moved slip stands for is still missed
+  //   then. It may really have been left out, which mustn't cost the word beside it its mark.
   mark_moved_words(edit verdicts, expected, typed)
   mark_swapped_neighbors(edit verdicts)
   mark_moved_slips(edit verdicts, expected, pairs, :accent)

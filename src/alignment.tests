@@ -231,3 +231,11 @@ test "neighbors that trade places are both swapped, whatever else moves" {
   expect marked("hier le chat noir dort ici", "le noir chat dort ici hier")
     == "hier:swapped le chat:swapped noir:swapped dort ici"
 }
+
+test "a neighbor keeps its mark beside a word that only a moved slip stands for" {
+  expect marked("un café très fort", "cafe un fort très") == "un café:accent très:swapped fort"
+}
+
+test "a moved word goes to its exact copy before one that differs by accent" {
+  expect marked("a à un chat dort", "un chat dort à") == "a:missed à:swapped un chat dort"
+}
