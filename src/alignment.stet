@@ -333,7 +333,9 @@ fn align_in_order(expected: [Text], typed: [Text], pairs: [List<Likeness>]) -> L
       if verdict.typed_at is some(j) { j < next }
     }
 
-    invariant best[0][0] <= (4 * expected.size + 1) * count_rights(verdicts) + 4 * i + best[i][next]
+    // The first i words have scored their rights, and at most one bonus each.
+    invariant best[0][0]
+      <= right_score(expected.size) * count_rights(verdicts) + max_bonus * i + best[i][next]
 
     // In a tie this word is the missed one, so that the words after it keep their marks.
     if best[i][next] == best[i + 1][next] {
@@ -382,10 +384,19 @@ fn score_all(expected: [Text], typed: [Text], pairs: [List<Likeness>]) -> List<L
   }))
 }
 
-// One right word outweighs a near miss or a trade at every other word.
+// A pair scores `right_score` if its word is right, and a *bonus* of up to this much. Bonuses only
+// choose between alignments that have equally many right words.
+const max_bonus = 4
+
+// Each word of the sentence is in one pair at most, so all of an alignment's bonuses come to less
+// than this. They can never make up for a right word, which `align_in_order` proves.
+fn right_score(word_count: Size) -> Int { max_bonus * word_count + 1 }
+
+// The bonus for a word inside a trade beats a wrong accent's, which beats a misspelling's.
+// Unrelated words score less than leaving both unpaired.
 table score(pair: Likeness, is_inside_trade: Bool, word_count: Size) -> Int {
-  :same       | true  | _ => 4 * word_count + 5
-  :same       | false | _ => 4 * word_count + 1
+  :same       | true  | _ => right_score(word_count) + max_bonus
+  :same       | false | _ => right_score(word_count)
   :accent     | _     | _ => 3
   :misspelled | _     | _ => 2
   :unrelated  | _     | _ => -1

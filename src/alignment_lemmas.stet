@@ -21,12 +21,16 @@ spec fn is_comparison(pairs: [List<Likeness>], expected: [Text], typed: [Text]) 
   }
 }
 
-// `scores` has an entry for any two words, with the same reward for all that are the same, and up
-// to 4 more for anything else.
+// `scores` has an entry for any two words, which is `right_score` if they're the same, plus a
+// bonus.
 spec fn favors_rights(scores: [List<Int>], expected: [Text], typed: [Text]) -> Bool {
   scores.size == expected.size and every i, row in scores {
     row.size == typed.size and every j, score in row {
-      if expected[i] == typed[j] { 1 <= score - 4 * expected.size <= 5 } else { score <= 4 }
+      if expected[i] == typed[j] {
+        0 <= score - right_score(expected.size) <= max_bonus
+      } else {
+        score <= max_bonus
+      }
     }
   }
 }
@@ -60,7 +64,7 @@ proof fn best_score_is_enough(
 ) {
   require favors_rights(scores, expected, typed), is_score_table(best, scores, typed.size)
   require 0 <= i <= expected.size, 0 <= j <= typed.size
-  claim best[i][j] >= (4 * expected.size + 1) * longest_match(expected[i..], typed[j..])
+  claim best[i][j] >= right_score(expected.size) * longest_match(expected[i..], typed[j..])
   decreases expected.size + typed.size - i - j
 
   if i < expected.size and j < typed.size {
