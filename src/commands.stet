@@ -54,11 +54,22 @@ pub spec fn spells_out(
 
 // A proposal that's out of date is rejected as busy.
 pub fn run(edit state: State, student: Student, command: Command, now: Moment) -> Reply {
+  spec own = (student.name, student.course)
+
+  // ---- Other learners and courses ----
+
   // No row of anyone else's changes.
   claim every other: Name { other == student.name or agree_for(old state, state, other) }
 
+  // No open sentence changes but this learner's, in this course.
+  claim every key: (Name, Course) {
+    key == own or identical(state.exercises.row(key), (old state).exercises.row(key))
+  }
+
+  // ---- Accepting an attempt ----
+
   // An answer is accepted exactly when its sentence awaits one, which it then no longer does. That
-  // needs room in the day, which a claim below shows it has unless the clock is set back.
+  // needs room in the day, which the plan's claims show it has unless the clock is set back.
   claim if command is :answer(id, _) {
     if specs.open_sentence_has_room(old state, student, now) {
       succeeds == specs.is_listening(old state, student.name, student.course, id)
@@ -77,6 +88,34 @@ pub fn run(edit state: State, student: Student, command: Command, now: Moment) -
     }
   }
 
+  // ---- The open sentence ----
+
+  // LISTEN names the open sentence. `offers.propose` claims that of a reply that it makes itself.
+  claim if succeeds and command is not :next(:reply(_)) and result is :prompt(prompt) {
+    specs.names_open_sentence(state, student, prompt)
+  }
+
+  // A sentence that's been answered stays open until it's skipped or every word has been typed.
+  claim if succeeds
+      and (old state).exercises.row(own) is some(exercise)
+      and (exercise.correction is not none or command is :answer(_, _)) {
+    specs.is_being_corrected(state, student, exercise) or match command {
+      :skip(id) => id == exercise.id
+      :answer(_, typed) | :fix(_, typed) => specs.finishes(exercise, typed)
+      else => specs.finishes(exercise, [])
+    }
+  }
+
+  // Closing an answered sentence leaves a hearing, by which the store's rules tell that from a
+  // withdrawal.
+  claim if (old state).exercises.row(own) is some(exercise) and exercise.correction is not none {
+    specs.is_being_corrected(state, student, exercise)
+      or (state.exercises.row(own) is none
+        and state.hearings.row((student.name, student.course, exercise.id))?.at == now)
+  }
+
+  // ---- Levels and review dates ----
+
   // Only ANSWER raises a level, and only one that's earned.
   claim if command is :answer(_, typed) {
     every key: CardKey {
@@ -85,6 +124,20 @@ pub fn run(edit state: State, student: Student, command: Command, now: Moment) -
   } else {
     specs.no_level_rises(old state, state)
   }
+
+  // No card changes but those of the open sentence's words.
+  claim every key: CardKey {
+    state.cards.row(key) == (old state).cards.row(key)
+      or ((old state).exercises.row(own) is some(open)
+        and specs.is_among(key, student, open.sentence.vocabulary))
+  }
+
+  // ALLOW, PLAN, SKIP and WORDS change no card at all.
+  claim if command is :allow(_) | :plan(_) | :skip(_) | :words(_) {
+    identical(state.cards, (old state).cards)
+  }
+
+  // ---- Words that are shown, which copying.stet builds on ----
 
   // A word that's spelled out is noted as shown, and isn't due here for an hour.
   claim every word: Text {
@@ -95,21 +148,14 @@ pub fn run(edit state: State, student: Student, command: Command, now: Moment) -
     }
   }
 
-  // No later command undoes either.
+  // No command brings a review within an hour, or removes or backdates the note of a shown word.
   claim specs.no_review_comes_near(old state, state, now)
   claim every key: (Name, Text) {
     state.sightings.row(key) == (old state).sightings.row(key)
       or state.sightings.row(key)?.at == now
   }
 
-  // No command leaves an unanswered sentence open that has too many new words.
-  claim if specs.open_sentence_fits(old state, student) { specs.open_sentence_fits(state, student) }
-
-  // LISTEN names that sentence. `offers.propose` claims the same of a reply that it makes itself.
-  spec own = (student.name, student.course)
-  claim if succeeds and command is not :next(:reply(_)) and result is :prompt(prompt) {
-    specs.names_open_sentence(state, student, prompt)
-  }
+  // ---- The allowance ----
 
   // The allowance is what the learner last asked for.
   claim every key: (Name, Course) {
@@ -121,7 +167,12 @@ pub fn run(edit state: State, student: Student, command: Command, now: Moment) -
       }
   }
 
-  // So is the plan.
+  // No command leaves an unanswered sentence open that has too many new words.
+  claim if specs.open_sentence_fits(old state, student) { specs.open_sentence_fits(state, student) }
+
+  // ---- The plan ----
+
+  // The plan is what the learner last asked for.
   claim every key: (Name, Course) {
     state.plans.row(key)
       == if key == own and command is :plan(asked) { asked } else { (old state).plans.row(key) }
@@ -152,50 +203,18 @@ pub fn run(edit state: State, student: Student, command: Command, now: Moment) -
     }
   }
 
-  // No card changes but those of the open sentence's words.
-  claim every key: CardKey {
-    state.cards.row(key) == (old state).cards.row(key)
-      or ((old state).exercises.row(own) is some(open)
-        and specs.is_among(key, student, open.sentence.vocabulary))
-  }
+  // ---- Staff's texts ----
 
-  claim if command is :allow(_) | :plan(_) | :skip(_) | :words(_) {
-    identical(state.cards, (old state).cards)
-  }
-
-  // A sentence that's been answered stays open until it's skipped or every word has been typed.
-  claim if succeeds
-      and (old state).exercises.row(own) is some(exercise)
-      and (exercise.correction is not none or command is :answer(_, _)) {
-    specs.is_being_corrected(state, student, exercise) or match command {
-      :skip(id) => id == exercise.id
-      :answer(_, typed) | :fix(_, typed) => specs.finishes(exercise, typed)
-      else => specs.finishes(exercise, [])
-    }
-  }
-
-  // Closing it leaves a hearing, which is how the store's rules tell that from a withdrawal.
-  claim if (old state).exercises.row(own) is some(exercise) and exercise.correction is not none {
-    specs.is_being_corrected(state, student, exercise)
-      or (state.exercises.row(own) is none
-        and state.hearings.row((student.name, student.course, exercise.id))?.at == now)
-  }
-
-  // No command brings back a text that EDIT has replaced.
+  // No command changes a course, or brings back a text that EDIT has replaced.
   claim identical(state.sentences, (old state).sentences)
   claim every key: (Course, SentenceId) {
     if specs.is_up_to_date(old state, key.0, key.1) { specs.is_up_to_date(state, key.0, key.1) }
   }
 
-  // Nor one that ADD has withdrawn, since a sentence is only opened as its course now has it.
+  // A sentence is only opened as its course now has it, so a text that ADD withdrew stays away.
   claim if state.exercises.row(own) is some(open) and open.correction is none {
     identical((old state).exercises.row(own), some(open))
       or identical(state.sentences.row((student.course, open.id)), some(open.sentence))
-  }
-
-  // No other open sentence changes.
-  claim every key: (Name, Course) {
-    key == own or identical(state.exercises.row(key), (old state).exercises.row(key))
   }
 
   match command {
