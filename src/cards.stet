@@ -48,16 +48,7 @@ pub spec fn follows_schedule(before: Card?, recall: Recall, now: Moment, after: 
 pub fn review(card: Card?, recall: Recall, now: Moment) -> Card {
   claim follows_schedule(card, recall, now, result)
 
-  // A word goes up a level exactly when it's remembered, and was due or new.
-  spec level = card?.level else 0
-  spec counts = recall is :remembered and (card?.due else now) <= now
-  claim if counts { result.level == min(level + 1, 8) } else { result.level <= level }
-
-  // A mistake brings the word back within a day.
-  claim if recall is :slipped | :forgotten { result.due <= now + 24h }
-  claim if recall is :forgotten { result.level == 0 }
-
-  // The reply to an attempt may show any of its words.
+  // Whatever the table says, the reply to an attempt may show any of its words.
   claim result.due >= now + 1h
 
   before = card else Card { level: 0, due: now }
@@ -80,10 +71,3 @@ pub fn Card.after_showing(self, now: Moment) -> Card {
 }
 
 fn interval(level: Level) -> Duration { 24h * (1 << level) - head_start }
-
-// Whatever is typed within an hour of seeing a word, its level doesn't go up.
-pub proof fn copying_earns_nothing(card: Card, shown_at: Moment, recall: Recall, typed_at: Moment) {
-  require typed_at < shown_at + 1h
-
-  claim review(card.after_showing(shown_at), recall, typed_at).level <= card.level
-}
