@@ -107,14 +107,8 @@ pub fn edit_sentence(
   // Each listener gets the new text unless it outgrows their limits. No other open sentence
   // changes.
   claim every key: (Name, Course) {
-    if succeeds and key.1 == course and is_listening(old state, key.0, course, id) {
-      if outgrows_limits(old state, key.0, course, sentence, now) {
-        state.exercises.row(key) is none
-      } else {
-        identical(state.exercises.row(key), some(Exercise { id, sentence }))
-      }
-    } else {
-      identical(state.exercises.row(key), (old state).exercises.row(key))
+    if succeeds {
+      follows_edit(old state, state, key, course, id, sentence, now)
     }
   }
 
@@ -136,14 +130,10 @@ pub fn edit_sentence(
   names = listeners(state, course, id)
   for name in names {
     invariant every key: (Name, Course) {
-      if key.1 == course and is_listening(old state, key.0, course, id) and not _rest.has(key.0) {
-        if outgrows_limits(old state, key.0, course, sentence, now) {
-          state.exercises.row(key) is none
-        } else {
-          identical(state.exercises.row(key), some(Exercise { id, sentence }))
-        }
-      } else {
+      if _rest.has(key.0) {
         identical(state.exercises.row(key), (old state).exercises.row(key))
+      } else {
+        follows_edit(old state, state, key, course, id, sentence, now)
       }
     }
 
@@ -153,6 +143,25 @@ pub fn edit_sentence(
       state.exercises.remove((name, course))
     }
   }
+}
+
+// What an accepted EDIT leaves as the open sentence under `key`.
+spec fn follows_edit(
+  before: State,
+  after: State,
+  key: (Name, Course),
+  course: Course,
+  id: SentenceId,
+  sentence: Sentence,
+  now: Moment,
+) -> Bool {
+  open = after.exercises.row(key)
+  if key.1 != course or not is_listening(before, key.0, course, id) {
+    return identical(open, before.exercises.row(key))
+  }
+
+  if outgrows_limits(before, key.0, course, sentence, now) { return open is none }
+  identical(open, some(Exercise { id, sentence }))
 }
 
 // This text is over the learner's allowance, or their day has room for the open one and not for it.
