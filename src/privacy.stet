@@ -8,7 +8,7 @@ import ./progress { Cursor }
 import ./rejection { Rejection }
 import ./replies { Listing, Reply }
 import ./sentences { Sentence }
-import ./state { agree_for, CardKey, HearingKey, State }
+import ./state { agree_for, State }
 import ./study/offers { Proposal }
 
 type Outcome = replied(Reply) | rejected(Rejection)
@@ -45,13 +45,7 @@ pub fn command_is_private(
   }
 
   if command is :show(id) { return show_is_private(edit a, edit b, student, id, now) }
-  prove every sentence: Sentence {
-    a.count_new(student.name, student.course, sentence)
-        == b.count_new(student.name, student.course, sentence)
-      and a.count_due(student.name, student.course, sentence, now)
-        == b.count_due(student.name, student.course, sentence, now)
-  }
-
+  proof same_view(a, b, student, now)
   first = outcome_of(edit a, student, command, now)
   second = outcome_of(edit b, student, command, now)
   proof if (command, first, second)
@@ -66,6 +60,8 @@ pub fn command_is_private(
   proof_only(identical(first, second) and agree_for(a, b, student.name))
 }
 
+// This and the next three are one proof, for a different command each. They can't share a body,
+// since a step has to hold for every input of its function, which brings all the commands back.
 fn next_is_private(
   edit a: State,
   edit b: State,
@@ -76,16 +72,11 @@ fn next_is_private(
   proved require agree_for(a, b, student.name)
   claim result
 
-  prove every sentence: Sentence {
-    a.count_new(student.name, student.course, sentence)
-        == b.count_new(student.name, student.course, sentence)
-      and a.count_due(student.name, student.course, sentence, now)
-        == b.count_due(student.name, student.course, sentence, now)
-  }
-
+  proof same_view(a, b, student, now)
   first = outcome_of(edit a, student, :next(proposal), now)
   second = outcome_of(edit b, student, :next(proposal), now)
   prove identical(first, second)
+  prove has_same_exercise(a, b, student)
   prove agree_for(a, b, student.name)
   proof_only(identical(first, second) and agree_for(a, b, student.name))
 }
@@ -101,16 +92,11 @@ fn answer_is_private(
   proved require agree_for(a, b, student.name)
   claim result
 
-  prove every sentence: Sentence {
-    a.count_new(student.name, student.course, sentence)
-        == b.count_new(student.name, student.course, sentence)
-      and a.count_due(student.name, student.course, sentence, now)
-        == b.count_due(student.name, student.course, sentence, now)
-  }
-
+  proof same_view(a, b, student, now)
   first = outcome_of(edit a, student, :answer(id, typed), now)
   second = outcome_of(edit b, student, :answer(id, typed), now)
   prove identical(first, second)
+  prove has_same_exercise(a, b, student)
   prove agree_for(a, b, student.name)
   proof_only(identical(first, second) and agree_for(a, b, student.name))
 }
@@ -126,24 +112,11 @@ fn fix_is_private(
   proved require agree_for(a, b, student.name)
   claim result
 
-  spec own = (student.name, student.course)
-  prove identical(a.exercises.row(own), b.exercises.row(own))
+  proof same_view(a, b, student, now)
   first = outcome_of(edit a, student, :fix(id, typed), now)
   second = outcome_of(edit b, student, :fix(id, typed), now)
   prove identical(first, second)
-  prove identical(a.exercises.row(own), b.exercises.row(own))
-  prove every key: CardKey {
-    key.0 != student.name or a.cards.row(key) == b.cards.row(key)
-  }
-
-  prove every key: HearingKey {
-    key.0 != student.name or a.hearings.row(key) == b.hearings.row(key)
-  }
-
-  prove every key: (Name, Text) {
-    key.0 != student.name or a.sightings.row(key) == b.sightings.row(key)
-  }
-
+  prove has_same_exercise(a, b, student)
   prove agree_for(a, b, student.name)
   proof_only(identical(first, second) and agree_for(a, b, student.name))
 }
@@ -158,26 +131,31 @@ fn show_is_private(
   proved require agree_for(a, b, student.name)
   claim result
 
-  spec own = (student.name, student.course)
-  prove identical(a.exercises.row(own), b.exercises.row(own))
+  proof same_view(a, b, student, now)
   first = outcome_of(edit a, student, :show(id), now)
   second = outcome_of(edit b, student, :show(id), now)
   prove identical(first, second)
-  prove identical(a.exercises.row(own), b.exercises.row(own))
-  prove every key: CardKey {
-    key.0 != student.name or a.cards.row(key) == b.cards.row(key)
-  }
-
-  prove every key: HearingKey {
-    key.0 != student.name or a.hearings.row(key) == b.hearings.row(key)
-  }
-
-  prove every key: (Name, Text) {
-    key.0 != student.name or a.sightings.row(key) == b.sightings.row(key)
-  }
-
+  prove has_same_exercise(a, b, student)
   prove agree_for(a, b, student.name)
   proof_only(identical(first, second) and agree_for(a, b, student.name))
+}
+
+spec fn has_same_exercise(a: State, b: State, student: Student) -> Bool {
+  own = (student.name, student.course)
+  identical(a.exercises.row(own), b.exercises.row(own))
+}
+
+// What a command looks at first is the same in both states.
+proof fn same_view(a: State, b: State, student: Student, now: Moment) {
+  require agree_for(a, b, student.name)
+
+  spec name = student.name
+  spec course = student.course
+  claim has_same_exercise(a, b, student)
+  claim every sentence: Sentence {
+    a.count_new(name, course, sentence) == b.count_new(name, course, sentence)
+      and a.count_due(name, course, sentence, now) == b.count_due(name, course, sentence, now)
+  }
 }
 
 pub proof fn fitting_is_private(a: State, b: State, student: Student, attempt: Attempt) {
