@@ -21,8 +21,8 @@ pub fn add_course(edit state: State, course: Name, texts: [Str]) {
   }
 }
 
-pub fn ann(state: State, course: Name = "fr") -> Student {
-  Pass("ann", course, "token").student(state)
-}
+pub fn ann_pass(course: Name) -> Pass { Pass("ann", course, "token") }
+
+pub fn ann(state: State) -> Student { ann_pass("fr").student(state) }
 
 pub fn name(text: Str) -> Name { Name.of(text) else panic("that isn't a name") }

@@ -5,7 +5,7 @@ import system { FakeDisk }
 import server/saved_state
 import ./cards { Card }
 import ./commands { Command }
-import ./fixtures { ann, start, state_with }
+import ./fixtures { ann_pass, start, state_with }
 import ./names { Course, Name }
 import ./sentences
 
@@ -38,6 +38,10 @@ type Action =
   | wait
   | switch_course
 
+// The others can't edit the state, so there's nothing for its rules to check. Running those is much
+// of what a dialogue costs, and a simulation has only so many steps for all of its runs.
+fn Action.makes_change(self) -> Bool { self is not :propose | :wait | :switch_course }
+
 type Stage = closed | listening | correcting
 
 // A NEXT that's under way, and whether a review could be picked when it began.
@@ -49,6 +53,7 @@ type Limits { new_words: Int, sentences: Int, hour: Int }
 // What the learner knows of one course.
 type Track {
   course: Course,
+  pass: Pass,  // This is kept, so that the token isn't hashed at every step.
   allowance: Int = 3,
   texts: List<Text> = texts,             // What staff last wrote for each sentence.
   sentence: Size = 0,                    // The last one that the server named.
@@ -64,11 +69,13 @@ type Track {
   answers: List<Int> = [],  // How many new words each answer of the latest day brought.
 }
 
+fn Track.new(course: Course) -> Track { Track { course, pass: ann_pass(course) } }
+
 type Observer {
   state: State,
   now: Moment = start,
-  here: Track = Track { course: "fr" },
-  elsewhere: Track = Track { course: "fr-ca" },
+  here: Track,
+  elsewhere: Track,
   last_shown: Map<Text, Moment> = Map(),  // When the server last spelled each word out.
 }
 
@@ -86,12 +93,14 @@ fn sloppy(text: Str) -> List<Text> {
   typed
 }
 
+fn Observer.student(self) -> Student { @here.pass.student(@state) }
+
 fn Observer.run(edit self, command: Command) -> Text {
-  commands.run(edit @state, ann(@state, @here.course), command, @now).lines()
+  commands.run(edit @state, @student(), command, @now).lines()
 }
 
 fn Observer.reply_to(edit self, action: Action, typed: [Text]) -> Text {
-  (student, id) = (ann(@state, @here.course), fixtures.name("s{@here.sentence}"))
+  (student, id) = (@student(), fixtures.name("s{@here.sentence}"))
   match action {
     :next => @run(:next(offers.propose(@state, student, @now)))
     :propose => {
@@ -232,7 +241,7 @@ fn Observer.check_status(self) {
   counted = @counted_cards()
   due = counted.count(card => card.due <= @now)
   next = counted.map(card => card.due).min().map(soonest => " next={soonest}") else ""
-  expect progress.status(@state, ann(@state, @here.course), @now)
+  expect progress.status(@state, @student(), @now)
     == "OK words={counted.size} due={due} allowance={@here.allowance}{next}"
 }
 
@@ -268,7 +277,7 @@ fn Observer.check_today(self) {
   })
 
   until = if count > 0 { " until={@here.day_ends}" } else { "" }
-  expect progress.day_status(@state, ann(@state, @here.course), @now)
+  expect progress.day_status(@state, @student(), @now)
     == "OK {counts else "new={new} sentences={count}"}{until}"
 }
 
@@ -300,6 +309,12 @@ fn Observer.check_next(self, reply: Str, after: State, could_review: Bool) {
 
   offers_review = reply.starts_with("LISTEN ") and not reply.contains(" due=0 ")
   if could_review and @can_review() { expect offers_review }
+}
+
+fn Observer.check_rules(self, before: State) {
+  var tx = saved_state.fake_tx("", @now)
+  saved_state.run_rules(before, @state, edit tx)
+  expect tx.broken_rule is none
 }
 
 fn Observer.check_cards(self, before: State, action: Action, typed: [Text]) {
@@ -392,10 +407,7 @@ fn Observer.act(edit self, action: Action) {
   }
 
   expect not is_too_long
-  var tx = saved_state.fake_tx("", @now)
-  saved_state.run_rules(before.state, @state, edit tx)
-  expect tx.broken_rule is none
-
+  if action.makes_change() { @check_rules(before.state) }
   if action is :answer {
     @count_answer()
     for word in @here.text.words() { @here.met.add(word) }
@@ -413,7 +425,12 @@ fn Observer.act(edit self, action: Action) {
 }
 
 fn hold_dialogue(actions: [Action], length: Int, check: fn(Observer)) {
-  var observer = Observer { state: state_with(texts.map(text => text[..])) }
+  var observer = Observer {
+    state: state_with(texts.map(text => text[..])),
+    here: Track("fr"),
+    elsewhere: Track("fr-ca"),
+  }
+
   fixtures.add_course(edit observer.state, "fr-ca", texts.map(text => text[..]))
   for _ in 0..length {
     action = sim.one_of(actions)
