@@ -25,7 +25,7 @@ These are the ones that neither SPEC.md nor README.md gives.
 - A word is known by its spelling without inner punctuation, so "a.m." and "am" share a card.
 - Where an attempt has a space for the sentence's inner punctuation, or the other way round, it's read in whichever way makes the most words right, and a `FIX` is counted after that. So "J. K." is one word in a `FIX` for "J.K.". But "JK" for "J. K." is wrong, and so is "U. S. A." for "USA".
 - A typed word is only cut at its inner punctuation if each of its pieces is a word of the sentence or takes the place of one, as in "J.X." for "J. K.". So "1,000,000" is wrong in "It costs 1,000.", and so is "U.S.A." in "It is the U.S. flag.". In "It is a U.S. state.", which has the word *a*, "U.S.A." is a right word and an extra one.
-- A sentence that was stored under earlier rules may have "U.S.A." as *u*, *s* and *a*, "l´eau" as *l* and *eau*, and "ﬁn" as a word with a ligature. Their cards and showings have nothing to do with those of *usa*, *l'eau* or *fin*. An attempt is fitted to those words, however it's typed, and a `FIX` is counted after that. Removing it and adding it again gives it today's words, as an `EDIT` does.
+- A sentence that was stored under earlier rules may have "U.S.A." as *u*, *s* and *a*, "l´eau" as *l* and *eau*, and "ﬁn" as a word with a ligature. Their cards have nothing to do with those of *usa*, *l'eau* or *fin*. An attempt is fitted to those words, however it's typed, and a `FIX` is counted after that. Removing it and adding it again gives it today's words, as an `EDIT` does.
 - An attempt in Chinese, Japanese, Thai, Lao, Khmer or Burmese needs the sentence's spaces. Such a sentence that was stored with none stays, but sending that text again gets `ERR bad`.
 
 ### Marks and corrections

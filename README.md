@@ -1,28 +1,34 @@
 # Dictation review server
 
-A TCP server for dictation practice. A learner's app plays a sentence, and the learner types what they caught. The server lines the attempt up with the sentence, has the learner correct the parts that went wrong, and gives each word its own review date. It picks sentences that have many due words and few new ones, within a daily plan if the learner sets one.
+This is a server for dictation practice at a language company. A learner's app plays a sentence, and the learner types what they caught. The server lines the attempt up with the sentence, has the learner correct the parts that went wrong, and gives each word its own review date. It picks sentences that have many due words and few new ones, within a daily plan if the learner sets one.
 
-## Running it
+Apps talk to it in lines of text over TCP. They keep the recordings themselves, and the server only tells them which one to play.
+
+## A first study session
+You need `stet`, `openssl` and `curl`. In this folder, build the server, make up a token for a member of staff named Eve, and start the server in the background:
 
     stet build
-    export STAFF_TOKENS=eve:$(openssl rand -hex 16)
-    tmp/main --listen 127.0.0.1:7000 --data data
+    EVE_TOKEN=$(openssl rand -hex 16)
+    STAFF_TOKENS=eve:$EVE_TOKEN tmp/main --listen 127.0.0.1:7000 --data data &
 
-`STAFF_TOKENS` is a list of `name:token` pairs, separated by commas. The protocol is plain text, so put a TLS proxy in front of it on any network that you don't trust.
+On a first start, it warns that it has no data and no backup yet. Once it prints `listening on 127.0.0.1:7000`, connect from the same shell. This command signs in with Eve's token, and then sends each line that you type:
 
-Staff add sentences and enroll learners. Here `>` marks what a client sends, and `TOKEN` stands for a token:
+    (echo "STAFF $EVE_TOKEN"; cat) | curl -sN telnet://127.0.0.1:7000
 
-    > STAFF TOKEN
-    OK
+The server says `OK`. Now add a sentence to the course `fr`, and enroll a learner. Type the lines that are marked `>`, without that mark:
+
     > ADD fr s1 Le vieux chat noir a déjà mangé.
     OK
     > ENROLL ann
-    OK TOKEN
+    OK [REDACTED]
 
-Ann then studies, on a connection of her own:
+That last reply is Ann's token, and yours will be different. Press Ctrl-C to leave. Then connect as Ann, with the token that you were given:
 
-    > LOGIN ann TOKEN fr
-    OK
+    ANN_TOKEN=[REDACTED]
+    (echo "LOGIN ann $ANN_TOKEN fr"; cat) | curl -sN telnet://127.0.0.1:7000
+
+The server says `OK` again, and Ann can study:
+
     > NEXT
     NONE due=0 needs=7
     > ALLOW 7
@@ -52,8 +58,25 @@ Ann then studies, on a connection of her own:
     > NEXT
     NONE due=0
 
+A learner starts out allowing three new words in a sentence, so Ann has to allow seven before she's given this one. At `LISTEN`, her app would play it. Her answer has four kinds of mistake, so she retypes the first gap from memory, and asks to be shown the second. *le* and *a* will be due for review in about two days, and the other words tomorrow.
+
+Press Ctrl-C to leave, and stop the server with `kill %1`. The course and Ann's progress stay in the folder data/, so delete that if you want to start again.
+
+`STAFF_TOKENS` can list several `name:token` pairs, separated by commas. The protocol is plain text, so put a TLS proxy in front of the server on any network that you don't trust.
+
+## What you can rely on
+Stet can prove that code keeps a rule for every input, where a test only tries some. These are the three main promises. [What's proved](#whats-proved) has the exact terms of each, and the other rules.
+
+- **Leaving a word out doesn't get the correct words after it marked wrong.** This is proved so long as none of the sentence's words is typed out of order or too often. Other attempts are mostly only tested.
+- **A word that's copied doesn't count as remembered.** It's proved that a word's level can't rise in the hour after the server has spelled it out.
+- **No sentence brings more new words than the learner allows.** It's proved that no learner's command opens such a sentence, and that no `ALLOW` or `EDIT` leaves one waiting for its answer.
+
+It's also proved that no learner's command can see or change another's progress. Splitting text into words, reading requests, writing replies, choosing the best sentence and surviving a crash are only tested.
+
+The rest of this page is for reference. It gives the protocol, the rules and their known limits, and ends with a map of the code. NOTES.md lists the rules that must always hold, and some finer points.
+
 ## The protocol
-A request is one line of UTF-8, of up to 2,048 bytes. A reply is any number of `WORD`, `EXTRA` or `CARD` lines, and then one line of another kind. A connection begins with `STAFF token` or `LOGIN name token course`. Names, courses and ids are 1 to 64 of `a-z 0-9 - _ .`
+A request is one line of UTF-8, of up to 2,048 bytes, which ends in LF or CR LF. A reply is any number of `WORD`, `EXTRA` or `CARD` lines, and then one line of another kind. A connection has ten seconds to begin with `STAFF token` or `LOGIN name token course`. A name, a course or an id is 1 to 64 of the characters `a-z 0-9 - _ .`
 
 | Staff send | To |
 |-|-|
@@ -87,26 +110,23 @@ A request is one line of UTF-8, of up to 2,048 bytes. A reply is any number of `
 | `DONE id text` | The sentence is finished |
 | `ERR reason` | Nothing changed. src/rejection.stet explains each reason |
 
-Besides an apostrophe, this punctuation is inside a word, where it neither ends the word nor counts in its spelling:
+A learner's requests run one at a time, however many connections they have. One that has waited 30 seconds for the others gets `ERR busy`.
+
+The server closes the connection after `ERR unknown`, `ERR denied`, a failed sign-in, a line that's too long, or 15 minutes of silence. When it's full or shutting down, it sends `ERR busy` and closes. It also closes after `ERR down`, which means that a change may or may not have been saved. Sign in again, and `NEXT` says where things stand.
+
+## What counts as a word
+Words are found by spaces and punctuation. Besides an apostrophe, this punctuation is inside a word, where it neither ends the word nor counts in its spelling:
 - a full stop directly between two letters that each touch no other letter, as in "U.S.A." and "a.m."
 - a comma or full stop directly between a digit and exactly three digits, as in "1,000"
 - a middle dot (·), or an Armenian ՞ ՜ or ՛, directly between two letters, as in "col·legi".
 
-An attempt may leave it out or put a space in its place, and "J.K." is right for "J. K." too. All other punctuation separates words, and that's the limit: "Ph.D.", "3,5" and "e-mail" are two words each, so "PhD", "35" and "email" are wrong for them.
+An attempt may leave it out or put a space in its place, and "J.K." is right for "J. K." too. All other punctuation separates words.
 
 A printer's ligature, from U+FB00 to U+FB06, counts as the plain letters that it prints, so "fin" is right for "ﬁn". Prompts still show the text as staff sent it. œ, æ and ß are letters of their own.
 
+`ADD` and `EDIT` give `ERR bad` for a sentence that has a Chinese, Japanese, Thai, Lao, Khmer or Burmese letter and no space between any two of its words, since its words couldn't be counted. A zero-width space isn't a space.
+
 A sentence that was stored before these rules keeps its words until it's edited, and takes the same answers.
-
-`ADD` and `EDIT` give `ERR bad` for a sentence that has a Chinese, Japanese, Thai, Lao, Khmer or Burmese letter and no space between any two of its words, since its words couldn't be counted. A zero-width space isn't a space. The rule has two limits. A one-word sentence in those scripts is refused too. And the server trusts the spaces that staff put in, so words that they leave joined count as one against the allowance.
-
-`EDIT` also gives its text to anyone who has that sentence open and unanswered, with no notice. If that would take them over their allowance, or over the new words that their day has left, the sentence is withdrawn instead. Their `ANSWER` then gets `ERR stale`, and the app should send `NEXT`. Anyone who has answered it finishes with the text that they answered, and a sentence that's resting goes on resting. It's safe to send the same `EDIT` again.
-
-If `ADD` reuses the id of a sentence that was removed, any different text that's open and unanswered under that id is withdrawn, at no cost, since the learner may have heard either recording. Anyone who has answered finishes with their own text.
-
-A learner's requests run one at a time, however many connections they have. One that has waited 30 seconds for the others gets `ERR busy`.
-
-The server closes the connection after `ERR unknown`, `ERR denied`, a failed sign-in, a line that's too long, or 15 minutes of silence. When it's full or shutting down, it sends `ERR busy` and closes. It also closes after `ERR down`, which means that a change may or may not have been saved. Sign in again, and `NEXT` says where things stand.
 
 ## The schedule
 Each word has a level from 0 to 8, which stands for an interval of 1, 2, 4 and so on up to 256 days, less four hours.
@@ -118,18 +138,16 @@ Each word has a level from 0 to 8, which stands for an interval of 1, 2, 4 and s
 | misspelled, wrongly accented, swapped or hedged | goes down by one | in 20 hours |
 | missed, or had to be shown later | goes to 0 | in 20 hours |
 
-A right word is *hedged* if the word typed directly before or after it in an `ANSWER` is an `EXTRA` that differs from it only by accent, or misspells it where it has four letters or more. So "il pleu pleux pleut" takes *pleut* down a level, though its mark stays `right` and it needs no correction. Other extra words cost nothing, and that's the rule's limit: a guess is free if it's further away, is too far off to be a misspelling, or misspells a shorter word, as in "la le". If the right word is typed twice, only the neighbors of the copy that's marked count.
+A right word is *hedged* if the word typed directly before or after it in an `ANSWER` is an `EXTRA` that differs from it only by accent, or misspells it where it has four letters or more. So "il pleu pleux pleut" takes *pleut* down a level, though its mark stays `right` and it needs no correction. If the right word is typed twice, only the neighbors of the copy that's marked count. Other extra words cost nothing.
 
-The marks have a limit too: an exact match is always taken for the likelier story. So "il deja ete a paris" for "Il a déjà été à Paris" credits the omitted *a*, and marks *à* missed.
-
-When two words trade places, those two are wrong and the correct words between them are right, even if another is left out. A repeated word can allow a second reading, and then the one that keeps the most words in order wins. So that promise has a limit: it may not hold if the sentence repeats one of the two, or if a repeat puts more words in order than the trade does. "et chien le chat" for "Le chien et le chat" is read as a missed *le*, with *chien* out of place.
+When two words trade places, those two are wrong and the correct words between them are right, even if another is left out.
 
 A word that no sentence now in the course has is left out of `STATUS`, `WORDS` and `NONE`'s `due=`. It keeps its level and date, which count again once staff add or edit a sentence so that one has it.
 
-Sentences with a due word come first. Among them, each due word scores two and each new word costs one. With a plan, each due word scores two plus its *wait*, the whole 24-hour periods since its review date, and each new word costs one plus the longest wait in that sentence.
+`NEXT` doesn't pick a sentence that was finished or skipped in the last hour, which is said to be *resting*. Sentences with a due word come first. Among them, each due word scores two and each new word costs one. With a plan, each due word scores two plus its *wait*, the whole 24-hour periods since its review date, and each new word costs one plus the longest wait in that sentence.
 
 ## The daily plan
-Here a learner asks for at most five new words and two sentences a day, on 1 March:
+Here a new learner asks for at most five new words and two sentences a day, on 1 March. The course has "Il dort." as `s1` and "Il mange bien." as `s2`.
 
     > PLAN 5 2 03:00
     OK
@@ -160,13 +178,42 @@ Each accepted `ANSWER` counts one sentence and its new words, plan or no plan, a
 
 A sentence is picked only if its new words fit both the allowance and what the day has left. One with none always fits, until the day's sentences are used up. A `PLAN` that leaves no room for the unanswered sentence withdraws it, but one that's been answered can always be finished.
 
-Once a plan or an answer has been saved, a build from before plans won't start on that data without dropping the plans and the counts.
+## When staff change a sentence
+`EDIT` gives its text to anyone who has that sentence open and unanswered, with no notice. If that would take them over their allowance, or over the new words that their day has left, the sentence is withdrawn instead. Their `ANSWER` then gets `ERR stale`, and the app should send `NEXT`. Anyone who has answered it finishes with the text that they answered, and a sentence that's resting goes on resting. It's safe to send the same `EDIT` again.
+
+If `ADD` reuses the id of a sentence that was removed, any different text that's open and unanswered under that id is withdrawn, at no cost, since the learner may have heard either recording. Anyone who has answered finishes with their own text.
+
+## Known limits
+**Requests**
+- `ANSWER`, `FIX` and `SHOW` name only the sentence, so one that's sent again late lands on whatever is open under that id. A repeated `FIX` can use up a try at the next gap, a late `SHOW` can reveal that gap, and an old `ANSWER` can count as the next review.
+- `ENROLL` doesn't say that a name was taken. Enrolling a second Ann gives her the first one's progress, and shuts the first one out.
+
+**Words**
+- Stress marks and vowel points have to be typed, so "она" for "она́" is a wrong accent.
+- Numbers are graded as they're written, so "cinq" is wrong for "5". The sign ½ and a minus sign aren't graded at all.
+- An elided word such as "qu'il" is one word, so typing only "il" misses all of it.
+- "1ᵉʳ", the Uzbek ʻ and the Hebrew geresh (׳) can't be typed with plain keys.
+- "Ph.D.", "3,5" and "e-mail" are two words each, so "PhD", "35" and "email" are wrong for them.
+- A one-word sentence in Chinese, Japanese, Thai, Lao, Khmer or Burmese is refused, since it has no space. In a longer one the server trusts the spaces that staff put in, so words that they leave joined count as one against the allowance.
+- Other scripts that are written without spaces, such as Javanese and Tai Tham, aren't refused, so staff must put the spaces in.
+
+**Marks**
+- An exact match is always taken for the likelier story. So "il deja ete a paris" for "Il a déjà été à Paris" credits the omitted *a*, and marks *à* missed.
+- A repeated word can allow a second reading of a trade, and then the one that keeps the most words in order wins. So the words between a traded pair may not be right if the sentence repeats one of the two, or if a repeat puts more words in order than the trade does. "et chien le chat" for "Le chien et le chat" is read as a missed *le*, with *chien* out of place.
+
+**The schedule**
+- An extra guess at a word is free if it isn't next to that word, is too far off to be a misspelling, or misspells a word of under four letters, as in "la le".
+- A word that two courses share may never rise in the one that's always studied second, since the first course has just shown it.
+
+**Data from earlier builds**
+- In a sentence that was stored under earlier rules, a word such as "ﬁn" doesn't count as shown when *fin* is, and "l´homme" can let a hedge through. An `EDIT` with the same text gives it today's words.
+- Once a plan or an answer has been saved, a build from before plans won't start on that data without dropping the plans and the counts.
 
 ## What's proved
-These limits apply to all of the rules below:
-- Splitting text into words is only tested, and REVIEWS.md has text that it gets wrong. A *word* here is whatever that splitting found. Fitting an attempt to the sentence's words is only tested too, where either has punctuation inside a word or the sentence was stored under earlier rules. An *attempt* here is what that fitting gave.
+These conditions apply to all of the rules below:
+- Splitting text into words is only tested, and it has the known limits above. A *word* here is whatever that splitting found. Fitting an attempt to the sentence's words is only tested too, where either has punctuation inside a word or the sentence was stored under earlier rules. An *attempt* here is what that fitting gave.
 - Reading requests, writing replies, drawing a sentence with its blanks, and the numbers in `LISTEN`, `NONE`, `REST`, `STATUS` and `TODAY` are only tested.
-- "No command" and "no other command" mean a learner's commands. All that's proved of `ENROLL` is under "Every change". That it keeps a learner's levels, allowance, plan and counts isn't proved.
+- "No command" and "no other command" mean a learner's commands. All that's proved of `ENROLL` is under "Every change". That it keeps a learner's levels, allowance, plan and counts is only tested.
 - The proofs trust the store to keep the data, and say nothing of a request that panics.
 
 **Marks**
@@ -220,8 +267,22 @@ One rule is only checked at run time: no change adds more words than the learner
 The rest is only tested. That includes telling the kinds of mistake apart, counting the tries at a gap, refusing a sentence with no spaces, picking the best sentence, with or without waits, staff's sign-in, two devices at once, that one learner's connections don't crowd out another learner, and that confirmed progress survives a crash.
 
 ## The code
-main.stet starts the server, talk.stet handles a connection, and protocol.stet and replies.stet read and write its lines. attempts.stet fits what a learner typed to their sentence, with spacing.stet and old_sentences.stet, and every change that they make goes through commands.stet. The commands are in study.stet, progress.stet, staff.stet and access.stet, and the stored tables in state.stet. They build on sentences.stet, likeness.stet, alignment.stet, trades.stet, corrections.stet, cards.stet, plans.stet and picking.stet. copying.stet, privacy.stet and alignment_lemmas.stet hold only proofs.
+`stet test` runs the tests, and `stet prove` proves the claims. .ci/run has the full check that a change has to pass.
 
+| Files in src/ | Their job |
+|-|-|
+| main, talk, protocol, replies, rejection | They start the server, handle a connection, and read and write its lines. |
+| access, staff | They sign learners in, and carry out staff's commands. |
+| attempts, spacing, old_sentences | They fit what a learner typed to the words of their sentence. |
+| commands | Every change that a learner makes goes through `run`, whose claims cover them all. |
+| study/, progress, picking | They carry out a learner's commands, and pick the next sentence. |
+| alignment, trades, likeness, hedging | They mark an attempt, and find the words that it hedged. |
+| state, names, sentences, cards, corrections, plans | They define what's stored, and the rules for it. |
+| specs, copying, privacy, alignment_lemmas | They hold only proofs, and the terms that claims share. |
+
+A module's tests are in the .tests file beside it. src/scenes/ has a file for each subject, whose tests run the whole server on a simulated network, disk and clock. The scripts in test/ run the built server at its largest sizes.
+
+## Speed and memory
 `NEXT` reads the whole course to pick a sentence, or to look for a review that could replace the open one when some word is due. A full course of the longest sentences takes it 80 to 200 ms, depending on the machine, and 500 MB of memory to hold, with the index of its words. `STATUS` looks each of the learner's words up in that index, which takes 35 ms for 50,000. `REST` doesn't read the course.
 
 `ADD` and `EDIT` find a sentence's listeners by an index, so other open sentences don't slow them. `EDIT` saves all of its copies as one change, which other changes wait for. With 30,000 learners listening to the longest sentence, that takes about a second and 500 MB more memory.
